@@ -1,0 +1,83 @@
+// A set of entry numbers, kept as the fewest ranges that cover it.
+
+pub module
+
+// An entry's place in its author's log.
+pub type Number = Int where it >= 1
+
+// The numbers from first to last, including both.
+pub data Span { first: Number, last: Number } where first <= last
+
+// The spans are in order, and at least one number is missing between any two of them.
+pub type Ranges { pub readonly spans: List<Span> = [] }
+
+pub fn Ranges.new() -> Ranges { Ranges {} }
+
+pub fn Ranges.has(self, number: Int) -> Bool {
+  at = @spans.partition_point(span => span.last < number)
+  at < @spans.size and @spans[at].first <= number
+}
+
+// Returns false if the number was already in the set.
+pub fn Ranges.add(edit self, number: Number) -> ignorable Bool {
+  at = @spans.partition_point(span => span.last < number)
+  if at < @spans.size and @spans[at].first <= number { return false }
+
+  joins_previous = at > 0 and @spans[at - 1].last == number - 1
+  joins_next = at < @spans.size and @spans[at].first - 1 == number
+  if joins_previous and joins_next {
+    @spans[at - 1].last = @spans[at].last
+    @spans.remove(at)
+  } else if joins_previous {
+    @spans[at - 1].last = number
+  } else if joins_next {
+    @spans[at].first = number
+  } else {
+    @spans.insert(at, Span { first: number, last: number })
+  }
+
+  true
+}
+
+// Returns the last number before the first gap, or 0 if number 1 is missing.
+pub fn Ranges.unbroken_through(self) -> Int {
+  if @spans.first() is some(span) and span.first == 1 { span.last } else { 0 }
+}
+
+// Returns the highest number, or 0 if the set is empty.
+pub fn Ranges.highest(self) -> Int {
+  if @spans.last() is some(span) { span.last } else { 0 }
+}
+
+// Returns the numbers that are missing below the highest one.
+pub fn Ranges.gaps(self) -> Ranges {
+  top = @spans.last() else return Ranges {}
+  Ranges { spans: [Span { first: 1, last: top.last }] }.without(self)
+}
+
+// Returns the numbers that are in this set and not in the other, in one pass over both.
+pub fn Ranges.without(self, other: Ranges) -> Ranges {
+  var kept = List<Span>(), mine = 0, theirs = 0
+  var done = 0  // Every number up to this one has been kept or dropped.
+  while mine < @spans.size {
+    span = @spans[mine]
+    if span.last <= done {
+      mine += 1
+      continue
+    }
+
+    first = max(span.first, done + 1)
+    if theirs == other.spans.size or other.spans[theirs].first > span.last {
+      kept.push(Span { first, last: span.last })
+      done = span.last
+      continue
+    }
+
+    cut = other.spans[theirs]
+    if cut.first > first { kept.push(Span { first, last: cut.first - 1 }) }
+    done = max(done, cut.last)
+    theirs += 1
+  }
+
+  Ranges { spans: kept }
+}
