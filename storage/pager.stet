@@ -1,0 +1,201 @@
+// Keeps chains of pages in the file, and switches from one state to the next atomically.
+//
+// Pages 0 to 3 are roots. A root names the catalog's chain and the journal's, and everything else
+// is found from those. No page that the newest root leads to is ever overwritten. A commit syncs
+// its new pages, then writes a root, and syncs again. Even generations of the root go in pages 0
+// and 1, and odd ones in 2 and 3, so a torn root leaves the one before it. Each is written twice so
+// that one worn page can't quietly undo a commit.
+//
+//   root        "tiplog/1", generation, catalog's link, journal's link, checksum of all those
+//   other page  link to the previous page, size of the payload (2 bytes), payload, zeros
+//   link        page number or 0 for none, checksum of that whole page
+//
+// Numbers are little-endian, and take 8 bytes unless it says otherwise. Since a checksum is kept in
+// the link and not in the page, a stale or misplaced page is caught just as a torn one is.
+
+import xxh { xxh64 }
+import ../disk { Disk, page_size }
+
+const root_pages = 4
+const root_magic = "tiplog/1"
+const root_body_size = 48
+const link_size = 16
+const header_size = link_size + 2
+pub const payload_size = page_size - header_size
+
+pub type FileError = damaged(Size) | unrecognized | must_reopen
+
+FileError is Shown {
+  fn text(self) -> Text {
+    match self {
+      :damaged(page) => "page {page} of the file is damaged"
+      :unrecognized => "the file isn't a tip store, or its first pages are damaged"
+      :must_reopen => "an earlier write failed, so the store has to be opened again"
+    }
+  }
+}
+
+pub data Link { page: Size = 0, checksum: u64 = 0 }
+
+// Pages that hold one string of bytes, in order. The checksum is that of the last page.
+pub data Chain { pages: List<Size> = [], checksum: u64 = 0 }
+
+pub fn Chain.link(self) -> Link {
+  if @pages.last() is some(page) { Link { page, checksum: @checksum } } else { Link {} }
+}
+
+pub data Root { generation: Size = 0, catalog: Link = Link {}, journal: Link = Link {} }
+
+pub type Pager<D: Disk> {
+  pub disk: D,
+  pub readonly root: Root,
+  free: List<Size> = [],
+  end: Size,  // Pages from here on have never been used.
+  is_mid_change: Bool = false,
+  buffer: List<u8>,
+}
+
+// Finds the newest root, or writes the first one on a blank disk.
+pub fn Pager.open(take disk: D) -> Pager<D> {
+  end = max(disk.page_count(), root_pages)
+  var pager = Pager { disk, root: Root {}, end, buffer: List.filled(page_size, u8(0)) }
+
+  // If the last run stopped with the power still on, a root can be readable and not yet durable.
+  pager.disk.sync()
+  if pager.newest_root() is some(root) {
+    pager.root = root
+  } else if pager.disk.page_count() <= 2 {
+    // The file is blank, or its first root was torn. It's too short to have held an entry.
+    pager.save_root(Root {})
+  } else {
+    fail FileError.unrecognized
+  }
+
+  pager
+}
+
+// Lets later writes reuse every page but these.
+pub fn Pager.free_all_except(edit self, used: [Size]) {
+  var is_used = List.filled(@end, false)
+  for page in used {
+    if not root_pages <= page < @end or is_used[page] { fail FileError.damaged(page) }
+    is_used[page] = true
+  }
+
+  @free.clear()
+  for page in reverse root_pages..@end {
+    if not is_used[page] { @free.push(page) }
+  }
+}
+
+// Starts a change. If the last one didn't reach the end of its commit, the disk may have either
+// root, so no page is known to be safe to write.
+pub fn Pager.begin(edit self) {
+  if @is_mid_change { fail FileError.must_reopen }
+  @is_mid_change = true
+}
+
+// Writes bytes to free pages, as a continuation of the chain that ends at `previous`, and returns
+// just the new pages.
+pub fn Pager.write(edit self, bytes: [u8], previous: Link = Link {}) -> Chain {
+  require @is_mid_change
+
+  var pages = List<Size>(), link = previous
+  for payload in bytes.chunks(payload_size) {
+    store_link(edit @buffer, 0, link)
+    @buffer.store_le16(link_size, u16(payload.size))
+    @buffer[header_size..header_size + payload.size].copy_from(payload)
+    @buffer[header_size + payload.size..].fill(0)
+
+    link = Link { page: @allocate(), checksum: xxh64(@buffer) }
+    @disk.write(link.page, @buffer)
+    pages.push(link.page)
+  }
+
+  Chain { pages, checksum: link.checksum }
+}
+
+// Makes the change durable, and only then frees the pages that it has replaced.
+pub fn Pager.commit(edit self, catalog: Link, journal: Link, replaced: [Size]) {
+  require @is_mid_change
+
+  @disk.sync()
+  @save_root(Root { generation: @root.generation + 1, catalog, journal })
+  @free.extend(replaced)
+  @is_mid_change = false
+}
+
+// Returns the chain that ends at a link, and the bytes that it holds.
+pub fn Pager.read(edit self, last: Link) -> (Chain, List<u8>) {
+  var pages = List<Size>(), payloads = List<List<u8>>(), link = last
+  page_count = @disk.page_count()
+  while link.page != 0 {
+    // A chain that's longer than the file has a loop in it.
+    if link.page >= page_count or pages.size >= page_count { fail FileError.damaged(link.page) }
+    @disk.read(link.page, edit @buffer)
+    size = Int(@buffer.load_le16(link_size))
+    if xxh64(@buffer) != link.checksum or size > payload_size { fail FileError.damaged(link.page) }
+
+    pages.push(link.page)
+    payloads.push(copy @buffer[header_size..header_size + size])
+    link = load_link(@buffer, 0) else fail FileError.damaged(link.page)
+  }
+
+  pages.reverse()
+  var bytes = payloads.pop() else []
+  for payload in reverse payloads { bytes.extend(payload) }
+  (Chain { pages, checksum: last.checksum }, bytes)
+}
+
+fn Pager.allocate(edit self) -> Size {
+  if @free.pop() is some(page) { return page }
+  @end += 1
+  @end - 1
+}
+
+fn Pager.newest_root(edit self) -> Root? {
+  var roots = List<Root>()
+  for page in 0..min(root_pages, @disk.page_count()) {
+    @disk.read(page, edit @buffer)
+    if load_root(@buffer) is some(root) { roots.push(root) }
+  }
+
+  roots.max_by(root => root.generation)
+}
+
+fn Pager.save_root(edit self, root: Root) {
+  @buffer.fill(0)
+  store_root(edit @buffer, root)
+  first_copy = 2 * (root.generation % 2)
+  @disk.write(first_copy, @buffer)
+  @disk.write(first_copy + 1, @buffer)
+  @disk.sync()
+  @root = root
+}
+
+fn store_root(edit page: [u8], root: Root) {
+  page[..8].copy_from(root_magic)
+  page.store_le64(8, u64(root.generation))
+  store_link(edit page, 16, root.catalog)
+  store_link(edit page, 32, root.journal)
+  page.store_le64(root_body_size, xxh64(page[..root_body_size]))
+}
+
+fn load_root(page: [u8]) -> Root? {
+  if not page.starts_with(root_magic) { return none }
+  if page.load_le64(root_body_size) != xxh64(page[..root_body_size]) { return none }
+  Root {
+    generation: try Size.of(page.load_le64(8)),
+    catalog: try load_link(page, 16),
+    journal: try load_link(page, 32),
+  }
+}
+
+fn store_link(edit page: [u8], at: Size, link: Link) {
+  page.store_le64(at, u64(link.page))
+  page.store_le64(at + 8, link.checksum)
+}
+
+fn load_link(page: [u8], at: Size) -> Link? {
+  Link { page: try Size.of(page.load_le64(at)), checksum: page.load_le64(at + 8) }
+}

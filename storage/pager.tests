@@ -1,0 +1,87 @@
+import random
+import ../disk { SimulatedDisk }
+
+fn noise(size: Size) -> List<u8> { random.new(size).bytes(size) }
+
+// Replaces the catalog, which these tests treat as the file's only contents.
+fn save(edit pager: Pager<SimulatedDisk>, bytes: [u8]) {
+  (replaced, _) = pager.read(pager.root.catalog)
+  pager.begin()
+  chain = pager.write(bytes)
+  pager.commit(chain.link(), Link {}, replaced.pages)
+}
+
+fn load(disk: SimulatedDisk) -> List<u8> {
+  var pager = Pager.open(disk)
+  pager.read(pager.root.catalog).1
+}
+
+fn pager_with(bytes: [u8]) -> Pager<SimulatedDisk> {
+  var pager = Pager.open(SimulatedDisk.new())
+  save(edit pager, bytes)
+  pager
+}
+
+test "bytes of any size read back" {
+  bytes = noise(each(0, 1, payload_size - 1, payload_size, payload_size + 1, 3 * payload_size))
+  expect load(pager_with(bytes).disk) == bytes
+}
+
+test "a chain can be continued" {
+  var pager = Pager.open(SimulatedDisk.new())
+  pager.begin()
+  first = pager.write("plant ")
+  second = pager.write("deep", first.link())
+  (whole, bytes) = pager.read(second.link())
+  expect bytes == "plant deep".bytes and whole.pages == first.pages + second.pages
+}
+
+test "a power cut leaves the old state or the new one" {
+  var pager = pager_with(noise(5000))
+  save(edit pager, noise(6000))
+  pager.disk.drain_battery_after(each(0..9))
+  var was_saved = true
+  save(edit pager, noise(7000)) catch _ { was_saved = false }
+
+  pager.disk.restart(each(0..20))
+  found = load(pager.disk)
+  expect found == noise(7000) or (not was_saved and found == noise(6000))
+}
+
+test "a disk whose first root was torn opens as blank" {
+  var disk = SimulatedDisk.new()
+  disk.write(0, noise(page_size))
+  disk.write(1, noise(page_size))
+  expect load(disk) == []
+
+  disk.write(2, noise(page_size))
+  expect load(disk) fails :unrecognized
+}
+
+test "a worn root loses nothing, and any other worn page is reported" {
+  var pager = pager_with("frost")
+  pager.disk.flip_bit(each(0..4), 70)
+  expect load(pager.disk) == "frost".bytes
+
+  pager.disk.flip_bit(4, each(0, 130, 150, 8 * page_size - 1))
+  expect load(pager.disk) fails :damaged(4)
+}
+
+test "replaced pages are reused" {
+  var pager = pager_with("first")
+  for _ in 0..20 { save(edit pager, noise(100)) }
+  expect pager.disk.page_count() == root_pages + 2
+
+  var reopened = Pager.open(pager.disk)
+  reopened.free_all_except([pager.root.catalog.page])
+  save(edit reopened, "last")
+  expect reopened.disk.page_count() == root_pages + 2
+}
+
+test "nothing more is written after a change fails" {
+  var pager = pager_with("first")
+  pager.disk.max_pages = 5
+  expect save(edit pager, "second") fails :full
+  pager.disk.max_pages = none
+  expect save(edit pager, "third") fails :must_reopen
+}
