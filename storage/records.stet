@@ -1,0 +1,90 @@
+// The encoding of entries, which the journal, the runs and parcels all share.
+//
+// Each record is a varint step, a varint size and the body. A step of 0 is followed by an author (8
+// bytes) and a varint number. Any other step means the previous record's author, and its number
+// plus the step less 1. An encoding always starts with a step of 0, so two can be joined.
+
+must not panic
+
+import cursor
+import leb128
+import ../ranges { Number }
+
+pub data Key { author: u64, number: Number }
+
+pub Key is Ordered
+
+// An entry whose body is borrowed.
+pub data Record { key: Key, body: [u8] }
+
+// Where a record's body lies in the encoded bytes.
+pub data Slot { key: Key, start: Size, end: Size } where start <= end
+
+pub data Malformed {}
+
+Malformed is Shown {
+  fn text(self) -> Text { "the bytes are incomplete or damaged" }
+}
+
+pub fn encode(records: [Record], edit out: List<u8>) {
+  var previous: Key? = none
+  for record in records {
+    step = step_between(previous, record.key)
+    leb128.put(edit out, step)
+    if step == 0 {
+      out.put_le64(record.key.author)
+      leb128.put(edit out, u64(record.key.number))
+    }
+
+    leb128.put(edit out, u64(record.body.size))
+    out.extend(record.body)
+    previous = record.key
+  }
+}
+
+// Returns how many bytes encode writes for a record that follows the given key.
+pub fn encoded_size(record: Record, previous: Key?) -> Int {
+  step = step_between(previous, record.key)
+  key_size = if step == 0 { 9 + varint_size(u64(record.key.number)) } else { varint_size(step) }
+  key_size + varint_size(u64(record.body.size)) + record.body.size
+}
+
+pub fn decode(bytes: [u8]) -> List<Slot> fails Malformed {
+  claim if succeeds {
+    every slot in result { slot.end <= bytes.size }
+  }
+
+  var slots = List<Slot>(), input = cursor.new(bytes)
+  {
+    while not input.is_at_end() {
+      key = read_key(edit input, slots.last()?.key)
+      body = input.length_prefixed()
+      end = bytes.size - input.remaining()
+      slots.push(Slot { key, start: end - body.size, end })
+    }
+  } catch _ {
+    fail Malformed {}
+  }
+
+  slots
+}
+
+fn read_key(edit input: cursor.Cursor, previous: Key?) -> Key {
+  step = input.varint()
+  if step == 0 {
+    author = input.le64()
+    return Key { author, number: Number.of(input.varint()) else fail Malformed {} }
+  }
+
+  last = previous else fail Malformed {}
+  number = Number.of(i128(last.number) + i128(step) - 1) else fail Malformed {}
+  Key { author: last.author, number }
+}
+
+fn step_between(previous: Key?, key: Key) -> u64 {
+  last = previous else return 0
+  if last.author != key.author or last.number > key.number { return 0 }
+  u64(key.number - last.number) + 1
+}
+
+fn varint_size(number: u64) -> Int { max(1, (number.bit_width() + 6) / 7) }
