@@ -2,6 +2,10 @@
 
 pub module
 
+import cursor
+import leb128
+import ./storage/records { Malformed }
+
 // An entry's place in its author's log.
 pub type Number = Int where it >= 1
 
@@ -80,4 +84,28 @@ pub fn Ranges.without(self, other: Ranges) -> Ranges {
   }
 
   Ranges { spans: kept }
+}
+
+// Writes varints: how many spans there are, and then for each, how far it starts after the earliest
+// number that it could, and how many numbers follow its first.
+internal fn Ranges.encode(self, edit out: List<u8>) {
+  leb128.put(edit out, u64(@spans.size))
+  var previous = -1
+  for span in @spans {
+    leb128.put(edit out, u64(span.first - 2 - previous))
+    leb128.put(edit out, u64(span.last - span.first))
+    previous = span.last
+  }
+}
+
+internal fn Ranges.decode(edit input: cursor.Cursor) -> Ranges fails Malformed | cursor.Error {
+  var spans = List<Span>(), previous = -1
+  for _ in 0..input.varint_size() {
+    first = Number.of(i128(previous) + 2 + i128(input.varint())) else fail Malformed {}
+    last = Number.of(i128(first) + i128(input.varint())) else fail Malformed {}
+    spans.push(Span { first, last })
+    previous = last
+  }
+
+  Ranges { spans }
 }
