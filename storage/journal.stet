@@ -1,0 +1,37 @@
+// The entries that arrived most recently, in the order that they were appended to the file. They're
+// also kept in memory, so finding one reads no page.
+
+import ./pager { Chain, FileError }
+import ./records { Key, Slot }
+
+pub type Journal {
+  pub readonly chain: Chain = Chain {},
+  pub readonly bytes: List<u8> = [],
+  first_versions: Map<Key, Slot> = Map(),
+  other_versions: Map<Key, List<Slot>> = Map(),
+}
+
+pub fn Journal.new() -> Journal { Journal {} }
+
+// Takes in pages that continue the journal's chain, and returns where their records now lie.
+pub fn Journal.extend(edit self, more: Chain, bytes: [u8]) -> ignorable List<Slot> {
+  var slots = records.decode(bytes) catch _ { fail FileError.damaged(more.link().page) }
+  for edit slot in slots {
+    slot = Slot { key: slot.key, start: @bytes.size + slot.start, end: @bytes.size + slot.end }
+    if @first_versions.get_or_insert(slot.key, slot) != slot {
+      @other_versions.get_or_insert(slot.key, []).push(slot)
+    }
+  }
+
+  @bytes.extend(bytes)
+  @chain.pages.extend(more.pages)
+  @chain.checksum = more.checksum
+  slots
+}
+
+// Adds the body of each entry that has this key.
+pub fn Journal.find(self, key: Key, edit bodies: List<List<u8>>) {
+  first = @first_versions.get(key) else return
+  bodies.push(@bytes[first.start..first.end])
+  for slot in (@other_versions.get(key) else return) { bodies.push(@bytes[slot.start..slot.end]) }
+}

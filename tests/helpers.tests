@@ -1,0 +1,97 @@
+// What the other tests share, including a plain model of a store that's written from the spec.
+
+import tiplog { Entry, Store, Tip }
+import ../disk { SimulatedDisk }
+import ../ranges { Number }
+
+pub type Phone = Store<SimulatedDisk>
+
+pub fn new_phone() -> Phone { Store.open(SimulatedDisk.new()) }
+
+pub fn entry(author: u64, number: Number, body: Str) -> Entry {
+  Entry { author, number, body: body.bytes }
+}
+
+// Returns what the phone would be if its power failed now.
+pub fn after_power_cut(phone: Phone, seed: Int = 0) -> Phone {
+  var disk = phone.disk()
+  disk.restart(seed)
+  Store.open(disk)
+}
+
+// Shows a history as in "1:a 2:b|c".
+pub fn shown(tips: [Tip]) -> Text {
+  lines = tips.map(tip => match tip.content {
+    :single(body) => "{tip.number}:{body.utf8_lossy()}"
+    :forked(bodies) => "{tip.number}:{bodies.map(body => body.utf8_lossy()).join("|")}"
+  })
+
+  lines.join(" ")
+}
+
+pub data Model { entries: List<Entry> = [] }
+
+pub fn Model.add(edit self, entries: [Entry]) {
+  for each in entries { @entries.push_unique(each) }
+}
+
+pub fn Model.bodies(self, author: u64, number: Int) -> List<List<u8>> {
+  @entries
+    .filter(each => each.author == author and each.number == number)
+    .map(each => copy each.body)
+    .sorted()
+}
+
+pub fn Model.history(self, author: u64) -> List<Tip> {
+  var tips = List<Tip>()
+  loop {
+    number = tips.size + 1
+    bodies = @bodies(author, number)
+    if bodies.is_empty() { return tips }
+    tips.push(Tip {
+      number,
+      content: if bodies.size == 1 { :single(bodies[0]) } else { :forked(bodies) },
+    })
+  }
+}
+
+// There are few authors, numbers and bodies, so that generated entries often collide. Their sizes
+// go from nothing to over two pages.
+const author_count = 3
+const number_count = 8
+
+type SmallAuthor = u8 where it < author_count
+type SmallNumber = Int where 1 <= it <= number_count
+
+pub table Body | size: Size {
+  empty        | 0
+  short        | 40
+  long         | 1500
+  longer       | 2500
+  huge         | 9000
+}
+
+pub data Sample { author: SmallAuthor, number: SmallNumber, body: Body }
+
+pub fn entries_of(samples: [Sample]) -> List<Entry> {
+  samples.map(sample => Entry {
+    author: sample.author,
+    number: sample.number,
+    body: List.filled(sample.body.size, sample.author * 16 + u8(sample.number)),
+  })
+}
+
+// Whether a phone that was given only Samples shows and advertises just what the model has.
+pub fn agrees(edit phone: Phone, model: Model) -> Bool {
+  for author in u64(0)..author_count {
+    if phone.history(author) != model.history(author) { return false }
+    holding = phone.summary.of(author)
+    for number in 0..=number_count + 1 {
+      count = model.bodies(author, number).size
+      if holding.held.has(number) != (count > 0) { return false }
+      if holding.forked.has(number) != (count > 1) { return false }
+    }
+  }
+
+  true
+}

@@ -1,0 +1,71 @@
+import tiplog { Key, Receipt }
+import ./helpers { Model, Sample, after_power_cut, agrees, entries_of, entry, new_phone, shown }
+
+test "tips are shown in order, up to the first gap" {
+  var phone = new_phone()
+  phone.add([entry(7, 4, "d"), entry(7, 2, "b"), entry(8, 1, "x")])
+  expect shown(phone.history(7)) == ""
+  phone.add([entry(7, 1, "a")])
+  expect shown(phone.history(7)) == "1:a 2:b"
+  expect shown(phone.history(7, from: 4)) == ""
+  phone.add([entry(7, 3, "c")])
+  expect shown(phone.history(7)) == "1:a 2:b 3:c 4:d"
+  expect shown(phone.history(7, from: 2, limit: 2)) == "2:b 3:c"
+  expect shown(phone.history(9)) == ""
+}
+
+test "conflicting tips are both kept and flagged, and a repeat is neither" {
+  var phone = new_phone()
+  first = phone.add([entry(7, 1, "late"), entry(7, 1, "late"), entry(7, 2, "b")])
+  expect first == Receipt { added: 2, repeated: 1 }
+
+  second = phone.add([entry(7, 1, "early"), entry(7, 2, "b")])
+  expect second == Receipt { added: 1, repeated: 1, forked: [Key { author: 7, number: 1 }] }
+
+  phone = after_power_cut(phone)
+  expect shown(phone.history(7)) == "1:early|late 2:b"
+  expect phone.summary.of(7).forked.has(1) and not phone.summary.of(7).forked.has(2)
+}
+
+test "a batch of repeats writes nothing" {
+  var phone = new_phone()
+  phone.add([entry(7, 1, "a")])
+  writes = phone.disk().page_writes
+  expect phone.add([entry(7, 1, "a")]) == Receipt { repeated: 1 }
+  expect phone.add([]) == Receipt {} and phone.disk().page_writes == writes
+}
+
+test "a full disk refuses a batch, and keeps what it had" {
+  var phone = new_phone()
+  phone.add([entry(7, 1, "a")])
+  phone.disk().max_pages = phone.disk().page_count() + 1
+  expect phone.add([entry(7, 2, "b".repeat(5000))]) fails :full
+  expect shown(phone.history(7)) == "1:a" and not phone.summary.of(7).held.has(2)
+  expect phone.add([entry(7, 2, "b")]) fails :must_reopen
+
+  phone = tiplog.Store.open(phone.close())
+  phone.add([entry(7, 2, "b")])
+  expect shown(phone.history(7)) == "1:a 2:b"
+}
+
+type Step = add(List<Sample>) | power_cut(u8)
+
+test "a store agrees with a plain list" (steps: List<Step>) {
+  var phone = new_phone(), model = Model {}
+  for step in steps {
+    match step {
+      :add(samples) => {
+        before = model.entries.size
+        model.add(entries_of(samples))
+        expect phone.add(entries_of(samples)).added == model.entries.size - before
+      }
+      :power_cut(seed) => {
+        advertised = phone.summary
+        phone = after_power_cut(phone, seed)
+        expect phone.summary == advertised
+      }
+    }
+
+    expect agrees(edit phone, model)
+  }
+}
