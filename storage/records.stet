@@ -88,3 +88,30 @@ fn step_between(previous: Key?, key: Key) -> u64 {
 }
 
 fn varint_size(number: u64) -> Int { max(1, (number.bit_width() + 6) / 7) }
+
+// Encoded records, with an index that's in order of key.
+pub type Sorted { bytes: List<u8> = [], pub readonly slots: List<Slot> = [] }
+  claim every slot in @slots { slot.end <= @bytes.size }
+
+pub fn Sorted.new() -> Sorted { Sorted {} }
+
+pub fn Sorted.decode(take bytes: List<u8>) -> Sorted fails Malformed {
+  var slots = decode(bytes)
+  slots.sort_with((a, b) => a.key < b.key)
+  Sorted { bytes, slots }
+}
+
+pub fn Sorted.record(self, at: Size) -> Record {
+  require at < @slots.size
+
+  slot = @slots[at]
+  Record { key: slot.key, body: @bytes[slot.start..slot.end] }
+}
+
+// Adds the body of each record that has this key, leaving out the first `skipped` records.
+pub fn Sorted.find(self, key: Key, edit bodies: List<List<u8>>, skipped: Size = 0) {
+  for at in max(skipped, @slots.partition_point(slot => slot.key < key))..@slots.size {
+    if @slots[at].key != key { break }
+    bodies.push(@record(at).body)
+  }
+}

@@ -1,0 +1,196 @@
+// The entries that have been regrouped: one sequence of blocks in order of author and number, in
+// which each author's entries form a run. A block is one page, unless it holds a single number
+// whose entries need more. Each block's first and last keys are kept in memory, so a lookup reads
+// only the block that it needs.
+
+import ../disk { Disk }
+import ./pager { Chain, FileError, Pager, payload_size }
+import ./records { Key, Record, Sorted }
+
+// All the versions of one number are in the same block. The size is in bytes.
+pub data Block { first: Key, last: Key, size: Size, chain: Chain }
+
+pub type Runs {
+  pub readonly blocks: List<Block>,
+
+  // The block that was read last, since the next lookup is usually for the next number.
+  cached_at: Size? = none,
+  cached: Sorted = Sorted.new(),
+}
+
+// What a call of absorb has done.
+pub data Absorbed {
+  next: Size,            // the first of the pending records that is still to do
+  replaced: List<Size>,  // pages that can be freed by the commit
+}
+
+// Adjacent blocks, and the pending records that belong in them. They're repacked together, which
+// leaves fuller pages than splitting each block alone would.
+data Streak { first_block: Size, end_block: Size, first_record: Size, end_record: Size }
+
+pub fn Runs.new(take blocks: List<Block> = []) -> Runs { Runs { blocks } }
+
+// Adds the body of each entry that has this key.
+pub fn Runs.find<D: Disk>(edit self, edit pages: Pager<D>, key: Key, edit bodies: List<List<u8>>) {
+  at = @block_with(key) else return
+  if @cached_at != at {
+    @cached = read_block(edit pages, @blocks[at])
+    @cached_at = at
+  }
+
+  @cached.find(key, edit bodies)
+}
+
+// Merges pending records into new copies of their blocks, starting at `from`, until about `budget`
+// pages have been written. If it fails, the runs are as they were.
+pub fn Runs.absorb<D: Disk>(
+  edit self,
+  edit pages: Pager<D>,
+  pending: Sorted,
+  from: Size,
+  budget: Size,
+) -> Absorbed {
+  var rewritten = List<(Streak, List<Block>)>(), next = from, bytes_left = budget * payload_size
+  while next < pending.slots.size and bytes_left > 0 {
+    streak = @streak_from(pending, next, edit bytes_left)
+    rewritten.push((streak, @rewrite(edit pages, streak, pending)))
+    next = streak.end_record
+  }
+
+  Absorbed { next, replaced: @replace_blocks(rewritten) }
+}
+
+fn Runs.block_with(self, key: Key) -> Size? {
+  if @cached_at is some(at) and @blocks[at].first <= key <= @blocks[at].last { return at }
+  at = @blocks.partition_point(block => block.last < key)
+  if at < @blocks.size and @blocks[at].first <= key { at } else { none }
+}
+
+// Returns the block that a new record belongs in, or 0 if there are none. A key that falls between
+// two blocks goes in the emptier one. Otherwise a log that grew beside a full block would split a
+// sliver off it each time.
+fn Runs.home_of(self, key: Key) -> Size {
+  at = @blocks.partition_point(block => block.last < key)
+  if at == 0 { return 0 }
+  if at == @blocks.size { return at - 1 }
+  if key < @blocks[at].first and @blocks[at - 1].size <= @blocks[at].size { at - 1 } else { at }
+}
+
+// Returns the longest streak that starts at a record and stays about within the bytes that are
+// left.
+fn Runs.streak_from(self, pending: Sorted, first_record: Size, edit bytes_left: Int) -> Streak {
+  first_block = @home_of(pending.slots[first_record].key)
+  var end_block = first_block, end_record = first_record, previous: Key? = none
+  while end_record < pending.slots.size {
+    record = pending.record(end_record)
+    if record.key != previous and bytes_left <= 0 { break }
+
+    if end_block < @blocks.size and (previous is none or record.key > @blocks[end_block - 1].last) {
+      home = @home_of(record.key)
+      if home > end_block { break }
+      if home == end_block {
+        bytes_left -= @blocks[home].chain.pages.size * payload_size
+        end_block += 1
+      }
+    }
+
+    bytes_left -= records.encoded_size(record, previous)
+    previous = record.key
+    end_record += 1
+  }
+
+  Streak { first_block, end_block, first_record, end_record }
+}
+
+fn Runs.rewrite<D: Disk>(
+  self,
+  edit pages: Pager<D>,
+  streak: Streak,
+  pending: Sorted,
+) -> List<Block> {
+  stored = @blocks[streak.first_block..streak.end_block].map(block => read_block(edit pages, block))
+  var merged = List<Record>(), next = streak.first_record
+  for block in stored {
+    for at, slot in block.slots {
+      while next < streak.end_record and pending.slots[next].key < slot.key {
+        merged.push(pending.record(next))
+        next += 1
+      }
+
+      merged.push(block.record(at))
+    }
+  }
+
+  for at in next..streak.end_record { merged.push(pending.record(at)) }
+  write_blocks(edit pages, merged)
+}
+
+// Puts each streak's new blocks in place of its old ones, and returns the old ones' pages.
+fn Runs.replace_blocks(edit self, take rewritten: List<(Streak, List<Block>)>) -> List<Size> {
+  @cached_at = none
+
+  // Working from the end moves each block just twice, however many streaks there are.
+  var replaced = List<Size>(), pieces = List<List<Block>>()
+  while rewritten.pop() is some((streak, blocks)) {
+    pieces.push(@blocks.split_off(streak.end_block))
+    pieces.push(blocks)
+    for block in @blocks.split_off(streak.first_block) { replaced.extend(block.chain.pages) }
+  }
+
+  while pieces.pop() is some(piece) { @blocks.append(piece) }
+  replaced
+}
+
+fn read_block<D: Disk>(edit pages: Pager<D>, block: Block) -> Sorted {
+  link = block.chain.link()
+  (_, bytes) = pages.read(link)
+  Sorted.decode(bytes) catch _ { fail FileError.damaged(link.page) }
+}
+
+// Spreads sorted records evenly over the fewest blocks. Filling each one in turn would leave a
+// nearly empty block behind every time that a full one gained a record.
+fn write_blocks<D: Disk>(edit pages: Pager<D>, sorted: [Record]) -> List<Block> {
+  var blocks = List<Block>(), bytes = List<u8>(), start = 0, size_left = size_of(sorted, none)
+  while start < sorted.size {
+    share = size_left.ceil_div(size_left.ceil_div(payload_size))
+    end = start + block_length(sorted[start..], share)
+    bytes.clear()
+    records.encode(sorted[start..end], edit bytes)
+    blocks.push(Block {
+      first: sorted[start].key,
+      last: sorted[end - 1].key,
+      size: bytes.size,
+      chain: pages.write(bytes),
+    })
+
+    size_left -= size_of(sorted[start..end], sorted.get(start - 1)?.key)
+    start = end
+  }
+
+  blocks
+}
+
+// Returns how many of the records go in the next block, which aims for `share` bytes.
+fn block_length(sorted: [Record], share: Int) -> Size {
+  var length = 0, size = 0
+  while length < sorted.size and size < share {
+    var end = length + 1
+    while end < sorted.size and sorted[end].key == sorted[length].key { end += 1 }
+    added = size_of(sorted[length..end], sorted.get(length - 1)?.key)
+    if length > 0 and size + added > payload_size { break }
+    size += added
+    length = end
+  }
+
+  length
+}
+
+fn size_of(sorted: [Record], before_first: Key?) -> Int {
+  var size = 0, previous = before_first
+  for record in sorted {
+    size += records.encoded_size(record, previous)
+    previous = record.key
+  }
+
+  size
+}

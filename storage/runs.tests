@@ -1,0 +1,94 @@
+import ../disk { SimulatedDisk }
+
+type SmallNumber = Int where 1 <= it <= 12
+
+table Body | size: Size {
+  empty    | 0
+  short    | 300
+  long     | 2100
+  huge     | 4100
+}
+
+data Sample { is_second_author: Bool, number: SmallNumber, body: Body }
+
+fn Sample.key(self) -> Key { Key { author: u64(Int(@is_second_author)), number: @number } }
+
+fn sorted_of(entries: [(Key, Size)]) -> Sorted {
+  var bytes = List<u8>()
+  for (key, size) in entries {
+    records.encode([Record { key, body: List.filled(size, u8(7)) }], edit bytes)
+  }
+
+  Sorted.decode(bytes)
+}
+
+fn changing_pager() -> Pager<SimulatedDisk> {
+  var pages = Pager.open(SimulatedDisk.new())
+  pages.begin()
+  pages
+}
+
+fn Runs.absorb_all(edit self, edit pages: Pager<SimulatedDisk>, pending: Sorted, budget: Size) {
+  var next = 0
+  while next < pending.slots.size { next = @absorb(edit pages, pending, next, budget).next }
+}
+
+fn short_entries(numbers: [Int]) -> Sorted {
+  sorted_of(numbers.map(number => (Key { author: 1, number }, Size(100))))
+}
+
+test "runs stay in order, and find all that they absorb" (batches: List<List<Sample>>, budget: u8) {
+  var pages = changing_pager(), runs = Runs.new(), all = List<Sample>()
+  for batch in batches {
+    pending = sorted_of(batch.map(sample => (sample.key(), sample.body.size)))
+    runs.absorb_all(edit pages, pending, Int(budget) + 1)
+    all.extend(batch)
+
+    for at in 1..runs.blocks.size { expect runs.blocks[at - 1].last < runs.blocks[at].first }
+    for sample in batch { expect runs.block_with(sample.key()) is not none }
+  }
+
+  for key in Set.of(all.map(sample => sample.key())) {
+    var bodies = List<List<u8>>()
+    runs.find(edit pages, key, edit bodies)
+    expected = all.filter(sample => sample.key() == key).map(sample => sample.body.size)
+    expect bodies.map(body => Size(body.size)).sorted() == expected.sorted()
+  }
+}
+
+test "one new record rewrites one block" {
+  var pages = changing_pager(), runs = Runs.new()
+  runs.absorb_all(edit pages, short_entries(List.filled_by(1000, i => 2 * i + 1)), 100)
+  expect runs.blocks.size == 26
+
+  expected = runs.blocks[runs.home_of(Key { author: 1, number: 1000 })].chain.pages
+  expect runs.absorb(edit pages, short_entries([1000]), 0, 100).replaced == expected
+}
+
+test "a step stops at its budget" {
+  var pages = changing_pager(), runs = Runs.new()
+  done = runs.absorb(edit pages, short_entries(List.filled_by(1000, i => i + 1)), 0, 3)
+  expect done.next == 120 and runs.blocks.size == 4
+}
+
+test "blocks stay half full when records arrive one at a time, in either direction" {
+  var pages = changing_pager(), runs = Runs.new()
+  is_rising = each(true, false)
+  for i in 1..=200 {
+    runs.absorb_all(edit pages, short_entries([if is_rising { i } else { 201 - i }]), 4)
+  }
+
+  for block in runs.blocks { expect block.last.number - block.first.number + 1 >= 19 }
+}
+
+test "a log that grows between two huge entries shares no page with them, and stays in one block" {
+  var pages = changing_pager(), runs = Runs.new()
+  huge = sorted_of([(Key { author: 0, number: 1 }, 50_000), (Key { author: 2, number: 1 }, 50_000)])
+  runs.absorb_all(edit pages, huge, 100)
+  is_rising = each(true, false)
+  for i in 1..=30 {
+    runs.absorb_all(edit pages, short_entries([if is_rising { i } else { 31 - i }]), 4)
+  }
+
+  expect runs.blocks.map(block => block.chain.pages.size) == [13, 1, 13]
+}
