@@ -1,13 +1,20 @@
 // A store of many authors' numbered logs, in one file. Entries may arrive in any order, and each
 // batch is either wholly saved or not at all, whenever the power fails.
+//
+// An entry is in one of three places. It's first appended to the journal. When the journal is long
+// enough it becomes the backlog, and while the next one fills, the backlog is merged into the
+// per-author runs a step at a time.
 
 pub module
 
-import ./disk { Disk }
+import ./disk { Disk, DiskError }
 import ./ranges { Number }
+import ./storage/backlog { Backlog }
+import ./storage/catalog
 import ./storage/journal { Journal }
 import ./storage/pager { Pager }
 import ./storage/records { Record }
+import ./storage/runs { Runs }
 import ./summary { Summary }
 
 pub type Key = records.Key
@@ -28,24 +35,61 @@ pub data Receipt {
   forked: List<Key> = [],  // the numbers that gained a conflicting version
 }
 
+pub type JournalPages = Int where it >= 1
+
+// A pass over the backlog may rewrite every block. Letting the journal grow to an eighth of the
+// runs' size spreads that cost over enough entries.
+const blocks_per_journal_page = 8
+const min_journal_pages = 16
+
+// Each step of regrouping ends by saving the catalog, so it does several times that much work.
+const step_pages_per_catalog_page = 4
+
 pub type Store<D: Disk> {
   pager: Pager<D>,
+  max_journal_pages: JournalPages,
+  catalog_pages: List<Size>,
   journal: Journal,
+  backlog: Backlog,
+  runs: Runs,
 
   // This only ever counts entries whose commit has finished.
   pub readonly summary: Summary,
 }
 
 // Opens the store on a disk, as of its last commit. A blank disk gets an empty store.
-pub fn Store.open(take disk: D) -> Store<D> fails disk.DiskError | pager.FileError {
-  var pages = Pager.open(disk), log = Journal.new(), holdings = Summary.new()
-  (chain, bytes) = pages.read(pages.root.journal)
-  for slot in log.extend(chain, bytes) {
-    holdings.count(Record { key: slot.key, body: bytes[slot.start..slot.end] })
+//
+// The journal and the backlog are kept in memory, and each may reach max_journal_pages and one more
+// batch. A higher limit means fewer writes in a large store, and a lower one less memory.
+pub fn Store.open(take disk: D, max_journal_pages: JournalPages = 1024) -> Store<D>
+    fails DiskError | FileError {
+  var pages = Pager.open(disk)
+  (catalog_chain, catalog_bytes) = pages.read(pages.root.catalog)
+  var saved = catalog.decode(catalog_bytes) catch _ {
+    fail FileError.damaged(pages.root.catalog.page)
   }
 
-  pages.free_all_except(chain.pages)
-  Store { pager: pages, journal: log, summary: holdings }
+  (backlog_chain, backlog_bytes) = pages.read(saved.backlog_link)
+  (journal_chain, journal_bytes) = pages.read(pages.root.journal)
+  var used = catalog_chain.pages + backlog_chain.pages + journal_chain.pages
+  for block in saved.blocks { used.extend(block.chain.pages) }
+  pages.free_all_except(used)
+
+  var recent = Journal.new()
+  for slot in recent.extend(journal_chain, journal_bytes) {
+    if slot.end <= saved.journal_bytes_counted { continue }
+    saved.summary.count(Record { key: slot.key, body: journal_bytes[slot.start..slot.end] })
+  }
+
+  Store {
+    pager: pages,
+    max_journal_pages,
+    catalog_pages: catalog_chain.pages,
+    journal: recent,
+    backlog: Backlog.of(backlog_chain, backlog_bytes, saved.backlog_done),
+    runs: Runs.new(take saved.blocks),
+    summary: take saved.summary,
+  }
 }
 
 // The disk that the store owns, so that a simulation can drain its battery or count its reads.
@@ -56,8 +100,7 @@ pub fn Store.close(take self) -> D { take @pager.disk }
 
 // Saves a batch of entries, in any order. Once this returns they're durable, and in the summary. If
 // it fails, they aren't in the summary, and after a reopening either all are held or none is added.
-pub fn Store.add(edit self, entries: [Entry]) -> ignorable Receipt
-    fails disk.DiskError | pager.FileError {
+pub fn Store.add(edit self, entries: [Entry]) -> ignorable Receipt fails DiskError | FileError {
   @add_records(entries.map(entry => Record {
     key: Key { author: entry.author, number: entry.number },
     body: entry.body,
@@ -66,7 +109,8 @@ pub fn Store.add(edit self, entries: [Entry]) -> ignorable Receipt
 
 // Returns an author's tips in order, starting at a number and stopping at the first gap in the log,
 // or after `limit` of them.
-pub fn Store.history(edit self, author: u64, from: Number = 1, limit: Size? = none) -> List<Tip> {
+pub fn Store.history(edit self, author: u64, from: Number = 1, limit: Size? = none) -> List<Tip>
+    fails DiskError | FileError {
   available = max(0, @summary.of(author).held.unbroken_through() - from + 1)
   var tips = List<Tip>()
   for offset in 0..min(available, limit else available) {
@@ -77,6 +121,44 @@ pub fn Store.history(edit self, author: u64, from: Number = 1, limit: Size? = no
   }
 
   tips
+}
+
+// Does one durable step of regrouping, and returns whether there's more to do. Adding entries does
+// as many steps as it needs, so this is only for getting ahead, as when the phone is charging.
+pub fn Store.regroup(edit self) -> Bool fails DiskError | FileError {
+  if not @is_regrouped() { @regroup_step() }
+  not @is_regrouped()
+}
+
+fn Store.is_regrouped(self) -> Bool { @backlog.is_finished() and @journal.bytes.is_empty() }
+
+// Regrouping keeps pace with the journal, so that the backlog is gone by the time that it's full.
+fn Store.is_regrouping_due(self) -> Bool {
+  wanted = max(min_journal_pages, @runs.blocks.size / blocks_per_journal_page)
+  limit = min(wanted, @max_journal_pages)
+  length = @journal.chain.pages.size
+  length >= limit or @backlog.is_behind(length, limit)
+}
+
+fn Store.regroup_step(edit self) {
+  @pager.begin()
+  if @backlog.is_finished() {
+    @backlog = Backlog.of(@journal.chain, @journal.bytes)
+    @journal = Journal.new()
+  }
+
+  budget = step_pages_per_catalog_page * (@catalog_pages.size + 1)
+  absorbed = @runs.absorb(edit @pager, @backlog.entries, @backlog.done, budget)
+  @backlog.done = absorbed.next
+  var replaced = absorbed.replaced + @catalog_pages
+  if @backlog.is_finished() {
+    replaced.extend(@backlog.chain.pages)
+    @backlog = Backlog {}
+  }
+
+  saved = @pager.write(catalog.encode(@summary, @journal.bytes.size, @backlog, @runs.blocks))
+  @pager.commit(saved.link(), @journal.chain.link(), replaced)
+  @catalog_pages = saved.pages
 }
 
 fn Store.add_records(edit self, take batch: List<Record>) -> Receipt {
@@ -102,6 +184,9 @@ fn Store.add_records(edit self, take batch: List<Record>) -> Receipt {
 }
 
 fn Store.append(edit self, fresh: [Record]) {
+  // This comes first, so that a batch isn't saved by a call that then fails in regrouping.
+  while @is_regrouping_due() { @regroup_step() }
+
   var bytes = List<u8>()
   records.encode(fresh, edit bytes)
 
@@ -115,8 +200,11 @@ fn Store.append(edit self, fresh: [Record]) {
 
 // Returns the sorted bodies of the entries under a number that's held.
 fn Store.versions(edit self, key: Key) -> List<List<u8>> {
+  is_forked = @summary.of(key.author).forked.has(key.number)
   var bodies = List<List<u8>>()
   @journal.find(key, edit bodies)
+  if is_forked or bodies.is_empty() { @backlog.find(key, edit bodies) }
+  if is_forked or bodies.is_empty() { @runs.find(edit @pager, key, edit bodies) }
   if bodies.is_empty() { panic("the summary has a number that isn't stored") }
   bodies.sort()
   bodies

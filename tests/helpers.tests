@@ -6,7 +6,10 @@ import ../ranges { Number }
 
 pub type Phone = Store<SimulatedDisk>
 
-pub fn new_phone() -> Phone { Store.open(SimulatedDisk.new()) }
+// With so short a journal, even a small test does a lot of regrouping.
+const journal_pages = 4
+
+pub fn new_phone() -> Phone { Store.open(SimulatedDisk.new(), journal_pages) }
 
 pub fn entry(author: u64, number: Number, body: Str) -> Entry {
   Entry { author, number, body: body.bytes }
@@ -16,7 +19,7 @@ pub fn entry(author: u64, number: Number, body: Str) -> Entry {
 pub fn after_power_cut(phone: Phone, seed: Int = 0) -> Phone {
   var disk = phone.disk()
   disk.restart(seed)
-  Store.open(disk)
+  Store.open(disk, journal_pages)
 }
 
 // Shows a history as in "1:a 2:b|c".

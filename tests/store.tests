@@ -48,7 +48,7 @@ test "a full disk refuses a batch, and keeps what it had" {
   expect shown(phone.history(7)) == "1:a 2:b"
 }
 
-type Step = add(List<Sample>) | power_cut(u8)
+type Step = add(List<Sample>) | regroup | power_cut(u8)
 
 test "a store agrees with a plain list" (steps: List<Step>) {
   var phone = new_phone(), model = Model {}
@@ -59,6 +59,7 @@ test "a store agrees with a plain list" (steps: List<Step>) {
         model.add(entries_of(samples))
         expect phone.add(entries_of(samples)).added == model.entries.size - before
       }
+      :regroup => _ = phone.regroup()
       :power_cut(seed) => {
         advertised = phone.summary
         phone = after_power_cut(phone, seed)

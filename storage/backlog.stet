@@ -1,0 +1,30 @@
+// A journal that has been closed to new entries, and is being regrouped in order of key. Its pages
+// stay in the file until the last of its entries is in a run.
+
+import ./pager { Chain, FileError }
+import ./records { Key, Sorted }
+
+pub data Backlog {
+  chain: Chain = Chain {},
+  entries: Sorted = Sorted.new(),
+  done: Size = 0,  // how many of the entries are in the runs already
+}
+
+pub fn Backlog.of(take chain: Chain, take bytes: List<u8>, done: Size = 0) -> Backlog {
+  page = chain.link().page
+  entries = Sorted.decode(bytes) catch _ { fail FileError.damaged(page) }
+  if done > entries.slots.size { fail FileError.damaged(page) }
+  Backlog { chain, entries, done }
+}
+
+pub fn Backlog.is_finished(self) -> Bool { @done == @entries.slots.size }
+
+// Whether less than part / whole of the entries have been regrouped.
+pub fn Backlog.is_behind(self, part: Int, whole: Int) -> Bool {
+  not @is_finished() and i128(@done) * whole < i128(@entries.slots.size) * part
+}
+
+// Adds the body of each entry that has this key and isn't in the runs yet.
+pub fn Backlog.find(self, key: Key, edit bodies: List<List<u8>>) {
+  @entries.find(key, edit bodies, skipped: @done)
+}

@@ -1,0 +1,84 @@
+// What a store needs to open without reading its runs. Each step of regrouping writes a new one.
+//
+//   the summary, as it's advertised
+//   how many of the journal's bytes that summary has counted
+//   the backlog's last page and checksum, and how many of its entries are done
+//   a count of blocks, and for each, its first and last keys, size, page count, pages and checksum
+//
+// Authors and checksums take 8 bytes, and the other numbers are varints.
+
+import cursor
+import leb128
+import ../ranges { Number }
+import ../summary { Summary }
+import ./backlog { Backlog }
+import ./pager { Chain, Link }
+import ./records { Key, Malformed }
+import ./runs { Block }
+
+pub data Catalog {
+  summary: Summary = Summary.new(),
+  journal_bytes_counted: Size = 0,
+  backlog_link: Link = Link {},
+  backlog_done: Size = 0,
+  blocks: List<Block> = [],
+}
+
+pub fn encode(
+  holdings: Summary,
+  journal_size: Size,
+  waiting: Backlog,
+  blocks: [Block],
+) -> List<u8> {
+  var out = List<u8>()
+  holdings.encode(edit out)
+  leb128.put(edit out, u64(journal_size))
+  leb128.put(edit out, u64(waiting.chain.link().page))
+  out.put_le64(waiting.chain.checksum)
+  leb128.put(edit out, u64(waiting.done))
+  leb128.put(edit out, u64(blocks.size))
+  for block in blocks { put_block(edit out, block) }
+  out
+}
+
+// A store that has never regrouped has no catalog, so no bytes stand for an empty one.
+pub fn decode(bytes: [u8]) -> Catalog {
+  if bytes.is_empty() { return Catalog {} }
+
+  var input = cursor.new(bytes)
+  var found = Catalog {
+    summary: Summary.decode(edit input),
+    journal_bytes_counted: input.varint_size(),
+    backlog_link: Link { page: input.varint_size(), checksum: input.le64() },
+    backlog_done: input.varint_size(),
+  }
+
+  for _ in 0..input.varint_size() { found.blocks.push(read_block(edit input)) }
+  if not input.is_at_end() { fail Malformed {} }
+  found
+}
+
+fn put_block(edit out: List<u8>, block: Block) {
+  for key in [block.first, block.last] {
+    out.put_le64(key.author)
+    leb128.put(edit out, u64(key.number))
+  }
+
+  leb128.put(edit out, u64(block.size))
+  leb128.put(edit out, u64(block.chain.pages.size))
+  for page in block.chain.pages { leb128.put(edit out, u64(page)) }
+  out.put_le64(block.chain.checksum)
+}
+
+fn read_block(edit input: cursor.Cursor) -> Block {
+  first = read_key(edit input)
+  last = read_key(edit input)
+  size = input.varint_size()
+  var pages = List<Size>()
+  for _ in 0..input.varint_size() { pages.push(input.varint_size()) }
+  Block { first, last, size, chain: Chain { pages, checksum: input.le64() } }
+}
+
+fn read_key(edit input: cursor.Cursor) -> Key {
+  Key { author: input.le64(), number: Number.of(input.varint()) else fail Malformed {} }
+}
