@@ -8,6 +8,8 @@
 pub module
 
 import ./disk { Disk, DiskError }
+import ./handover
+import ./message
 import ./ranges { Number }
 import ./storage/backlog { Backlog }
 import ./storage/catalog
@@ -18,7 +20,9 @@ import ./storage/runs { Runs }
 import ./summary { Summary }
 
 pub type Key = records.Key
+pub type Handover = handover.Handover
 pub type FileError = pager.FileError
+pub type Malformed = records.Malformed
 
 pub data Entry { author: u64, number: Number, body: List<u8> }
 
@@ -123,6 +127,52 @@ pub fn Store.history(edit self, author: u64, from: Number = 1, limit: Size? = no
   tips
 }
 
+// Returns the summary as a message for a neighbor.
+pub fn Store.advertisement(self) -> List<u8> {
+  var out = message.start(:advertisement)
+  @summary.encode(edit out)
+  message.seal(out)
+}
+
+// Chooses what to send to the neighbor whose advertisement this is.
+pub fn Store.plan_handover(self, advertisement: [u8]) -> Handover fails Malformed {
+  handover.plan(@summary, message.read_advertisement(advertisement))
+}
+
+// Returns the next message of a handover that this store planned, or none if all has been sent. It
+// exceeds max_bytes only if it holds a single number whose entries don't fit. A failure leaves the
+// handover where it was.
+pub fn Store.next_parcel(edit self, edit plan: Handover, max_bytes: Size = 32_768) -> List<u8>?
+    fails DiskError | FileError {
+  var out = message.start(:parcel), position = plan.position, previous: Key? = none
+  while plan.key_at(position) is some((key, after)) {
+    size_before = out.size
+    for body in @versions(key) {
+      records.put(edit out, Record { key, body }, previous)
+      previous = key
+    }
+
+    if position != plan.position and out.size + message.checksum_size > max_bytes {
+      out.truncate(size_before)
+      break
+    }
+
+    position = after
+  }
+
+  if position == plan.position { return none }
+  plan.position = position
+  message.seal(out)
+}
+
+// Adds the entries in a neighbor's parcel, as one batch. Parcels may come in any order, or twice.
+pub fn Store.receive(edit self, parcel: [u8]) -> ignorable Receipt
+    fails Malformed | DiskError | FileError {
+  bytes = message.payload(parcel, :parcel)
+  @add_records(records.decode(bytes)
+    .map(slot => Record { key: slot.key, body: bytes[slot.start..slot.end] }))
+}
+
 // Does one durable step of regrouping, and returns whether there's more to do. Adding entries does
 // as many steps as it needs, so this is only for getting ahead, as when the phone is charging.
 pub fn Store.regroup(edit self) -> Bool fails DiskError | FileError {
@@ -200,12 +250,13 @@ fn Store.append(edit self, fresh: [Record]) {
 
 // Returns the sorted bodies of the entries under a number that's held.
 fn Store.versions(edit self, key: Key) -> List<List<u8>> {
+  // Unless the number is forked, the first version found is the only one.
   is_forked = @summary.of(key.author).forked.has(key.number)
   var bodies = List<List<u8>>()
   @journal.find(key, edit bodies)
   if is_forked or bodies.is_empty() { @backlog.find(key, edit bodies) }
   if is_forked or bodies.is_empty() { @runs.find(edit @pager, key, edit bodies) }
-  if bodies.is_empty() { panic("the summary has a number that isn't stored") }
+  if bodies.is_empty() { panic("asked for a number that this store doesn't hold") }
   bodies.sort()
   bodies
 }

@@ -29,20 +29,25 @@ Malformed is Shown {
 pub fn encode(records: [Record], edit out: List<u8>) {
   var previous: Key? = none
   for record in records {
-    step = step_between(previous, record.key)
-    leb128.put(edit out, step)
-    if step == 0 {
-      out.put_le64(record.key.author)
-      leb128.put(edit out, u64(record.key.number))
-    }
-
-    leb128.put(edit out, u64(record.body.size))
-    out.extend(record.body)
+    put(edit out, record, previous)
     previous = record.key
   }
 }
 
-// Returns how many bytes encode writes for a record that follows the given key.
+// Encodes one record, which follows the given key.
+pub fn put(edit out: List<u8>, record: Record, previous: Key?) {
+  step = step_between(previous, record.key)
+  leb128.put(edit out, step)
+  if step == 0 {
+    out.put_le64(record.key.author)
+    leb128.put(edit out, u64(record.key.number))
+  }
+
+  leb128.put(edit out, u64(record.body.size))
+  out.extend(record.body)
+}
+
+// Returns how many bytes put would write.
 pub fn encoded_size(record: Record, previous: Key?) -> Int {
   step = step_between(previous, record.key)
   key_size = if step == 0 { 9 + varint_size(u64(record.key.number)) } else { varint_size(step) }

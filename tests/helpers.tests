@@ -22,6 +22,21 @@ pub fn after_power_cut(phone: Phone, seed: Int = 0) -> Phone {
   Store.open(disk, journal_pages)
 }
 
+// Returns the parcels that one phone would send another.
+pub fn parcels(edit sender: Phone, receiver: Phone, max_bytes: Size = 4000) -> List<List<u8>> {
+  var plan = sender.plan_handover(receiver.advertisement()), all = List<List<u8>>()
+  while sender.next_parcel(edit plan, max_bytes) is some(parcel) { all.push(parcel) }
+  all
+}
+
+// Returns how many entries were sent, whether or not they were new.
+pub fn hand_over(edit sender: Phone, edit receiver: Phone) -> Int {
+  parcels(edit sender, receiver).sum(parcel => {
+    receipt = receiver.receive(parcel)
+    receipt.added + receipt.repeated
+  })
+}
+
 // Shows a history as in "1:a 2:b|c".
 pub fn shown(tips: [Tip]) -> Text {
   lines = tips.map(tip => match tip.content {
