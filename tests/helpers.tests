@@ -99,7 +99,8 @@ pub fn entries_of(samples: [Sample]) -> List<Entry> {
   })
 }
 
-// Whether a phone that was given only Samples shows and advertises just what the model has.
+// Whether a phone that was given only Samples shows, advertises and can produce just what the model
+// has.
 pub fn agrees(edit phone: Phone, model: Model) -> Bool {
   for author in u64(0)..author_count {
     if phone.history(author) != model.history(author) { return false }
@@ -111,5 +112,9 @@ pub fn agrees(edit phone: Phone, model: Model) -> Bool {
     }
   }
 
-  true
+  // A history hides what's beyond a gap, so see what the phone would give a neighbor who has
+  // nothing.
+  var neighbor = new_phone()
+  hand_over(edit phone, edit neighbor) == model.entries.size
+    and neighbor.add(model.entries).added == 0
 }
