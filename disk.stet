@@ -29,9 +29,11 @@ pub trait Disk: Owned {
 
   // The page is below page_count().
   read(edit self, page: Size, edit into: [u8]) fails DiskError
+    require into.size == page_size
 
   // A write past the end makes the file longer.
   write(edit self, page: Size, contents: [u8]) fails DiskError
+    require contents.size == page_size
 
   sync(edit self) fails DiskError
 }
@@ -93,7 +95,6 @@ pub SimulatedDisk is Disk {
   }
 
   fn write(edit self, page: Size, contents: [u8]) {
-    if contents.size != page_size { panic("wrote something other than a whole page") }
     @use_battery()
     if @max_pages is some(limit) and page >= limit { fail :full }
     @page_writes += 1

@@ -193,8 +193,7 @@ fn Store.is_regrouping_due(self) -> Bool {
 fn Store.regroup_step(edit self) {
   @pager.begin()
   if @backlog.is_finished() {
-    @backlog = Backlog.of(@journal.chain, @journal.bytes)
-    @journal = Journal.new()
+    @backlog = replace(edit @journal, Journal.new()).into_backlog()
   }
 
   budget = step_pages_per_catalog_page * (@catalog_pages.size + 1)

@@ -1,6 +1,7 @@
 // The entries that arrived most recently, in the order that they were appended to the file. They're
 // also kept in memory, so finding one reads no page.
 
+import ./backlog { Backlog }
 import ./pager { Chain, FileError }
 import ./records { Key, Slot }
 
@@ -28,6 +29,8 @@ pub fn Journal.extend(edit self, more: Chain, bytes: [u8]) -> ignorable List<Slo
   @chain.checksum = more.checksum
   slots
 }
+
+pub fn Journal.into_backlog(take self) -> Backlog { Backlog.of(take @chain, take @bytes) }
 
 // Adds the body of each entry that has this key.
 pub fn Journal.find(self, key: Key, edit bodies: List<List<u8>>) {
