@@ -12,18 +12,40 @@ pub type Number = Int where it >= 1
 // The numbers from first to last, including both.
 pub data Span { first: Number, last: Number } where first <= last
 
-// The spans are in order, and at least one number is missing between any two of them.
 pub type Ranges { pub readonly spans: List<Span> = [] }
+  claim are_apart(@spans)
 
-pub fn Ranges.new() -> Ranges { Ranges {} }
+// The spans are in order, and at least one number is missing between any two of them.
+spec fn are_apart(spans: [Span]) -> Bool {
+  every i in 0..spans.size {
+    every j in 0..i { spans[j].last + 1 < spans[i].first }
+  }
+}
+
+pub spec fn covers(spans: [Span], number: Int) -> Bool {
+  any span in spans { span.first <= number <= span.last }
+}
+
+pub fn Ranges.new() -> Ranges {
+  claim result.spans.is_empty()
+
+  Ranges {}
+}
 
 pub fn Ranges.has(self, number: Int) -> Bool {
+  claim result == covers(@spans, number)
+
   at = @spans.partition_point(span => span.last < number)
   at < @spans.size and @spans[at].first <= number
 }
 
 // Returns false if the number was already in the set.
 pub fn Ranges.add(edit self, number: Number) -> ignorable Bool {
+  claim result == not covers(old @spans, number)
+  claim every other: Int {
+    covers(@spans, other) == (other == number or covers(old @spans, other))
+  }
+
   at = @spans.partition_point(span => span.last < number)
   if at < @spans.size and @spans[at].first <= number { return false }
 
@@ -45,25 +67,50 @@ pub fn Ranges.add(edit self, number: Number) -> ignorable Bool {
 
 // Returns the last number before the first gap, or 0 if number 1 is missing.
 pub fn Ranges.unbroken_through(self) -> Int {
+  claim result >= 0 and not covers(@spans, result + 1)
+  claim every number in 1..=result { covers(@spans, number) }
+
   if @spans.first() is some(span) and span.first == 1 { span.last } else { 0 }
 }
 
 // Returns the highest number, or 0 if the set is empty.
 pub fn Ranges.highest(self) -> Int {
+  claim if @spans.is_empty() { result == 0 } else { covers(@spans, result) }
+  claim every span in @spans { span.last <= result }
+
   if @spans.last() is some(span) { span.last } else { 0 }
 }
 
 // Returns the numbers that are missing below the highest one.
 pub fn Ranges.gaps(self) -> Ranges {
+  claim every number: Int {
+    covers(result.spans, number) == (1 <= number < @highest() and not covers(@spans, number))
+  }
+
   top = @spans.last() else return Ranges {}
   Ranges { spans: [Span { first: 1, last: top.last }] }.without(self)
 }
 
 // Returns the numbers that are in this set and not in the other, in one pass over both.
 pub fn Ranges.without(self, other: Ranges) -> Ranges {
+  claim every number: Int {
+    covers(result.spans, number) == (covers(@spans, number) and not covers(other.spans, number))
+  }
+
   var kept = List<Span>(), mine = 0, theirs = 0
   var done = 0  // Every number up to this one has been kept or dropped.
   while mine < @spans.size {
+    invariant 0 <= mine <= @spans.size and 0 <= theirs <= other.spans.size and done >= 0
+    invariant every i in 0..mine { @spans[i].last <= done }
+    invariant every i in 0..theirs { other.spans[i].last <= done }
+    invariant are_apart(kept)
+    invariant every each in kept { each.last <= done }
+    invariant every each in kept { each.last < done or not covers(@spans, done + 1) }
+    invariant every number: Int {
+      covers(kept, number)
+        == (number <= done and covers(@spans, number) and not covers(other.spans, number))
+    }
+
     span = @spans[mine]
     if span.last <= done {
       mine += 1
@@ -91,7 +138,9 @@ pub fn Ranges.without(self, other: Ranges) -> Ranges {
 internal fn Ranges.encode(self, edit out: List<u8>) {
   leb128.put(edit out, u64(@spans.size))
   var previous = -1
-  for span in @spans {
+  for at, span in @spans {
+    invariant previous == if at == 0 { -1 } else { @spans[at - 1].last }
+
     leb128.put(edit out, u64(span.first - 2 - previous))
     leb128.put(edit out, u64(span.last - span.first))
     previous = span.last
@@ -101,6 +150,8 @@ internal fn Ranges.encode(self, edit out: List<u8>) {
 internal fn Ranges.decode(edit input: cursor.Cursor) -> Ranges fails Malformed | cursor.Error {
   var spans = List<Span>(), previous = -1
   for _ in 0..input.varint_size() {
+    invariant previous >= -1 and are_apart(spans) and every span in spans { span.last <= previous }
+
     first = Number.of(i128(previous) + 2 + i128(input.varint())) else fail Malformed {}
     last = Number.of(i128(first) + i128(input.varint())) else fail Malformed {}
     spans.push(Span { first, last })
