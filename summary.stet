@@ -5,7 +5,7 @@ pub module
 import cursor
 import leb128
 import xxh { xxh64 }
-import ./ranges { Ranges }
+import ./ranges { Ranges, covers }
 import ./storage/records { Malformed, Record }
 
 // What a phone has of one author's log.
@@ -29,13 +29,34 @@ pub Summary is Equal
 internal fn Summary.new() -> Summary { Summary {} }
 
 // Returns the authors that have at least one entry, in increasing order.
-pub fn Summary.authors(self) -> List<u64> { @holdings.keys().sorted() }
+pub fn Summary.authors(self) -> List<u64> {
+  claim every author: u64 { result.has(author) or @of(author).held.spans.is_empty() }
+
+  @holdings.keys().sorted()
+}
 
 pub fn Summary.of(self, author: u64) -> read Holding { @holdings.get(author) else nothing }
+
+pub spec fn Summary.holds(self, author: u64, number: Int) -> Bool {
+  covers(@of(author).held.spans, number)
+}
+
+pub spec fn Summary.flags(self, author: u64, number: Int) -> Bool {
+  covers(@of(author).forked.spans, number)
+}
 
 // Counts an entry that differs from every one counted so far. So if its number is already held, the
 // number has forked.
 internal fn Summary.count(edit self, record: Record) {
+  claim every author: u64 {
+    every number: Int {
+      is_this = author == record.key.author and number == record.key.number
+      was_held = (old self).holds(author, number)
+      @holds(author, number) == (was_held or is_this)
+        and @flags(author, number) == ((old self).flags(author, number) or (is_this and was_held))
+    }
+  }
+
   edit holding = @holdings.get_or_insert(record.key.author, Holding {})
   if not holding.held.add(record.key.number) { holding.forked.add(record.key.number) }
   holding.digest +%= xxh64(record.body, u64(record.key.number))

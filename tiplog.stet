@@ -105,6 +105,8 @@ pub fn Store.close(take self) -> D { take @pager.disk }
 // Saves a batch of entries, in any order. Once this returns they're durable, and in the summary. If
 // it fails, they aren't in the summary, and after a reopening either all are held or none is added.
 pub fn Store.add(edit self, entries: [Entry]) -> ignorable Receipt fails DiskError | FileError {
+  claim if fails { identical(@summary, old @summary) }
+
   @add_records(entries.map(entry => Record {
     key: Key { author: entry.author, number: entry.number },
     body: entry.body,
@@ -115,6 +117,20 @@ pub fn Store.add(edit self, entries: [Entry]) -> ignorable Receipt fails DiskErr
 // or after `limit` of them.
 pub fn Store.history(edit self, author: u64, from: Number = 1, limit: Size? = none) -> List<Tip>
     fails DiskError | FileError {
+  // It never skips a number or goes past a gap, and stops early only at the limit.
+  claim if succeeds {
+    every at, tip in result { tip.number == from + at }
+  }
+
+  claim if succeeds and not result.is_empty() {
+    every number in 1..from + result.size { @summary.holds(author, number) }
+  }
+
+  claim if succeeds and limit is some(most) { result.size <= most }
+  claim if succeeds and limit != result.size {
+    any number in 1..=from + result.size { not @summary.holds(author, number) }
+  }
+
   available = max(0, @summary.of(author).held.unbroken_through() - from + 1)
   var tips = List<Tip>()
   for offset in 0..min(available, limit else available) {
@@ -168,6 +184,8 @@ pub fn Store.next_parcel(edit self, edit plan: Handover, max_bytes: Size = 32_76
 // Adds the entries in a neighbor's parcel, as one batch. Parcels may come in any order, or twice.
 pub fn Store.receive(edit self, parcel: [u8]) -> ignorable Receipt
     fails Malformed | DiskError | FileError {
+  claim if fails { identical(@summary, old @summary) }
+
   bytes = message.payload(parcel, :parcel)
   @add_records(records.decode(bytes)
     .map(slot => Record { key: slot.key, body: bytes[slot.start..slot.end] }))
