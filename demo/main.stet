@@ -23,9 +23,10 @@ fn hand_over(edit sender: Phone, edit receiver: Phone) {
   while sender.next_parcel(edit plan, max_bytes: 100) is some(parcel) { receiver.receive(parcel) }
 }
 
-// One swap moves every missing number. Forks may take two more.
+// One swap moves every missing number. Forks may take two more, and a swap with nothing to move
+// costs only the advertisements.
 fn meet(edit one: Phone, edit other: Phone) {
-  while one.summary != other.summary {
+  for _ in 0..3 {
     hand_over(edit one, edit other)
     hand_over(edit other, edit one)
   }

@@ -83,6 +83,8 @@ fn Runs.streak_from(self, pending: Sorted, first_record: Size, edit bytes_left: 
   var end_block = first_block, end_record = first_record, previous: Key? = none
   while end_record < pending.slots.size {
     record = pending.record(end_record)
+
+    // Stopping among a number's versions would have the next step rewrite the same block.
     if record.key != previous and bytes_left <= 0 { break }
 
     if end_block < @blocks.size and (previous is none or record.key > @blocks[end_block - 1].last) {
