@@ -12,3 +12,14 @@
 4. Two different tips with the same author and number are both kept and flagged. The same tip twice is just one tip.
 5. A neighbor gets every tip that I have and they lack. If we're cut off, they keep what arrived, and the next handover sends only the rest.
 6. Reading an author's tips takes few page reads, however scattered their arrival was.
+
+## Other rules
+- A fork that neither phone knows of shows only as a difference in an author's digest, once both hold the same numbers. That author's whole log is then sent, after everything else. This is the one exception to sending only the rest: if it's cut short, it starts over.
+- Forks need handovers in both directions, and up to three of each.
+- Digests and checksums catch accidents. They don't stop someone who sets out to hide a fork.
+- A batch whose `add` or `receive` failed may still turn up, whole, when the store is reopened.
+- After a failed write, including on a full disk, the store can be read but refuses changes until it's reopened.
+- Regrouping writes new pages before it frees old ones, so it needs spare room, and an add can fail with `full` for that reason. The file never shrinks, and entries are never deleted.
+- A worn page isn't repaired. Whatever needs it fails with `damaged`: opening, a history, a parcel, or an add that has to regroup it.
+- A file of at most two pages that isn't a store counts as blank, and is overwritten. A longer one is refused.
+- Only one store may be open on a file at a time.
