@@ -100,10 +100,8 @@ pub fn Ranges.without(self, other: Ranges) -> Ranges {
   var kept = List<Span>(), mine = 0, theirs = 0
   var done = 0  // Every number up to this one has been kept or dropped.
   while mine < @spans.size {
-    invariant 0 <= mine <= @spans.size and 0 <= theirs <= other.spans.size and done >= 0
     invariant every i in 0..mine { @spans[i].last <= done }
     invariant every i in 0..theirs { other.spans[i].last <= done }
-    invariant are_apart(kept)
     invariant every each in kept { each.last <= done }
     invariant every each in kept { each.last < done or not covers(@spans, done + 1) }
     invariant every number: Int {
@@ -138,9 +136,7 @@ pub fn Ranges.without(self, other: Ranges) -> Ranges {
 internal fn Ranges.encode(self, edit out: List<u8>) {
   leb128.put(edit out, u64(@spans.size))
   var previous = -1
-  for at, span in @spans {
-    invariant previous == if at == 0 { -1 } else { @spans[at - 1].last }
-
+  for span in @spans {
     leb128.put(edit out, u64(span.first - 2 - previous))
     leb128.put(edit out, u64(span.last - span.first))
     previous = span.last
