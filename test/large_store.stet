@@ -3,7 +3,7 @@
 
 import random
 import tiplog { Entry, Key, Store }
-import ../disk { SimulatedDisk, page_size }
+import ../disk { DiskError, SimulatedDisk, page_size }
 
 type Phone = Store<SimulatedDisk>
 
@@ -33,7 +33,7 @@ fn scattered_phone() -> Phone {
   for chunk in keys.chunks(100) {
     batch = chunk.map(key => Entry { author: key.author, number: key.number, body: body_of(key) })
     loop {
-      _ = phone.add(batch) catch :no_power {
+      _ = phone.add(batch) catch DiskError.no_power {
         phone = recharged(phone, rng.below(1 << 30))
         phone.disk().drain_battery_after(rng.below(5000))
         continue
