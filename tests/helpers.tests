@@ -2,7 +2,7 @@
 
 import tiplog { Entry, Store, Tip }
 import ../disk { SimulatedDisk }
-import ../ranges { Number }
+import ../ranges { Number, Ranges }
 
 pub type Phone = Store<SimulatedDisk>
 
@@ -60,6 +60,11 @@ pub fn Model.bodies(self, author: u64, number: Int) -> List<List<u8>> {
     .sorted()
 }
 
+fn Model.numbers(self, author: u64, min_versions: Size) -> List<Int> {
+  all = @entries.filter(each => each.author == author).map(each => Int(each.number))
+  Set.of(all).keys().filter(number => all.count(each => each == number) >= min_versions).sorted()
+}
+
 pub fn Model.history(self, author: u64) -> List<Tip> {
   var tips = List<Tip>()
   loop {
@@ -99,17 +104,15 @@ pub fn entries_of(samples: [Sample]) -> List<Entry> {
   })
 }
 
-// Whether a phone that was given only Samples shows, advertises and can produce just what the model
-// has.
+// Whether a phone shows, advertises and can produce just what the model has.
 pub fn agrees(edit phone: Phone, model: Model) -> Bool {
-  for author in u64(0)..author_count {
+  authors = Set.of(model.entries.map(each => each.author)).keys().sorted()
+  if phone.summary.authors() != authors { return false }
+  for author in authors {
     if phone.history(author) != model.history(author) { return false }
     holding = phone.summary.of(author)
-    for number in 0..=number_count + 1 {
-      count = model.bodies(author, number).size
-      if holding.held.has(number) != (count > 0) { return false }
-      if holding.forked.has(number) != (count > 1) { return false }
-    }
+    if numbers_in(holding.held) != model.numbers(author, min_versions: 1) { return false }
+    if numbers_in(holding.forked) != model.numbers(author, min_versions: 2) { return false }
   }
 
   // A history hides what's beyond a gap, so see what the phone would give a neighbor who has
@@ -117,4 +120,8 @@ pub fn agrees(edit phone: Phone, model: Model) -> Bool {
   var neighbor = new_phone()
   hand_over(edit phone, edit neighbor) == model.entries.size
     and neighbor.add(model.entries).added == 0
+}
+
+fn numbers_in(ranges: Ranges) -> List<Int> {
+  ranges.spans.flat_map(span => List.filled_by(span.last - span.first + 1, i => span.first + i))
 }

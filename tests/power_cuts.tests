@@ -4,7 +4,7 @@ import ./helpers {
   Model, Phone, Sample, after_power_cut, agrees, entries_of, entry, hand_over, new_phone, parcels,
 }
 
-// Every author and number that `agrees` looks at, out of order, and then again with some other
+// Every author and number that a Sample can have, out of order, and then again with some other
 // bodies, which makes forks.
 fn market_day() -> List<List<Entry>> {
   samples = List.filled_by(36, i => Sample {

@@ -1,0 +1,29 @@
+import ./records { Record }
+
+test "a catalog reads back" (
+  keys: List<Key>,
+  journal_size: Size,
+  chain: Chain,
+  done: Size,
+  blocks: List<Block>,
+) {
+  var holdings = Summary.new()
+  for key in keys { holdings.count(Record { key, body: "" }) }
+
+  expect decode(encode(holdings, journal_size, Backlog { chain, done }, blocks)) == Catalog {
+    summary: holdings,
+    journal_bytes_counted: journal_size,
+    backlog_link: Link { ..chain.link(), checksum: chain.checksum },
+    backlog_done: done,
+    blocks,
+  }
+}
+
+test "a catalog that's cut short or too long is refused" {
+  key = Key { author: u64.max_value(), number: Int.max_value() }
+  block = Block { first: key, last: key, size: 5000, chain: Chain { pages: [4, 300], checksum: 9 } }
+  bytes = encode(Summary.new(), 0, Backlog {}, [block])
+  expect decode(bytes).blocks == [block]
+  for size in 1..bytes.size { expect decode(bytes[..size]) fails cursor.Error { .. } }
+  expect decode(concat([bytes, [0]])) fails Malformed {}
+}
