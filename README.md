@@ -39,7 +39,7 @@ fn main() {
 | `regroup()` | Does a step of regrouping early, and says whether there's more. It's optional, since adding keeps pace. |
 | `disk()`, `close()` | Lend the disk, or give it back. |
 
-An author is a u64, numbers start at 1, and a body is any bytes of any length. `SimulatedDisk` counts page reads, and can run out of battery or space and tear its unsynced pages. To use other storage, implement the four members of the `Disk` trait in disk.stet.
+An author is a u64, numbers start at 1, and a body is any bytes of any length. `SimulatedDisk` counts page reads, and can run out of battery or space, tear its unsynced pages, and fail once with `io_error`. To use other storage, implement the four members of the `Disk` trait in disk.stet.
 
 ## How it works
 A batch is appended to a journal, which is also kept in memory. A full journal is merged, a step at a time, into pages that are sorted by author and number. Each step saves a catalog of those pages and of the ranges held. Pages in use are never overwritten, and a change takes effect when a new root page is synced. The top of storage/pager.stet describes the file.

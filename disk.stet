@@ -23,7 +23,8 @@ DiskError is Shown {
 //
 // A read sees every earlier write, and a sync that succeeds makes every earlier write durable. A
 // power cut may do anything to a page that has been written since the last such sync, but has to
-// leave the other pages alone.
+// leave the other pages alone. A call that fails may have done part of its work, so it may have
+// changed the page that it was writing, or the buffer that it was reading into.
 pub trait Disk: Owned {
   page_count(self) -> Size
 
@@ -38,11 +39,21 @@ pub trait Disk: Owned {
   sync(edit self) fails DiskError
 }
 
+// How much of its work an operation does before it reports an io_error.
+pub table Progress | bytes: Size {
+  nothing          | 0
+  half             | page_size / 2
+  everything       | page_size
+}
+
+data Glitch { operations_before: Size, progress: Progress }
+
 pub type SimulatedDisk {
   saved: List<List<u8>> = [],
   unsynced: Map<Int, List<u8>> = Map(),
   length: Size = 0,       // in pages, including those that aren't synced
   battery: Size? = none,  // how many more operations will work, if it's running out
+  glitch: Glitch? = none,
   pub max_pages: Size? = none,
   pub readonly page_reads: Int = 0,
   pub readonly page_writes: Int = 0,
@@ -53,6 +64,12 @@ pub fn SimulatedDisk.new() -> SimulatedDisk { SimulatedDisk {} }
 
 // Lets this many more reads, writes and syncs work. The rest fail, until the next restart.
 pub fn SimulatedDisk.drain_battery_after(edit self, operations: Size) { @battery = operations }
+
+// Lets this many more reads, writes and syncs work. The next one fails with io_error, and the rest
+// work again.
+pub fn SimulatedDisk.glitch_after(edit self, operations: Size, progress: Progress = :nothing) {
+  @glitch = Glitch { operations_before: operations, progress }
+}
 
 // Cuts the power and restores it. The seed decides whether each unsynced page is saved, lost, torn
 // between its old and new sectors, or garbled.
@@ -69,6 +86,7 @@ pub fn SimulatedDisk.restart(edit self, seed: Int) {
 
   @length = @saved.size
   @battery = none
+  @glitch = none
 }
 
 // Flips one bit of a saved page, as worn flash might.
@@ -84,30 +102,72 @@ pub SimulatedDisk is Disk {
   fn read(edit self, page: Size, edit into: [u8]) {
     if page >= @length { panic("read past the end of the file") }
     @use_battery()
-    @page_reads += 1
-    if @unsynced.get(page) is some(contents) {
-      into.copy_from(contents)
-    } else if @saved.get(page) is some(contents) {
-      into.copy_from(contents)
-    } else {
-      into.fill(0)
+    if @due_glitch() is some(progress) {
+      @load(page, edit into[..progress.bytes])
+      fail :io_error
     }
+
+    @page_reads += 1
+    @load(page, edit into)
   }
 
   fn write(edit self, page: Size, contents: [u8]) {
     @use_battery()
     if @max_pages is some(limit) and page >= limit { fail :full }
+    if @due_glitch() is some(progress) {
+      var torn = List.filled(page_size, u8(0))
+      @load(page, edit torn)
+      torn[..progress.bytes].copy_from(contents[..progress.bytes])
+      if progress != :nothing { @store(page, torn) }
+      fail :io_error
+    }
+
     @page_writes += 1
-    @unsynced[page] = copy contents
-    @length = max(@length, page + 1)
+    @store(page, copy contents)
   }
 
   fn sync(edit self) {
     @use_battery()
+    if @due_glitch() is some(progress) {
+      @save_unsynced(progress)
+      fail :io_error
+    }
+
     @syncs += 1
-    for page, contents in @unsynced { saved_page(edit @saved, page).copy_from(contents) }
+    @save_unsynced(:everything)
     @unsynced.clear()
   }
+}
+
+// Copies as much of a page as fits.
+fn SimulatedDisk.load(self, page: Size, edit into: [u8]) {
+  if @unsynced.get(page) is some(contents) {
+    into.copy_from(contents[..into.size])
+  } else if @saved.get(page) is some(contents) {
+    into.copy_from(contents[..into.size])
+  } else {
+    into.fill(0)
+  }
+}
+
+fn SimulatedDisk.store(edit self, page: Size, take contents: List<u8>) {
+  @unsynced[page] = contents
+  @length = max(@length, page + 1)
+}
+
+fn SimulatedDisk.save_unsynced(edit self, progress: Progress) {
+  if progress == :nothing { return }
+  for page, contents in @unsynced {
+    saved_page(edit @saved, page)[..progress.bytes].copy_from(contents[..progress.bytes])
+  }
+}
+
+// Counts an operation, and if it's the one that has to fail, returns how far it gets.
+fn SimulatedDisk.due_glitch(edit self) -> Progress? {
+  Glitch { operations_before, progress } = try @glitch.take()
+  if operations_before == 0 { return progress }
+  @glitch_after(operations_before - 1, progress)
+  none
 }
 
 fn SimulatedDisk.use_battery(edit self) {

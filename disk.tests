@@ -48,3 +48,26 @@ test "a file grows with zeros, until the disk is full" {
   expect disk.page_count() == 3 and disk.contents(1) == page_of(0)
   expect disk.write(3, page_of(7)) fails :full
 }
+
+test "a glitch fails one operation, which may have done some of its work" {
+  progress = each(Progress.all)
+  mixed = page_of(2)[..progress.bytes].list() + page_of(1)[progress.bytes..].list()
+  var disk = SimulatedDisk.new()
+  disk.glitch_after(2, progress)
+  disk.write(0, page_of(1))
+  disk.sync()
+  expect disk.write(0, page_of(2)) fails :io_error
+  expect disk.contents(0) == mixed
+
+  var into = page_of(1)
+  disk.write(0, page_of(2))
+  disk.glitch_after(0, progress)
+  expect disk.read(0, edit into) fails :io_error
+  expect into == mixed
+
+  disk.glitch_after(0, progress)
+  expect disk.sync() fails :io_error
+  expect disk.saved[0] == mixed and disk.contents(0) == page_of(2)
+  disk.sync()
+  expect disk.saved[0] == page_of(2)
+}
