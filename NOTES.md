@@ -18,7 +18,7 @@
 - Forks need handovers in both directions, and up to three of each.
 - Digests and checksums catch accidents. They don't stop someone who sets out to hide a fork.
 - A batch whose `add` or `receive` failed may still turn up, whole, when the store is reopened.
-- After a failed write, including on a full disk, the store can be read but refuses changes until it's reopened.
+- After a failed write or sync, including on a full disk, or any failure in regrouping, the store can be read but refuses changes until it's reopened. After any other failed read, the call can just be made again.
 - Regrouping writes new pages before it frees old ones, so it needs spare room, and an add can fail with `full` for that reason. The file never shrinks, and entries are never deleted.
 - A worn page isn't repaired. Whatever needs it fails with `damaged`: opening, a history, a parcel, or an add that has to regroup it.
 - A file of at most two pages that isn't a store counts as blank, and is overwritten. A longer one is refused.

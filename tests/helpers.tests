@@ -3,6 +3,7 @@
 import tiplog { Entry, Store, Tip }
 import ../disk { SimulatedDisk }
 import ../ranges { Number, Ranges }
+import ../summary { Summary }
 
 pub type Phone = Store<SimulatedDisk>
 
@@ -21,6 +22,9 @@ pub fn after_power_cut(phone: Phone, seed: Int = 0) -> Phone {
   disk.restart(seed)
   Store.open(disk, journal_pages)
 }
+
+// Returns what the phone would be if its app restarted now, with the power still on.
+pub fn reopened(phone: Phone) -> Phone { Store.open(phone.disk(), journal_pages) }
 
 // Returns the parcels that one phone would send another.
 pub fn parcels(edit sender: Phone, receiver: Phone, max_bytes: Size = 4000) -> List<List<u8>> {
@@ -102,6 +106,24 @@ pub fn entries_of(samples: [Sample]) -> List<Entry> {
     number: sample.number,
     body: List.filled(sample.body.size, sample.author * 16 + u8(sample.number)),
   })
+}
+
+// Every author and number that a Sample can have, out of order, and then again with some other
+// bodies, which makes forks.
+pub fn market_day() -> List<List<Entry>> {
+  samples = List.filled_by(36, i => Sample {
+    author: u8(i % 3),
+    number: i * 5 % 8 + 1,
+    body: Body.all[i % 5],
+  })
+
+  samples.chunks(3).map(batch => entries_of(batch))
+}
+
+pub fn summary_of(model: Model) -> Summary {
+  var phone = new_phone()
+  phone.add(model.entries)
+  phone.summary
 }
 
 // Whether a phone shows, advertises and can produce just what the model has.

@@ -1,19 +1,7 @@
 import tiplog { Entry, Store }
-import ../summary { Summary }
 import ./helpers {
-  Model, Phone, Sample, after_power_cut, agrees, entries_of, entry, hand_over, new_phone, parcels,
-}
-
-// Every author and number that a Sample can have, out of order, and then again with some other
-// bodies, which makes forks.
-fn market_day() -> List<List<Entry>> {
-  samples = List.filled_by(36, i => Sample {
-    author: u8(i % 3),
-    number: i * 5 % 8 + 1,
-    body: helpers.Body.all[i % 5],
-  })
-
-  samples.chunks(3).map(batch => entries_of(batch))
+  Model, Phone, Sample, after_power_cut, agrees, entries_of, entry, hand_over, market_day,
+  new_phone, summary_of,
 }
 
 // Restarts a phone whose battery died as it added a batch, which has to be all there or all absent.
@@ -22,12 +10,6 @@ fn recover(edit phone: Phone, edit model: Model, batch: [Entry], seed: Int) {
   phone = after_power_cut(phone, seed)
   if phone.summary != summary_of(model) { model.add(batch) }
   expect agrees(edit phone, model) and phone.summary == summary_of(model)
-}
-
-fn summary_of(model: Model) -> Summary {
-  var phone = new_phone()
-  phone.add(model.entries)
-  phone.summary
 }
 
 test "the battery can die at any operation, and nothing accepted or advertised is lost" {
