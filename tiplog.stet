@@ -160,6 +160,8 @@ pub fn Store.plan_handover(self, advertisement: [u8]) -> Handover fails Malforme
 // handover where it was.
 pub fn Store.next_parcel(edit self, edit plan: Handover, max_bytes: Size = 32_768) -> List<u8>?
     fails DiskError | FileError {
+  claim if fails { identical(plan, old plan) }
+
   var out = message.start(:parcel), position = plan.position, previous: Key? = none
   while plan.key_at(position) is some((key, after)) {
     size_before = out.size

@@ -32,6 +32,9 @@ pub fn Runs.new(take blocks: List<Block> = []) -> Runs { Runs { blocks } }
 
 // Adds the body of each entry that has this key.
 pub fn Runs.find<D: Disk>(edit self, edit pages: Pager<D>, key: Key, edit bodies: List<List<u8>>) {
+  // A failed read leaves nothing behind to mislead the next lookup.
+  claim if fails { identical(self, old self) and bodies == old bodies }
+
   at = @block_with(key) else return
   if @cached_at != at {
     @cached = read_block(edit pages, @blocks[at])
@@ -42,7 +45,7 @@ pub fn Runs.find<D: Disk>(edit self, edit pages: Pager<D>, key: Key, edit bodies
 }
 
 // Merges pending records into new copies of their blocks, starting at `from`, until about `budget`
-// pages have been written. If it fails, the runs are as they were.
+// pages have been written.
 pub fn Runs.absorb<D: Disk>(
   edit self,
   edit pages: Pager<D>,
@@ -50,6 +53,8 @@ pub fn Runs.absorb<D: Disk>(
   from: Size,
   budget: Size,
 ) -> Absorbed {
+  claim if fails { identical(self, old self) }
+
   var rewritten = List<(Streak, List<Block>)>(), next = from, bytes_left = budget * payload_size
   while next < pending.slots.size and bytes_left > 0 {
     streak = @streak_from(pending, next, edit bytes_left)

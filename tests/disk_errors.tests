@@ -1,10 +1,11 @@
 // A disk that gives an io_error and then works again. Unlike a dead battery, that leaves the store
 // open, with whatever the failed call had done to its memory.
 
-import tiplog { Entry }
-import ../disk { Progress }
+import tiplog { Entry, FileError, Receipt }
+import ../disk { DiskError, Progress }
 import ./helpers {
-  Model, Phone, after_power_cut, agrees, entry, market_day, new_phone, reopened, summary_of,
+  Model, Phone, after_power_cut, agrees, entry, market_day, new_phone, parcels, reopened,
+  summary_of,
 }
 
 // Returns the phone after an add in which one operation failed, or none if the add needs no more
@@ -78,4 +79,82 @@ test "after any disk error, reopening finds all of the batch or none, and the st
   }
 
   expect turned_up > 10
+}
+
+// Every entry of a market day is in the runs, so that finding one takes a read. If is_cache_warm, a
+// block has been read already.
+fn regrouped_phone(is_cache_warm: Bool) -> (Phone, Model) {
+  var phone = new_phone(), model = Model {}
+  for batch in market_day() {
+    phone.add(batch)
+    model.add(batch)
+  }
+
+  while phone.regroup() {}
+  if is_cache_warm { _ = phone.history(2) }
+  (phone, model)
+}
+
+// Returns the phone that's left by failing each of the reads that some work makes.
+fn after_each_failed_read(
+  phone: Phone,
+  work: fn(edit Phone) fails DiskError | FileError,
+) -> List<Phone> {
+  var trial = copy phone
+  work(edit trial)
+  reads = trial.disk().page_reads - phone.disk().page_reads
+  expect reads >= 10
+
+  progress = each(Progress.all)
+  List.filled_by(reads, operations => {
+    var failed = copy phone
+    failed.disk().glitch_after(operations, progress)
+    expect work(edit failed) fails :io_error
+    failed
+  })
+}
+
+test "after a failed read, a history is right from whichever number it's tried again" {
+  (phone, model) = regrouped_phone(is_cache_warm: each(false, true))
+  expected = model.history(1)
+  for failed in after_each_failed_read(phone, (edit failing) => { _ = failing.history(1) }) {
+    for at, tip in expected {
+      var retried = copy failed
+      expect retried.history(1, from: tip.number) == expected[at..]
+    }
+  }
+}
+
+test "after a failed read, an add still tells repeats from new versions" {
+  (phone, model) = regrouped_phone(is_cache_warm: each(false, true))
+  for failed in after_each_failed_read(phone, (edit failing) => { failing.add(model.entries) }) {
+    for held in model.entries {
+      var retried = copy failed
+      expect retried.add([held, entry(9, 1, "news")]) == Receipt { added: 1, repeated: 1 }
+    }
+  }
+}
+
+test "after a failed read, a handover goes on with the same parcels" {
+  (phone, _) = regrouped_phone(is_cache_warm: each(false, true))
+  max_bytes: Size = each(0, 20_000)
+  progress = each(Progress.all)
+  var trial = copy phone
+  expected = parcels(edit trial, new_phone(), max_bytes)
+
+  for operations in 0..trial.disk().page_reads - phone.disk().page_reads {
+    var sender = copy phone, sent = List<List<u8>>(), failures = 0
+    var plan = sender.plan_handover(new_phone().advertisement())
+    sender.disk().glitch_after(operations, progress)
+    while failures <= 1 {
+      parcel = sender.next_parcel(edit plan, max_bytes) catch :io_error {
+        failures += 1
+        continue
+      }
+
+      sent.push(parcel else break)
+    }
+
+    expect failures == 1 and sent == expected
+  }
 }
