@@ -20,6 +20,7 @@
 - A batch whose `add` or `receive` failed may still turn up, whole, when the store is reopened.
 - After a failed write or sync, including on a full disk, or any failure in regrouping, the store can be read but refuses changes until it's reopened. After any other failed read, the call can just be made again.
 - Regrouping writes new pages before it frees old ones, so it needs spare room, and an add can fail with `full` for that reason. The file never shrinks, and entries are never deleted.
-- A worn page isn't repaired. Whatever needs it fails with `damaged`: opening, a history, a parcel, or an add that has to regroup it.
+- The newest root page has two copies. If a power cut or wear has left only one, opening writes the other again, so opening can fail as a write does. If both wear between two openings, that looks just like a power cut, and the last commit may be undone with no error.
+- Any other worn page isn't repaired. Whatever needs it fails with `damaged`: opening, a history, a parcel, or an add that has to regroup it.
 - A file of at most two pages that isn't a store counts as blank, and is overwritten. A longer one is refused.
 - Only one store may be open on a file at a time.

@@ -14,7 +14,7 @@ pub fn change(edit store: Store<SimulatedDisk>, entries: [Entry], parcel: [u8]) 
   }
 
   // A root is written only once every page before it has been synced.
-  claim before Pager.save_root(_, _) {
+  claim before Pager.save_root(_, _, _) {
     after SimulatedDisk.write(_, _, _) returned _ { SimulatedDisk.sync returned _ }
   }
 

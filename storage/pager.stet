@@ -4,7 +4,7 @@
 // is found from those. No page that the newest root leads to is ever overwritten. A commit syncs
 // its new pages, then writes a root, and syncs again. Even generations of the root go in pages 0
 // and 1, and odd ones in 2 and 3, so a torn root leaves the one before it. Each is written twice so
-// that one worn page can't quietly undo a commit.
+// that one worn page can't quietly undo a commit, and opening restores a copy that's missing.
 //
 //   root        "tiplog/1", generation, catalog's link, journal's link, checksum of all those
 //   other page  link to the previous page, size of the payload (2 bytes), payload, zeros
@@ -59,19 +59,26 @@ pub type Pager<D: Disk> {
 pub fn Pager.open(take disk: D) -> Pager<D> {
   end = max(disk.page_count(), root_pages)
   var pager = Pager { disk, root: Root {}, end, buffer: List.filled(page_size, u8(0)) }
+  pager.recover()
+  pager
+}
 
+fn Pager.recover(edit self) {
   // If the last run stopped with the power still on, a root can be readable and not yet durable.
-  pager.disk.sync()
-  if pager.newest_root() is some(root) {
-    pager.root = root
-  } else if pager.disk.page_count() <= 2 {
+  @disk.sync()
+  found = @read_roots()
+  if found.filter_map(root => root).max_by(root => root.generation) is some(newest) {
+    // A power cut may have saved just one copy, and its entries are about to be advertised. The
+    // good copy isn't written again, since another cut could tear it.
+    missing = pages_of(newest).filter(page => page >= found.size or found[page] != newest)
+    if not missing.is_empty() { @save_root(newest, missing) }
+    @root = newest
+  } else if @disk.page_count() <= 2 {
     // The file is blank, or its first root was torn. It's too short to have held an entry.
-    pager.save_root(Root {})
+    @save_root(@root, pages_of(@root))
   } else {
     fail FileError.unrecognized
   }
-
-  pager
 }
 
 // Lets later writes reuse every page but these.
@@ -120,7 +127,9 @@ pub fn Pager.commit(edit self, catalog: Link, journal: Link, replaced: [Size]) {
   require @is_mid_change
 
   @disk.sync()
-  @save_root(Root { generation: @root.generation + 1, catalog, journal })
+  root = Root { generation: @root.generation + 1, catalog, journal }
+  @save_root(root, pages_of(root))
+  @root = root
   @free.extend(replaced)
   @is_mid_change = false
 }
@@ -153,24 +162,26 @@ fn Pager.allocate(edit self) -> Size {
   @end - 1
 }
 
-fn Pager.newest_root(edit self) -> Root? {
-  var roots = List<Root>()
+// Returns what's in each of the root pages that the file has.
+fn Pager.read_roots(edit self) -> List<Root?> {
+  var roots = List<Root?>()
   for page in 0..min(root_pages, @disk.page_count()) {
     @disk.read(page, edit @buffer)
-    if load_root(@buffer) is some(root) { roots.push(root) }
+    roots.push(load_root(@buffer))
   }
 
-  roots.max_by(root => root.generation)
+  roots
 }
 
-fn Pager.save_root(edit self, root: Root) {
+fn Pager.save_root(edit self, root: Root, pages: [Size]) {
   @buffer.fill(0)
   store_root(edit @buffer, root)
-  first_copy = 2 * (root.generation % 2)
-  @disk.write(first_copy, @buffer)
-  @disk.write(first_copy + 1, @buffer)
+  for page in pages { @disk.write(page, @buffer) }
   @disk.sync()
-  @root = root
+}
+
+fn pages_of(root: Root) -> [Size; 2] {
+  if root.generation % 2 == 0 { [0, 1] } else { [2, 3] }
 }
 
 fn store_root(edit page: [u8], root: Root) {

@@ -67,6 +67,39 @@ test "a worn root loses nothing, and any other worn page is reported" {
   expect load(pager.disk) fails :damaged(4)
 }
 
+test "opening restores a root's missing copy, and otherwise writes nothing" {
+  var pager = pager_with("frost")
+  expect Pager.open(pager.disk).disk.page_writes == pager.disk.page_writes
+
+  (first, second) = each((2, 3), (3, 2))
+  pager.disk.flip_bit(first, 70)
+  var disk = Pager.open(pager.disk).disk
+  disk.restart(each(0..4))
+  disk.flip_bit(second, 70)
+  expect load(disk) == "frost".bytes
+}
+
+test "a power cut as a root is being restored spares its only copy" {
+  var pager = pager_with("frost")
+  pager.disk.flip_bit(each(2, 3), 70)
+
+  // Opening syncs, reads four roots, writes one and syncs again.
+  pager.disk.drain_battery_after(each(0..7))
+  expect pager.recover() fails :no_power
+  pager.disk.restart(each(0..20))
+  expect load(pager.disk) == "frost".bytes
+}
+
+test "a blank disk's first root has two copies, wherever the power failed" {
+  disk = SimulatedDisk.new()
+  var pager = Pager { disk, root: Root {}, end: root_pages, buffer: noise(page_size) }
+  pager.disk.drain_battery_after(each(0..4))
+  expect pager.recover() fails :no_power
+  pager.disk.restart(each(0..20))
+  pager = Pager.open(pager.disk)
+  expect pager.read_roots() == [Root {}, Root {}]
+}
+
 test "replaced pages are reused" {
   var pager = pager_with("first")
   for _ in 0..20 { save(edit pager, noise(100)) }

@@ -1,7 +1,9 @@
-import tiplog { Malformed, Store }
+import tiplog { Entry, Malformed, Store, Tip }
 import xxh { xxh64 }
 import ../disk { page_size }
-import ./helpers { Phone, entry, new_phone }
+import ./helpers { Phone, after_power_cut, entry, market_day, new_phone, reopened }
+
+const root_pages = 4
 
 // The file has runs, a backlog that's partly done, a journal and some free pages.
 fn busy_phone() -> Phone {
@@ -13,23 +15,101 @@ fn busy_phone() -> Phone {
   phone
 }
 
-test "a worn page is reported or does no harm, and never changes what's shown" {
-  var phone = busy_phone(), reported = 0
-  expected = [phone.history(0), phone.history(1)]
-  for page in 0..phone.disk().page_count() {
+fn histories(edit phone: Phone) -> List<List<Tip>> {
+  phone.summary.authors().map(author => phone.history(author))
+}
+
+// Wears each of a file's first pages in turn, and expects reopening to show what the phone does, or
+// to name that page. Returns how many it named.
+fn wear_each_page(phone: Phone, pages: Size) -> Size {
+  var sound = copy phone, reported = 0
+  expected = histories(edit sound)
+  for page in 0..min(pages, phone.disk().page_count()) {
     var worn = copy phone.disk()
     worn.flip_bit(page, 200)
     {
-      var reopened = Store.open(worn)
-      found = [reopened.history(0), reopened.history(1)]
-      expect found == expected and reopened.summary == phone.summary
+      var found = Store.open(worn)
+      expect found.summary == phone.summary
+      shown = histories(edit found)
+      expect shown == expected
     } catch :damaged(at) {
-      expect at == page
+      expect at == page and page >= root_pages
       reported += 1
     }
   }
 
-  expect reported >= 15
+  reported
+}
+
+test "a worn page is reported or does no harm, and never changes what's shown" {
+  phone = busy_phone()
+  expect wear_each_page(phone, phone.disk().page_count()) >= 15
+}
+
+// Returns what's left if the battery dies at each operation of an add.
+fn cut_short(phone: Phone, batch: [Entry]) -> List<Phone> {
+  var dead = List<Phone>()
+  loop {
+    var dying = copy phone
+    dying.disk().drain_battery_after(dead.size)
+    _ = dying.add(batch) catch :no_power {
+      dead.push(dying)
+      continue
+    }
+
+    return dead
+  }
+}
+
+fn dead_phones() -> List<Phone> {
+  var phone = new_phone(), dead = List<Phone>()
+  for batch in market_day() {
+    dead.append(cut_short(phone, batch))
+    phone.add(batch)
+  }
+
+  dead
+}
+
+test "a page that wears after a power cut never changes what's shown" {
+  set_time_limit(120s)
+  var reported = 0
+  for seed, dead in dead_phones() {
+    phone = after_power_cut(dead, seed)
+    reported += wear_each_page(phone, phone.disk().page_count())
+  }
+
+  expect reported > 1000
+}
+
+test "a root that wears never undoes a commit, however little of it a failure had saved" {
+  set_time_limit(120s)
+  for dead in dead_phones() {
+    var recharged = copy dead
+    recharged.disk().drain_battery_after(1000)
+    _ = wear_each_page(reopened(recharged), root_pages)
+
+    // Among these seeds, each copy of a root is at some time the only one that's saved.
+    for seed in 0..16 { _ = wear_each_page(after_power_cut(dead, seed), root_pages) }
+  }
+}
+
+test "a power cut loses nothing from a file whose root has already worn" {
+  set_time_limit(120s)
+  var phone = new_phone()
+  phone.add([entry(9, 1, "fills the second pair of roots")])
+  for batch in market_day() {
+    var worn = copy phone
+    phone.add(batch)
+    for root in 0..root_pages {
+      worn.disk().flip_bit(root, 200)
+      for seed, dead in cut_short(worn, batch) {
+        expect [worn.summary, phone.summary].has(after_power_cut(dead, seed).summary)
+      }
+
+      worn.disk().flip_bit(root, 200)
+    }
+  }
 }
 
 // Anyone can work out a checksum, so it doesn't stop a neighbor from sending nonsense.
