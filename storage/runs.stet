@@ -159,18 +159,24 @@ fn read_block<D: Disk>(edit pages: Pager<D>, block: Block) -> Sorted {
 fn write_blocks<D: Disk>(edit pages: Pager<D>, sorted: [Record]) -> List<Block> {
   var blocks = List<Block>(), bytes = List<u8>(), start = 0, size_left = size_of(sorted, none)
   while start < sorted.size {
+    // A block spells out its first key. If its share left that out, the last block would come up a
+    // few bytes short, and each repacking would split off another page for those bytes.
+    first = sorted[start]
+    size_left += records.encoded_size(first, none)
+      - records.encoded_size(first, sorted.get(start - 1)?.key)
+
     share = size_left.ceil_div(size_left.ceil_div(payload_size))
     end = start + block_length(sorted[start..], share)
     bytes.clear()
     records.encode(sorted[start..end], edit bytes)
     blocks.push(Block {
-      first: sorted[start].key,
+      first: first.key,
       last: sorted[end - 1].key,
       size: bytes.size,
       chain: pages.write(bytes),
     })
 
-    size_left -= size_of(sorted[start..end], sorted.get(start - 1)?.key)
+    size_left -= bytes.size
     start = end
   }
 
