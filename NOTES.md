@@ -11,7 +11,7 @@
 3. I see an author's tips in order, up to the first one that I lack, and none after it.
 4. Two different tips with the same author and number are both kept and flagged. The same tip twice is just one tip.
 5. A neighbor gets every tip that I have and they lack. If we're cut off, they keep what arrived, and the next handover sends only the rest.
-6. Reading an author's tips takes few page reads, however scattered their arrival was.
+6. Reading an author's tips takes few page reads, however scattered their arrival was. README.md gives the bound.
 
 ## Other rules
 - A fork that neither phone knows of shows only as a difference in an author's digest, once both hold the same numbers. That author's whole log is then sent, after everything else. This is the one exception to sending only the rest: if it's cut short, it starts over.

@@ -44,6 +44,8 @@ An author is a u64, numbers start at 1, and a body is any bytes of any length. `
 ## How it works
 A batch is appended to a journal, which is also kept in memory. A full journal is merged, a step at a time, into pages that are sorted by author and number. Each step saves a catalog of those pages and of the ranges held. Pages in use are never overwritten, and a change takes effect when a new root page is synced. The top of storage/pager.stet describes the file.
 
+Whatever order its tips arrived in, a history takes at most **2 page reads, plus 1 for each 1,000 bytes** that it returns, counting 4 more bytes for each body. That's about four times the pages that they would fill. If the store has no forks and no tip over 100 bytes, it's 1 for each 1,900 bytes. Pages are emptiest when tips come a few at a time, since a full page splits in half, or when their sizes pack badly, since a tip that fits in a page is never split between two.
+
 bench/main.stet times it. With a million 100-byte tips by 1,000 authors, arriving in random order 100 at a time:
 
 | | Time, on the simulated disk | Pages of 4 KB |

@@ -2,6 +2,11 @@
 // which each author's entries form a run. A block is one page, unless it holds a single number
 // whose entries need more. Each block's first and last keys are kept in memory, so a lookup reads
 // only the block that it needs.
+//
+// Blocks average over a quarter full, whatever order entries come in, which is what bounds a
+// history's page reads. A block that's emptier than that is only made beside a large entry: with
+// the entry before it, it fills over half a page, or with the one after it, over a whole page. It
+// then gets each new key that falls between them, so the large entry stays next to it.
 
 import ../disk { Disk }
 import ./pager { Chain, FileError, Pager, payload_size }

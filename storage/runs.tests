@@ -1,3 +1,4 @@
+import random
 import ../disk { SimulatedDisk }
 
 type SmallNumber = Int where 1 <= it <= 12
@@ -53,6 +54,34 @@ test "runs stay in order, and find all that they absorb" (batches: List<List<Sam
     runs.find(edit pages, key, edit bodies)
     expected = all.filter(sample => sample.key() == key).map(sample => sample.body.size)
     expect bodies.map(body => Size(body.size)).sorted() == expected.sorted()
+  }
+}
+
+// Whether a block is over a quarter full, or is next to one that makes up for it.
+fn Runs.is_worth_a_page(self, at: Size) -> Bool {
+  size = @blocks[at].size
+  before = @blocks.get(at - 1)?.size else 0
+  after = @blocks.get(at + 1)?.size else 0
+  4 * size > payload_size or 2 * (before + size) > payload_size or size + after > payload_size
+}
+
+// Entries of these sizes nearly fill a page, or a half or a quarter of one, or are tiny.
+const awkward_sizes: List<Size> = [0, 0, 1, 5, 20, 100, 1000, 1020, 2020, 2040, 4040, 4060, 4100]
+
+test "a nearly empty block is always next to a fuller one" (seed: u16) {
+  var pages = changing_pager(), runs = Runs.new(), rng = random.new(seed)
+  sizes = awkward_sizes[..rng.below(awkward_sizes.size) + 1]
+  for _ in 0..100 {
+    batch = List.filled_by(rng.below(6) + 1, _ => {
+      (Key { author: u64(rng.below(2)), number: rng.below(500) + 1 }, sizes[rng.below(sizes.size)])
+    })
+
+    runs.absorb_all(edit pages, sorted_of(batch), rng.below(4) + 1)
+    if runs.blocks.size == 1 { continue }
+    for at, block in runs.blocks {
+      expect runs.is_worth_a_page(at)
+      expect block.chain.pages.size == 1 or block.first == block.last
+    }
   }
 }
 

@@ -1,8 +1,7 @@
 // The bound on a history's page reads, which README.md gives, for any sizes and order of arrival.
 
 import random
-import tiplog { Entry, Store, Tip }
-import ../disk { SimulatedDisk }
+import tiplog { Entry, Tip }
 import ../ranges { Number }
 import ./helpers { Phone, after_power_cut, new_phone }
 
@@ -38,4 +37,74 @@ test "a log of tiny tips isn't scattered as the logs before it grow" {
   }
 
   expect read_history(edit phone, 3, bytes_per_read: 1900) == 600
+}
+
+table Arrival {
+  in_turn
+  newest_first
+  from_both_ends
+  odd_then_even
+  shuffled
+}
+
+const authors = 4
+
+// Returns every author's tips, whose sizes repeat the given ones, in the order that they arrive.
+fn arriving(arrival: Arrival, tips_each: Size, sizes: [Size]) -> List<Entry> {
+  var entries = List.filled_by(authors * tips_each, i => {
+    sized(i % authors, i / authors + 1, sizes[i / authors % sizes.size])
+  })
+
+  var rng = random.new(1)
+  match arrival {
+    :in_turn => {}
+    :newest_first => entries.reverse()
+    :from_both_ends => entries.sort_by(entry => min(entry.number, tips_each - entry.number))
+    :odd_then_even => entries.sort_by(entry => entry.number % 2 == 0)
+    :shuffled => rng.shuffle(edit entries)
+  }
+
+  entries
+}
+
+// Reads each history whole and from its middle, both before and after regrouping has finished.
+fn expect_few_reads(entries: [Entry], batch_size: Size, bytes_per_read: Size) {
+  var phone = new_phone()
+  for batch in entries.chunks(batch_size) { phone.add(batch) }
+
+  tips_each = entries.size / authors
+  for _ in 0..2 {
+    phone = after_power_cut(phone)
+    for author in reverse u64(0)..authors {
+      expect read_history(edit phone, author, bytes_per_read) == tips_each
+      expect read_history(edit phone, author, bytes_per_read, tips_each / 2 + 1) == tips_each / 2
+    }
+
+    while phone.regroup() {}
+  }
+}
+
+test "tips of up to 100 bytes take a read for each 1,900 bytes, in any order" {
+  set_time_limit(120s)
+  sizes = each<List<Size>>([100], [0, 100, 3, 1])
+  expect_few_reads(arriving(each(Arrival.all), 300, sizes), each(1, 37), bytes_per_read: 1900)
+}
+
+test "tips of any size take a read for each 1,000 bytes, in any order" {
+  set_time_limit(120s)
+
+  // These pack badly. They're just over a third, a half or the whole of a page, or keep tiny tips
+  // apart.
+  sizes = each<List<Size>>([1360], [2100], [4100], [4100, 0], [4060, 9, 9], [2040, 0, 1020, 9000])
+  expect_few_reads(arriving(each(Arrival.all), 60, sizes), each(1, 37), bytes_per_read: 1000)
+}
+
+test "a history reads no page twice, and none for what it leaves out" {
+  var phone = new_phone()
+  phone.add(arriving(:shuffled, 40, [3000]).filter(entry => entry.number != 31))
+  while phone.regroup() {}
+
+  before = phone.disk().page_reads
+  expect phone.history(1).size == 30 and phone.disk().page_reads == before + 30
+  expect phone.history(2, from: 11, limit: 5).size == 5 and phone.disk().page_reads == before + 35
 }
