@@ -63,7 +63,7 @@ Adding a tip also takes time in proportion to the gaps in its log. If that same 
 - Counting an entry in the summary adds just its number, and flags it exactly if the number was already held. Telling a new version from a repeat is only tested.
 - An `add` or a `receive` that fails leaves the summary as it was.
 - On the simulated disk, `add` and `receive` count an entry only after a commit has finished and every write has been synced, and a commit syncs its pages before it writes its root. That reopening then finds those entries is only tested.
-- A handover's plan has every number that we hold and the neighbor lacks, and none that we lack. Turning the plan into parcels is only tested.
+- A handover's plan has every number that we hold and the neighbor lacks, and every one that we hold and have flagged as a fork and they haven't. It has nothing else, except an author's whole log if our lists of it differ only in their digests. No number is in it twice, and each author's lowest come first. Turning the plan into parcels is only tested.
 - No bytes can make the decoding of an advertisement or a parcel panic.
 
 ## What's only tested

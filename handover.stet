@@ -26,18 +26,39 @@ pub fn plan(ours: Summary, theirs: Summary) -> Handover {
 
   claim is_held(result.stretches, ours)
 
+  // They hear of every fork that we know of and they don't.
+  claim every author: u64 {
+    every number: Int {
+      if ours.holds(author, number)
+          and ours.flags(author, number)
+          and not theirs.flags(author, number) {
+        includes(result.stretches, author, number)
+      }
+    }
+  }
+
+  // Nothing else is sent, except a whole log that differs from theirs only in its digest.
+  claim every author: u64 {
+    every number: Int {
+      includes(result.stretches, author, number) == is_owed(ours, theirs, author, number)
+    }
+  }
+
+  // No number is sent twice, and each author's lowest go first.
+  claim is_rising(result.stretches)
+
   authors = ours.authors()
   var needed = List<Stretch>(), suspect = List<Stretch>()
   for at, author in authors {
-    invariant every done in authors[..at] {
+    invariant every other: u64 {
       every number: Int {
-        if ours.holds(done, number) and not theirs.holds(done, number) {
-          includes(needed, done, number)
-        }
+        (includes(needed, other, number) or includes(suspect, other, number))
+          == (authors[..at].has(other) and is_owed(ours, theirs, other, number))
       }
     }
 
-    invariant is_held(needed, ours) and is_held(suspect, ours)
+    invariant is_rising(needed + suspect)
+    invariant every stretch in needed + suspect { authors[..at].has(stretch.author) }
 
     holding = ours.of(author)
     if hides_a_fork(holding, theirs.of(author)) {
@@ -59,7 +80,26 @@ fn add_stretches(edit stretches: List<Stretch>, author: u64, numbers: Ranges) {
     }
   }
 
+  claim stretches == old stretches + numbers.spans.map(span => Stretch { author, span })
+
   stretches.append(numbers.spans.map(span => Stretch { author, span }))
+}
+
+spec fn is_owed(ours: Summary, theirs: Summary, author: u64, number: Int) -> Bool {
+  mine = ours.of(author)
+  yours = theirs.of(author)
+  ours.holds(author, number)
+    and (not theirs.holds(author, number)
+      or (ours.flags(author, number) and not theirs.flags(author, number))
+      or (mine.held == yours.held and mine.forked == yours.forked and mine.digest != yours.digest))
+}
+
+spec fn is_rising(stretches: [Stretch]) -> Bool {
+  every i in 0..stretches.size {
+    every j in 0..i {
+      stretches[j].author != stretches[i].author or stretches[j].span.last < stretches[i].span.first
+    }
+  }
 }
 
 spec fn is_held(stretches: [Stretch], holder: Summary) -> Bool {

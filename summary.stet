@@ -31,6 +31,9 @@ internal fn Summary.new() -> Summary { Summary {} }
 // Returns the authors that have at least one entry, in increasing order.
 pub fn Summary.authors(self) -> List<u64> {
   claim every author: u64 { result.has(author) or @of(author).held.spans.is_empty() }
+  claim every i in 0..result.size {
+    every j in 0..i { result[j] < result[i] }
+  }
 
   @holdings.keys().sorted()
 }
