@@ -18,6 +18,10 @@ pub fn change(edit store: Store<SimulatedDisk>, entries: [Entry], parcel: [u8]) 
     after SimulatedDisk.write(_, _, _) returned _ { SimulatedDisk.sync returned _ }
   }
 
+  // A store that has to be reopened stays that way, and writes nothing.
+  claim if (old store).must_reopen() { store.must_reopen() }
+  claim before SimulatedDisk.write(_, _, _) { not (old store).must_reopen() }
+
   store.add(entries)
   store.receive(parcel)
   _ = store.regroup()

@@ -99,6 +99,9 @@ pub fn Store.open(take disk: D, max_journal_pages: JournalPages = 1024) -> Store
 // The disk that the store owns, so that a simulation can drain its battery or count its reads.
 pub fn Store.disk(self) -> edit D { @pager.disk }
 
+// Whether a change has failed partway, so that the store refuses any more.
+internal spec fn Store.must_reopen(self) -> Bool { @pager.is_mid_change }
+
 // Gives the disk back. There's nothing left to save.
 pub fn Store.close(take self) -> D { take @pager.disk }
 
@@ -211,6 +214,10 @@ fn Store.is_regrouping_due(self) -> Bool {
 }
 
 fn Store.regroup_step(edit self) {
+  // A step that fails may leave the runs ahead of the file, so no change can be allowed after it.
+  claim @must_reopen() == fails
+  claim if (old self).must_reopen() { fails and identical(self, old self) }
+
   @pager.begin()
   if @backlog.is_finished() {
     @backlog = replace(edit @journal, Journal.new()).into_backlog()
@@ -253,6 +260,9 @@ fn Store.add_records(edit self, take batch: List<Record>) -> Receipt {
 }
 
 fn Store.append(edit self, fresh: [Record]) {
+  claim if Pager.write failed _ or Pager.commit failed _ { @must_reopen() }
+  claim if (old self).must_reopen() { fails and identical(self, old self) }
+
   // This comes first, so that a batch isn't saved by a call that then fails in regrouping.
   while @is_regrouping_due() { @regroup_step() }
 

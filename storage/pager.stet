@@ -51,7 +51,7 @@ pub type Pager<D: Disk> {
   pub readonly root: Root,
   free: List<Size> = [],
   end: Size,  // Pages from here on have never been used.
-  is_mid_change: Bool = false,
+  pub readonly is_mid_change: Bool = false,
   buffer: List<u8>,
 }
 
@@ -98,6 +98,8 @@ pub fn Pager.free_all_except(edit self, used: [Size]) {
 // Starts a change. If the last one didn't reach the end of its commit, the disk may have either
 // root, so no page is known to be safe to write.
 pub fn Pager.begin(edit self) {
+  claim @is_mid_change and fails == old @is_mid_change
+
   if @is_mid_change { fail FileError.must_reopen }
   @is_mid_change = true
 }
@@ -125,6 +127,11 @@ pub fn Pager.write(edit self, bytes: [u8], previous: Link = Link {}) -> Chain {
 // Makes the change durable, and only then frees the pages that it has replaced.
 pub fn Pager.commit(edit self, catalog: Link, journal: Link, replaced: [Size]) {
   require @is_mid_change
+  claim @is_mid_change == fails
+  claim if fails { @root == old @root and @free == old @free }
+  claim if succeeds {
+    @root == Root { generation: old @root.generation + 1, catalog, journal }
+  }
 
   @disk.sync()
   root = Root { generation: @root.generation + 1, catalog, journal }
