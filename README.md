@@ -61,6 +61,7 @@ Adding a tip also takes time in proportion to the gaps in its log. If that same 
 - A history has consecutive numbers, never goes past a gap, and ends only at the first gap or at your limit. That the right bodies are under those numbers is only tested.
 - A set of ranges has exactly the numbers that were added to it, in the fewest ranges, and its gaps and differences are exact.
 - Counting an entry in the summary adds just its number, and flags it exactly if the number was already held. Telling a new version from a repeat is only tested.
+- After an `add` succeeds, the summary holds every number that it held before, every number in the batch, and no other.
 - An `add` or a `receive` that fails leaves the summary as it was. A `next_parcel` that fails leaves the plan as it was, and a failed read of a block leaves the cache as it was.
 - If a step of regrouping fails, or writing or committing a batch does, the store is marked as needing to be reopened. On the simulated disk, a marked store stays marked and writes nothing. That it can still be read is only tested.
 - On the simulated disk, `add` and `receive` count an entry only after a commit has finished and every write has been synced, and a commit syncs its pages before it writes its root. That reopening then finds those entries is only tested.

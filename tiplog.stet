@@ -109,6 +109,14 @@ pub fn Store.close(take self) -> D { take @pager.disk }
 // it fails, they aren't in the summary, and after a reopening either all are held or none is added.
 pub fn Store.add(edit self, entries: [Entry]) -> ignorable Receipt fails DiskError | FileError {
   claim if fails { identical(@summary, old @summary) }
+  claim if succeeds {
+    every author: u64 {
+      every number: Int {
+        is_offered = any entry in entries { entry.author == author and entry.number == number }
+        @summary.holds(author, number) == (is_offered or (old @summary).holds(author, number))
+      }
+    }
+  }
 
   @add_records(entries.map(entry => Record {
     key: Key { author: entry.author, number: entry.number },
@@ -238,16 +246,41 @@ fn Store.regroup_step(edit self) {
 }
 
 fn Store.add_records(edit self, take batch: List<Record>) -> Receipt {
+  claim if fails { identical(@summary, old @summary) }
+  claim if succeeds { has_gained(old @summary, @summary, old batch) }
+
   offered = batch.size
   batch.sort_with((a, b) => a.key < b.key or (a.key == b.key and a.body < b.body))
   batch.dedup()
 
   var fresh = List<Record>(), forked = List<Key>()
-  for rivals in batch.chunks_by(record => record.key) {
+  groups = batch.chunks_by(record => record.key)
+  prove every record in old batch { has_key(batch, record.key) }
+  prove every record in batch { has_key(old batch, record.key) }
+  prove every record in batch {
+    any group in groups { group.has(record) }
+  }
+
+  prove every group in groups {
+    every record in group { record.key == group[0].key and has_key(batch, record.key) }
+  }
+
+  for at, rivals in groups {
+    invariant identical(@summary, old @summary)
+    invariant every record in fresh { has_key(batch, record.key) }
+    invariant every group in groups[..at] {
+      @summary.holds(group[0].key.author, group[0].key.number) or has_key(fresh, group[0].key)
+    }
+
     key = rivals[0].key
     known = if @summary.of(key.author).held.has(key.number) { @versions(key) } else { [] }
     before = fresh.size
-    for record in rivals {
+    spec earlier = fresh
+    for done, record in rivals {
+      invariant fresh.size >= before and fresh[..before] == earlier
+      invariant every each in fresh[before..] { each.key == key }
+      invariant if known.is_empty() { fresh.size == before + done }
+
       if not has_sorted(known, record.body) { fresh.push(record) }
     }
 
@@ -255,11 +288,17 @@ fn Store.add_records(edit self, take batch: List<Record>) -> Receipt {
     if gained > 0 and known.size + gained > 1 { forked.push(key) }
   }
 
+  prove every record in batch {
+    @summary.holds(record.key.author, record.key.number) or has_key(fresh, record.key)
+  }
+
   if not fresh.is_empty() { @append(fresh) }
   Receipt { added: fresh.size, repeated: offered - fresh.size, forked }
 }
 
 fn Store.append(edit self, fresh: [Record]) {
+  claim if fails { identical(@summary, old @summary) }
+  claim if succeeds { has_gained(old @summary, @summary, fresh) }
   claim if Pager.write failed _ or Pager.commit failed _ { @must_reopen() }
   claim if (old self).must_reopen() { fails and identical(self, old self) }
 
@@ -274,7 +313,28 @@ fn Store.append(edit self, fresh: [Record]) {
   @pager.commit(@pager.root.catalog, pages.link(), [])
 
   @journal.extend(pages, bytes)
-  for record in fresh { @summary.count(record) }
+  for at, record in fresh {
+    invariant has_gained(old @summary, @summary, fresh[..at])
+
+    @summary.count(record)
+  }
+}
+
+spec fn has_key(batch: [Record], key: Key) -> Bool {
+  any record in batch { record.key == key }
+}
+
+// Whether the later summary holds just the earlier one's numbers and the batch's.
+spec fn has_gained(earlier: Summary, later: Summary, batch: [Record]) -> Bool {
+  every author: u64 {
+    every number: Int {
+      is_offered = any record in batch {
+        record.key.author == author and record.key.number == number
+      }
+
+      later.holds(author, number) == (is_offered or earlier.holds(author, number))
+    }
+  }
 }
 
 // Returns the sorted bodies of the entries under a number that's held.
