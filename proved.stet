@@ -6,7 +6,9 @@ import ./storage/pager { Pager }
 import ./summary { Summary }
 import ./tiplog { Entry, Store }
 
-pub fn change(edit store: Store<SimulatedDisk>, entries: [Entry], parcel: [u8]) {
+pub type Change = add(List<Entry>) | receive(List<u8>) | regroup
+
+pub fn change(edit store: Store<SimulatedDisk>, request: Change) {
   // An entry enters the summary only once a commit has finished, and every write has been synced.
   claim before Summary.count(_, _) { last Pager.commit returned _ }
   claim before Summary.count(_, _) {
@@ -18,11 +20,14 @@ pub fn change(edit store: Store<SimulatedDisk>, entries: [Entry], parcel: [u8]) 
     after SimulatedDisk.write(_, _, _) returned _ { SimulatedDisk.sync returned _ }
   }
 
-  // A store that has to be reopened stays that way, and writes nothing.
+  // Nothing is written unless Pager.begin has succeeded. It refuses a store that must be reopened,
+  // and such a store stays that way.
+  claim before SimulatedDisk.write(_, _, _) { last Pager.begin returned _ }
   claim if (old store).must_reopen() { store.must_reopen() }
-  claim before SimulatedDisk.write(_, _, _) { not (old store).must_reopen() }
 
-  store.add(entries)
-  store.receive(parcel)
-  _ = store.regroup()
+  match request {
+    :add(entries) => _ = store.add(entries)
+    :receive(parcel) => _ = store.receive(parcel)
+    :regroup => _ = store.regroup()
+  }
 }

@@ -248,15 +248,39 @@ fn Store.regroup_step(edit self) {
 fn Store.add_records(edit self, take batch: List<Record>) -> Receipt {
   claim if fails { identical(@summary, old @summary) }
   claim if succeeds { has_gained(old @summary, @summary, old batch) }
+  claim if (old self).must_reopen() { @must_reopen() }
 
   offered = batch.size
   batch.sort_with((a, b) => a.key < b.key or (a.key == b.key and a.body < b.body))
   batch.dedup()
+  prove every record in old batch { has_key(batch, record.key) }
+  prove every record in batch { has_key(old batch, record.key) }
+
+  News { fresh, forked } = @news_in(batch)
+  if not fresh.is_empty() { @append(fresh) }
+  Receipt { added: fresh.size, repeated: offered - fresh.size, forked }
+}
+
+// The records of a batch that aren't held yet, and the numbers that they fork.
+data News { fresh: List<Record>, forked: List<Key> }
+
+// The batch is sorted, and has no repeats.
+fn Store.news_in(edit self, batch: [Record]) -> News {
+  from batch
+
+  claim identical(@summary, old @summary) and @must_reopen() == (old self).must_reopen()
+  claim if succeeds {
+    every record in result.fresh { has_key(batch, record.key) }
+  }
+
+  claim if succeeds {
+    every record in batch {
+      @summary.holds(record.key.author, record.key.number) or has_key(result.fresh, record.key)
+    }
+  }
 
   var fresh = List<Record>(), forked = List<Key>()
   groups = batch.chunks_by(record => record.key)
-  prove every record in old batch { has_key(batch, record.key) }
-  prove every record in batch { has_key(old batch, record.key) }
   prove every record in batch {
     any group in groups { group.has(record) }
   }
@@ -266,8 +290,6 @@ fn Store.add_records(edit self, take batch: List<Record>) -> Receipt {
   }
 
   for at, rivals in groups {
-    invariant identical(@summary, old @summary)
-    invariant every record in fresh { has_key(batch, record.key) }
     invariant every group in groups[..at] {
       @summary.holds(group[0].key.author, group[0].key.number) or has_key(fresh, group[0].key)
     }
@@ -276,10 +298,8 @@ fn Store.add_records(edit self, take batch: List<Record>) -> Receipt {
     known = if @summary.of(key.author).held.has(key.number) { @versions(key) } else { [] }
     before = fresh.size
     spec earlier = fresh
-    for done, record in rivals {
+    for record in rivals {
       invariant fresh.size >= before and fresh[..before] == earlier
-      invariant every each in fresh[before..] { each.key == key }
-      invariant if known.is_empty() { fresh.size == before + done }
 
       if not has_sorted(known, record.body) { fresh.push(record) }
     }
@@ -288,18 +308,13 @@ fn Store.add_records(edit self, take batch: List<Record>) -> Receipt {
     if gained > 0 and known.size + gained > 1 { forked.push(key) }
   }
 
-  prove every record in batch {
-    @summary.holds(record.key.author, record.key.number) or has_key(fresh, record.key)
-  }
-
-  if not fresh.is_empty() { @append(fresh) }
-  Receipt { added: fresh.size, repeated: offered - fresh.size, forked }
+  News { fresh, forked }
 }
 
 fn Store.append(edit self, fresh: [Record]) {
   claim if fails { identical(@summary, old @summary) }
   claim if succeeds { has_gained(old @summary, @summary, fresh) }
-  claim if Pager.write failed _ or Pager.commit failed _ { @must_reopen() }
+  claim if fails { @must_reopen() or Journal.extend failed _ }
   claim if (old self).must_reopen() { fails and identical(self, old self) }
 
   // This comes first, so that a batch isn't saved by a call that then fails in regrouping.
