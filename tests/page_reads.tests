@@ -108,3 +108,12 @@ test "a history reads no page twice, and none for what it leaves out" {
   expect phone.history(1).size == 30 and phone.disk().page_reads == before + 30
   expect phone.history(2, from: 11, limit: 5).size == 5 and phone.disk().page_reads == before + 35
 }
+
+test "a short history takes one read, however many authors have the same number" {
+  var phone = new_phone()
+  phone.add(List.filled_by(500, author => sized(author, 1, 100)))
+  while phone.regroup() {}
+
+  before = phone.disk().page_reads
+  expect phone.history(250).size == 1 and phone.disk().page_reads == before + 1
+}

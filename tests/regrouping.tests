@@ -64,6 +64,15 @@ test "regrouping is gradual, so no add rewrites much of the file" {
   }
 }
 
+test "once regrouping has finished, asking for more writes nothing" {
+  var phone = new_phone()
+  phone.add([entry(7, 1, "a")])
+  while phone.regroup() {}
+
+  writes = phone.disk().page_writes
+  expect not phone.regroup() and phone.disk().page_writes == writes
+}
+
 test "a phone that restarts after every step still finishes regrouping" {
   var phone = new_phone(), steps = 0
   phone.add(scattered_entries())

@@ -1,5 +1,8 @@
-import tiplog { Key, Receipt }
-import ./helpers { Model, Sample, after_power_cut, agrees, entries_of, entry, new_phone, shown }
+import random
+import tiplog { Entry, Key, Receipt }
+import ./helpers {
+  Model, Sample, after_power_cut, agrees, entries_of, entry, hand_over, new_phone, shown,
+}
 
 test "tips are shown in order, up to the first gap" {
   var phone = new_phone()
@@ -48,6 +51,42 @@ test "a full disk refuses a batch, and keeps what it had" {
   expect shown(phone.history(7)) == "1:a 2:b"
 }
 
+test "a fork within a batch is reported, and so is each later version" {
+  var phone = new_phone()
+  forked: List<Key> = [Key { author: 7, number: 1 }]
+  expect phone.add([entry(7, 1, "b"), entry(7, 1, "a")]) == Receipt { added: 2, forked }
+  expect phone.add([entry(7, 1, "c")]) == Receipt { added: 1, forked }
+  expect phone.add([entry(7, 1, "c")]) == Receipt { repeated: 1 }
+}
+
+test "a body of megabytes survives regrouping, reopening and a handover" {
+  var phone = new_phone(), neighbor = new_phone(), model = Model {}
+  body = random.new(1).bytes((1 << 21) + 1)
+  batch = [entry(7, 1, "a"), Entry { author: 7, number: 2, body }, entry(7, 3, "c")]
+  phone.add(batch)
+  model.add(batch)
+  while phone.regroup() {}
+
+  phone = after_power_cut(phone)
+  expect hand_over(edit phone, edit neighbor) == 3
+  expect phone.history(7) == model.history(7) and neighbor.history(7) == model.history(7)
+}
+
+fn receipt_for(batch: [Entry], before: Model) -> Receipt {
+  var after = copy before
+  after.add(batch)
+  added = after.entries[before.entries.size..]
+  forked = added
+    .filter(each => after.bodies(each.author, each.number).size > 1)
+    .map(each => Key { author: each.author, number: each.number })
+
+  Receipt {
+    added: added.size,
+    repeated: batch.size - added.size,
+    forked: Set.of(forked).keys().sorted(),
+  }
+}
+
 type Step = add(List<Sample>) | regroup | power_cut(u8)
 
 test "a store agrees with a plain list" (steps: List<Step>) {
@@ -55,9 +94,9 @@ test "a store agrees with a plain list" (steps: List<Step>) {
   for step in steps {
     match step {
       :add(samples) => {
-        before = model.entries.size
-        model.add(entries_of(samples))
-        expect phone.add(entries_of(samples)).added == model.entries.size - before
+        batch = entries_of(samples)
+        expect phone.add(batch) == receipt_for(batch, model)
+        model.add(batch)
       }
       :regroup => _ = phone.regroup()
       :power_cut(seed) => {
