@@ -36,6 +36,30 @@ test "a chain can be continued" {
   expect bytes == "plant deep".bytes and whole.pages == first.pages + second.pages
 }
 
+test "a root of any size reads back, and one in another format isn't taken for it" (root: Root) {
+  var page = List.filled(page_size, u8(0))
+  store_root(edit page, root)
+  expect load_root(page) == root
+
+  page[..8].copy_from("tiplog/2")
+  page.store_le64(root_body_size, xxh64(page[..root_body_size]))
+  expect load_root(page) is none
+}
+
+test "a page that overstates its payload is reported, even with the right checksum" {
+  var pager = pager_with("frost"), page = List.filled(page_size, u8(0))
+  page.store_le16(link_size, payload_size + 1)
+  pager.disk.write(4, page)
+  expect pager.read(Link { page: 4, checksum: xxh64(page) }) fails :damaged(4)
+}
+
+test "a page in use can't be a root, be past the end, or be in two places" {
+  var pager = pager_with("frost")
+  expect pager.free_all_except([3]) fails :damaged(3)
+  expect pager.free_all_except([5]) fails :damaged(5)
+  expect pager.free_all_except([4, 4]) fails :damaged(4)
+}
+
 test "a power cut leaves the old state or the new one" {
   var pager = pager_with(noise(5000))
   save(edit pager, noise(6000))

@@ -1,6 +1,6 @@
 import tiplog { Entry, Malformed, Store, Tip }
 import xxh { xxh64 }
-import ../disk { page_size }
+import ../disk { SimulatedDisk, page_size }
 import ./helpers { Phone, after_power_cut, entry, market_day, new_phone, reopened }
 
 const root_pages = 4
@@ -112,6 +112,27 @@ test "a power cut loses nothing from a file whose root has already worn" {
   }
 }
 
+test "a file that has lost its end is reported or does no harm" {
+  var phone = busy_phone(), short = SimulatedDisk.new(), contents = List.filled(page_size, u8(0))
+  var reported = 0
+  expected = histories(edit phone)
+  for page in 0..phone.disk().page_count() {
+    phone.disk().read(page, edit contents)
+    short.write(page, contents)
+    if short.page_count() < root_pages { continue }
+    {
+      var found = Store.open(short)
+      shown = histories(edit found)
+      expect found.summary == phone.summary and shown == expected
+    } catch :damaged(at) {
+      expect at > page
+      reported += 1
+    }
+  }
+
+  expect reported >= 15
+}
+
 // Anyone can work out a checksum, so it doesn't stop a neighbor from sending nonsense.
 fn sealed(tag: u8, payload: [u8]) -> List<u8> {
   var bytes = concat([[tag], payload])
@@ -131,6 +152,14 @@ test "an advertisement that's nonsense is refused, even with the right checksum"
   expect phone.plan_handover(sealed('A', concat([[2], holding, holding]))) fails Malformed {}
   expect phone.plan_handover(sealed('A', concat([[1], holding, [0]]))) fails Malformed {}
   expect phone.plan_handover(sealed('A', concat([[1], endless]))) fails Malformed {}
+}
+
+test "a message of the wrong kind is refused, even if its payload would do" {
+  var phone = new_phone()
+  expect phone.receive(sealed('P', [])) succeeds
+  expect phone.receive(sealed('A', [])) fails Malformed {}
+  expect phone.plan_handover(sealed('A', [0])) succeeds
+  expect phone.plan_handover(sealed('P', [0])) fails Malformed {}
 }
 
 test "a parcel is added whole or not at all" (tail: List<u8>) {
