@@ -22,5 +22,6 @@
 - Regrouping writes new pages before it frees old ones, so it needs spare room, and an add can fail with `full` for that reason. The file never shrinks, and entries are never deleted.
 - The newest root page has two copies. If a power cut or wear has left only one, opening writes the other again, so opening can fail as a write does. If both wear between two openings, that looks just like a power cut, and the last commit may be undone with no error.
 - Any other worn page isn't repaired. Whatever needs it fails with `damaged`: opening, a history, a parcel, or an add that has to regroup it.
+- The bound on page reads is for pages that this version has packed. An older file may have nearly empty pages of tiny tips, which stay until a new entry falls in them.
 - A file of at most two pages that isn't a store counts as blank, and is overwritten. A longer one is refused.
 - Only one store may be open on a file at a time.

@@ -58,18 +58,28 @@ bench/main.stet times it. With a million 100-byte tips by 1,000 authors, arrivin
 Adding a tip also takes time in proportion to the gaps in its log. If that same million are all by one author, there are 250,000 gaps at the worst, and adding takes 32 s.
 
 ## What's proved
-- A history has consecutive numbers, never goes past a gap, and ends only at the first gap or at your limit. That the right bodies are under those numbers is only tested.
+The proofs about a store are made for one on the simulated disk. They're about the calls that return or fail, and only the last rules out a panic.
+
+- A history has consecutive numbers, never goes past a gap in the summary, and ends only at the first gap or at your limit. That the right bodies are under those numbers is only tested.
 - A set of ranges has exactly the numbers that were added to it, in the fewest ranges, and its gaps and differences are exact.
 - Counting an entry in the summary adds just its number, and flags it exactly if the number was already held. Telling a new version from a repeat is only tested.
-- After an `add` succeeds, the summary holds every number that it held before, every number in the batch, and no other.
-- An `add` or a `receive` that fails leaves the summary as it was. A `next_parcel` that fails leaves the plan as it was, and a failed read of a block leaves the cache as it was.
-- If a step of regrouping fails, or writing or committing a batch does, the store is marked as needing to be reopened. On the simulated disk, a marked store stays marked and writes nothing. That it can still be read is only tested.
-- On the simulated disk, `add` and `receive` count an entry only after a commit has finished and every write has been synced, and a commit syncs its pages before it writes its root. That reopening then finds those entries is only tested.
-- A handover's plan has every number that we hold and the neighbor lacks, and every one that we hold and have flagged as a fork and they haven't. It has nothing else, except an author's whole log if our lists of it differ only in their digests. No number is in it twice, and each author's lowest come first. Turning the plan into parcels is only tested.
+- After an `add` succeeds, the summary holds every number that it held before, every number in the batch, and no other. That an `add` on a sound disk does succeed is only tested.
+- An `add` or a `receive` that fails leaves the summary as it was. A `next_parcel` that fails leaves the plan as it was, and a failed read leaves nothing behind in the cache of blocks.
+- `add` and `receive` count an entry only after a commit has finished and every write has been synced, and a commit syncs its pages before it writes its root. That reopening then finds those entries is only tested.
+- If a step of regrouping fails, or writing or committing a batch does, the store is marked as needing to be reopened. It stays marked, and every write comes after a check that refuses a marked store. That it can still be read is only tested.
+- A handover's plan has every number that we hold and the neighbor lacks, and every one that we hold and have flagged as a fork and they haven't. It has nothing else, except an author's whole log if our lists of it differ only in their digests. No number is in it twice, and each author's lowest come first. Encoding the advertisement, working out digests and turning the plan into parcels are only tested.
 - No bytes can make the decoding of an advertisement or a parcel panic.
 
+## What's checked as it runs
+- Each page is compared with its checksum every time that it's read from the disk.
+- Opening refuses a file in which two parts use the same page.
+- If the summary lists a number that can't be found, the store panics, and doesn't skip it.
+
 ## What's only tested
-- Recovery: the power is cut at every disk operation of a workload with forks and regrouping, and the reopened store has to show, advertise and hand over just what a plain list does.
+- Recovery: each disk operation of a workload with forks and regrouping meets a power cut, and an `io_error` that does none, half or all of its work. The reopened store has to show, advertise and hand over just what a plain list does, and so does one that stays open after the error.
+- A history, an add or a parcel whose read failed gives the right answer when it's tried again.
+- One worn page is reported or does no harm, and never changes what's shown, even in a file that has been through a power cut. That doesn't hold if both copies of the newest root wear between two openings (NOTES.md).
+- The largest authors and numbers, and a body of 2 MB, survive regrouping, reopening and a handover.
 - Handovers that are cut short resume, and two phones agree after three swaps, forks included.
-- Page reads, the file's size and the size of a regrouping step stay within bounds.
-- A worn page is reported, and never changes what's shown. Every page's checksum is checked each time that it's read.
+- The bound on page reads, for five orders of arrival and for sizes that pack badly. The rule that it follows from, at the top of storage/runs.stet, is tested on generated arrivals.
+- The file's size and the size of a regrouping step stay within bounds, for 100-byte tips in random order.
