@@ -329,6 +329,7 @@ fn Store.append(edit self, fresh: [Record]) {
 
   @journal.extend(pages, bytes)
   for at, record in fresh {
+    // Nothing before this loop has touched the summary, so it gains just these records.
     invariant has_gained(old @summary, @summary, fresh[..at])
 
     @summary.count(record)
