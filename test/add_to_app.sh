@@ -1,6 +1,6 @@
 #!/bin/sh
-# Adds the package to new apps, as README.md says to. `stet add` checks the package as a dependency,
-# and can refuse what `stet prove` and `stet release` accept here.
+# Adds the package to new apps, as README.md says to, and then builds and runs them. `stet add`
+# checks the package as a dependency, and can refuse what `stet prove` and `stet release` accept here.
 set -eu
 
 package=$PWD
@@ -24,5 +24,52 @@ passes() {
   if printf '%s\n' "$said" | grep -qiE 'not proved|not ready'; then fail "stet $1 warned:" "$said"; fi
 }
 
-start_app empty
-passes add "$package" market/tiplog
+app_prints() {
+  passes build
+  printed=$(tmp/main)
+  [ "$printed" = "$1" ] || fail "the app printed:" "$printed" "and not:" "$1"
+}
+
+# The package's name and the example come from README.md, so that it can't go stale.
+name=$(sed -n 's/.*`stet add DIR \([^`]*\)`.*/\1/p' README.md)
+
+start_app example
+passes add "$package" "$name"
+sed -n '/^```stet$/,/^```$/p' "$package/README.md" | grep -v '^```' >src/main.stet
+app_prints "1. Sprout the seed.
+2. Hill the rows."
+passes prove deps
+
+# The package's own code only ever uses the simulated disk, so this app brings another.
+start_app own_disk
+cat >src/main.stet <<'STET'
+import market/tiplog { Entry, Store }
+import market/tiplog/disk { Disk, page_size }
+
+type MemoryDisk { pages: List<List<u8>> = [] }
+
+MemoryDisk is Disk {
+  fn page_count(self) -> Size { @pages.size }
+
+  fn read(edit self, page: Size, edit into: [u8]) { into.copy_from(@pages[page]) }
+
+  fn write(edit self, page: Size, contents: [u8]) {
+    while @pages.size <= page { @pages.push(List.filled(page_size, u8(0))) }
+    @pages[page].copy_from(contents)
+  }
+
+  fn sync(edit self) {}
+}
+
+fn main() {
+  var store = Store.open(MemoryDisk {})
+  store.add([Entry { author: 7, number: 1, body: "Sprout the seed.".bytes }])
+  for tip in store.history(7) {
+    :single(body) = tip.content else panic("the tip has forked")
+    Console.print("{tip.number}. {body.utf8_lossy()}")
+  }
+}
+STET
+passes add "$package" "$name"
+app_prints "1. Sprout the seed."
+passes prove deps
