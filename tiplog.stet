@@ -80,7 +80,9 @@ pub fn Store.open(take disk: D, max_journal_pages: JournalPages = 1024) -> Store
   pages.free_all_except(used)
 
   var recent = Journal.new()
-  for slot in recent.extend(journal_chain, journal_bytes) {
+  slots = journal.decode(journal_chain, journal_bytes)
+  recent.extend(journal_chain, journal_bytes, slots)
+  for slot in slots {
     if slot.end <= saved.journal_bytes_counted { continue }
     saved.summary.count(Record { key: slot.key, body: journal_bytes[slot.start..slot.end] })
   }
@@ -314,7 +316,7 @@ fn Store.news_in(edit self, batch: [Record]) -> News {
 fn Store.append(edit self, fresh: [Record]) {
   claim if fails { identical(@summary, old @summary) }
   claim if succeeds { has_gained(old @summary, @summary, fresh) }
-  claim if fails { @must_reopen() or Journal.extend failed _ }
+  claim @must_reopen() == fails
   claim if (old self).must_reopen() { fails and identical(self, old self) }
 
   // This comes first, so that a batch isn't saved by a call that then fails in regrouping.
@@ -325,9 +327,11 @@ fn Store.append(edit self, fresh: [Record]) {
 
   @pager.begin()
   pages = @pager.write(bytes, @journal.chain.link())
+  slots = journal.decode(pages, bytes)
   @pager.commit(@pager.root.catalog, pages.link(), [])
 
-  @journal.extend(pages, bytes)
+  // Nothing from here on may fail, since the commit has let the store accept changes again.
+  @journal.extend(pages, bytes, slots)
   for at, record in fresh {
     // Nothing before this loop has touched the summary, so it gains just these records.
     invariant has_gained(old @summary, @summary, fresh[..at])

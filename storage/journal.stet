@@ -14,11 +14,15 @@ pub type Journal {
 
 pub fn Journal.new() -> Journal { Journal {} }
 
-// Takes in pages that continue the journal's chain, and returns where their records now lie.
-pub fn Journal.extend(edit self, more: Chain, bytes: [u8]) -> ignorable List<Slot> {
-  var slots = records.decode(bytes) catch _ { fail FileError.damaged(more.link().page) }
-  for edit slot in slots {
-    slot = Slot { key: slot.key, start: @bytes.size + slot.start, end: @bytes.size + slot.end }
+// Returns where the records lie in the bytes of some of a journal's pages.
+pub fn decode(pages: Chain, bytes: [u8]) -> List<Slot> {
+  records.decode(bytes) catch _ { fail FileError.damaged(pages.link().page) }
+}
+
+// Takes in pages that continue the journal's chain. The slots are what decode returned for them.
+pub fn Journal.extend(edit self, more: Chain, bytes: [u8], slots: [Slot]) {
+  for found in slots {
+    slot = Slot { key: found.key, start: @bytes.size + found.start, end: @bytes.size + found.end }
     if @first_versions.get_or_insert(slot.key, slot) != slot {
       @other_versions.get_or_insert(slot.key, []).push(slot)
     }
@@ -27,7 +31,6 @@ pub fn Journal.extend(edit self, more: Chain, bytes: [u8]) -> ignorable List<Slo
   @bytes.extend(bytes)
   @chain.pages.extend(more.pages)
   @chain.checksum = more.checksum
-  slots
 }
 
 pub fn Journal.into_backlog(take self) -> Backlog { Backlog.of(take @chain, take @bytes) }

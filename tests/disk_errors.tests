@@ -4,7 +4,7 @@
 import tiplog { Entry, FileError, Receipt }
 import ../disk { DiskError, Progress }
 import ./helpers {
-  Model, Phone, after_power_cut, agrees, entry, market_day, new_phone, parcels, reopened,
+  Model, Phone, after_power_cut, agrees, entry, market_day, new_phone, parcels, reopened, shown,
   summary_of,
 }
 
@@ -27,6 +27,22 @@ fn reads_within(phone: Phone, batch: [Entry], operations: Size) -> Int {
   dying.disk().drain_battery_after(operations)
   _ = dying.add(batch) catch :no_power {}
   dying.disk().page_reads
+}
+
+test "after an add has failed, the next is refused until the store is reopened" {
+  var phone = new_phone()
+  phone.add([entry(7, 1, "a")])
+  phone.disk().glitch_after(0, :nothing)
+  expect phone.add([entry(7, 2, "b")]) fails :io_error
+
+  writes = phone.disk().page_writes
+  expect phone.add([entry(7, 3, "c")]) fails :must_reopen
+  expect phone.disk().page_writes == writes and shown(phone.history(7)) == "1:a"
+
+  phone = reopened(phone)
+  phone.add([entry(7, 2, "b")])
+  phone.add([entry(7, 3, "c")])
+  expect shown(phone.history(7)) == "1:a 2:b 3:c"
 }
 
 test "after a failed write or sync, a store shows what it had, and writes nothing more" {
