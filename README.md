@@ -76,6 +76,7 @@ The proofs about a store are made for one on the simulated disk. They're about t
 - If the summary lists a number that can't be found, the store panics, and doesn't skip it.
 
 ## What's only tested
+- A new app can add the package with no warning that it isn't proved, prove its packages, and run the example above. An app that brings its own disk can add it as cleanly, and save and read a tip.
 - Recovery: each disk operation of a workload with forks and regrouping meets a power cut, and an `io_error` that does none, half or all of its work. The reopened store has to show, advertise and hand over just what a plain list does, and so does one that stays open after the error.
 - A history, an add or a parcel whose read failed gives the right answer when it's tried again.
 - One worn page is reported or does no harm, and never changes what's shown, even in a file that has been through a power cut. That doesn't hold if both copies of the newest root wear between two openings (NOTES.md).

@@ -1,5 +1,6 @@
-// This file is only here for its proofs. A claim about the order of disk calls needs a known disk,
-// so these are made about a store on the simulated one.
+// This file is only here for its proofs. A claim about which calls are made needs a known disk, so
+// these are made about a store on the simulated one. On a function that takes any disk, such a
+// claim can be proved in this package and still be refused by `stet add`.
 
 import ./disk { SimulatedDisk }
 import ./storage/pager { Pager }
