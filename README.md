@@ -55,14 +55,14 @@ bench/main.stet times it. With a million 100-byte tips by 1,000 authors, arrivin
 | One history of 1,000 tips | 0.16 ms | 29 read, where its bodies alone fill 25 |
 | Handing them all to a blank phone | 0.5 s | 68,000 written |
 
-Adding a tip also takes time in proportion to the gaps in its log. If that same million are all by one author, there are 250,000 gaps at the worst, and adding takes 32 s.
+Each batch also takes time in proportion to the gaps in the logs that it adds to, and to the versions of any forked number in it. If that same million are all by one author, there are 250,000 gaps at the worst, and adding takes 8 s.
 
 ## What's proved
 The proofs about a store are made for one on the simulated disk. They're about the calls that return or fail, and only the last rules out a panic.
 
 - A history has consecutive numbers, never goes past a gap in the summary, and ends only at the first gap or at your limit. That the right bodies are under those numbers is only tested.
 - A set of ranges has exactly the numbers that were added to it, in the fewest ranges, and its gaps and differences are exact.
-- Counting an entry in the summary adds just its number, and flags it exactly if the number was already held. Telling a new version from a repeat is only tested.
+- Counting new entries in the summary adds just their numbers, and newly flags exactly those that were already held or come twice. Telling a new version from a repeat is only tested.
 - After an `add` succeeds, the summary holds every number that it held before, every number in the batch, and no other. That an `add` on a sound disk does succeed is only tested.
 - An `add` or a `receive` that fails leaves the summary as it was. A `next_parcel` that fails leaves the plan as it was, and a failed read leaves nothing behind in the cache of blocks.
 - `add` and `receive` count an entry only after a commit has finished and every write has been synced, and a commit syncs its pages before it writes its root. That reopening then finds those entries is only tested.
@@ -83,4 +83,5 @@ The proofs about a store are made for one on the simulated disk. They're about t
 - The largest authors and numbers, and a body of 2 MB, survive regrouping, reopening and a handover.
 - Handovers that are cut short resume, and two phones agree after three swaps, forks included.
 - The bound on page reads, for five orders of arrival and for sizes that pack badly. The rule that it follows from, at the top of storage/runs.stet, is tested on generated arrivals.
+- A batch of 300,000 tips that makes or fills gaps, forks or has many authors takes at most 15 times as long as one in order, from adding it through reopening, a handover and regrouping.
 - The file's size and the size of a regrouping step stay within bounds, for 100-byte tips in random order.

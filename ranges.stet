@@ -65,6 +65,59 @@ pub fn Ranges.add(edit self, number: Number) -> ignorable Bool {
   true
 }
 
+// Adds another set's numbers in one pass. Adding them one by one could move all the later spans for
+// each of them.
+internal fn Ranges.add_all(edit self, other: Ranges) {
+  claim every number: Int {
+    covers(@spans, number) == (covers(old @spans, number) or covers(other.spans, number))
+  }
+
+  lowest = other.spans.first() else return
+  if other.highest() == lowest.first {
+    // A lone number is the usual case, and adding it often moves nothing.
+    @add(lowest.first)
+    return
+  }
+
+  later = @spans.split_off(@spans.partition_point(span => span.last < lowest.first))
+  var mine = 0, theirs = 0
+  while mine < later.size or theirs < other.spans.size {
+    invariant every number: Int {
+      (covers(@spans, number) or covers(later[mine..], number))
+        == (covers(old @spans, number) or covers(other.spans[..theirs], number))
+    }
+
+    invariant mine == later.size or every each in @spans { each.first <= later[mine].first }
+    invariant theirs == other.spans.size
+      or every each in @spans { each.first <= other.spans[theirs].first }
+
+    if theirs == other.spans.size
+        or (mine < later.size and later[mine].first <= other.spans[theirs].first) {
+      @push(later[mine])
+      mine += 1
+    } else {
+      @push(other.spans[theirs])
+      theirs += 1
+    }
+  }
+}
+
+// Adds a span that starts no earlier than any other.
+fn Ranges.push(edit self, span: Span) {
+  proved require every each in @spans { each.first <= span.first }
+  claim every number: Int {
+    covers(@spans, number) == (covers(old @spans, number) or span.first <= number <= span.last)
+  }
+
+  claim every each in @spans { each.first <= span.first }
+
+  if edit @spans.last() is some(top) and top.last >= span.first - 1 {
+    top.last = max(top.last, span.last)
+  } else {
+    @spans.push(span)
+  }
+}
+
 // Returns the last number before the first gap, or 0 if number 1 is missing.
 pub fn Ranges.unbroken_through(self) -> Int {
   claim result >= 0 and not covers(@spans, result + 1)

@@ -31,6 +31,10 @@ test "the highest number of all works like any other" {
   expect ranges.pairs() == [(1, 1), (top - 1, top)]
   expect ranges.gaps().pairs() == [(2, top - 2)]
   expect ranges.without(ranges_of([top])).pairs() == [(1, 1), (top - 1, top - 1)]
+
+  var more = ranges_of([top, top - 2])
+  more.add_all(ranges)
+  expect more.pairs() == [(1, 1), (top - 2, top)]
 }
 
 test "ranges agree with plain lists of numbers" (ours: List<Small>, theirs: List<Small>) {
@@ -44,4 +48,7 @@ test "ranges agree with plain lists of numbers" (ours: List<Small>, theirs: List
   for number in 0..18 { expect left.has(number) == ours.any(each => each == number) }
   for at in 1..left.spans.size { expect left.spans[at - 1].last + 1 < left.spans[at].first }
   expect left.without(right) == expected
+
+  left.add_all(right)
+  expect left == ranges_of((ours + theirs).map(number => Number(number)))
 }

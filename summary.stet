@@ -48,21 +48,63 @@ pub spec fn Summary.flags(self, author: u64, number: Int) -> Bool {
   covers(@of(author).forked.spans, number)
 }
 
-// Counts an entry that differs from every one counted so far. So if its number is already held, the
-// number has forked.
-internal fn Summary.count(edit self, record: Record) {
-  claim every author: u64 {
+// Counts entries that differ from each other, and from every one counted so far. So a number that's
+// already held, or that comes twice, has forked. They're quickest to count in order of key.
+internal fn Summary.count(edit self, batch: [Record]) {
+  claim has_counted(old self, self, batch)
+
+  var done = 0
+  while done < batch.size {
+    invariant 0 <= done <= batch.size and has_counted(old self, self, batch[..done])
+
+    rest = batch[done..]
+    author = rest[0].key.author
+    length = rest.find_where(record => record.key.author != author) else rest.size
+    @holdings.get_or_insert(author, Holding {}).count(rest[..length])
+    done += length
+  }
+}
+
+// Whether the later summary is the earlier one with just the batch's numbers added, and just the
+// forks that they make flagged.
+spec fn has_counted(earlier: Summary, later: Summary, batch: [Record]) -> Bool {
+  every author: u64 {
     every number: Int {
-      is_this = author == record.key.author and number == record.key.number
-      was_held = (old self).holds(author, number)
-      @holds(author, number) == (was_held or is_this)
-        and @flags(author, number) == ((old self).flags(author, number) or (is_this and was_held))
+      offered = batch.count(record => record.key.author == author and record.key.number == number)
+      was_held = earlier.holds(author, number)
+      is_fork = offered >= 2 or (offered == 1 and was_held)
+      later.holds(author, number) == (was_held or offered >= 1)
+        and later.flags(author, number) == (earlier.flags(author, number) or is_fork)
     }
   }
+}
 
-  edit holding = @holdings.get_or_insert(record.key.author, Holding {})
-  if not holding.held.add(record.key.number) { holding.forked.add(record.key.number) }
-  holding.digest +%= xxh64(record.body, u64(record.key.number))
+// Counts entries by one author.
+fn Holding.count(edit self, run: [Record]) {
+  claim every number: Int {
+    offered = run.count(record => record.key.number == number)
+    was_held = covers(old @held.spans, number)
+    is_fork = offered >= 2 or (offered == 1 and was_held)
+    covers(@held.spans, number) == (was_held or offered >= 1)
+      and covers(@forked.spans, number) == (covers(old @forked.spans, number) or is_fork)
+  }
+
+  var gained = Ranges.new(), forks = Ranges.new()
+  for at, record in run {
+    invariant every number: Int {
+      offered = run[..at].count(each => each.key.number == number)
+      was_held = covers(@held.spans, number)
+      covers(gained.spans, number) == (offered >= 1 and not was_held)
+        and covers(forks.spans, number) == (offered >= 2 or (offered == 1 and was_held))
+    }
+
+    number = record.key.number
+    if @held.has(number) or not gained.add(number) { forks.add(number) }
+    @digest +%= xxh64(record.body, u64(number))
+  }
+
+  @held.add_all(gained)
+  @forked.add_all(forks)
 }
 
 // Writes a varint count of authors, and then for each, its id (8 bytes), its held and its forked

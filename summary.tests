@@ -5,7 +5,7 @@ type Tips = List<(u64, Number, Text)>
 
 fn summary_of(tips: Tips) -> Summary {
   var summary = Summary.new()
-  for (author, number, body) in tips { summary.count(Record { key: Key { author, number }, body }) }
+  summary.count(tips.map(tip => Record { key: Key { author: tip.0, number: tip.1 }, body: tip.2 }))
   summary
 }
 
@@ -31,6 +31,23 @@ test "the digest depends on the entries, and not on their order" {
   digest = summary_of([(1, 1, "a"), (1, 2, "b")]).of(1).digest
   expect summary_of([(1, 2, "b"), (1, 1, "a")]).of(1).digest == digest
   expect summary_of([(1, 1, "b"), (1, 2, "a")]).of(1).digest != digest
+}
+
+// With so few authors and numbers, generated tips often fork.
+type Few = Int where 1 <= it <= 5
+
+test "a summary doesn't depend on how its tips were batched" (batches: List<List<(Few, Few)>>) {
+  var together = Summary.new(), singly = Summary.new()
+  for keys in batches {
+    batch = keys.map(((author, number)) => Record {
+      key: Key { author: u64(author), number },
+      body: "tip",
+    })
+
+    together.count(batch)
+    for record in batch { singly.count([record]) }
+    expect together == singly
+  }
 }
 
 test "a summary reads back" (tips: Tips) {

@@ -82,10 +82,11 @@ pub fn Store.open(take disk: D, max_journal_pages: JournalPages = 1024) -> Store
   var recent = Journal.new()
   slots = journal.decode(journal_chain, journal_bytes)
   recent.extend(journal_chain, journal_bytes, slots)
-  for slot in slots {
-    if slot.end <= saved.journal_bytes_counted { continue }
-    saved.summary.count(Record { key: slot.key, body: journal_bytes[slot.start..slot.end] })
-  }
+  var uncounted = slots
+    .filter(slot => slot.end > saved.journal_bytes_counted)
+    .map(slot => Record { key: slot.key, body: journal_bytes[slot.start..slot.end] })
+  uncounted.sort_with((a, b) => a.key < b.key)
+  saved.summary.count(uncounted)
 
   Store {
     pager: pages,
@@ -332,12 +333,7 @@ fn Store.append(edit self, fresh: [Record]) {
 
   // Nothing from here on may fail, since the commit has let the store accept changes again.
   @journal.extend(pages, bytes, slots)
-  for at, record in fresh {
-    // Nothing before this loop has touched the summary, so it gains just these records.
-    invariant has_gained(old @summary, @summary, fresh[..at])
-
-    @summary.count(record)
-  }
+  @summary.count(fresh)
 }
 
 spec fn has_key(batch: [Record], key: Key) -> Bool {

@@ -8,7 +8,7 @@ test "a catalog reads back" (
   blocks: List<Block>,
 ) {
   var holdings = Summary.new()
-  for key in keys { holdings.count(Record { key, body: "" }) }
+  for key in keys { holdings.count([Record { key, body: "" }]) }
 
   expect decode(encode(holdings, journal_size, Backlog { chain, done }, blocks)) == Catalog {
     summary: holdings,
