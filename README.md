@@ -67,7 +67,7 @@ The proofs about a store are made for one on the simulated disk. They're about t
 - An `add` or a `receive` that fails leaves the summary as it was. A `next_parcel` that fails leaves the plan as it was, and a failed read leaves nothing behind in the cache of blocks.
 - `add` and `receive` count an entry only after a commit has finished and every write has been synced, and a commit syncs its pages before it writes its root. That reopening then finds those entries is only tested.
 - If a step of regrouping fails, or writing or committing a batch does, the store is marked as needing to be reopened. It stays marked, and every write comes after a check that refuses a marked store. That it can still be read is only tested.
-- A handover's plan has every number that we hold and the neighbor lacks, and every one that we hold and have flagged as a fork and they haven't. It has nothing else, except an author's whole log if our lists of it differ only in their digests. No number is in it twice, and each author's lowest come first. Encoding the advertisement, working out digests and turning the plan into parcels are only tested.
+- A handover's plan has every number that we hold and the neighbor lacks, and every one that we hold and have flagged as a fork and they haven't. It has nothing else, except an author's whole log if our lists of it differ only in their digests. No number is in it twice, and each author's lowest come first. Encoding and decoding the advertisement, working out digests and turning the plan into parcels are only tested.
 - No bytes can make the decoding of an advertisement or a parcel panic.
 
 ## What's checked as it runs

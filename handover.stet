@@ -85,6 +85,15 @@ fn add_stretches(edit stretches: List<Stretch>, author: u64, numbers: Ranges) {
   stretches.append(numbers.spans.map(span => Stretch { author, span }))
 }
 
+// Whether a handover is yet to start, and has just what's owed, once and in order.
+internal spec fn Handover.is_planned_for(self, ours: Summary, theirs: Summary) -> Bool {
+  @position == Position {} and is_rising(@stretches) and every author: u64 {
+    every number: Int {
+      includes(@stretches, author, number) == is_owed(ours, theirs, author, number)
+    }
+  }
+}
+
 spec fn is_owed(ours: Summary, theirs: Summary, author: u64, number: Int) -> Bool {
   mine = ours.of(author)
   yours = theirs.of(author)

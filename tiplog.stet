@@ -166,6 +166,10 @@ pub fn Store.advertisement(self) -> List<u8> {
 
 // Chooses what to send to the neighbor whose advertisement this is.
 pub fn Store.plan_handover(self, advertisement: [u8]) -> Handover fails Malformed {
+  claim if succeeds {
+    result.is_planned_for(@summary, message.read_advertisement(advertisement))
+  }
+
   handover.plan(@summary, message.read_advertisement(advertisement))
 }
 
