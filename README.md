@@ -66,7 +66,8 @@ The proofs about a store are made for one on the simulated disk. They're about t
 - After an `add` succeeds, the summary holds every number that it held before, every number in the batch, and no other. That an `add` on a sound disk does succeed is only tested.
 - An `add` or a `receive` that fails leaves the summary as it was. A `next_parcel` that fails leaves the plan as it was, and a failed read leaves nothing behind in the cache of blocks.
 - `add` and `receive` count an entry only after a commit has finished and every write has been synced, and a commit syncs its pages before it writes its root. That reopening then finds those entries is only tested.
-- If a step of regrouping fails, or writing or committing a batch does, the store is marked as needing to be reopened. It stays marked, and every write comes after a check that refuses a marked store. That it can still be read is only tested.
+- If a step of regrouping fails, or writing or committing a batch does, the store is marked as needing to be reopened. It stays marked, and every write by `add`, `receive` or `regroup` comes after a check that refuses a marked store. That it can still be read is only tested.
+- `history` and `next_parcel` write nothing, and leave the summary and that mark as they were.
 - A handover's plan has every number that we hold and the neighbor lacks, and every one that we hold and have flagged as a fork and they haven't. It has nothing else, except an author's whole log if our lists of it differ only in their digests. No number is in it twice, and each author's lowest come first. Encoding and decoding the advertisement, working out digests and turning the plan into parcels are only tested.
 - No bytes can make the decoding of an advertisement or a parcel panic.
 

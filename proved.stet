@@ -3,9 +3,10 @@
 // claim can be proved in this package and still be refused by `stet add`.
 
 import ./disk { SimulatedDisk }
+import ./ranges { Number }
 import ./storage/pager { Pager }
 import ./summary { Summary }
-import ./tiplog { Entry, Store }
+import ./tiplog { Entry, Handover, Store }
 
 pub type Change = add(List<Entry>) | receive(List<u8>) | regroup
 
@@ -30,5 +31,24 @@ pub fn change(edit store: Store<SimulatedDisk>, request: Change) {
     :add(entries) => _ = store.add(entries)
     :receive(parcel) => _ = store.receive(parcel)
     :regroup => _ = store.regroup()
+  }
+}
+
+// These are the other calls that can edit a store, since they use its disk and its cache.
+pub type Lookup = history(u64, Number, Size?) | next_parcel(Handover, Size)
+
+pub fn look_up(edit store: Store<SimulatedDisk>, request: Lookup) {
+  // Looking something up writes nothing, advertises nothing new, and neither marks a store as
+  // needing to be reopened nor clears that mark.
+  claim SimulatedDisk.write never called
+  claim identical(store.summary, old store.summary)
+  claim store.must_reopen() == (old store).must_reopen()
+
+  match request {
+    :history(author, from, limit) => _ = store.history(author, from, limit)
+    :next_parcel(plan, max_bytes) => {
+      var rest = copy plan
+      _ = store.next_parcel(edit rest, max_bytes)
+    }
   }
 }
