@@ -63,7 +63,7 @@ The proofs about a store are made for one on the simulated disk. They're about t
 - A history has consecutive numbers, never goes past a gap in the summary, and ends only at the first gap or at your limit. That the right bodies are under those numbers is only tested.
 - A set of ranges has exactly the numbers that were added to it, in the fewest ranges, and its gaps and differences are exact.
 - Counting new entries in the summary adds just their numbers, and newly flags exactly those that were already held or come twice. Telling a new version from a repeat is only tested.
-- After an `add` succeeds, the summary holds every number that it held before, every number in the batch, and no other. That an `add` on a sound disk does succeed is only tested.
+- After an `add` or a `receive` succeeds, the summary holds every number that it held before, every number in the batch or the decoded parcel, and no other. That a parcel decodes to what was sent, and that these calls do succeed on a sound disk, are only tested.
 - An `add` or a `receive` that fails leaves the summary as it was. A `next_parcel` that fails leaves the plan as it was, and a failed read leaves nothing behind in the cache of blocks.
 - `add` and `receive` count an entry only after a commit has finished and every write has been synced, and a commit syncs its pages before it writes its root. That reopening then finds those entries is only tested.
 - If a step of regrouping fails, or writing or committing a batch does, the store is marked as needing to be reopened. It stays marked, and every write by `add`, `receive` or `regroup` comes after a check that refuses a marked store. That it can still be read is only tested.

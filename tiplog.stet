@@ -205,6 +205,15 @@ pub fn Store.next_parcel(edit self, edit plan: Handover, max_bytes: Size = 32_76
 pub fn Store.receive(edit self, parcel: [u8]) -> ignorable Receipt
     fails Malformed | DiskError | FileError {
   claim if fails { identical(@summary, old @summary) }
+  claim if succeeds {
+    slots = records.decode(message.payload(parcel, :parcel))
+    every author: u64 {
+      every number: Int {
+        is_offered = any slot in slots { slot.key.author == author and slot.key.number == number }
+        @summary.holds(author, number) == (is_offered or (old @summary).holds(author, number))
+      }
+    }
+  }
 
   bytes = message.payload(parcel, :parcel)
   @add_records(records.decode(bytes)
