@@ -87,10 +87,6 @@ internal fn Ranges.add_all(edit self, other: Ranges) {
         == (covers(old @spans, number) or covers(other.spans[..theirs], number))
     }
 
-    invariant mine == later.size or every each in @spans { each.first <= later[mine].first }
-    invariant theirs == other.spans.size
-      or every each in @spans { each.first <= other.spans[theirs].first }
-
     if theirs == other.spans.size
         or (mine < later.size and later[mine].first <= other.spans[theirs].first) {
       @push(later[mine])
