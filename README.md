@@ -25,6 +25,8 @@ fn main() {
 }
 ```
 
+That's one handover. **When two phones meet, hand over in both directions, three times,** as the demo's `meet` does. The first swap moves every missing number, and the others find and spread forks. With just one swap at each meeting, a fork in a log that keeps growing may never be found.
+
 `stet run demo/main.stet` tells a longer story, with a gap, a dead battery and a fork.
 
 | Call | What it does |
@@ -34,12 +36,16 @@ fn main() {
 | `history(author, from, limit)` | Returns the author's tips in order, up to the first gap. |
 | `summary.authors()`, `summary.of(author)` | Lists the authors, and each one's `held` and `forked` ranges. `held.gaps()` is what's missing. |
 | `advertisement()` | Returns the summary as bytes, about 20 for an author with no gaps. |
-| `plan_handover(advertisement)`, `next_parcel(edit plan)` | Choose what a neighbor lacks, and return it in parcels that each stand alone. |
+| `plan_handover(advertisement)`, `next_parcel(edit plan)` | Choose what a neighbor lacks, and return it in parcels that each stand alone. Use a plan only with the store that made it, since another may panic. |
 | `receive(parcel)` | Adds a parcel's entries as one batch. |
 | `regroup()` | Does a step of regrouping early, and says whether there's more. It's optional, since adding keeps pace. |
 | `disk()`, `close()` | Lend the disk, or give it back. |
 
-An author is a u64, numbers start at 1, and a body is any bytes of any length. `SimulatedDisk` counts page reads, and can run out of battery or space, tear its unsynced pages, and fail once with `io_error`. To use other storage, implement the four members of the `Disk` trait in disk.stet.
+An author is a u64, numbers start at 1, and a body is any bytes of any length. `SimulatedDisk` counts page reads, and can run out of battery or space, tear its unsynced pages, and fail once with `io_error`.
+
+To use other storage, implement the four members of the `Disk` trait in disk.stet. The store can't check two things, and may lose tips with no error if either is broken:
+- Only one store may be open on a file at a time, so lock the file.
+- A sync that succeeds has to cover the writes from before one that failed, even if the file has been reopened since. Linux's fsync doesn't promise that.
 
 ## How it works
 A batch is appended to a journal, which is also kept in memory. A full journal is merged, a step at a time, into pages that are sorted by author and number. Each step saves a catalog of those pages and of the ranges held. Pages in use are never overwritten, and a change takes effect when a new root page is synced. The top of storage/pager.stet describes the file.
