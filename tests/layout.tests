@@ -1,0 +1,38 @@
+// Works out where a sound file keeps each tip, so that a test can wear a page and know its cost.
+
+import tiplog { Entry }
+import ../disk { SimulatedDisk }
+import ../storage/catalog
+import ../storage/pager { Link, Pager }
+import ../storage/records
+
+// Some pages in use, and the tips that they hold.
+pub data Part { pages: List<Size>, entries: List<Entry> }
+
+pub data Layout { blocks: List<Part> }
+
+pub fn layout_of(disk: SimulatedDisk) -> Layout {
+  var file = Pager.open(disk)
+  saved = catalog.decode(file.read(file.root.catalog).1)
+  Layout { blocks: saved.blocks.map(block => part_at(edit file, block.chain.link())) }
+}
+
+fn part_at(edit file: Pager<SimulatedDisk>, last: Link) -> Part {
+  (chain, bytes) = file.read(last)
+  entries = records.decode(bytes).map(slot => Entry {
+    author: slot.key.author,
+    number: slot.key.number,
+    body: bytes[slot.start..slot.end],
+  })
+
+  Part { pages: chain.pages, entries }
+}
+
+// Returns the pages of the block that holds a number.
+pub fn Layout.pages_with(self, author: u64, number: Int) -> List<Size> {
+  block = @blocks.first_where(block => {
+    block.entries.any(each => each.author == author and each.number == number)
+  })
+
+  (block else panic("that number isn't in the runs")).pages
+}
