@@ -5,16 +5,21 @@ import ../disk { SimulatedDisk }
 import ../storage/catalog
 import ../storage/pager { Link, Pager }
 import ../storage/records
+import ./helpers { Model }
 
 // Some pages in use, and the tips that they hold.
 pub data Part { pages: List<Size>, entries: List<Entry> }
 
-pub data Layout { blocks: List<Part> }
+pub data Layout { journal: Part, backlog: Part, blocks: List<Part> }
 
 pub fn layout_of(disk: SimulatedDisk) -> Layout {
   var file = Pager.open(disk)
   saved = catalog.decode(file.read(file.root.catalog).1)
-  Layout { blocks: saved.blocks.map(block => part_at(edit file, block.chain.link())) }
+  Layout {
+    journal: part_at(edit file, copy file.root.journal),
+    backlog: part_at(edit file, saved.backlog_link),
+    blocks: saved.blocks.map(block => part_at(edit file, block.chain.link())),
+  }
 }
 
 fn part_at(edit file: Pager<SimulatedDisk>, last: Link) -> Part {
@@ -35,4 +40,16 @@ pub fn Layout.pages_with(self, author: u64, number: Int) -> List<Size> {
   })
 
   (block else panic("that number isn't in the runs")).pages
+}
+
+// Returns the tips that the store still has a good copy of, once these pages have worn. The backlog
+// keeps even those of its tips that are in the runs already.
+pub fn Layout.readable(self, worn: [Size]) -> Model {
+  var model = Model {}
+  model.add(@journal.entries + @backlog.entries)
+  for block in @blocks {
+    if not block.pages.any(page => worn.has(page)) { model.add(block.entries) }
+  }
+
+  model
 }
