@@ -107,6 +107,23 @@ fn Holding.count(edit self, run: [Record]) {
   @forked.add_all(forks)
 }
 
+// Returns each author's numbers that have fewer versions in a summary of what's left.
+internal fn Summary.losses(self, left: Summary) -> Map<u64, Ranges> {
+  var lost = Map<u64, Ranges>()
+  for author in @authors() {
+    numbers = @of(author).losses(left.of(author))
+    if not numbers.spans.is_empty() { lost[author] = numbers }
+  }
+
+  lost
+}
+
+fn Holding.losses(self, left: Holding) -> Ranges {
+  var lost = @held.without(left.held)
+  lost.add_all(@forked.without(left.forked))
+  lost
+}
+
 // Writes a varint count of authors, and then for each, its id (8 bytes), its held and its forked
 // ranges, and its digest (8 bytes).
 internal fn Summary.encode(self, edit out: List<u8>) {

@@ -10,13 +10,14 @@ pub module
 import ./disk { Disk, DiskError }
 import ./handover
 import ./message
-import ./ranges { Number }
+import ./ranges { Number, Ranges }
 import ./storage/backlog { Backlog }
 import ./storage/catalog
 import ./storage/journal { Journal }
 import ./storage/pager { Pager }
 import ./storage/records { Record }
 import ./storage/runs { Runs }
+import ./storage/wear
 import ./summary { Summary }
 
 pub type Key = records.Key
@@ -80,13 +81,8 @@ pub fn Store.open(take disk: D, max_journal_pages: JournalPages = 1024) -> Store
   pages.free_all_except(used)
 
   var recent = Journal.new()
-  slots = journal.decode(journal_chain, journal_bytes)
-  recent.extend(journal_chain, journal_bytes, slots)
-  var uncounted = slots
-    .filter(slot => slot.end > saved.journal_bytes_counted)
-    .map(slot => Record { key: slot.key, body: journal_bytes[slot.start..slot.end] })
-  uncounted.sort_with((a, b) => a.key < b.key)
-  saved.summary.count(uncounted)
+  recent.extend(journal_chain, journal_bytes, journal.decode(journal_chain, journal_bytes))
+  saved.summary.count(recent.records(from: saved.journal_bytes_counted))
 
   Store {
     pager: pages,
@@ -225,6 +221,31 @@ pub fn Store.receive(edit self, parcel: [u8]) -> ignorable Receipt
 pub fn Store.regroup(edit self) -> Bool fails DiskError | FileError {
   if not @is_regrouped() { @regroup_step() }
   not @is_regrouped()
+}
+
+// Checks the pages in use against the disk, and gives up the tips that wear has made unreadable, so
+// that a neighbor will send them again. Returns the numbers that lost a tip, for each author who
+// has any. It's durable once it returns, and writes nothing if no page is worn.
+pub fn Store.repair(edit self) -> Map<u64, Ranges> fails DiskError | FileError {
+  @pager.refuse_if_mid_change()
+  var found = wear.survey(edit @pager, @runs, @backlog)
+  if found.remains.is_empty() { return Map() }
+
+  // A lost body can't be taken back out of a digest, so everything that's left is counted afresh.
+  found.readable.count(@backlog.entries.records(skipped: @backlog.done))
+  found.readable.count(@journal.records())
+  lost = @summary.losses(found.readable)
+
+  @pager.begin()
+  (mended, replaced) = wear.mend(edit @pager, @runs.blocks, found)
+  saved = @pager.write(catalog.encode(found.readable, @journal.bytes.size, @backlog, mended.blocks))
+  @pager.commit(saved.link(), @journal.chain.link(), replaced + @catalog_pages)
+
+  // Nothing in memory changes until now, so a store whose repair failed still shows what it did.
+  @catalog_pages = saved.pages
+  @runs = mended
+  @summary = take found.readable
+  lost
 }
 
 fn Store.is_regrouped(self) -> Bool { @backlog.is_finished() and @journal.bytes.is_empty() }

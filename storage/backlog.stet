@@ -2,7 +2,7 @@
 // stay in the file until the last of its entries is in a run.
 
 import ./pager { Chain, FileError }
-import ./records { Key, Sorted }
+import ./records { Key, Record, Sorted }
 
 pub data Backlog {
   chain: Chain = Chain {},
@@ -27,4 +27,11 @@ pub fn Backlog.is_behind(self, part: Int, whole: Int) -> Bool {
 // Adds the body of each entry that has this key and isn't in the runs yet.
 pub fn Backlog.find(self, key: Key, edit bodies: List<List<u8>>) {
   @entries.find(key, edit bodies, skipped: @done)
+}
+
+// Returns the entries from one key to another that are in the runs already.
+pub fn Backlog.regrouped_between(self, first: Key, last: Key) -> List<Record> {
+  start = @entries.slots[..@done].partition_point(slot => slot.key < first)
+  end = @entries.slots[..@done].partition_point(slot => slot.key <= last)
+  List.filled_by(end - start, offset => @entries.record(start + offset))
 }

@@ -3,7 +3,7 @@
 
 import ./backlog { Backlog }
 import ./pager { Chain, FileError }
-import ./records { Key, Slot }
+import ./records { Key, Record, Slot }
 
 pub type Journal {
   pub readonly chain: Chain = Chain {},
@@ -40,4 +40,15 @@ pub fn Journal.find(self, key: Key, edit bodies: List<List<u8>>) {
   first = @first_versions.get(key) else return
   bodies.push(@bytes[first.start..first.end])
   for slot in (@other_versions.get(key) else return) { bodies.push(@bytes[slot.start..slot.end]) }
+}
+
+// Returns the entries that lie after so many of the journal's bytes, in order of key.
+pub fn Journal.records(self, from: Size = 0) -> List<Record> {
+  var slots = @first_versions.values()
+  for _, others in @other_versions { slots.extend(others) }
+  var found = slots
+    .filter(slot => slot.end > from)
+    .map(slot => Record { key: slot.key, body: @bytes[slot.start..slot.end] })
+  found.sort_with((a, b) => a.key < b.key)
+  found
 }

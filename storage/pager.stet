@@ -95,12 +95,17 @@ pub fn Pager.free_all_except(edit self, used: [Size]) {
   }
 }
 
-// Starts a change. If the last one didn't reach the end of its commit, the disk may have either
-// root, so no page is known to be safe to write.
+// If the last change didn't reach the end of its commit, the disk may have either root, so no page
+// is known to be safe to write.
+pub fn Pager.refuse_if_mid_change(self) {
+  if @is_mid_change { fail FileError.must_reopen }
+}
+
+// Starts a change.
 pub fn Pager.begin(edit self) {
   claim @is_mid_change and fails == old @is_mid_change
 
-  if @is_mid_change { fail FileError.must_reopen }
+  @refuse_if_mid_change()
   @is_mid_change = true
 }
 

@@ -106,11 +106,26 @@ pub fn Sorted.decode(take bytes: List<u8>) -> Sorted fails Malformed {
   Sorted { bytes, slots }
 }
 
+// Adds records that are in order, and come after all the others.
+pub fn Sorted.extend(edit self, more: [Record]) {
+  for record in more {
+    put(edit @bytes, record, @slots.last()?.key)
+    @slots.push(Slot { key: record.key, start: @bytes.size - record.body.size, end: @bytes.size })
+  }
+}
+
 pub fn Sorted.record(self, at: Size) -> Record {
   require at < @slots.size
 
   slot = @slots[at]
   Record { key: slot.key, body: @bytes[slot.start..slot.end] }
+}
+
+// Returns the records in order, leaving out the first `skipped` of them.
+pub fn Sorted.records(self, skipped: Size = 0) -> List<Record> {
+  var rest = List<Record>()
+  for at in skipped..@slots.size { rest.push(@record(at)) }
+  rest
 }
 
 // Adds the body of each record that has this key, leaving out the first `skipped` records.

@@ -153,7 +153,7 @@ fn Runs.replace_blocks(edit self, take rewritten: List<(Streak, List<Block>)>) -
   replaced
 }
 
-fn read_block<D: Disk>(edit pages: Pager<D>, block: Block) -> Sorted {
+pub fn read_block<D: Disk>(edit pages: Pager<D>, block: Block) -> Sorted {
   link = block.chain.link()
   (_, bytes) = pages.read(link)
   Sorted.decode(bytes) catch _ { fail FileError.damaged(link.page) }
@@ -161,7 +161,7 @@ fn read_block<D: Disk>(edit pages: Pager<D>, block: Block) -> Sorted {
 
 // Spreads sorted records evenly over the fewest blocks. Filling each one in turn would leave a
 // nearly empty block behind every time that a full one gained a record.
-fn write_blocks<D: Disk>(edit pages: Pager<D>, sorted: [Record]) -> List<Block> {
+pub fn write_blocks<D: Disk>(edit pages: Pager<D>, sorted: [Record]) -> List<Block> {
   var blocks = List<Block>(), bytes = List<u8>(), start = 0, size_left = size_of(sorted, none)
   while start < sorted.size {
     // A block spells out its first key. If its share left that out, the last block would come up a

@@ -26,9 +26,6 @@ pub fn after_power_cut(phone: Phone, seed: Int = 0) -> Phone {
 // Returns what the phone would be if its app restarted now, with the power still on.
 pub fn reopened(phone: Phone) -> Phone { Store.open(phone.disk(), journal_pages) }
 
-// Returns the phone after its app has done all that it can about a worn page.
-pub fn recovered(phone: Phone) -> Phone { reopened(phone) }
-
 // Returns the parcels that one phone would send another.
 pub fn parcels(edit sender: Phone, receiver: Phone, max_bytes: Size = 4000) -> List<List<u8>> {
   var plan = sender.plan_handover(receiver.advertisement()), all = List<List<u8>>()

@@ -1,9 +1,9 @@
 // A worn page costs just its own tips, until a neighbor brings them back.
 
-import tiplog { Entry, Store }
-import ../disk { SimulatedDisk }
-import ../ranges { Number }
-import ./helpers { Phone, entry, hand_over, new_phone, recovered }
+import tiplog { Entry, Receipt, Store }
+import ../disk { Progress, SimulatedDisk }
+import ../ranges { Number, Ranges }
+import ./helpers { Phone, after_power_cut, entry, hand_over, new_phone, parcels, reopened, shown }
 import ./layout { layout_of }
 
 fn tip(author: u64, number: Number) -> Entry {
@@ -25,19 +25,128 @@ fn worn_at(phone: Phone, author: u64, number: Number) -> Phone {
   Store.open(disk)
 }
 
+fn spans_of(numbers: Ranges) -> Text {
+  numbers.spans.map(span => "{span.first}-{span.last}").join(",")
+}
+
+// Repairs a phone, and shows what it lost as in "3:181-200 4:1-15".
+fn repair(edit phone: Phone) -> Text {
+  phone.repair().map((author, numbers) => "{author}:{spans_of(numbers)}").join(" ")
+}
+
+// Hands everything over in one parcel, and returns what became of it.
+fn refill(edit sender: Phone, edit receiver: Phone) -> Receipt {
+  [parcel] = parcels(edit sender, receiver, max_bytes: 1 << 30) else panic("there's no parcel")
+  receiver.receive(parcel)
+}
+
+test "a repair with nothing worn loses nothing, and writes nothing" {
+  var phone = big_store(), before = copy phone
+  expect repair(edit phone) == ""
+  expect phone.disk().page_writes == before.disk().page_writes
+  expect phone.advertisement() == before.advertisement()
+}
+
 test "one worn page doesn't stop a phone from passing on its other tips" {
-  var phone = recovered(worn_at(big_store(), 3, 100)), neighbor = new_phone()
+  var phone = worn_at(big_store(), 3, 100), neighbor = new_phone()
+  expect repair(edit phone) == "3:76-110"
+  expect spans_of(phone.summary.of(3).held) == "1-75,111-200" and phone.history(3).size == 75
   expect hand_over(edit phone, edit neighbor) == 3965
+  expect repair(edit phone) == ""
 }
 
 test "a neighbor brings back the tips of a worn page" {
-  var twin = big_store(), phone = recovered(worn_at(twin, 3, 100))
-  expect hand_over(edit twin, edit phone) == 35
+  var twin = big_store(), phone = worn_at(twin, 3, 100)
+  _ = phone.repair()
+  expect refill(edit twin, edit phone) == Receipt { added: 35 }
+  expect phone.advertisement() == twin.advertisement()
+
+  phone = reopened(phone)
+  expect phone.advertisement() == twin.advertisement()
+  expect parcels(edit phone, twin) == [] and parcels(edit twin, phone) == []
 }
 
 test "one worn page doesn't stop a phone from saving tips" {
-  var phone = recovered(worn_at(big_store(), 3, 200))
+  var phone = worn_at(big_store(), 3, 200)
   phone.add([tip(3, 201)])
-  for number in 201..=700 { phone.add([tip(20, number)]) }
-  expect phone.history(20).size == 700
+  for number in 201..216 { phone.add([tip(20, number)]) }
+  expect phone.add([tip(20, 216)]) fails :damaged(_)
+  expect phone.repair() fails :must_reopen
+
+  phone = Store.open(phone.close())
+  expect repair(edit phone) == "3:181-200 4:1-15"
+  expect spans_of(phone.summary.of(3).held) == "1-180,201-201" and phone.history(4) == []
+  for number in 216..716 { phone.add([tip(20, number)]) }
+  expect phone.history(20).size == 715
+}
+
+// A phone with one page of author 1's tips, each of which is "a".
+fn regrouped_with(numbers: [Number]) -> Phone {
+  var phone = new_phone()
+  phone.add(numbers.map(number => entry(1, number, "a")))
+  while phone.regroup() {}
+  phone
+}
+
+test "a fork's readable version is kept, and the fork is flagged again once it's refilled" {
+  var twin = regrouped_with([1, 2, 3, 4, 5, 6, 7, 8, 9, 10])
+  twin.add([entry(1, 5, "b"), entry(1, 11, "b")])
+  var phone = worn_at(twin, 1, 5)
+  expect repair(edit phone) == "1:1-10"
+  expect spans_of(phone.summary.of(1).held) == "5-5,11-11"
+  expect spans_of(phone.summary.of(1).forked) == ""
+
+  receipt = refill(edit twin, edit phone)
+  expect receipt.added == 10 and receipt.repeated == 1
+  expect spans_of(phone.summary.of(1).forked) == "5-5"
+  expect shown(phone.history(1, from: 5, limit: 1)) == "5:a|b"
+}
+
+test "a repair can meet a power cut or a disk error at any operation, and be made again" {
+  set_time_limit(120s)
+  worn = worn_at(big_store(), 3, 100)
+  var repaired = copy worn, failures = 0
+  _ = repaired.repair()
+
+  glitch = each<Progress?>(none, :nothing, :half, :everything)
+  loop {
+    var phone = copy worn, neighbor = new_phone()
+    if glitch is some(progress) {
+      phone.disk().glitch_after(failures, progress)
+    } else {
+      phone.disk().drain_battery_after(failures)
+    }
+
+    has_failed = (repair(edit phone) == "") catch :no_power | :io_error { true }
+    if not has_failed { break }
+    expect phone.summary == worn.summary
+
+    phone = if glitch is none { after_power_cut(phone, failures) } else { reopened(phone) }
+    _ = phone.repair()
+    expect phone.summary == repaired.summary
+    expect refill(edit phone, edit neighbor).added == 3965 and neighbor.summary == repaired.summary
+    failures += 1
+  }
+
+  expect failures > 100
+}
+
+test "a repair that finds the disk full gives up nothing, and works once there's room" {
+  var phone = worn_at(big_store(), 3, 100)
+  advertised = phone.advertisement()
+  phone.disk().max_pages = 4
+  expect phone.repair() fails :full
+  expect phone.advertisement() == advertised and phone.history(2).size == 200
+  expect phone.history(3) fails :damaged(_)
+
+  phone.disk().max_pages = none
+  phone = reopened(phone)
+  expect repair(edit phone) == "3:76-110"
+}
+
+test "a store that must be reopened refuses a repair, even with nothing worn" {
+  var phone = new_phone()
+  phone.disk().glitch_after(0)
+  expect phone.add([tip(1, 1)]) fails :io_error
+  expect phone.repair() fails :must_reopen
 }

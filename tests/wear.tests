@@ -3,8 +3,7 @@
 import random
 import tiplog { Entry }
 import ./helpers {
-  Model, Phone, after_power_cut, agrees, entry, hand_over, new_phone, recovered, reopened,
-  summary_of,
+  Model, Phone, after_power_cut, agrees, entry, hand_over, new_phone, reopened, summary_of,
 }
 import ./layout { layout_of }
 
@@ -53,7 +52,8 @@ test "worn pages cost just their own tips, until a neighbor brings them back" (s
   worn = wear_some(edit phone, layout.blocks.flat_map(block => block.pages), edit rng)
   readable = layout.readable(worn)
 
-  phone = recovered(reopened(phone))
+  phone = reopened(phone)
+  _ = phone.repair()
   expect holds_just(edit phone, readable)
   phone = after_power_cut(phone, seed)
   expect holds_just(edit phone, readable)
