@@ -170,21 +170,27 @@ pub fn Store.plan_handover(self, advertisement: [u8]) -> Handover fails Malforme
 }
 
 // Returns the next message of a handover that this store planned, or none if all has been sent. It
-// exceeds max_bytes only if it holds a single number whose entries don't fit. A failure leaves the
-// handover where it was.
+// exceeds max_bytes only if it holds a single number whose entries don't fit. It skips any number
+// that a repair has given up since. A failure leaves the handover where it was.
 pub fn Store.next_parcel(edit self, edit plan: Handover, max_bytes: Size = 32_768) -> List<u8>?
     fails DiskError | FileError {
   claim if fails { identical(plan, old plan) }
 
   var out = message.start(:parcel), position = plan.position, previous: Key? = none
   while plan.key_at(position) is some((key, after)) {
+    if not @summary.of(key.author).held.has(key.number) {
+      position = after
+      continue
+    }
+
     size_before = out.size
+    is_first = previous is none
     for body in @versions(key) {
       records.put(edit out, Record { key, body }, previous)
       previous = key
     }
 
-    if position != plan.position and out.size + message.checksum_size > max_bytes {
+    if not is_first and out.size + message.checksum_size > max_bytes {
       out.truncate(size_before)
       break
     }
@@ -192,8 +198,8 @@ pub fn Store.next_parcel(edit self, edit plan: Handover, max_bytes: Size = 32_76
     position = after
   }
 
-  if position == plan.position { return none }
   plan.position = position
+  if previous is none { return none }
   message.seal(out)
 }
 

@@ -102,6 +102,30 @@ test "a fork's readable version is kept, and the fork is flagged again once it's
   expect shown(phone.history(1, from: 5, limit: 1)) == "5:a|b"
 }
 
+test "a handover that met a worn page goes on after a repair" {
+  var phone = worn_at(big_store(), 3, 100), neighbor = new_phone()
+  var plan = phone.plan_handover(neighbor.advertisement())
+  loop {
+    parcel = phone.next_parcel(edit plan) catch :damaged(_) { break }
+    neighbor.receive(parcel else panic("the handover should reach the worn page"))
+  }
+
+  _ = phone.repair()
+  var added = neighbor.summary.authors().sum(author => neighbor.history(author).size)
+  while phone.next_parcel(edit plan) is some(parcel) { added += neighbor.receive(parcel).added }
+  expect added == 3965 and neighbor.summary == phone.summary
+}
+
+test "an earlier plan has no empty parcel, wherever the numbers that were given up fall" {
+  (author, number) = each<(u64, Number)>((1, 1), (3, 100), (20, 200))
+  max_bytes: Size = each(0, 4000)
+  var phone = worn_at(big_store(), author, number), sent = List<List<u8>>()
+  var plan = phone.plan_handover(new_phone().advertisement())
+  _ = phone.repair()
+  while phone.next_parcel(edit plan, max_bytes) is some(parcel) { sent.push(parcel) }
+  expect sent == parcels(edit phone, new_phone(), max_bytes)
+}
+
 test "a repair can meet a power cut or a disk error at any operation, and be made again" {
   set_time_limit(120s)
   worn = worn_at(big_store(), 3, 100)
