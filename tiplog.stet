@@ -235,20 +235,43 @@ pub fn Store.regroup(edit self) -> Bool fails DiskError | FileError {
 pub fn Store.repair(edit self) -> Map<u64, Ranges> fails DiskError | FileError {
   @pager.refuse_if_mid_change()
   var found = wear.survey(edit @pager, @runs, @backlog)
-  if found.remains.is_empty() { return Map() }
+  worn_roots = @pager.worn_roots()
+  is_catalog_worn = @pager.is_worn(@pager.root.catalog)
+  is_backlog_worn = @pager.is_worn(@backlog.chain.link())
+  is_journal_worn = @pager.is_worn(@journal.chain.link())
+  is_any_worn = is_catalog_worn or is_backlog_worn or is_journal_worn or not worn_roots.is_empty()
+  if found.remains.is_empty() and not is_any_worn { return Map() }
 
   // A lost body can't be taken back out of a digest, so everything that's left is counted afresh.
   found.readable.count(@backlog.entries.records(skipped: @backlog.done))
   found.readable.count(@journal.records())
   lost = @summary.losses(found.readable)
 
+  // The root comes first. If both its copies have worn, a power cut would bring back the one
+  // before, whose pages may be among the free ones.
   @pager.begin()
-  (mended, replaced) = wear.mend(edit @pager, @runs.blocks, found)
-  saved = @pager.write(catalog.encode(found.readable, @journal.bytes.size, @backlog, mended.blocks))
-  @pager.commit(saved.link(), @journal.chain.link(), replaced + @catalog_pages)
+  @pager.restore_root(worn_roots)
+
+  var replaced = copy @catalog_pages
+  mended = wear.mend(edit @pager, @runs.blocks, found, edit replaced)
+  var backlog_chain = copy @backlog.chain, journal_chain = copy @journal.chain
+  if is_backlog_worn {
+    @pager.rewrite(edit backlog_chain, @backlog.entries.bytes, edit replaced)
+  }
+
+  if is_journal_worn {
+    @pager.rewrite(edit journal_chain, @journal.bytes, edit replaced)
+  }
+
+  saved = @pager.write(
+    catalog.encode(found.readable, @journal.bytes.size, backlog_chain, @backlog.done, mended.blocks)
+  )
+  @pager.commit(saved.link(), journal_chain.link(), replaced)
 
   // Nothing in memory changes until now, so a store whose repair failed still shows what it did.
   @catalog_pages = saved.pages
+  @journal.move_to(journal_chain)
+  @backlog.chain = backlog_chain
   @runs = mended
   @summary = take found.readable
   lost
@@ -283,7 +306,9 @@ fn Store.regroup_step(edit self) {
     @backlog = Backlog {}
   }
 
-  saved = @pager.write(catalog.encode(@summary, @journal.bytes.size, @backlog, @runs.blocks))
+  saved = @pager.write(
+    catalog.encode(@summary, @journal.bytes.size, @backlog.chain, @backlog.done, @runs.blocks)
+  )
   @pager.commit(saved.link(), @journal.chain.link(), replaced)
   @catalog_pages = saved.pages
 }

@@ -11,7 +11,6 @@ import cursor
 import leb128
 import ../ranges { Number }
 import ../summary { Summary }
-import ./backlog { Backlog }
 import ./pager { Chain, Link }
 import ./records { Key, Malformed }
 import ./runs { Block }
@@ -27,15 +26,16 @@ pub data Catalog {
 pub fn encode(
   holdings: Summary,
   journal_size: Size,
-  waiting: Backlog,
+  backlog_chain: Chain,
+  backlog_done: Size,
   blocks: [Block],
 ) -> List<u8> {
   var out = List<u8>()
   holdings.encode(edit out)
   leb128.put(edit out, u64(journal_size))
-  leb128.put(edit out, u64(waiting.chain.link().page))
-  out.put_le64(waiting.chain.checksum)
-  leb128.put(edit out, u64(waiting.done))
+  leb128.put(edit out, u64(backlog_chain.link().page))
+  out.put_le64(backlog_chain.checksum)
+  leb128.put(edit out, u64(backlog_done))
   leb128.put(edit out, u64(blocks.size))
   for block in blocks { put_block(edit out, block) }
   out

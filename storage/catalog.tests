@@ -10,7 +10,7 @@ test "a catalog reads back" (
   var holdings = Summary.new()
   for key in keys { holdings.count([Record { key, body: "" }]) }
 
-  expect decode(encode(holdings, journal_size, Backlog { chain, done }, blocks)) == Catalog {
+  expect decode(encode(holdings, journal_size, chain, done, blocks)) == Catalog {
     summary: holdings,
     journal_bytes_counted: journal_size,
     backlog_link: Link { ..chain.link(), checksum: chain.checksum },
@@ -22,7 +22,7 @@ test "a catalog reads back" (
 test "a catalog that's cut short or too long is refused" {
   key = Key { author: u64.max_value(), number: Int.max_value() }
   block = Block { first: key, last: key, size: 5000, chain: Chain { pages: [4, 300], checksum: 9 } }
-  bytes = encode(Summary.new(), 0, Backlog {}, [block])
+  bytes = encode(Summary.new(), 0, Chain {}, 0, [block])
   expect decode(bytes).blocks == [block]
   for size in 1..bytes.size { expect decode(bytes[..size]) fails cursor.Error { .. } }
   expect decode(concat([bytes, [0]])) fails Malformed {}

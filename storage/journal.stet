@@ -33,6 +33,9 @@ pub fn Journal.extend(edit self, more: Chain, bytes: [u8], slots: [Slot]) {
   @chain.checksum = more.checksum
 }
 
+// Records that the same bytes have been saved in other pages.
+pub fn Journal.move_to(edit self, take chain: Chain) { @chain = chain }
+
 pub fn Journal.into_backlog(take self) -> Backlog { Backlog.of(take @chain, take @bytes) }
 
 // Adds the body of each entry that has this key.

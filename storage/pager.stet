@@ -68,17 +68,27 @@ fn Pager.recover(edit self) {
   @disk.sync()
   found = @read_roots()
   if found.filter_map(root => root).max_by(root => root.generation) is some(newest) {
-    // A power cut may have saved just one copy, and its entries are about to be advertised. The
-    // good copy isn't written again, since another cut could tear it.
-    missing = pages_of(newest).filter(page => page >= found.size or found[page] != newest)
-    if not missing.is_empty() { @save_root(newest, missing) }
+    // A power cut may have saved just one copy, and its entries are about to be advertised.
     @root = newest
+    @restore_root(missing_copies(newest, found))
   } else if @disk.page_count() <= 2 {
     // The file is blank, or its first root was torn. It's too short to have held an entry.
     @save_root(@root, pages_of(@root))
   } else {
     fail FileError.unrecognized
   }
+}
+
+// Returns the pages that should have a copy of the newest root, and don't.
+pub fn Pager.worn_roots(edit self) -> List<Size> {
+  found = @read_roots()
+  missing_copies(@root, found)
+}
+
+// Writes the newest root's missing copies. A good copy isn't written again, since a power cut could
+// tear it.
+pub fn Pager.restore_root(edit self, missing: [Size]) {
+  if not missing.is_empty() { @save_root(@root, missing) }
 }
 
 // Lets later writes reuse every page but these.
@@ -129,6 +139,12 @@ pub fn Pager.write(edit self, bytes: [u8], previous: Link = Link {}) -> Chain {
   Chain { pages, checksum: link.checksum }
 }
 
+// Writes a chain's bytes again in free pages, and adds its old ones to those that are replaced.
+pub fn Pager.rewrite(edit self, edit chain: Chain, bytes: [u8], edit replaced: List<Size>) {
+  replaced.extend(chain.pages)
+  chain = @write(bytes)
+}
+
 // Makes the change durable, and only then frees the pages that it has replaced.
 pub fn Pager.commit(edit self, catalog: Link, journal: Link, replaced: [Size]) {
   require @is_mid_change
@@ -168,6 +184,12 @@ pub fn Pager.read(edit self, last: Link) -> (Chain, List<u8>) {
   (Chain { pages, checksum: last.checksum }, bytes)
 }
 
+// Whether any page of a chain has worn. An error of the disk's isn't wear, and is passed on.
+pub fn Pager.is_worn(edit self, last: Link) -> Bool {
+  _ = @read(last) catch :damaged(_) { return true }
+  false
+}
+
 fn Pager.allocate(edit self) -> Size {
   if @free.pop() is some(page) { return page }
   @end += 1
@@ -194,6 +216,10 @@ fn Pager.save_root(edit self, root: Root, pages: [Size]) {
 
 fn pages_of(root: Root) -> [Size; 2] {
   if root.generation % 2 == 0 { [0, 1] } else { [2, 3] }
+}
+
+fn missing_copies(root: Root, found: [Root?]) -> List<Size> {
+  pages_of(root).filter(page => page >= found.size or found[page] != root)
 }
 
 fn store_root(edit page: [u8], root: Root) {

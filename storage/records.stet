@@ -95,7 +95,7 @@ fn step_between(previous: Key?, key: Key) -> u64 {
 fn varint_size(number: u64) -> Int { max(1, (number.bit_width() + 6) / 7) }
 
 // Encoded records, with an index that's in order of key.
-pub type Sorted { bytes: List<u8> = [], pub readonly slots: List<Slot> = [] }
+pub type Sorted { pub readonly bytes: List<u8> = [], pub readonly slots: List<Slot> = [] }
   claim every slot in @slots { slot.end <= @bytes.size }
 
 pub fn Sorted.new() -> Sorted { Sorted {} }

@@ -32,10 +32,14 @@ pub fn survey<D: Disk>(edit pages: Pager<D>, stored: Runs, waiting: Backlog) -> 
   found
 }
 
-// Writes what's left of the worn blocks. Returns the new runs, and the pages that a commit can
-// free.
-pub fn mend<D: Disk>(edit pages: Pager<D>, blocks: [Block], found: Survey) -> (Runs, List<Size>) {
-  var mended = List<Block>(), replaced = List<Size>()
+// Writes what's left of the worn blocks, and returns the new runs.
+pub fn mend<D: Disk>(
+  edit pages: Pager<D>,
+  blocks: [Block],
+  found: Survey,
+  edit replaced: List<Size>,
+) -> Runs {
+  var mended = List<Block>()
   for at, block in blocks {
     if found.remains.get(at) is some(left) {
       mended.append(write_blocks(edit pages, left.records()))
@@ -45,5 +49,5 @@ pub fn mend<D: Disk>(edit pages: Pager<D>, blocks: [Block], found: Survey) -> (R
     }
   }
 
-  (Runs.new(mended), replaced)
+  Runs.new(mended)
 }

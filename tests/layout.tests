@@ -10,12 +10,21 @@ import ./helpers { Model }
 // Some pages in use, and the tips that they hold.
 pub data Part { pages: List<Size>, entries: List<Entry> }
 
-pub data Layout { journal: Part, backlog: Part, blocks: List<Part> }
+pub data Layout {
+  roots: [Size; 2],
+  catalog: List<Size>,
+  journal: Part,
+  backlog: Part,
+  blocks: List<Part>,
+}
 
 pub fn layout_of(disk: SimulatedDisk) -> Layout {
   var file = Pager.open(disk)
-  saved = catalog.decode(file.read(file.root.catalog).1)
+  (chain, bytes) = file.read(file.root.catalog)
+  saved = catalog.decode(bytes)
   Layout {
+    roots: if file.root.generation % 2 == 0 { [0, 1] } else { [2, 3] },
+    catalog: chain.pages,
     journal: part_at(edit file, copy file.root.journal),
     backlog: part_at(edit file, saved.backlog_link),
     blocks: saved.blocks.map(block => part_at(edit file, block.chain.link())),
@@ -31,6 +40,12 @@ fn part_at(edit file: Pager<SimulatedDisk>, last: Link) -> Part {
   })
 
   Part { pages: chain.pages, entries }
+}
+
+pub fn Layout.run_pages(self) -> List<Size> { @blocks.flat_map(block => block.pages) }
+
+pub fn Layout.pages_in_use(self) -> List<Size> {
+  copy @roots[..] + @catalog + @journal.pages + @backlog.pages + @run_pages()
 }
 
 // Returns the pages of the block that holds a number.

@@ -102,6 +102,18 @@ test "a fork's readable version is kept, and the fork is flagged again once it's
   expect shown(phone.history(1, from: 5, limit: 1)) == "5:a|b"
 }
 
+test "a journal that wears while the store is open is saved again" {
+  var phone = new_phone()
+  phone.add([entry(7, 1, "a")])
+  page = layout_of(phone.disk()).journal.pages[0]
+  phone.disk().flip_bit(page, 200)
+  expect after_power_cut(phone) fails :damaged(_)
+
+  expect repair(edit phone) == ""
+  phone = after_power_cut(phone)
+  expect shown(phone.history(7)) == "1:a"
+}
+
 test "a handover that met a worn page goes on after a repair" {
   var phone = worn_at(big_store(), 3, 100), neighbor = new_phone()
   var plan = phone.plan_handover(neighbor.advertisement())

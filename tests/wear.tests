@@ -2,6 +2,7 @@
 
 import random
 import tiplog { Entry }
+import ../disk { Progress }
 import ./helpers {
   Model, Phone, after_power_cut, agrees, entry, hand_over, new_phone, reopened, summary_of,
 }
@@ -38,6 +39,13 @@ fn holds_just(edit phone: Phone, model: Model) -> Bool {
   agrees(edit phone, model) and phone.summary == summary_of(model)
 }
 
+// Whether a repair finds anything to write.
+fn is_worn(phone: Phone) -> Bool {
+  var repaired = copy phone
+  _ = repaired.repair()
+  repaired.disk().page_writes != phone.disk().page_writes
+}
+
 fn meet(edit one: Phone, edit other: Phone) {
   for _ in 0..3 {
     _ = hand_over(edit one, edit other)
@@ -49,14 +57,24 @@ test "worn pages cost just their own tips, until a neighbor brings them back" (s
   set_time_limit(120s)
   var rng = random.new(seed), phone = used_phone(edit rng), twin = copy phone
   layout = layout_of(phone.disk())
-  worn = wear_some(edit phone, layout.blocks.flat_map(block => block.pages), edit rng)
+  worn = wear_some(edit phone, layout.run_pages(), edit rng)
   readable = layout.readable(worn)
 
   phone = reopened(phone)
+  if rng.chance(0.5) {
+    // These would stop the store from opening, but it has their contents in memory.
+    _ = wear_some(
+      edit phone,
+      layout.pages_in_use().filter(page => not layout.run_pages().has(page)),
+      edit rng,
+    )
+  }
+
   _ = phone.repair()
   expect holds_just(edit phone, readable)
-  phone = after_power_cut(phone, seed)
-  expect holds_just(edit phone, readable)
+  var restarted = after_power_cut(phone, seed)
+  expect holds_just(edit restarted, readable)
+  expect not is_worn(phone)
 
   var regrouped = copy phone
   while regrouped.regroup() {}
@@ -64,5 +82,84 @@ test "worn pages cost just their own tips, until a neighbor brings them back" (s
 
   unworn = twin.advertisement()
   meet(edit twin, edit phone)
+  phone = after_power_cut(phone, seed)
   expect phone.advertisement() == unworn and agrees(edit phone, layout.readable([]))
+}
+
+// It has runs, a backlog that's partly done, a journal and some free pages.
+fn busy_phone() -> Phone {
+  var phone = new_phone()
+  phone.add(List.filled_by(20, i => entry(0, 2 * i + 1, "early".pad_end(900))))
+  while phone.regroup() {}
+  phone.add(List.filled_by(60, i => entry(u64(i % 2), i + 2, "late".pad_end(900))))
+  expect phone.regroup()
+  phone.add([entry(0, 3, "rival"), entry(2, 1, "news")])
+  reopened(phone)
+}
+
+test "a repair finds wear in every page that's in use, and in no other" {
+  phone = busy_phone()
+  in_use = layout_of(phone.disk()).pages_in_use()
+  for page in 0..phone.disk().page_count() {
+    var worn = copy phone
+    worn.disk().flip_bit(page, 200)
+    expect is_worn(worn) == in_use.has(page)
+  }
+}
+
+test "repairs don't make the file grow, however often its pages wear" {
+  var phone = busy_phone(), twin = copy phone, lengths = List<Size>()
+  for _ in 0..20 {
+    for page in layout_of(phone.disk()).pages_in_use() { phone.disk().flip_bit(page, 200) }
+    _ = phone.repair()
+    meet(edit twin, edit phone)
+    lengths.push(phone.disk().page_count())
+  }
+
+  expect lengths[19] <= lengths[5]
+}
+
+test "worn roots and blocks cost no other tip, wherever their repair is cut short" (seed: u16) {
+  set_time_limit(120s)
+  var rng = random.new(seed), worn = reopened(used_phone(edit rng))
+  layout = layout_of(worn.disk())
+  readable = layout.readable(wear_some(edit worn, layout.run_pages(), edit rng))
+  worn.disk().flip_bit(layout.roots[rng.below(2)], 200)
+
+  progress = Progress.all[rng.below(3)]
+  is_glitch = rng.chance(0.5)
+  for operations in 0..1000 {
+    var phone = copy worn
+    if is_glitch {
+      phone.disk().glitch_after(operations, progress)
+    } else {
+      phone.disk().drain_battery_after(operations)
+    }
+
+    _ = phone.repair() catch :no_power | :io_error {
+      expect phone.summary == worn.summary
+      phone = after_power_cut(phone, seed + operations)
+      _ = phone.repair()
+      expect holds_just(edit phone, readable)
+      continue
+    }
+
+    break
+  }
+}
+
+test "a repair whose read failed can be made again, without the reopening that wear would stop" {
+  var worn = busy_phone()
+  layout = layout_of(worn.disk())
+  for page in layout.pages_in_use() { worn.disk().flip_bit(page, 200) }
+  var repaired = copy worn
+  lost = repaired.repair()
+
+  progress = each(Progress.all)
+  for operations in 0..repaired.disk().page_reads - worn.disk().page_reads {
+    var phone = copy worn
+    phone.disk().glitch_after(operations, progress)
+    expect phone.repair() fails :io_error
+    expect phone.repair() == lost and after_power_cut(phone).summary == repaired.summary
+  }
 }
