@@ -190,6 +190,22 @@ pub fn Pager.is_worn(edit self, last: Link) -> Bool {
   false
 }
 
+// Reads all of a worn chain's pages. Returns the bytes that they'd hold if they were full, and
+// whether each can be trusted. A page that matches its link is sound, even if that's in a worn one.
+pub fn Pager.read_worn(edit self, chain: Chain) -> (List<u8>, List<Bool>) {
+  var bytes = List.filled(chain.pages.size * payload_size, u8(0)), checksum = chain.checksum
+  var is_sound = List.filled(chain.pages.size, false)
+  for at, page in reverse chain.pages {
+    if page >= @disk.page_count() { break }
+    @disk.read(page, edit @buffer)
+    is_sound[at] = xxh64(@buffer) == checksum
+    bytes[at * payload_size..(at + 1) * payload_size].copy_from(@buffer[header_size..])
+    checksum = @buffer.load_le64(8)
+  }
+
+  (bytes, is_sound)
+}
+
 fn Pager.allocate(edit self) -> Size {
   if @free.pop() is some(page) { return page }
   @end += 1

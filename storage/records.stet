@@ -74,6 +74,23 @@ pub fn decode(bytes: [u8]) -> List<Slot> fails Malformed {
   slots
 }
 
+// Returns the records that can be trusted, given which stretches of the bytes can. Each record's
+// size says where the next one starts, so none can be found after one whose size is in doubt.
+pub fn salvage(bytes: [u8], is_sound: fn(Int, Int) -> Bool) -> List<Record> {
+  var found = List<Record>(), input = cursor.new(bytes), previous: Key? = none
+  while not input.is_at_end() {
+    start = bytes.size - input.remaining()
+    key = read_key(edit input, previous) catch _ { break }
+    body = input.length_prefixed() catch _ { break }
+    end = bytes.size - input.remaining()
+    if not is_sound(start, end - body.size) { break }
+    if is_sound(start, end) { found.push(Record { key, body }) }
+    previous = key
+  }
+
+  found
+}
+
 fn read_key(edit input: cursor.Cursor, previous: Key?) -> Key {
   step = input.varint()
   if step == 0 {

@@ -49,6 +49,11 @@ pub fn Runs.find<D: Disk>(edit self, edit pages: Pager<D>, key: Key, edit bodies
   @cached.find(key, edit bodies)
 }
 
+// Returns a block's entries, if they're in memory.
+pub fn Runs.cached_block(self, at: Size) -> read Sorted? {
+  if @cached_at == at { @cached } else { none }
+}
+
 // Merges pending records into new copies of their blocks, starting at `from`, until about `budget`
 // pages have been written.
 pub fn Runs.absorb<D: Disk>(

@@ -3,7 +3,7 @@
 import ../disk { Disk }
 import ../summary { Summary }
 import ./backlog { Backlog }
-import ./pager { Pager }
+import ./pager { Pager, payload_size }
 import ./records { Sorted }
 import ./runs { Block, Runs, read_block, write_blocks }
 
@@ -20,8 +20,12 @@ pub fn survey<D: Disk>(edit pages: Pager<D>, stored: Runs, waiting: Backlog) -> 
   var found = Survey {}
   for at, block in stored.blocks {
     entries = read_block(edit pages, block) catch :damaged(_) {
-      var left = Sorted.new()
-      left.extend(waiting.regrouped_between(block.first, block.last))
+      left = if stored.cached_block(at) is some(whole) {
+        copy whole
+      } else {
+        salvage(edit pages, block, waiting)
+      }
+
       found.remains[at] = left
       left
     }
@@ -30,6 +34,21 @@ pub fn survey<D: Disk>(edit pages: Pager<D>, stored: Runs, waiting: Backlog) -> 
   }
 
   found
+}
+
+// Returns a worn block's entries that are also in the backlog, or that lie in its sound pages.
+fn salvage<D: Disk>(edit pages: Pager<D>, block: Block, waiting: Backlog) -> Sorted {
+  (bytes, is_sound) = pages.read_worn(block.chain)
+  var entries = records.salvage(bytes[..block.size], (start, end) => {
+    not is_sound[start / payload_size..end.ceil_div(payload_size)].has(false)
+  })
+
+  entries.append(waiting.regrouped_between(block.first, block.last))
+  entries.sort_with((a, b) => a.key < b.key or (a.key == b.key and a.body < b.body))
+  entries.dedup()
+  var left = Sorted.new()
+  left.extend(entries)
+  left
 }
 
 // Writes what's left of the worn blocks, and returns the new runs.

@@ -3,12 +3,14 @@
 import tiplog { Entry }
 import ../disk { SimulatedDisk }
 import ../storage/catalog
-import ../storage/pager { Link, Pager }
-import ../storage/records
+import ../storage/pager { Link, Pager, payload_size }
+import ../storage/records { Slot }
 import ./helpers { Model }
 
-// Some pages in use, and the tips that they hold.
-pub data Part { pages: List<Size>, entries: List<Entry> }
+// Some pages in use, the tips that they hold, and where each one's body lies.
+pub data Part { pages: List<Size>, entries: List<Entry>, slots: List<Slot> }
+
+pub data Flip { page: Size, bit: Size }
 
 pub data Layout {
   roots: [Size; 2],
@@ -33,13 +35,14 @@ pub fn layout_of(disk: SimulatedDisk) -> Layout {
 
 fn part_at(edit file: Pager<SimulatedDisk>, last: Link) -> Part {
   (chain, bytes) = file.read(last)
-  entries = records.decode(bytes).map(slot => Entry {
+  slots = records.decode(bytes)
+  entries = slots.map(slot => Entry {
     author: slot.key.author,
     number: slot.key.number,
     body: bytes[slot.start..slot.end],
   })
 
-  Part { pages: chain.pages, entries }
+  Part { pages: chain.pages, entries, slots }
 }
 
 pub fn Layout.run_pages(self) -> List<Size> { @blocks.flat_map(block => block.pages) }
@@ -57,14 +60,32 @@ pub fn Layout.pages_with(self, author: u64, number: Int) -> List<Size> {
   (block else panic("that number isn't in the runs")).pages
 }
 
-// Returns the tips that the store still has a good copy of, once these pages have worn. The backlog
-// keeps even those of its tips that are in the runs already.
-pub fn Layout.readable(self, worn: [Size]) -> Model {
+// Returns the tips that the store still has a good copy of, once these bits have flipped. The
+// backlog keeps even those of its tips that are in the runs already.
+pub fn Layout.readable(self, flips: [Flip]) -> Model {
   var model = Model {}
   model.add(@journal.entries + @backlog.entries)
   for block in @blocks {
-    if not block.pages.any(page => worn.has(page)) { model.add(block.entries) }
+    for at, slot in block.slots {
+      // A tip is found from the sizes of those before it.
+      start = block.slots.get(at - 1)?.end else 0
+      if block.is_worn_between(start, slot.start, flips) { break }
+      if not block.is_worn_between(start, slot.end, flips) { model.add([block.entries[at]]) }
+    }
   }
 
   model
+}
+
+fn Part.is_worn_between(self, start: Int, end: Int, flips: [Flip]) -> Bool {
+  for at in start / payload_size..=(end - 1) / payload_size {
+    // Bits 64 to 127 of the next page are this one's checksum.
+    spoils = flips.any(flip => {
+      flip.page == @pages[at] or (flip.page == @pages.get(at + 1) and 64 <= flip.bit < 128)
+    })
+
+    if spoils { return true }
+  }
+
+  false
 }

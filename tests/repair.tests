@@ -102,6 +102,37 @@ test "a fork's readable version is kept, and the fork is flagged again once it's
   expect shown(phone.history(1, from: 5, limit: 1)) == "5:a|b"
 }
 
+test "a worn page whose tips were the last to be read costs none of them" {
+  var phone = big_store()
+  _ = phone.history(3, from: 100, limit: 1)
+  phone.disk().flip_bit(layout_of(phone.disk()).pages_with(3, 100)[0], 200)
+  expect repair(edit phone) == ""
+  phone = after_power_cut(phone)
+  expect phone.history(3).size == 200
+}
+
+// Wears one of the five pages that two long versions fill, and returns the letter of any that's
+// kept.
+fn version_left(page: Size, bit: Size) -> Text {
+  var phone = new_phone()
+  phone.add([entry(1, 1, "a".repeat(9000)), entry(1, 1, "b".repeat(9000))])
+  while phone.regroup() {}
+  phone.disk().flip_bit(layout_of(phone.disk()).pages_with(1, 1)[page], bit)
+  expect repair(edit phone) == "1:1-1" and spans_of(phone.summary.of(1).forked) == ""
+
+  phone = after_power_cut(phone)
+  shown(phone.history(1)).replace("a".repeat(9000), "a").replace("b".repeat(9000), "b")
+}
+
+test version_left {
+  0, 200 => ""  // The first version's size is what says where the second starts.
+  1, 200 => "1:b"
+  2, 200 => ""  // This page has a part of each.
+  3, 200 => "1:a"
+  4, 200 => "1:a"
+  3, 100 => ""  // This bit is in the checksum of the page before.
+}
+
 test "a journal that wears while the store is open is saved again" {
   var phone = new_phone()
   phone.add([entry(7, 1, "a")])

@@ -2,13 +2,14 @@
 
 import random
 import tiplog { Entry }
-import ../disk { Progress }
+import ../disk { Progress, page_size }
 import ./helpers {
   Model, Phone, after_power_cut, agrees, entry, hand_over, new_phone, reopened, summary_of,
 }
-import ./layout { layout_of }
+import ./layout { Flip, layout_of }
 
-const sizes: List<Size> = [0, 300, 900, 1300]
+// A block takes several pages if one number's versions need them.
+const sizes: List<Size> = [0, 300, 900, 1300, 2500, 9000]
 
 // There are few enough authors and numbers that gaps fill and forks are common.
 fn random_entry(edit rng: random.Rng) -> Entry {
@@ -27,12 +28,14 @@ fn used_phone(edit rng: random.Rng) -> Phone {
   phone
 }
 
-// Wears anything from none of these pages to all of them, and returns those that it wore.
-fn wear_some(edit phone: Phone, pages: [Size], edit rng: random.Rng) -> List<Size> {
+// Wears anything from none of these pages to all of them, often in their first bytes.
+fn wear_some(edit phone: Phone, pages: [Size], edit rng: random.Rng) -> List<Flip> {
   share = [0.1, 0.3, 0.6, 1.0][rng.below(4)]
-  worn = pages.filter(_ => rng.chance(share))
-  for page in worn { phone.disk().flip_bit(page, rng.below(8 * 4096)) }
-  worn
+  flips = pages
+    .filter(_ => rng.chance(share))
+    .map(page => Flip { page, bit: rng.below(if rng.chance(0.3) { 256 } else { 8 * page_size }) })
+  for flip in flips { phone.disk().flip_bit(flip.page, flip.bit) }
+  flips
 }
 
 fn holds_just(edit phone: Phone, model: Model) -> Bool {
@@ -57,8 +60,7 @@ test "worn pages cost just their own tips, until a neighbor brings them back" (s
   set_time_limit(120s)
   var rng = random.new(seed), phone = used_phone(edit rng), twin = copy phone
   layout = layout_of(phone.disk())
-  worn = wear_some(edit phone, layout.run_pages(), edit rng)
-  readable = layout.readable(worn)
+  readable = layout.readable(wear_some(edit phone, layout.run_pages(), edit rng))
 
   phone = reopened(phone)
   if rng.chance(0.5) {
