@@ -246,6 +246,7 @@ pub fn Store.repair(edit self) -> Map<u64, Ranges> fails DiskError | FileError {
   found.readable.count(@backlog.entries.records(skipped: @backlog.done))
   found.readable.count(@journal.records())
   lost = @summary.losses(found.readable)
+  patches = wear.plan_patches(edit @pager, @runs.blocks, found)
 
   // The root comes first. If both its copies have worn, a power cut would bring back the one
   // before, whose pages may be among the free ones.
@@ -253,7 +254,7 @@ pub fn Store.repair(edit self) -> Map<u64, Ranges> fails DiskError | FileError {
   @pager.restore_root(worn_roots)
 
   var replaced = copy @catalog_pages
-  mended = wear.mend(edit @pager, @runs.blocks, found, edit replaced)
+  mended = wear.mend(edit @pager, @runs.blocks, patches, edit replaced)
   var backlog_chain = copy @backlog.chain, journal_chain = copy @journal.chain
   if is_backlog_worn {
     @pager.rewrite(edit backlog_chain, @backlog.entries.bytes, edit replaced)

@@ -1,5 +1,6 @@
 import random
 import ../disk { SimulatedDisk }
+import ./wear
 
 type SmallNumber = Int where 1 <= it <= 12
 
@@ -81,6 +82,36 @@ test "a nearly empty block is always next to a fuller one" (seed: u16) {
     for at, block in runs.blocks {
       expect runs.is_worth_a_page(at)
       expect block.chain.pages.size == 1 or block.first == block.last
+    }
+  }
+}
+
+// Replaces some blocks with just their first few entries, as a repair might.
+fn Runs.wear_some(edit self, edit pages: Pager<SimulatedDisk>, edit rng: random.Rng) {
+  var found = wear.Survey {}, replaced = List<Size>()
+  for at, block in @blocks {
+    if rng.chance(0.7) { continue }
+    var left = Sorted.new()
+    left.extend(read_block(edit pages, block).records().first_items(rng.below(3)))
+    found.remains[at] = left
+  }
+
+  patches = wear.plan_patches(edit pages, @blocks, found)
+  self = wear.mend(edit pages, @blocks, patches, edit replaced)
+}
+
+test "after repairs, a nearly empty block is the last or is next to a fuller one" (seed: u16) {
+  var pages = changing_pager(), runs = Runs.new(), rng = random.new(seed)
+  sizes = awkward_sizes[..rng.below(awkward_sizes.size) + 1]
+  for _ in 0..100 {
+    batch = List.filled_by(rng.below(20) + 1, _ => {
+      (Key { author: u64(rng.below(2)), number: rng.below(500) + 1 }, sizes[rng.below(sizes.size)])
+    })
+
+    runs.absorb_all(edit pages, sorted_of(batch), rng.below(4) + 1)
+    if rng.chance(0.1) { runs.wear_some(edit pages, edit rng) }
+    for at in 1..runs.blocks.size {
+      expect runs.is_worth_a_page(at - 1) and runs.blocks[at - 1].last < runs.blocks[at].first
     }
   }
 }

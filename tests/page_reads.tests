@@ -3,7 +3,8 @@
 import random
 import tiplog { Entry, Tip }
 import ../ranges { Number }
-import ./helpers { Phone, after_power_cut, new_phone }
+import ./helpers { Phone, after_power_cut, new_phone, reopened }
+import ./layout { layout_of }
 
 fn sized(author: Size, number: Number, size: Size) -> Entry {
   Entry { author: u64(author), number, body: List.filled(size, u8.wrap(number)) }
@@ -97,6 +98,63 @@ test "tips of any size take a read for each 1,000 bytes, in any order" {
   // apart.
   sizes = each<List<Size>>([1360], [2100], [4100], [4100, 0], [4060, 9, 9], [2040, 0, 1020, 9000])
   expect_few_reads(arriving(each(Arrival.all), 60, sizes), each(1, 37), bytes_per_read: 1000)
+}
+
+test "tiny tips aren't left scattered when the large ones between them wear away" {
+  var phone = new_phone()
+  phone.add(List.filled_by(80, i => sized(1, i + 1, if i % 2 == 0 { 4100 } else { 1 })))
+  while phone.regroup() {}
+
+  // Each large tip has a tiny rival, so the history has no gaps after the repair.
+  phone.add(List.filled_by(40, i => sized(1, 2 * i + 1, 1)))
+  for block in layout_of(phone.disk()).blocks {
+    if block.pages.size > 1 { phone.disk().flip_bit(block.pages[0], 200) }
+  }
+
+  phone = reopened(phone)
+  _ = phone.repair()
+  expect read_history(edit phone, 1, bytes_per_read: 1900) == 80
+}
+
+test "the bound holds after any repair, and as the lost numbers are filled again" (seed: u16) {
+  set_time_limit(120s)
+  var rng = random.new(seed), phone = new_phone()
+  choices: List<List<Size>> = [
+    [100],
+    [0, 100, 3, 1],
+    [4100, 0],
+    [4060, 9, 9],
+    [2040, 0, 1020, 9000],
+  ]
+  sizes = choices[rng.below(choices.size)]
+  (tips_each, bytes_per_read) = if sizes.max() == 100 { (300, 1900) } else { (40, 1000) }
+  entries = arriving(Arrival.all[rng.below(5)], tips_each, sizes)
+  for batch in entries.chunks(rng.below(300) + 1) { phone.add(batch) }
+
+  share = rng.float()
+  for page in layout_of(phone.disk()).run_pages() {
+    if rng.chance(share) { phone.disk().flip_bit(page, 200) }
+  }
+
+  lost = phone.repair()
+  var refill =
+    entries.filter(entry => lost.get(entry.author) is some(numbers) and numbers.has(entry.number))
+  rng.shuffle(edit refill)
+
+  // A neighbor may have other versions, which needn't be as large.
+  if rng.chance(0.5) {
+    for edit entry in refill { entry.body.truncate(1) }
+  }
+
+  for author in reverse u64(0)..authors { _ = read_history(edit phone, author, bytes_per_read) }
+  for batch in refill.chunks(rng.below(10) + 1) {
+    phone.add(batch)
+    while phone.regroup() {}
+  }
+
+  for author in reverse u64(0)..authors {
+    expect read_history(edit phone, author, bytes_per_read) == tips_each
+  }
 }
 
 test "a history reads no page twice, and none for what it leaves out" {
