@@ -5,8 +5,8 @@ pub module
 import cursor
 import leb128
 import xxh { xxh64 }
-import ./ranges { Ranges, covers }
-import ./storage/records { Malformed, Record }
+import ./ranges { Number, Ranges, covers }
+import ./storage/records { Key, Malformed, Record }
 
 // What a phone has of one author's log.
 pub data Holding {
@@ -107,19 +107,34 @@ fn Holding.count(edit self, run: [Record]) {
   @forked.add_all(forks)
 }
 
-// Returns each author's numbers that have fewer versions in a summary of what's left.
-internal fn Summary.losses(self, left: Summary) -> Map<u64, Ranges> {
+// Returns each author's numbers that have fewer versions in a summary of what's left. A summary
+// doesn't say how many versions a fork has. So one that's still a fork is included if the author
+// has lost anything, and `may_have_lost` can't rule it out.
+internal fn Summary.losses(
+  self,
+  left: Summary,
+  may_have_lost: fn(Key) -> Bool,
+) -> Map<u64, Ranges> {
   var lost = Map<u64, Ranges>()
   for author in @authors() {
-    numbers = @of(author).losses(left.of(author))
+    numbers = @of(author).losses(left.of(author), number => may_have_lost(Key { author, number }))
     if not numbers.spans.is_empty() { lost[author] = numbers }
   }
 
   lost
 }
 
-fn Holding.losses(self, left: Holding) -> Ranges {
-  var lost = @held.without(left.held)
+fn Holding.losses(self, left: Holding, may_have_lost: fn(Number) -> Bool) -> Ranges {
+  var lost = Ranges.new()
+  if @digest != left.digest {
+    for span in @forked.spans {
+      for number in span.first..=span.last {
+        if may_have_lost(number) { lost.add(number) }
+      }
+    }
+  }
+
+  lost.add_all(@held.without(left.held))
   lost.add_all(@forked.without(left.forked))
   lost
 }

@@ -12,12 +12,12 @@ import ./handover
 import ./message
 import ./ranges { Number, Ranges }
 import ./storage/backlog { Backlog }
-import ./storage/catalog
+import ./storage/catalog { Catalog }
 import ./storage/journal { Journal }
 import ./storage/pager { Pager }
 import ./storage/records { Record }
 import ./storage/runs { Runs }
-import ./storage/wear
+import ./storage/wear { Patch }
 import ./summary { Summary }
 
 pub type Key = records.Key
@@ -82,7 +82,7 @@ pub fn Store.open(take disk: D, max_journal_pages: JournalPages = 1024) -> Store
 
   var recent = Journal.new()
   recent.extend(journal_chain, journal_bytes, journal.decode(journal_chain, journal_bytes))
-  saved.summary.count(recent.records(from: saved.journal_bytes_counted))
+  saved.summary.count(recent.records(saved.journal_bytes_counted, journal_bytes.size))
 
   Store {
     pager: pages,
@@ -229,44 +229,68 @@ pub fn Store.regroup(edit self) -> Bool fails DiskError | FileError {
   not @is_regrouped()
 }
 
-// Checks the pages in use against the disk, and gives up the tips that wear has made unreadable, so
-// that a neighbor will send them again. Returns the numbers that lost a tip, for each author who
-// has any. It's durable once it returns, and writes nothing if no page is worn.
+// Checks every page in use against the disk. It saves a worn one again if its contents are in
+// memory, and otherwise gives up the tips that can't be read, so that a neighbor will send them.
+// Returns the numbers that lost a tip, for each author who has any. It's durable once it returns,
+// and writes nothing if no page is worn. If it fails, the summary is as it was.
 pub fn Store.repair(edit self) -> Map<u64, Ranges> fails DiskError | FileError {
   @pager.refuse_if_mid_change()
+
+  // Every read comes first, since a failure among the writes forces a reopening, which wear may
+  // stop.
   var found = wear.survey(edit @pager, @runs, @backlog)
-  worn_roots = @pager.worn_roots()
-  is_catalog_worn = @pager.is_worn(@pager.root.catalog)
-  is_backlog_worn = @pager.is_worn(@backlog.chain.link())
-  is_journal_worn = @pager.is_worn(@journal.chain.link())
-  is_any_worn = is_catalog_worn or is_backlog_worn or is_journal_worn or not worn_roots.is_empty()
-  if found.remains.is_empty() and not is_any_worn { return Map() }
-
-  // A lost body can't be taken back out of a digest, so everything that's left is counted afresh.
-  found.readable.count(@backlog.entries.records(skipped: @backlog.done))
-  found.readable.count(@journal.records())
-  lost = @summary.losses(found.readable)
   patches = wear.plan_patches(edit @pager, @runs.blocks, found)
+  saved = @read_catalog()
+  worn = WornParts {
+    roots: @pager.worn_roots(),
+    has_backlog: @pager.read_unless_worn(@backlog.chain.link()) is none,
+    has_journal: @pager.read_unless_worn(@journal.chain.link()) is none,
+  }
 
+  if patches.is_empty() and saved is not none and worn == WornParts {} { return Map() }
+
+  // A lost body can't be taken back out of a digest, so all that's left is counted afresh. The runs
+  // have gained nothing since the catalog was saved, so comparing with its summary keeps a later
+  // fork from being taken for a loss.
+  earlier = saved else Catalog { summary: @summary, journal_bytes_counted: @journal.bytes.size }
+  var left = replace(edit found.readable, Summary.new())
+  left.count(@backlog.entries.records(skipped: @backlog.done))
+  left.count(@journal.records(0, earlier.journal_bytes_counted))
+  lost = earlier.summary.losses(left, key => found.may_have_lost(key))
+  left.count(@journal.records(earlier.journal_bytes_counted, @journal.bytes.size))
+
+  @save_repair(left, patches, worn)
+  lost
+}
+
+// The worn pages that a repair saves again from memory. It always saves a new catalog too.
+data WornParts { roots: List<Size> = [], has_backlog: Bool = false, has_journal: Bool = false }
+
+// Returns the catalog that's on the disk, or none if it has worn.
+fn Store.read_catalog(edit self) -> Catalog? {
+  bytes = try @pager.read_unless_worn(@pager.root.catalog)
+  catalog.decode(bytes) catch _ { none }
+}
+
+fn Store.save_repair(edit self, take left: Summary, patches: [Patch], worn: WornParts) {
   // The root comes first. If both its copies have worn, a power cut would bring back the one
   // before, whose pages may be among the free ones.
   @pager.begin()
-  @pager.restore_root(worn_roots)
+  @pager.restore_root(worn.roots)
 
   var replaced = copy @catalog_pages
   mended = wear.mend(edit @pager, @runs.blocks, patches, edit replaced)
   var backlog_chain = copy @backlog.chain, journal_chain = copy @journal.chain
-  if is_backlog_worn {
+  if worn.has_backlog {
     @pager.rewrite(edit backlog_chain, @backlog.entries.bytes, edit replaced)
   }
 
-  if is_journal_worn {
+  if worn.has_journal {
     @pager.rewrite(edit journal_chain, @journal.bytes, edit replaced)
   }
 
-  saved = @pager.write(
-    catalog.encode(found.readable, @journal.bytes.size, backlog_chain, @backlog.done, mended.blocks)
-  )
+  bytes = catalog.encode(left, @journal.bytes.size, backlog_chain, @backlog.done, mended.blocks)
+  saved = @pager.write(bytes)
   @pager.commit(saved.link(), journal_chain.link(), replaced)
 
   // Nothing in memory changes until now, so a store whose repair failed still shows what it did.
@@ -274,8 +298,7 @@ pub fn Store.repair(edit self) -> Map<u64, Ranges> fails DiskError | FileError {
   @journal.move_to(journal_chain)
   @backlog.chain = backlog_chain
   @runs = mended
-  @summary = take found.readable
-  lost
+  @summary = left
 }
 
 fn Store.is_regrouped(self) -> Bool { @backlog.is_finished() and @journal.bytes.is_empty() }
@@ -307,9 +330,8 @@ fn Store.regroup_step(edit self) {
     @backlog = Backlog {}
   }
 
-  saved = @pager.write(
-    catalog.encode(@summary, @journal.bytes.size, @backlog.chain, @backlog.done, @runs.blocks)
-  )
+  bytes = catalog.encode(@summary, @journal.bytes.size, @backlog.chain, @backlog.done, @runs.blocks)
+  saved = @pager.write(bytes)
   @pager.commit(saved.link(), @journal.chain.link(), replaced)
   @catalog_pages = saved.pages
 }

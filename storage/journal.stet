@@ -45,12 +45,12 @@ pub fn Journal.find(self, key: Key, edit bodies: List<List<u8>>) {
   for slot in (@other_versions.get(key) else return) { bodies.push(@bytes[slot.start..slot.end]) }
 }
 
-// Returns the entries that lie after so many of the journal's bytes, in order of key.
-pub fn Journal.records(self, from: Size = 0) -> List<Record> {
+// Returns the entries that lie between two places in the journal's bytes, in order of key.
+pub fn Journal.records(self, from: Size, to: Size) -> List<Record> {
   var slots = @first_versions.values()
   for _, others in @other_versions { slots.extend(others) }
   var found = slots
-    .filter(slot => slot.end > from)
+    .filter(slot => from < slot.end <= to)
     .map(slot => Record { key: slot.key, body: @bytes[slot.start..slot.end] })
   found.sort_with((a, b) => a.key < b.key)
   found

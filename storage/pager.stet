@@ -184,10 +184,10 @@ pub fn Pager.read(edit self, last: Link) -> (Chain, List<u8>) {
   (Chain { pages, checksum: last.checksum }, bytes)
 }
 
-// Whether any page of a chain has worn. An error of the disk's isn't wear, and is passed on.
-pub fn Pager.is_worn(edit self, last: Link) -> Bool {
-  _ = @read(last) catch :damaged(_) { return true }
-  false
+// Returns a chain's bytes, or none if a page has worn. An error of the disk's isn't wear, and is
+// passed on.
+pub fn Pager.read_unless_worn(edit self, last: Link) -> List<u8>? {
+  @read(last).1 catch :damaged(_) { none }
 }
 
 // Reads all of a worn chain's pages. Returns the bytes that they'd hold if they were full, and

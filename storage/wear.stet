@@ -4,7 +4,7 @@ import ../disk { Disk }
 import ../summary { Summary }
 import ./backlog { Backlog }
 import ./pager { Pager, payload_size }
-import ./records { Sorted }
+import ./records { Key, Sorted }
 import ./runs { Block, Runs, read_block, write_blocks }
 
 // What reading every block from the disk has found.
@@ -14,6 +14,15 @@ pub data Survey {
 
   // What's left of each worn block, by its position in the runs.
   remains: Map<Size, Sorted> = Map(),
+
+  // The worn blocks that have lost an entry, in order.
+  incomplete: List<Block> = [],
+}
+
+// Whether a key falls in a block that has lost an entry.
+pub fn Survey.may_have_lost(self, key: Key) -> Bool {
+  at = @incomplete.partition_point(block => block.last < key)
+  at < @incomplete.size and @incomplete[at].first <= key
 }
 
 pub fn survey<D: Disk>(edit pages: Pager<D>, stored: Runs, waiting: Backlog) -> Survey {
@@ -26,6 +35,7 @@ pub fn survey<D: Disk>(edit pages: Pager<D>, stored: Runs, waiting: Backlog) -> 
         salvage(edit pages, block, waiting)
       }
 
+      if left.bytes.size < block.size { found.incomplete.push(block) }
       found.remains[at] = left
       left
     }

@@ -102,6 +102,35 @@ test "a fork's readable version is kept, and the fork is flagged again once it's
   expect shown(phone.history(1, from: 5, limit: 1)) == "5:a|b"
 }
 
+test "a fork that loses one of three versions is reported, and is refilled" {
+  var twin = regrouped_with([1, 2, 3])
+  twin.add([entry(1, 2, "b"), entry(1, 2, "c")])
+  var phone = worn_at(twin, 1, 2)
+  expect repair(edit phone) == "1:1-3" and spans_of(phone.summary.of(1).forked) == "2-2"
+
+  // The first handover brings the missing numbers, and then the digests differ.
+  for _ in 0..2 { _ = hand_over(edit twin, edit phone) }
+  expect phone.advertisement() == twin.advertisement()
+}
+
+test "numbers that fell in a worn page's gaps aren't reported, even if they've forked" {
+  var phone = regrouped_with([1, 4])
+  phone.add([entry(1, 2, "a"), entry(1, 3, "a"), entry(1, 3, "b")])
+  phone = worn_at(phone, 1, 1)
+  expect repair(edit phone) == "1:1-1,4-4" and spans_of(phone.summary.of(1).forked) == "3-3"
+}
+
+test "a worn page whose tips are still in the backlog costs none of them" {
+  var phone = new_phone()
+  phone.add(List.filled_by(1000, i => tip(1, i + 1)) + [entry(1, 5, "rival")])
+  expect phone.regroup()
+  expected = phone.history(1)
+  phone = worn_at(phone, 1, 5)
+  expect repair(edit phone) == ""
+  phone = after_power_cut(phone)
+  expect phone.history(1) == expected
+}
+
 test "a worn page whose tips were the last to be read costs none of them" {
   var phone = big_store()
   _ = phone.history(3, from: 100, limit: 1)

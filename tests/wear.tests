@@ -3,6 +3,7 @@
 import random
 import tiplog { Entry }
 import ../disk { Progress, page_size }
+import ../ranges { Ranges }
 import ./helpers {
   Model, Phone, after_power_cut, agrees, entry, hand_over, new_phone, reopened, summary_of,
 }
@@ -10,11 +11,12 @@ import ./layout { Flip, layout_of }
 
 // A block takes several pages if one number's versions need them.
 const sizes: List<Size> = [0, 300, 900, 1300, 2500, 9000]
+const number_count = 20
 
 // There are few enough authors and numbers that gaps fill and forks are common.
 fn random_entry(edit rng: random.Rng) -> Entry {
   version = rng.below(sizes.size)
-  entry(u64(rng.below(3)), rng.below(20) + 1, "{version}".repeat(sizes[version]))
+  entry(u64(rng.below(3)), rng.below(number_count) + 1, "{version}".repeat(sizes[version]))
 }
 
 // Returns a phone that may be at any stage of regrouping.
@@ -40,6 +42,22 @@ fn wear_some(edit phone: Phone, pages: [Size], edit rng: random.Rng) -> List<Fli
 
 fn holds_just(edit phone: Phone, model: Model) -> Bool {
   agrees(edit phone, model) and phone.summary == summary_of(model)
+}
+
+// Whether a report has each number that lost a tip. It may also have a fork that lost none, by an
+// author who lost something, since the file doesn't count a fork's versions.
+fn is_fair_report(lost: Map<u64, Ranges>, before: Model, after: Model) -> Bool {
+  gone = before.entries.filter(each => not after.entries.has(each))
+  if lost.keys() != Set.of(gone.map(each => each.author)).keys().sorted() { return false }
+  for author, numbers in lost {
+    for number in 1..=max(numbers.highest(), number_count) {
+      has_lost = gone.any(each => each.author == author and each.number == number)
+      is_in_doubt = not has_lost and after.bodies(author, number).size >= 2
+      if numbers.has(number) != has_lost and not is_in_doubt { return false }
+    }
+  }
+
+  true
 }
 
 // Whether a repair finds anything to write.
@@ -72,7 +90,7 @@ test "worn pages cost just their own tips, until a neighbor brings them back" (s
     )
   }
 
-  _ = phone.repair()
+  expect is_fair_report(phone.repair(), layout.readable([]), readable)
   expect holds_just(edit phone, readable)
   var restarted = after_power_cut(phone, seed)
   expect holds_just(edit restarted, readable)
