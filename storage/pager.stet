@@ -187,23 +187,23 @@ pub fn Pager.read(edit self, last: Link) -> (Chain, List<u8>) {
 // Returns a chain's bytes, or none if a page has worn. An error of the disk's isn't wear, and is
 // passed on.
 pub fn Pager.read_unless_worn(edit self, last: Link) -> List<u8>? {
-  @read(last).1 catch :damaged(_) { none }
+  @read(last).1 catch FileError.damaged(_) { none }
 }
 
-// Reads all of a worn chain's pages. Returns the bytes that they'd hold if they were full, and
-// whether each can be trusted. A page that matches its link is sound, even if that's in a worn one.
-pub fn Pager.read_worn(edit self, chain: Chain) -> (List<u8>, List<Bool>) {
+// Reads all of a worn chain's pages. Returns the bytes that they'd hold if they were full, and the
+// positions of the pages that can't be trusted. A page that matches its link is sound, even if the
+// link is in a worn one.
+pub fn Pager.read_worn(edit self, chain: Chain) -> (List<u8>, List<Size>) {
   var bytes = List.filled(chain.pages.size * payload_size, u8(0)), checksum = chain.checksum
-  var is_sound = List.filled(chain.pages.size, false)
+  var unsound = List<Size>()
   for at, page in reverse chain.pages {
-    if page >= @disk.page_count() { break }
-    @disk.read(page, edit @buffer)
-    is_sound[at] = xxh64(@buffer) == checksum
+    if page < @disk.page_count() { @disk.read(page, edit @buffer) } else { @buffer.fill(0) }
+    if xxh64(@buffer) != checksum { unsound.push(at) }
     bytes[at * payload_size..(at + 1) * payload_size].copy_from(@buffer[header_size..])
     checksum = @buffer.load_le64(8)
   }
 
-  (bytes, is_sound)
+  (bytes, unsound)
 }
 
 fn Pager.allocate(edit self) -> Size {

@@ -76,7 +76,7 @@ pub fn decode(bytes: [u8]) -> List<Slot> fails Malformed {
 
 // Returns the records that can be trusted, given which stretches of the bytes can. Each record's
 // size says where the next one starts, so none can be found after one whose size is in doubt.
-pub fn salvage(bytes: [u8], is_sound: fn(Int, Int) -> Bool) -> List<Record> {
+pub fn salvage(bytes: [u8], is_sound: fn(Size, Size) -> Bool) -> List<Record> {
   var found = List<Record>(), input = cursor.new(bytes), previous: Key? = none
   while not input.is_at_end() {
     start = bytes.size - input.remaining()

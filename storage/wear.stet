@@ -3,7 +3,7 @@
 import ../disk { Disk }
 import ../summary { Summary }
 import ./backlog { Backlog }
-import ./pager { Pager, payload_size }
+import ./pager { FileError, Pager, payload_size }
 import ./records { Key, Sorted }
 import ./runs { Block, Runs, read_block, write_blocks }
 
@@ -28,7 +28,7 @@ pub fn Survey.may_have_lost(self, key: Key) -> Bool {
 pub fn survey<D: Disk>(edit pages: Pager<D>, stored: Runs, waiting: Backlog) -> Survey {
   var found = Survey {}
   for at, block in stored.blocks {
-    entries = read_block(edit pages, block) catch :damaged(_) {
+    entries = read_block(edit pages, block) catch FileError.damaged(_) {
       left = if stored.cached_block(at) is some(whole) {
         copy whole
       } else {
@@ -48,9 +48,9 @@ pub fn survey<D: Disk>(edit pages: Pager<D>, stored: Runs, waiting: Backlog) -> 
 
 // Returns a worn block's entries that are also in the backlog, or that lie in its sound pages.
 fn salvage<D: Disk>(edit pages: Pager<D>, block: Block, waiting: Backlog) -> Sorted {
-  (bytes, is_sound) = pages.read_worn(block.chain)
+  (bytes, unsound) = pages.read_worn(block.chain)
   var entries = records.salvage(bytes[..block.size], (start, end) => {
-    not is_sound[start / payload_size..end.ceil_div(payload_size)].has(false)
+    not unsound.any(at => start / payload_size <= at < end.ceil_div(payload_size))
   })
 
   entries.append(waiting.regrouped_between(block.first, block.last))
