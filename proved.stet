@@ -52,3 +52,29 @@ pub fn look_up(edit store: Store<SimulatedDisk>, request: Lookup) {
     }
   }
 }
+
+pub fn repair(edit store: Store<SimulatedDisk>) {
+  // A disk error is never taken for wear, since no change begins after a read has failed.
+  claim before Pager.begin(_) { SimulatedDisk.read never failed }
+
+  // Nothing is read once the change has begun, so a failed read doesn't force a reopening.
+  claim before SimulatedDisk.read(_, _, _) { Pager.begin never called }
+  claim if Pager.begin never called { store.must_reopen() == (old store).must_reopen() }
+
+  // It writes as any other change does, and the store is marked if that fails.
+  claim before SimulatedDisk.write(_, _, _) { last Pager.begin returned _ }
+  claim before Pager.save_root(_, _, _) {
+    after SimulatedDisk.write(_, _, _) returned _ { SimulatedDisk.sync returned _ }
+  }
+
+  claim if fails and SimulatedDisk.write called { store.must_reopen() }
+
+  // When it returns, every write has been synced, and the summary has changed only by a commit.
+  claim if succeeds {
+    after SimulatedDisk.write(_, _, _) returned _ { SimulatedDisk.sync returned _ }
+  }
+
+  claim identical(store.summary, old store.summary) or Pager.commit returned _
+
+  _ = store.repair()
+}

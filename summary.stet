@@ -115,8 +115,38 @@ internal fn Summary.losses(
   left: Summary,
   may_have_lost: fn(Key) -> Bool,
 ) -> Map<u64, Ranges> {
+  // Every number that's gone, or is no longer a fork, is reported. Any other that is, is a fork.
+  claim every author: u64 {
+    every number: Int {
+      if has_lost(@of(author), left.of(author), number) { reports(result, author, number) }
+    }
+  }
+
+  claim every author: u64 {
+    every number: Int {
+      if reports(result, author, number) {
+        has_lost(@of(author), left.of(author), number) or @flags(author, number)
+      }
+    }
+  }
+
   var lost = Map<u64, Ranges>()
-  for author in @authors() {
+  authors = @authors()
+  for at, author in authors {
+    invariant every other in authors[..at] {
+      every number: Int {
+        if has_lost(@of(other), left.of(other), number) { reports(lost, other, number) }
+      }
+    }
+
+    invariant every other: u64 {
+      every number: Int {
+        if reports(lost, other, number) {
+          has_lost(@of(other), left.of(other), number) or @flags(other, number)
+        }
+      }
+    }
+
     numbers = @of(author).losses(left.of(author), number => may_have_lost(Key { author, number }))
     if not numbers.spans.is_empty() { lost[author] = numbers }
   }
@@ -125,6 +155,16 @@ internal fn Summary.losses(
 }
 
 fn Holding.losses(self, left: Holding, may_have_lost: fn(Number) -> Bool) -> Ranges {
+  claim every number: Int {
+    if has_lost(self, left, number) { covers(result.spans, number) }
+  }
+
+  claim every number: Int {
+    if covers(result.spans, number) {
+      has_lost(self, left, number) or covers(@forked.spans, number)
+    }
+  }
+
   var lost = Ranges.new()
   if @digest != left.digest {
     for span in @forked.spans {
@@ -137,6 +177,16 @@ fn Holding.losses(self, left: Holding, may_have_lost: fn(Number) -> Bool) -> Ran
   lost.add_all(@held.without(left.held))
   lost.add_all(@forked.without(left.forked))
   lost
+}
+
+spec fn reports(lost: Map<u64, Ranges>, author: u64, number: Int) -> Bool {
+  lost.get(author) is some(numbers) and covers(numbers.spans, number)
+}
+
+// Whether a number is no longer held, or no longer forked.
+spec fn has_lost(earlier: Holding, later: Holding, number: Int) -> Bool {
+  (covers(earlier.held.spans, number) and not covers(later.held.spans, number))
+    or (covers(earlier.forked.spans, number) and not covers(later.forked.spans, number))
 }
 
 // Writes a varint count of authors, and then for each, its id (8 bytes), its held and its forked

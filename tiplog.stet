@@ -225,6 +225,8 @@ pub fn Store.receive(edit self, parcel: [u8]) -> ignorable Receipt
 // Does one durable step of regrouping, and returns whether there's more to do. Adding entries does
 // as many steps as it needs, so this is only for getting ahead, as when the phone is charging.
 pub fn Store.regroup(edit self) -> Bool fails DiskError | FileError {
+  claim identical(@summary, old @summary)
+
   if not @is_regrouped() { @regroup_step() }
   not @is_regrouped()
 }
@@ -234,6 +236,10 @@ pub fn Store.regroup(edit self) -> Bool fails DiskError | FileError {
 // Returns the numbers that lost a tip, for each author who has any. It's durable once it returns,
 // and writes nothing if no page is worn. If it fails, the summary is as it was.
 pub fn Store.repair(edit self) -> Map<u64, Ranges> fails DiskError | FileError {
+  claim if fails { identical(@summary, old @summary) }
+  claim if (old self).must_reopen() { fails and identical(self, old self) }
+  claim if succeeds { not @must_reopen() }
+
   @pager.refuse_if_mid_change()
 
   // Every read comes first, since a failure among the writes forces a reopening, which wear may
@@ -273,6 +279,9 @@ fn Store.read_catalog(edit self) -> Catalog? {
 }
 
 fn Store.save_repair(edit self, take left: Summary, patches: [Patch], worn: WornParts) {
+  claim @must_reopen() == fails
+  claim identical(@summary, if fails { old @summary } else { old left })
+
   // The root comes first. If both its copies have worn, a power cut would bring back the one
   // before, whose pages may be among the free ones.
   @pager.begin()
