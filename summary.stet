@@ -5,7 +5,7 @@ pub module
 import cursor
 import leb128
 import xxh { xxh64 }
-import ./ranges { Number, Ranges, covers }
+import ./ranges { Ranges, covers }
 import ./storage/records { Key, Malformed, Record }
 
 // What a phone has of one author's log.
@@ -109,13 +109,10 @@ fn Holding.count(edit self, run: [Record]) {
 
 // Returns each author's numbers that have fewer versions in a summary of what's left. A summary
 // doesn't say how many versions a fork has. So one that's still a fork is included if the author
-// has lost anything, and `may_have_lost` can't rule it out.
-internal fn Summary.losses(
-  self,
-  left: Summary,
-  may_have_lost: fn(Key) -> Bool,
-) -> Map<u64, Ranges> {
-  // Every number that's gone, or is no longer a fork, is reported. Any other that is, is a fork.
+// has lost anything, and it lies in a hole: a stretch of keys where entries were lost.
+internal fn Summary.losses(self, left: Summary, holes: [(Key, Key)]) -> Map<u64, Ranges> {
+  // Every number that's gone, or is no longer a fork, is reported. Any other that's reported was a
+  // fork.
   claim every author: u64 {
     every number: Int {
       if has_lost(@of(author), left.of(author), number) { reports(result, author, number) }
@@ -147,14 +144,14 @@ internal fn Summary.losses(
       }
     }
 
-    numbers = @of(author).losses(left.of(author), number => may_have_lost(Key { author, number }))
+    numbers = @of(author).losses(left.of(author), author, holes)
     if not numbers.spans.is_empty() { lost[author] = numbers }
   }
 
   lost
 }
 
-fn Holding.losses(self, left: Holding, may_have_lost: fn(Number) -> Bool) -> Ranges {
+fn Holding.losses(self, left: Holding, author: u64, holes: [(Key, Key)]) -> Ranges {
   claim every number: Int {
     if has_lost(self, left, number) { covers(result.spans, number) }
   }
@@ -169,7 +166,7 @@ fn Holding.losses(self, left: Holding, may_have_lost: fn(Number) -> Bool) -> Ran
   if @digest != left.digest {
     for span in @forked.spans {
       for number in span.first..=span.last {
-        if may_have_lost(number) { lost.add(number) }
+        if is_in(holes, Key { author, number }) { lost.add(number) }
       }
     }
   }
@@ -177,6 +174,12 @@ fn Holding.losses(self, left: Holding, may_have_lost: fn(Number) -> Bool) -> Ran
   lost.add_all(@held.without(left.held))
   lost.add_all(@forked.without(left.forked))
   lost
+}
+
+// The holes are in order.
+fn is_in(holes: [(Key, Key)], key: Key) -> Bool {
+  at = holes.partition_point(hole => hole.1 < key)
+  at < holes.size and holes[at].0 <= key
 }
 
 spec fn reports(lost: Map<u64, Ranges>, author: u64, number: Int) -> Bool {

@@ -244,7 +244,7 @@ pub fn Store.repair(edit self) -> Map<u64, Ranges> fails DiskError | FileError {
 
   // Every read comes first, since a failure among the writes forces a reopening, which wear may
   // stop.
-  var found = wear.survey(edit @pager, @runs, @backlog)
+  found = wear.survey(edit @pager, @runs, @backlog)
   patches = wear.plan_patches(edit @pager, @runs.blocks, found)
   saved = @read_catalog()
   worn = WornParts {
@@ -259,10 +259,10 @@ pub fn Store.repair(edit self) -> Map<u64, Ranges> fails DiskError | FileError {
   // have gained nothing since the catalog was saved, so comparing with its summary keeps a later
   // fork from being taken for a loss.
   earlier = saved else Catalog { summary: @summary, journal_bytes_counted: @journal.bytes.size }
-  var left = replace(edit found.readable, Summary.new())
+  var left = take found.readable
   left.count(@backlog.entries.records(skipped: @backlog.done))
   left.count(@journal.records(0, earlier.journal_bytes_counted))
-  lost = earlier.summary.losses(left, key => found.may_have_lost(key))
+  lost = earlier.summary.losses(left, found.holes)
   left.count(@journal.records(earlier.journal_bytes_counted, @journal.bytes.size))
 
   @save_repair(left, patches, worn)

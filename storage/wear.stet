@@ -15,14 +15,8 @@ pub data Survey {
   // What's left of each worn block, by its position in the runs.
   remains: Map<Size, Sorted> = Map(),
 
-  // The worn blocks that have lost an entry, in order.
-  incomplete: List<Block> = [],
-}
-
-// Whether a key falls in a block that has lost an entry.
-pub fn Survey.may_have_lost(self, key: Key) -> Bool {
-  at = @incomplete.partition_point(block => block.last < key)
-  at < @incomplete.size and @incomplete[at].first <= key
+  // The first and last keys of each block that has lost an entry, in order.
+  holes: List<(Key, Key)> = [],
 }
 
 pub fn survey<D: Disk>(edit pages: Pager<D>, stored: Runs, waiting: Backlog) -> Survey {
@@ -35,7 +29,7 @@ pub fn survey<D: Disk>(edit pages: Pager<D>, stored: Runs, waiting: Backlog) -> 
         salvage(edit pages, block, waiting)
       }
 
-      if left.bytes.size < block.size { found.incomplete.push(block) }
+      if left.bytes.size < block.size { found.holes.push((block.first, block.last)) }
       found.remains[at] = left
       left
     }
