@@ -36,9 +36,10 @@ That's one handover. **When two phones meet, hand over in both directions, three
 | `history(author, from, limit)` | Returns the author's tips in order, up to the first gap. |
 | `summary.authors()`, `summary.of(author)` | Lists the authors, and each one's `held` and `forked` ranges. `held.gaps()` is what's missing. |
 | `advertisement()` | Returns the summary as bytes, about 20 for an author with no gaps. |
-| `plan_handover(advertisement)`, `next_parcel(edit plan)` | Choose what a neighbor lacks, and return it in parcels that each stand alone. Use a plan only with the store that made it, since another may panic. |
+| `plan_handover(advertisement)`, `next_parcel(edit plan)` | Choose what a neighbor lacks, and return it in parcels that each stand alone. Use a plan only with the store that made it. It skips what a repair has given up since. |
 | `receive(parcel)` | Adds a parcel's entries as one batch. |
 | `regroup()` | Does a step of regrouping early, and says whether there's more. It's optional, since adding keeps pace. |
+| `repair()` | Checks every page in use, gives up the tips that wear has made unreadable, and returns each author's ranges of numbers that lost one. |
 | `disk()`, `close()` | Lend the disk, or give it back. |
 
 An author is a u64, numbers start at 1, and a body is any bytes of any length. `SimulatedDisk` counts page reads, and can run out of battery or space, tear its unsynced pages, and fail once with `io_error`.
@@ -47,8 +48,49 @@ To use other storage, implement the four members of the `Disk` trait in disk.ste
 - Only one store may be open on a file at a time, so lock the file.
 - A sync that succeeds has to cover the writes from before one that failed, even if the file has been reopened since. Linux's fsync doesn't promise that.
 
+## Recovering from a worn page
+A call that needs a worn page fails with `damaged`. Call `repair` then, or while the phone charges, and make the failed call again.
+
+```stet
+import market/tiplog { Entry, FileError, Store }
+import market/tiplog/disk { SimulatedDisk }
+
+fn main() {
+  var store = Store.open(SimulatedDisk.new())
+  store.add([Entry { author: 7, number: 1, body: "Sprout the seed.".bytes }])
+  while store.regroup() {}
+  store.disk().flip_bit(5, 200)  // The page with that tip wears.
+
+  tips = store.history(7) catch FileError.damaged(_) {
+    // Reopen only if you must, since the open store may have the last copy of a worn page.
+    lost = store.repair() catch FileError.must_reopen {
+      store = Store.open(store.close())
+      store.repair()
+    }
+
+    for author, numbers in lost {
+      for span in numbers.spans { Console.print("Lost {author}'s {span.first} to {span.last}.") }
+    }
+
+    store.history(7)
+  }
+
+  Console.print("{tips.size} tips are left.")
+}
+```
+
+The store is then just like one that was never given the lost tips, so the next meeting with a neighbor who has them brings them back. A worn page whose contents are still in memory is saved again, and costs no tip. If nothing is worn, nothing is written. Like any change, a repair is durable when it returns, and may fail with `full`.
+
+**An author mustn't reuse a number that was lost.** Other phones may still have the tip, and a new one under its number would be a fork for good. After a repair, `held.highest()` may be lower than the last number that the author used, so keep that count outside the store.
+
+## Limits
+- A worn page that opening needs, in the catalog, the journal or the backlog, stops the store from opening. Only a repair that finishes while the store is still open can mend it. If that repair's writes fail, hand the tips to a neighbor before you close the store.
+- A fork that neither phone knows of needs one handover that's long enough for that author's whole log. Meetings that are always shorter never find it.
+- Regrouping needs spare room, at least as much as the journal holds, which includes the whole of a large batch. Without it, every add of a new tip fails with `full` once regrouping is due, until the disk has more room.
+- A file of up to 8 KB that isn't a store counts as blank, and opening overwrites it. A longer one is refused.
+
 ## How it works
-A batch is appended to a journal, which is also kept in memory. A full journal is merged, a step at a time, into pages that are sorted by author and number. Each step saves a catalog of those pages and of the ranges held. Pages in use are never overwritten, and a change takes effect when a new root page is synced. The top of storage/pager.stet describes the file.
+A batch is appended to a journal, which is also kept in memory. A full journal is merged, a step at a time, into pages that are sorted by author and number. Each step saves a catalog of those pages and of the ranges held. Pages in use are never overwritten, and a change takes effect when a new root page is synced. A repair reads every page in use, drops the worn ones, and counts the summary afresh. The top of storage/pager.stet describes the file.
 
 Whatever order its tips arrived in, a history takes at most **2 page reads, plus 1 for each 1,000 bytes** that it returns, counting 4 more bytes for each body. That's about four times the pages that they would fill. If the store has no forks and no tip over 100 bytes, it's 1 for each 1,900 bytes. Pages are emptiest when tips come a few at a time, since a full page splits in half, or when their sizes pack badly, since a tip that fits in a page is never split between two.
 
@@ -73,7 +115,9 @@ The proofs about a store are made for one on the simulated disk. They're about t
 - An `add` or a `receive` that fails leaves the summary as it was. A `next_parcel` that fails leaves the plan as it was, and a failed read leaves nothing behind in the cache of blocks.
 - `add` and `receive` count an entry only after a commit has finished and every write has been synced, and a commit syncs its pages before it writes its root. That reopening then finds those entries is only tested.
 - If a step of regrouping fails, or writing or committing a batch does, the store is marked as needing to be reopened. It stays marked, and every write by `add`, `receive` or `regroup` comes after a check that refuses a marked store. That it can still be read is only tested.
-- `history` and `next_parcel` write nothing, and leave the summary and that mark as they were.
+- `history` and `next_parcel` write nothing, and leave the summary and that mark as they were. `regroup` leaves the summary as it was too.
+- A repair is refused by a marked store, and marks the store if it fails once it has begun to write. It reads all that it needs first, and writes nothing if the disk failed a read. It changes the summary only if its commit finishes, and has synced every write by the time that it succeeds. One that fails leaves the summary as it was. That it finds all wear, and keeps just the readable tips, is only tested.
+- Comparing two summaries for a repair's report finds every number that's gone or is no longer a fork, and any other number in it was a fork. That a repair compares the right summaries, and which forks it adds, are only tested.
 - A handover's plan has every number that we hold and the neighbor lacks, and every one that we hold and have flagged as a fork and they haven't. It has nothing else, except an author's whole log if our lists of it differ only in their digests. No number is in it twice, and each author's lowest come first. Encoding and decoding the advertisement, working out digests and turning the plan into parcels are only tested.
 - No bytes can make the decoding of an advertisement or a parcel panic.
 
@@ -83,12 +127,15 @@ The proofs about a store are made for one on the simulated disk. They're about t
 - If the summary lists a number that can't be found, the store panics, and doesn't skip it.
 
 ## What's only tested
-- A new app can add the package with no warning that it isn't proved, prove its packages, and run the example above. An app that brings its own disk can add it as cleanly, and save and read a tip.
+- A new app can add the package with no warning that it isn't proved, prove its packages, and run the examples above. An app that brings its own disk can add it as cleanly, and save and read a tip.
 - Recovery: each disk operation of a workload with forks and regrouping meets a power cut, and an `io_error` that does none, half or all of its work. The reopened store has to show, advertise and hand over just what a plain list does, and so does one that stays open after the error.
 - A history, an add or a parcel whose read failed gives the right answer when it's tried again.
 - One worn page is reported or does no harm, and never changes what's shown, even in a file that has been through a power cut. That doesn't hold if both copies of the newest root wear between two openings (NOTES.md).
+- After a repair of any worn pages, at any stage of regrouping, the store shows, advertises and hands over just the tips that had a good copy, also after a power cut. It reports each number that lost a tip, and once it's refilled it advertises what it did before. An earlier plan goes on.
+- With worn runs and a worn root, each disk operation of a repair meets a power cut or an `io_error`, and a repair after reopening keeps the same tips.
+- A store of 300,000 tips, with a third of its pages worn, takes at most five times as long to repair as to build.
 - The largest authors and numbers, and a body of 2 MB, survive regrouping, reopening and a handover.
 - Handovers that are cut short resume, and two phones agree after three swaps, forks included.
-- The bound on page reads, for five orders of arrival and for sizes that pack badly. The rule that it follows from, at the top of storage/runs.stet, is tested on generated arrivals.
+- The bound on page reads, for five orders of arrival and for sizes that pack badly, and after a repair and refilling. The rule that it follows from, at the top of storage/runs.stet, is tested on generated arrivals.
 - A batch of 300,000 tips that makes or fills gaps, forks or has many authors takes at most 15 times as long as one in order, from adding it through reopening, a handover and regrouping.
 - The file's size and the size of a regrouping step stay within bounds, for 100-byte tips in random order.

@@ -30,14 +30,23 @@ app_prints() {
   [ "$printed" = "$1" ] || fail "the app printed:" "$printed" "and not:" "$1"
 }
 
-# The package's name and the example come from README.md, so that it can't go stale.
+# Makes the app's code the first or the second example in README.md.
+copy_example() {
+  awk -v wanted="$1" '/^```$/ { inside = 0 } inside; /^```stet$/ { inside = ++seen == wanted }' \
+    "$package/README.md" >src/main.stet
+}
+
+# The package's name and the examples come from README.md, so that they can't go stale.
 name=$(sed -n 's/.*`stet add DIR \([^`]*\)`.*/\1/p' README.md)
 
 start_app example
 passes add "$package" "$name"
-sed -n '/^```stet$/,/^```$/p' "$package/README.md" | grep -v '^```' >src/main.stet
+copy_example 1
 app_prints "1. Sprout the seed.
 2. Hill the rows."
+copy_example 2
+app_prints "Lost 7's 1 to 1.
+0 tips are left."
 passes prove deps
 
 # The package's own code only ever uses the simulated disk, so this app brings another.
