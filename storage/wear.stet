@@ -47,6 +47,8 @@ fn salvage<D: Disk>(edit pages: Pager<D>, block: Block, waiting: Backlog) -> Sor
     not unsound.any(at => start / payload_size <= at < end.ceil_div(payload_size))
   })
 
+  // A stale or misplaced page can vouch for another that came with it.
+  entries.retain(entry => block.first <= entry.key <= block.last)
   entries.append(waiting.regrouped_between(block.first, block.last))
   entries.sort_with((a, b) => a.key < b.key or (a.key == b.key and a.body < b.body))
   entries.dedup()

@@ -1,7 +1,7 @@
 // A worn page costs just its own tips, until a neighbor brings them back.
 
 import tiplog { Entry, Receipt, Store }
-import ../disk { Progress, SimulatedDisk }
+import ../disk { Progress, SimulatedDisk, page_size }
 import ../ranges { Number, Ranges }
 import ./helpers { Phone, after_power_cut, entry, hand_over, new_phone, parcels, reopened, shown }
 import ./layout { layout_of }
@@ -160,6 +160,21 @@ test version_left {
   3, 200 => "1:a"
   4, 200 => "1:a"
   3, 100 => ""  // This bit is in the checksum of the page before.
+}
+
+test "another block's pages aren't taken for a worn one's, even if they match each other" {
+  var phone = new_phone(), contents = List.filled(page_size, u8(0))
+  phone.add([entry(1, 1, "a".repeat(7000)), entry(2, 1, "b"), entry(2, 1, "c".repeat(7000))])
+  while phone.regroup() {}
+  layout = layout_of(phone.disk())
+  for at, page in layout.pages_with(1, 1) {
+    phone.disk().read(layout.pages_with(2, 1)[at], edit contents)
+    phone.disk().write(page, contents)
+  }
+
+  expected = copy phone.summary.of(2)
+  expect repair(edit phone) == "1:1-1" and phone.summary.authors() == [2]
+  expect phone.summary.of(2) == expected
 }
 
 test "a journal that wears while the store is open is saved again" {
