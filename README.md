@@ -116,7 +116,7 @@ The proofs about a store are made for one on the simulated disk. They're about t
 - `add` and `receive` count an entry only after a commit has finished and every write has been synced, and a commit syncs its pages before it writes its root. That reopening then finds those entries is only tested.
 - If a step of regrouping fails, or writing or committing a batch does, the store is marked as needing to be reopened. It stays marked, and every write by `add`, `receive` or `regroup` comes after a check that refuses a marked store. That it can still be read is only tested.
 - `history` and `next_parcel` write nothing, and leave the summary and that mark as they were. `regroup` leaves the summary as it was too.
-- A repair is refused by a marked store, and marks the store if it fails once it has begun to write. It reads all that it needs first, and writes nothing if the disk failed a read. It changes the summary only if its commit finishes, and has synced every write by the time that it succeeds. One that fails leaves the summary as it was. That it finds all wear, and keeps just the readable tips, is only tested.
+- A repair is refused by a marked store, and marks the store if it fails once it has begun to write. It reads all that it needs first, and its checks of pages never take a disk error for wear. It changes the summary only if its commit finishes, and has synced every write by the time that it succeeds. One that fails leaves the summary as it was. That it finds all wear, passes every disk error on, and keeps just the readable tips is only tested.
 - Comparing two summaries for a repair's report finds every number that's gone or is no longer a fork, and any other number in it was a fork. That a repair compares the right summaries, and which forks it adds, are only tested.
 - A handover's plan has every number that we hold and the neighbor lacks, and every one that we hold and have flagged as a fork and they haven't. It has nothing else, except an author's whole log if our lists of it differ only in their digests. No number is in it twice, and each author's lowest come first. Encoding and decoding the advertisement, working out digests and turning the plan into parcels are only tested.
 - No bytes can make the decoding of an advertisement or a parcel panic.

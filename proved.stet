@@ -4,7 +4,10 @@
 
 import ./disk { SimulatedDisk }
 import ./ranges { Number }
-import ./storage/pager { Pager }
+import ./storage/backlog { Backlog }
+import ./storage/pager { Link, Pager }
+import ./storage/runs { Runs }
+import ./storage/wear
 import ./summary { Summary }
 import ./tiplog { Entry, Handover, Store }
 
@@ -54,9 +57,6 @@ pub fn look_up(edit store: Store<SimulatedDisk>, request: Lookup) {
 }
 
 pub fn repair(edit store: Store<SimulatedDisk>) {
-  // A disk error is never taken for wear, since no change begins after a read has failed.
-  claim before Pager.begin(_) { SimulatedDisk.read never failed }
-
   // Nothing is read once the change has begun, so a failed read doesn't force a reopening.
   claim before SimulatedDisk.read(_, _, _) { Pager.begin never called }
   claim if Pager.begin never called { store.must_reopen() == (old store).must_reopen() }
@@ -77,4 +77,17 @@ pub fn repair(edit store: Store<SimulatedDisk>) {
   claim identical(store.summary, old store.summary) or Pager.commit returned _
 
   _ = store.repair()
+}
+
+// These two are how a repair finds a worn chain or block. Neither takes a disk error for wear.
+pub fn check_chain(edit pages: Pager<SimulatedDisk>, last: Link) {
+  claim if succeeds { SimulatedDisk.read never failed }
+
+  _ = pages.read_unless_worn(last)
+}
+
+pub fn check_blocks(edit pages: Pager<SimulatedDisk>, stored: Runs, waiting: Backlog) {
+  claim if succeeds { SimulatedDisk.read never failed }
+
+  _ = wear.survey(edit pages, stored, waiting)
 }

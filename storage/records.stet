@@ -36,6 +36,8 @@ pub fn encode(records: [Record], edit out: List<u8>) {
 
 // Encodes one record, which follows the given key.
 pub fn put(edit out: List<u8>, record: Record, previous: Key?) {
+  claim out.size >= record.body.size
+
   step = step_between(previous, record.key)
   leb128.put(edit out, step)
   if step == 0 {
