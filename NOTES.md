@@ -5,16 +5,19 @@ None.
 
 ## Rules that must always hold
 1. My phone never advertises a tip that it couldn't produce after a power cut.
-2. A tip that my phone has accepted is never lost or changed, wherever the battery dies.
+2. A tip that my phone has accepted is never lost or changed, wherever the battery dies, unless I refuse its author.
 3. I see an author's tips in order, up to the first one that I lack, and none after it.
 4. Two different tips with the same author and number are both kept and flagged. The same tip twice is just one tip.
-5. A neighbor gets every tip that I have and they lack. If we're cut off, they keep what arrived, and the next handover sends only the rest.
+5. A neighbor gets every tip that I have and they want and lack, their followed authors first. If we're cut off, they keep what arrived, and the next handover sends only the rest.
 6. Reading an author's tips takes few page reads, however scattered their arrival was. README.md gives the bound.
 7. I can add the package to a new app as README.md says, with no warning that it isn't proved, and README.md's example then runs as shown.
 8. After a change has failed partway, my store writes nothing more until I reopen it.
 9. After a repair succeeds, and until more wears, my phone opens and can produce every tip that it advertises.
-10. A repair never gives up a tip that could still be read, wherever the battery dies. No other call gives up a tip.
+10. A repair never gives up a tip that could still be read, wherever the battery dies. No other call gives up a tip, except a refusal.
 11. Once a neighbor has refilled it, my phone advertises exactly what it would have if no page had worn.
+12. However full my disk is, I can refuse an author and get room back.
+13. A refusal drops all of that author's tips or none, and no one else's, wherever the battery dies. Dropped tips never come back by themselves.
+14. My phone saves no tip from a neighbor that I don't want.
 
 ## Other rules
 - Entries aren't signed, so the store believes every one. An app that fears forgery has to sign its bodies and check them itself.
@@ -32,3 +35,12 @@ None.
 - The file doesn't count a fork's versions. So a repair may report a fork that lost nothing, if it still has two versions, lies between the first and last numbers of a page that lost tips, and its author lost some. A fork that lost a version is always reported, and may take a second handover to refill.
 - The pages in use don't include the older root. A root whose wear is only in its unused bytes doesn't count as worn. A repair frees worn pages for reuse, like any others.
 - The bound on page reads is for pages that this version has packed. An older file may have nearly empty pages of tiny tips, which stay until a new entry falls in them.
+- A choice that failed may still turn up, whole, when the store is reopened. Until then the store shows what it did before. But if a refusal failed as it was committing, the advertisement leaves that author out, since a power cut could take their tips (rule 1).
+- A store that must be reopened rejects even a choice that would change nothing.
+- Every unwanted entry in a parcel counts as declined, even one that's already held or that the parcel has twice.
+- With the switch on, a neighbor doesn't refill what a repair gave up of an ordinary author, or report their forks.
+- A choice fails with `damaged` if the catalog is worn. So does a refusal, if it has to repack a worn page that the author shares with others or that's beside theirs. Neither needs a reopening.
+- A refusal frees the author's pages in the runs at once, and the journal's or the backlog's if nobody else's tips are waiting there. It doesn't erase a page, so a dropped tip's bytes stay in the file until that page is reused.
+- The room for refusals is kept as spare pages inside the file. Any other change may borrow them on a full disk, but fails with `full` if it can't give them back.
+- Opening an older file that holds tips adds the spare pages, as far as the disk has room. Until they're all there, only a refusal of a held author or a repair may leave the file without them.
+- An older version can't open a file that has choices. Nor can it open one in which a refused author has been made ordinary or followed again, until regrouping has finished.
