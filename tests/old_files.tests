@@ -1,0 +1,32 @@
+// A file that was saved before phones had choices still works.
+
+import gzip
+import tiplog { Store }
+import xxh { xxh64 }
+import ../disk { SimulatedDisk, page_size }
+import ./helpers { after_power_cut }
+
+// That version saved this for the busy_phone of damage.tests. It has runs, a backlog that's partly
+// done, a journal and some free pages.
+const old_file: [u8] = embed "before_choices.gz"
+const old_advertisement_hash: u64 = 11383551281330025179
+
+fn old_disk() -> SimulatedDisk {
+  file = gzip.decompress(old_file)
+  expect xxh64(file) == 3904663037122477733
+
+  var disk = SimulatedDisk.new()
+  for page, contents in file.chunks(page_size).list() { disk.write(page, contents) }
+  disk.sync()
+  disk
+}
+
+test "an old file opens, and advertises the same bytes as it did" {
+  var phone = Store.open(old_disk())
+  expect xxh64(phone.advertisement()) == old_advertisement_hash
+
+  while phone.regroup() {}
+  phone = after_power_cut(phone)
+  expect xxh64(phone.advertisement()) == old_advertisement_hash
+  expect phone.history(0).size == 31 and phone.history(1).size == 31
+}
