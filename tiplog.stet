@@ -7,6 +7,7 @@
 
 pub module
 
+import ./choices { Choices }
 import ./disk { Disk, DiskError }
 import ./handover
 import ./message
@@ -21,6 +22,7 @@ import ./storage/wear { Patch }
 import ./summary { Summary }
 
 pub type Key = records.Key
+pub type Choice = choices.Choice
 pub type Handover = handover.Handover
 pub type FileError = pager.FileError
 pub type Malformed = records.Malformed
@@ -60,6 +62,7 @@ pub type Store<D: Disk> {
 
   // This only ever counts entries whose commit has finished.
   pub readonly summary: Summary,
+  pub readonly choices: Choices,
 }
 
 // Opens the store on a disk, as of its last commit. A blank disk gets an empty store.
@@ -69,14 +72,10 @@ pub type Store<D: Disk> {
 pub fn Store.open(take disk: D, max_journal_pages: JournalPages = 1024) -> Store<D>
     fails DiskError | FileError {
   var pages = Pager.open(disk)
-  (catalog_chain, catalog_bytes) = pages.read(pages.root.catalog)
-  var saved = catalog.decode(catalog_bytes) catch _ {
-    fail FileError.damaged(pages.root.catalog.page)
-  }
-
+  var (saved, catalog_pages) = catalog.load(edit pages)
   (backlog_chain, backlog_bytes) = pages.read(saved.backlog_link)
   (journal_chain, journal_bytes) = pages.read(pages.root.journal)
-  var used = catalog_chain.pages + backlog_chain.pages + journal_chain.pages
+  var used = catalog_pages + backlog_chain.pages + journal_chain.pages
   for block in saved.blocks { used.extend(block.chain.pages) }
   pages.free_all_except(used)
 
@@ -87,11 +86,12 @@ pub fn Store.open(take disk: D, max_journal_pages: JournalPages = 1024) -> Store
   Store {
     pager: pages,
     max_journal_pages,
-    catalog_pages: catalog_chain.pages,
+    catalog_pages,
     journal: recent,
     backlog: Backlog.of(backlog_chain, backlog_bytes, saved.backlog_done),
     runs: Runs.new(take saved.blocks),
     summary: take saved.summary,
+    choices: take saved.chosen,
   }
 }
 
@@ -151,6 +151,28 @@ pub fn Store.history(edit self, author: u64, from: Number = 1, limit: Size? = no
   }
 
   tips
+}
+
+// Makes an author ordinary or followed, whether or not any of their tips are held. It's durable
+// once it returns, and writes nothing if that's already the choice.
+pub fn Store.choose(edit self, author: u64, choice: Choice) fails DiskError | FileError {
+  @pager.refuse_if_mid_change()
+  if @choices.of(author) == choice { return }
+
+  var chosen = copy @choices
+  chosen.set(author, choice)
+  @save_choices(chosen)
+}
+
+// Turns the switch that keeps a neighbor from sending ordinary authors' tips. It drops none that
+// are held. It's durable once it returns, and writes nothing if the switch is already that way.
+pub fn Store.set_followed_only(edit self, is_on: Bool) fails DiskError | FileError {
+  @pager.refuse_if_mid_change()
+  if @choices.is_followed_only == is_on { return }
+
+  var chosen = copy @choices
+  chosen.set_followed_only(is_on)
+  @save_choices(chosen)
 }
 
 // Returns the summary as a message for a neighbor.
@@ -269,6 +291,21 @@ pub fn Store.repair(edit self) -> Map<u64, Ranges> fails DiskError | FileError {
   lost
 }
 
+// Saves the catalog again, with other choices.
+fn Store.save_choices(edit self, take chosen: Choices) {
+  (earlier, _) = catalog.load(edit @pager)
+  bytes = catalog.encode(
+    earlier.summary, earlier.journal_bytes_counted, @backlog.chain, @backlog.done, @runs.blocks,
+    chosen,
+  )
+
+  @pager.begin()
+  saved = @pager.write(bytes)
+  @pager.commit(saved.link(), @journal.chain.link(), @catalog_pages)
+  @catalog_pages = saved.pages
+  @choices = chosen
+}
+
 // The worn pages that a repair saves again from memory. It always saves a new catalog too.
 data WornParts { roots: List<Size> = [], has_backlog: Bool = false, has_journal: Bool = false }
 
@@ -298,7 +335,8 @@ fn Store.save_repair(edit self, take left: Summary, patches: [Patch], worn: Worn
     @pager.rewrite(edit journal_chain, @journal.bytes, edit replaced)
   }
 
-  bytes = catalog.encode(left, @journal.bytes.size, backlog_chain, @backlog.done, mended.blocks)
+  bytes =
+    catalog.encode(left, @journal.bytes.size, backlog_chain, @backlog.done, mended.blocks, @choices)
   saved = @pager.write(bytes)
   @pager.commit(saved.link(), journal_chain.link(), replaced)
 
@@ -339,7 +377,9 @@ fn Store.regroup_step(edit self) {
     @backlog = Backlog {}
   }
 
-  bytes = catalog.encode(@summary, @journal.bytes.size, @backlog.chain, @backlog.done, @runs.blocks)
+  bytes = catalog.encode(
+    @summary, @journal.bytes.size, @backlog.chain, @backlog.done, @runs.blocks, @choices,
+  )
   saved = @pager.write(bytes)
   @pager.commit(saved.link(), @journal.chain.link(), replaced)
   @catalog_pages = saved.pages

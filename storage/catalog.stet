@@ -1,17 +1,21 @@
-// What a store needs to open without reading its runs. Each step of regrouping writes a new one.
+// What a store needs to open without reading its runs. Each step of regrouping writes a new one,
+// and so does each choice.
 //
 //   the summary, as it's advertised
 //   how many of the journal's bytes that summary has counted
 //   the backlog's last page and checksum, and how many of its entries are done
 //   a count of blocks, and for each, its first and last keys, size, page count, pages and checksum
+//   the choices, as they're advertised, unless there are none
 //
 // Authors and checksums take 8 bytes, and the other numbers are varints.
 
 import cursor
 import leb128
+import ../choices { Choices }
+import ../disk { Disk }
 import ../ranges { Number }
 import ../summary { Summary }
-import ./pager { Chain, Link }
+import ./pager { Chain, FileError, Link, Pager }
 import ./records { Key, Malformed }
 import ./runs { Block }
 
@@ -21,6 +25,7 @@ pub data Catalog {
   backlog_link: Link = Link {},
   backlog_done: Size = 0,
   blocks: List<Block> = [],
+  chosen: Choices = Choices.new(),
 }
 
 pub fn encode(
@@ -29,6 +34,7 @@ pub fn encode(
   backlog_chain: Chain,
   backlog_done: Size,
   blocks: [Block],
+  chosen: Choices = Choices.new(),
 ) -> List<u8> {
   var out = List<u8>()
   holdings.encode(edit out)
@@ -38,10 +44,18 @@ pub fn encode(
   leb128.put(edit out, u64(backlog_done))
   leb128.put(edit out, u64(blocks.size))
   for block in blocks { put_block(edit out, block) }
+  if not chosen.is_empty() { chosen.encode(edit out) }
   out
 }
 
-// A store that has never regrouped has no catalog, so no bytes stand for an empty one.
+// Returns the catalog that the newest root names, and its pages.
+pub fn load<D: Disk>(edit pages: Pager<D>) -> (Catalog, List<Size>) {
+  (chain, bytes) = pages.read(pages.root.catalog)
+  found = decode(bytes) catch _ { fail FileError.damaged(pages.root.catalog.page) }
+  (found, chain.pages)
+}
+
+// A store that has never regrouped or chosen has no catalog, so no bytes stand for an empty one.
 pub fn decode(bytes: [u8]) -> Catalog {
   if bytes.is_empty() { return Catalog {} }
 
@@ -54,6 +68,7 @@ pub fn decode(bytes: [u8]) -> Catalog {
   }
 
   for _ in 0..input.varint_size() { found.blocks.push(read_block(edit input)) }
+  if not input.is_at_end() { found.chosen = Choices.decode(edit input) }
   if not input.is_at_end() { fail Malformed {} }
   found
 }

@@ -1,7 +1,7 @@
 // What the other tests share, including a plain model of a store that's written from the spec.
 
 import tiplog { Entry, Store, Tip }
-import ../disk { SimulatedDisk }
+import ../disk { Progress, SimulatedDisk }
 import ../ranges { Number, Ranges }
 import ../summary { Summary }
 
@@ -25,6 +25,15 @@ pub fn after_power_cut(phone: Phone, seed: Int = 0) -> Phone {
 
 // Returns what the phone would be if its app restarted now, with the power still on.
 pub fn reopened(phone: Phone) -> Phone { Store.open(phone.disk(), journal_pages) }
+
+// Lets so many disk operations work. The next one meets an io_error, or else a dead battery.
+pub fn fail_after(edit phone: Phone, operations: Size, glitch: Progress?) {
+  if glitch is some(progress) {
+    phone.disk().glitch_after(operations, progress)
+  } else {
+    phone.disk().drain_battery_after(operations)
+  }
+}
 
 // Returns the parcels that one phone would send another.
 pub fn parcels(edit sender: Phone, receiver: Phone, max_bytes: Size = 4000) -> List<List<u8>> {
