@@ -30,6 +30,14 @@ pub fn Choices.is_empty(self) -> Bool { @chosen.is_empty() and not @is_followed_
 
 pub fn Choices.of(self, author: u64) -> Choice { @chosen.get(author) else :ordinary }
 
+// Whether the phone takes an author's tips from a neighbor.
+pub fn Choices.wants(self, author: u64) -> Bool {
+  match @of(author) {
+    :followed => true
+    :ordinary => not @is_followed_only
+  }
+}
+
 // Returns the followed authors, in increasing order.
 pub fn Choices.followed(self) -> List<u64> { @authors_with(:followed) }
 

@@ -1,5 +1,6 @@
-// Chooses what to send a neighbor, by comparing two summaries.
+// Chooses what to send a neighbor, by comparing two summaries and going by the neighbor's choices.
 
+import ./choices { Choices }
 import ./ranges { Ranges, Span, covers }
 import ./storage/records { Key }
 import ./summary { Holding, Summary }
@@ -12,13 +13,19 @@ pub data Position { stretch: Size = 0, sent: Size = 0 }
 // The numbers to send to one neighbor, each with all its versions.
 pub type Handover { stretches: List<Stretch>, internal position: Position = Position {} }
 
-// What the neighbor is known to lack comes first, and an author's lowest numbers before the rest,
-// so that a handover that's cut short has done the most to extend what they can read.
-pub fn plan(ours: Summary, theirs: Summary) -> Handover {
-  // Nothing that they lack is left out, and nothing that we lack is promised.
+// An author's place in a handover. What the neighbor is known to lack comes before the whole logs
+// that are sent to find a fork, and within each of those, the authors whom they follow come first.
+data Turn { is_whole_log: Bool, is_unfollowed: Bool, author: u64 }
+
+Turn is Ordered
+
+// An author's lowest numbers come before the rest, so that a handover that's cut short has done the
+// most to extend what the neighbor can read.
+pub fn plan(ours: Summary, theirs: Summary, chosen: Choices) -> Handover {
+  // Nothing that they want and lack is left out, and nothing that we lack is promised.
   claim every author: u64 {
     every number: Int {
-      if ours.holds(author, number) and not theirs.holds(author, number) {
+      if chosen.wants(author) and ours.holds(author, number) and not theirs.holds(author, number) {
         includes(result.stretches, author, number)
       }
     }
@@ -26,10 +33,11 @@ pub fn plan(ours: Summary, theirs: Summary) -> Handover {
 
   claim is_held(result.stretches, ours)
 
-  // They hear of every fork that we know of and they don't.
+  // They hear of every fork that we know of and they don't, if they want its author.
   claim every author: u64 {
     every number: Int {
-      if ours.holds(author, number)
+      if chosen.wants(author)
+          and ours.holds(author, number)
           and ours.flags(author, number)
           and not theirs.flags(author, number) {
         includes(result.stretches, author, number)
@@ -40,35 +48,31 @@ pub fn plan(ours: Summary, theirs: Summary) -> Handover {
   // Nothing else is sent, except a whole log that differs from theirs only in its digest.
   claim every author: u64 {
     every number: Int {
-      includes(result.stretches, author, number) == is_owed(ours, theirs, author, number)
+      includes(result.stretches, author, number) == is_owed(ours, theirs, chosen, author, number)
     }
   }
 
   // No number is sent twice, and each author's lowest go first.
   claim is_rising(result.stretches)
 
-  authors = ours.authors()
-  var needed = List<Stretch>(), suspect = List<Stretch>()
-  for at, author in authors {
-    invariant every other: u64 {
-      every number: Int {
-        (includes(needed, other, number) or includes(suspect, other, number))
-          == (authors[..at].has(other) and is_owed(ours, theirs, other, number))
-      }
-    }
+  var turns = ours.authors().filter(author => chosen.wants(author)).map(author => Turn {
+    is_whole_log: hides_a_fork(ours.of(author), theirs.of(author)),
+    is_unfollowed: chosen.of(author) != :followed,
+    author,
+  })
 
-    invariant is_rising(needed + suspect)
-    invariant every stretch in needed + suspect { authors[..at].has(stretch.author) }
-
-    holding = ours.of(author)
-    if hides_a_fork(holding, theirs.of(author)) {
-      add_stretches(edit suspect, author, holding.held)
+  turns.sort()
+  var stretches = List<Stretch>()
+  for turn in turns {
+    holding = ours.of(turn.author)
+    if turn.is_whole_log {
+      add_stretches(edit stretches, turn.author, holding.held)
     } else {
-      add_stretches(edit needed, author, lacking(holding, theirs.of(author)))
+      add_stretches(edit stretches, turn.author, lacking(holding, theirs.of(turn.author)))
     }
   }
 
-  Handover { stretches: needed + suspect }
+  Handover { stretches }
 }
 
 fn add_stretches(edit stretches: List<Stretch>, author: u64, numbers: Ranges) {
@@ -86,18 +90,24 @@ fn add_stretches(edit stretches: List<Stretch>, author: u64, numbers: Ranges) {
 }
 
 // Whether a handover is yet to start, and has just what's owed, once and in order.
-internal spec fn Handover.is_planned_for(self, ours: Summary, theirs: Summary) -> Bool {
+internal spec fn Handover.is_planned_for(
+  self,
+  ours: Summary,
+  theirs: Summary,
+  chosen: Choices,
+) -> Bool {
   @position == Position {} and is_rising(@stretches) and every author: u64 {
     every number: Int {
-      includes(@stretches, author, number) == is_owed(ours, theirs, author, number)
+      includes(@stretches, author, number) == is_owed(ours, theirs, chosen, author, number)
     }
   }
 }
 
-spec fn is_owed(ours: Summary, theirs: Summary, author: u64, number: Int) -> Bool {
+spec fn is_owed(ours: Summary, theirs: Summary, chosen: Choices, author: u64, number: Int) -> Bool {
   mine = ours.of(author)
   yours = theirs.of(author)
-  ours.holds(author, number)
+  chosen.wants(author)
+    and ours.holds(author, number)
     and (not theirs.holds(author, number)
       or (ours.flags(author, number) and not theirs.flags(author, number))
       or (mine.held == yours.held and mine.forked == yours.forked and mine.digest != yours.digest))

@@ -5,11 +5,12 @@ must not panic
 
 import cursor
 import xxh { xxh64 }
+import ./choices { Choices }
 import ./storage/records { Malformed }
 import ./summary { Summary }
 
 pub table Kind  | tag: u8 {
-  advertisement | 'A'  // The payload is a summary.
+  advertisement | 'A'  // The payload is a summary, and then the choices unless there are none.
   parcel        | 'P'  // The payload is records.
 }
 
@@ -30,9 +31,25 @@ pub fn payload(sealed: [u8], kind: Kind) -> [u8] fails Malformed {
   sealed[1..end]
 }
 
-pub fn read_advertisement(sealed: [u8]) -> Summary fails Malformed {
+// What a phone holds, and what it wants.
+pub data Advertisement { holdings: Summary, chosen: Choices }
+
+pub fn advertisement(holdings: Summary, chosen: Choices) -> List<u8> {
+  var out = start(:advertisement)
+  holdings.encode(edit out)
+  if not chosen.is_empty() { chosen.encode(edit out) }
+  seal(out)
+}
+
+pub fn read_advertisement(sealed: [u8]) -> Advertisement fails Malformed {
   var input = cursor.new(payload(sealed, :advertisement))
-  found = Summary.decode(edit input) catch _ { fail Malformed {} }
+  found = Advertisement {
+    holdings: Summary.decode(edit input),
+    chosen: if input.is_at_end() { Choices.new() } else { Choices.decode(edit input) },
+  } catch _ {
+    fail Malformed {}
+  }
+
   if not input.is_at_end() { fail Malformed {} }
   found
 }

@@ -40,6 +40,7 @@ pub data Receipt {
   added: Size = 0,
   repeated: Size = 0,      // entries that were already held, or that the batch had twice
   forked: List<Key> = [],  // the numbers that gained a conflicting version
+  declined: Size = 0,      // a parcel's entries by authors whom this phone doesn't want
 }
 
 pub type JournalPages = Int where it >= 1
@@ -175,20 +176,18 @@ pub fn Store.set_followed_only(edit self, is_on: Bool) fails DiskError | FileErr
   @save_choices(chosen)
 }
 
-// Returns the summary as a message for a neighbor.
-pub fn Store.advertisement(self) -> List<u8> {
-  var out = message.start(:advertisement)
-  @summary.encode(edit out)
-  message.seal(out)
-}
+// Returns the summary and the choices as a message for a neighbor.
+pub fn Store.advertisement(self) -> List<u8> { message.advertisement(@summary, @choices) }
 
 // Chooses what to send to the neighbor whose advertisement this is.
 pub fn Store.plan_handover(self, advertisement: [u8]) -> Handover fails Malformed {
   claim if succeeds {
-    result.is_planned_for(@summary, message.read_advertisement(advertisement))
+    advertised = message.read_advertisement(advertisement)
+    result.is_planned_for(@summary, advertised.holdings, advertised.chosen)
   }
 
-  handover.plan(@summary, message.read_advertisement(advertisement))
+  neighbor = message.read_advertisement(advertisement)
+  handover.plan(@summary, neighbor.holdings, neighbor.chosen)
 }
 
 // Returns the next message of a handover that this store planned, or none if all has been sent. It
@@ -226,6 +225,7 @@ pub fn Store.next_parcel(edit self, edit plan: Handover, max_bytes: Size = 32_76
 }
 
 // Adds the entries in a neighbor's parcel, as one batch. Parcels may come in any order, or twice.
+// One may be older than a choice, so its unwanted entries are left out.
 pub fn Store.receive(edit self, parcel: [u8]) -> ignorable Receipt
     fails Malformed | DiskError | FileError {
   claim if fails { identical(@summary, old @summary) }
@@ -234,14 +234,19 @@ pub fn Store.receive(edit self, parcel: [u8]) -> ignorable Receipt
     every author: u64 {
       every number: Int {
         is_offered = any slot in slots { slot.key.author == author and slot.key.number == number }
-        @summary.holds(author, number) == (is_offered or (old @summary).holds(author, number))
+        is_taken = is_offered and (old @choices).wants(author)
+        @summary.holds(author, number) == (is_taken or (old @summary).holds(author, number))
       }
     }
   }
 
   bytes = message.payload(parcel, :parcel)
-  @add_records(records.decode(bytes)
-    .map(slot => Record { key: slot.key, body: bytes[slot.start..slot.end] }))
+  offered = records.decode(bytes)
+  wanted = offered
+    .filter(slot => @choices.wants(slot.key.author))
+    .map(slot => Record { key: slot.key, body: bytes[slot.start..slot.end] })
+  declined = offered.size - wanted.size
+  Receipt { ..@add_records(wanted), declined }
 }
 
 // Does one durable step of regrouping, and returns whether there's more to do. Adding entries does

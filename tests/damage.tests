@@ -152,6 +152,11 @@ test "an advertisement that's nonsense is refused, even with the right checksum"
   expect phone.plan_handover(sealed('A', concat([[2], holding, holding]))) fails Malformed {}
   expect phone.plan_handover(sealed('A', concat([[1], holding, [0]]))) fails Malformed {}
   expect phone.plan_handover(sealed('A', concat([[1], endless]))) fails Malformed {}
+
+  followed = concat([[1], holding, ['A', 1], author, "F"])
+  expect phone.plan_handover(sealed('A', followed)) succeeds
+  expect phone.plan_handover(sealed('A', followed[..followed.size - 1])) fails Malformed {}
+  expect phone.plan_handover(sealed('A', concat([followed, [0]]))) fails Malformed {}
 }
 
 test "a message of the wrong kind is refused, even if its payload would do" {

@@ -16,6 +16,14 @@ pub fn entry(author: u64, number: Number, body: Str) -> Entry {
   Entry { author, number, body: body.bytes }
 }
 
+// An author's tips from one number to another, of 100 bytes each.
+pub fn tips(author: u64, first: Number, last: Number) -> List<Entry> {
+  List.filled_by(
+    last - first + 1,
+    i => entry(author, first + i, "{author}/{first + i}".pad_end(100)),
+  )
+}
+
 // Returns what the phone would be if its power failed now.
 pub fn after_power_cut(phone: Phone, seed: Int = 0) -> Phone {
   var disk = phone.disk()

@@ -30,3 +30,16 @@ test "an old file opens, and advertises the same bytes as it did" {
   expect xxh64(phone.advertisement()) == old_advertisement_hash
   expect phone.history(0).size == 31 and phone.history(1).size == 31
 }
+
+test "an old file has no choices, and advertises its old bytes again once a choice is undone" {
+  var phone = Store.open(old_disk())
+  expect phone.choices.is_empty()
+  phone.choose(7, :followed)
+  expect xxh64(phone.advertisement()) != old_advertisement_hash
+
+  writes = phone.disk().page_writes
+  phone.choose(7, :followed)
+  expect phone.disk().page_writes == writes
+  phone.choose(7, :ordinary)
+  expect xxh64(after_power_cut(phone).advertisement()) == old_advertisement_hash
+}
