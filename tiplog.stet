@@ -16,9 +16,10 @@ import ./storage/backlog { Backlog }
 import ./storage/catalog { Catalog }
 import ./storage/journal { Journal }
 import ./storage/pager { Pager }
+import ./storage/patches { Patch }
 import ./storage/records { Record }
 import ./storage/runs { Runs }
-import ./storage/wear { Patch }
+import ./storage/wear
 import ./summary { Summary }
 
 pub type Key = records.Key
@@ -272,7 +273,7 @@ pub fn Store.repair(edit self) -> Map<u64, Ranges> fails DiskError | FileError {
   // Every read comes first, since a failure among the writes forces a reopening, which wear may
   // stop.
   found = wear.survey(edit @pager, @runs, @backlog)
-  patches = wear.plan_patches(edit @pager, @runs.blocks, found)
+  planned = patches.plan(edit @pager, @runs.blocks, found.remains)
   saved = @read_catalog()
   worn = WornParts {
     roots: @pager.worn_roots(),
@@ -280,7 +281,7 @@ pub fn Store.repair(edit self) -> Map<u64, Ranges> fails DiskError | FileError {
     has_journal: @pager.read_unless_worn(@journal.chain.link()) is none,
   }
 
-  if patches.is_empty() and saved is not none and worn == WornParts {} { return Map() }
+  if planned.is_empty() and saved is not none and worn == WornParts {} { return Map() }
 
   // A lost body can't be taken back out of a digest, so all that's left is counted afresh. The runs
   // have gained nothing since the catalog was saved, so comparing with its summary keeps a later
@@ -292,7 +293,7 @@ pub fn Store.repair(edit self) -> Map<u64, Ranges> fails DiskError | FileError {
   lost = earlier.summary.losses(left, found.holes)
   left.count(@journal.records(earlier.journal_bytes_counted, @journal.bytes.size))
 
-  @save_repair(left, patches, worn)
+  @save_repair(left, planned, worn)
   lost
 }
 
@@ -320,7 +321,7 @@ fn Store.read_catalog(edit self) -> Catalog? {
   catalog.decode(bytes) catch _ { none }
 }
 
-fn Store.save_repair(edit self, take left: Summary, patches: [Patch], worn: WornParts) {
+fn Store.save_repair(edit self, take left: Summary, planned: [Patch], worn: WornParts) {
   claim @must_reopen() == fails
   claim identical(@summary, if fails { old @summary } else { old left })
 
@@ -330,7 +331,7 @@ fn Store.save_repair(edit self, take left: Summary, patches: [Patch], worn: Worn
   @pager.restore_root(worn.roots)
 
   var replaced = copy @catalog_pages
-  mended = wear.mend(edit @pager, @runs.blocks, patches, edit replaced)
+  mended = patches.mend(edit @pager, @runs.blocks, planned, edit replaced)
   var backlog_chain = copy @backlog.chain, journal_chain = copy @journal.chain
   if worn.has_backlog {
     @pager.rewrite(edit backlog_chain, @backlog.entries.bytes, edit replaced)

@@ -1,6 +1,6 @@
 import random
 import ../disk { SimulatedDisk }
-import ./wear
+import ./patches
 
 type SmallNumber = Int where 1 <= it <= 12
 
@@ -88,16 +88,18 @@ test "a nearly empty block is always next to a fuller one" (seed: u16) {
 
 // Replaces some blocks with just their first few entries, as a repair might.
 fn Runs.wear_some(edit self, edit pages: Pager<SimulatedDisk>, edit rng: random.Rng) {
-  var found = wear.Survey {}, replaced = List<Size>()
+  var remains = Map<Size, Sorted>(), replaced = List<Size>()
   for at, block in @blocks {
     if rng.chance(0.7) { continue }
     var left = Sorted.new()
     left.extend(read_block(edit pages, block).records().first_items(rng.below(3)))
-    found.remains[at] = left
+    remains[at] = left
   }
 
-  patches = wear.plan_patches(edit pages, @blocks, found)
-  self = wear.mend(edit pages, @blocks, patches, edit replaced)
+  planned = patches.plan(edit pages, @blocks, remains)
+  before = @blocks.size
+  self = patches.mend(edit pages, @blocks, planned, edit replaced)
+  if remains.all((_, left) => left.bytes.size <= payload_size) { expect @blocks.size <= before }
 }
 
 test "after repairs, a nearly empty block is the last or is next to a fuller one" (seed: u16) {
@@ -114,6 +116,38 @@ test "after repairs, a nearly empty block is the last or is next to a fuller one
       expect runs.is_worth_a_page(at - 1) and runs.blocks[at - 1].last < runs.blocks[at].first
     }
   }
+}
+
+// Returns runs with a block for each list of sizes, whose entries are all by one author.
+fn runs_of(edit pages: Pager<SimulatedDisk>, sizes: [List<Size>]) -> Runs {
+  var blocks = List<Block>()
+  for at, block in sizes {
+    entries = sorted_of(List.filled_by(block.size, i => {
+      (Key { author: 1, number: 10 * at + i + 1 }, block[i])
+    }))
+
+    blocks.append(write_blocks(edit pages, entries.records()))
+  }
+
+  Runs.new(blocks)
+}
+
+test "patching takes no more pages than it frees, however badly the entries pack together" {
+  var pages = changing_pager(), remains = Map<Size, Sorted>(), replaced = List<Size>()
+  runs = runs_of(edit pages, [[3100, 900], [3260], [1830]])
+  for at, block in runs.blocks { remains[at] = read_block(edit pages, block) }
+  planned = patches.plan(edit pages, runs.blocks, remains)
+  expect patches.mend(edit pages, runs.blocks, planned, edit replaced).blocks.size == 3
+}
+
+test "a thin patch leaves a huge entry after it where it is" {
+  var pages = changing_pager()
+  runs = runs_of(edit pages, [[10], [3000], [50_000]])
+  [patch] = patches.plan(edit pages, runs.blocks, Map.of_pairs([(Size(1), Sorted.new())])) else {
+    panic("there should be one patch")
+  }
+
+  expect patch.first_block == 0 and patch.end_block == 2
 }
 
 test "one new record rewrites one block" {
