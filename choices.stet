@@ -10,6 +10,7 @@ import ./storage/records { Malformed }
 pub table Choice | tag: u8 {
   ordinary       | 0
   followed       | 'F'
+  refused        | 'R'
 }
 
 pub type Choices {
@@ -35,11 +36,15 @@ pub fn Choices.wants(self, author: u64) -> Bool {
   match @of(author) {
     :followed => true
     :ordinary => not @is_followed_only
+    :refused => false
   }
 }
 
 // Returns the followed authors, in increasing order.
 pub fn Choices.followed(self) -> List<u64> { @authors_with(:followed) }
+
+// Returns the refused authors, in increasing order.
+pub fn Choices.refused(self) -> List<u64> { @authors_with(:refused) }
 
 fn Choices.authors_with(self, choice: Choice) -> List<u64> {
   @chosen.keys().filter(author => @of(author) == choice).sorted()

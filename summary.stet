@@ -40,6 +40,12 @@ pub fn Summary.authors(self) -> List<u64> {
 
 pub fn Summary.of(self, author: u64) -> read Holding { @holdings.get(author) else nothing }
 
+// Whether an author has at least one entry.
+internal fn Summary.has(self, author: u64) -> Bool { @holdings.has(author) }
+
+// Forgets an author, as if none of their entries had been counted.
+internal fn Summary.remove(edit self, author: u64) { @holdings.swap_remove(author) }
+
 pub spec fn Summary.holds(self, author: u64, number: Int) -> Bool {
   covers(@of(author).held.spans, number)
 }

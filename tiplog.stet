@@ -13,7 +13,7 @@ import ./handover
 import ./message
 import ./ranges { Number, Ranges }
 import ./storage/backlog { Backlog }
-import ./storage/catalog { Catalog }
+import ./storage/catalog { Addendum, Catalog }
 import ./storage/journal { Journal }
 import ./storage/pager { Pager }
 import ./storage/patches { Patch }
@@ -42,6 +42,13 @@ pub data Receipt {
   repeated: Size = 0,      // entries that were already held, or that the batch had twice
   forked: List<Key> = [],  // the numbers that gained a conflicting version
   declined: Size = 0,      // a parcel's entries by authors whom this phone doesn't want
+}
+
+// An app's batch had an entry by an author whom the phone refuses. This is the lowest such author.
+pub data Refused { author: u64 }
+
+Refused is Shown {
+  fn text(self) -> Text { "this phone refuses author {@author}'s tips" }
 }
 
 pub type JournalPages = Int where it >= 1
@@ -81,8 +88,8 @@ pub fn Store.open(take disk: D, max_journal_pages: JournalPages = 1024) -> Store
   for block in saved.blocks { used.extend(block.chain.pages) }
   pages.free_all_except(used)
 
-  var recent = Journal.new()
-  recent.extend(journal_chain, journal_bytes, journal.decode(journal_chain, journal_bytes))
+  Addendum { chosen, journal_cutoffs, backlog_cutoffs } = take saved.addendum
+  recent = Journal.of(journal_chain, journal_bytes, journal_cutoffs, chosen)
   saved.summary.count(recent.records(saved.journal_bytes_counted, journal_bytes.size))
 
   Store {
@@ -90,10 +97,10 @@ pub fn Store.open(take disk: D, max_journal_pages: JournalPages = 1024) -> Store
     max_journal_pages,
     catalog_pages,
     journal: recent,
-    backlog: Backlog.of(backlog_chain, backlog_bytes, saved.backlog_done),
+    backlog: Backlog.of(backlog_chain, backlog_bytes, backlog_cutoffs, chosen, saved.backlog_done),
     runs: Runs.new(take saved.blocks),
     summary: take saved.summary,
-    choices: take saved.chosen,
+    choices: chosen,
   }
 }
 
@@ -108,7 +115,9 @@ pub fn Store.close(take self) -> D { take @pager.disk }
 
 // Saves a batch of entries, in any order. Once this returns they're durable, and in the summary. If
 // it fails, they aren't in the summary, and after a reopening either all are held or none is added.
-pub fn Store.add(edit self, entries: [Entry]) -> ignorable Receipt fails DiskError | FileError {
+// It ignores the followed-only switch, but saves nothing if it has a refused author's entry.
+pub fn Store.add(edit self, entries: [Entry]) -> ignorable Receipt
+    fails Refused | DiskError | FileError {
   claim if fails { identical(@summary, old @summary) }
   claim if succeeds {
     every author: u64 {
@@ -118,6 +127,9 @@ pub fn Store.add(edit self, entries: [Entry]) -> ignorable Receipt fails DiskErr
       }
     }
   }
+
+  refused = entries.map(entry => entry.author).filter(author => @choices.of(author) == :refused)
+  if refused.min() is some(author) { fail Refused { author } }
 
   @add_records(entries.map(entry => Record {
     key: Key { author: entry.author, number: entry.number },
@@ -155,15 +167,25 @@ pub fn Store.history(edit self, author: u64, from: Number = 1, limit: Size? = no
   tips
 }
 
-// Makes an author ordinary or followed, whether or not any of their tips are held. It's durable
+// Makes an author ordinary, followed or refused, whether or not any of their tips are held.
+// Refusing drops them all. It's durable
 // once it returns, and writes nothing if that's already the choice.
 pub fn Store.choose(edit self, author: u64, choice: Choice) fails DiskError | FileError {
   @pager.refuse_if_mid_change()
   if @choices.of(author) == choice { return }
 
-  var chosen = copy @choices
-  chosen.set(author, choice)
-  @save_choices(chosen)
+  var addendum = @addendum()
+  addendum.chosen.set(author, choice)
+  if @choices.of(author) == :refused {
+    addendum.journal_cutoffs.add(author, @journal.bytes.size)
+    addendum.backlog_cutoffs.add(author, @backlog.entries.bytes.size)
+  }
+
+  if choice == :refused and @summary.has(author) {
+    @save_refusal(author, take addendum.chosen)
+  } else {
+    @save_choices(addendum)
+  }
 }
 
 // Turns the switch that keeps a neighbor from sending ordinary authors' tips. It drops none that
@@ -172,9 +194,9 @@ pub fn Store.set_followed_only(edit self, is_on: Bool) fails DiskError | FileErr
   @pager.refuse_if_mid_change()
   if @choices.is_followed_only == is_on { return }
 
-  var chosen = copy @choices
-  chosen.set_followed_only(is_on)
-  @save_choices(chosen)
+  var addendum = @addendum()
+  addendum.chosen.set_followed_only(is_on)
+  @save_choices(addendum)
 }
 
 // Returns the summary and the choices as a message for a neighbor.
@@ -193,7 +215,7 @@ pub fn Store.plan_handover(self, advertisement: [u8]) -> Handover fails Malforme
 
 // Returns the next message of a handover that this store planned, or none if all has been sent. It
 // exceeds max_bytes only if it holds a single number whose entries don't fit. It skips any number
-// that a repair has given up since. A failure leaves the handover where it was.
+// that a repair or a refusal has dropped since. A failure leaves the handover where it was.
 pub fn Store.next_parcel(edit self, edit plan: Handover, max_bytes: Size = 32_768) -> List<u8>?
     fails DiskError | FileError {
   claim if fails { identical(plan, old plan) }
@@ -297,19 +319,59 @@ pub fn Store.repair(edit self) -> Map<u64, Ranges> fails DiskError | FileError {
   lost
 }
 
-// Saves the catalog again, with other choices.
-fn Store.save_choices(edit self, take chosen: Choices) {
+fn Store.addendum(self) -> Addendum {
+  Addendum {
+    chosen: @choices,
+    journal_cutoffs: @journal.cutoffs,
+    backlog_cutoffs: @backlog.cutoffs,
+  }
+}
+
+// Saves choices that drop no tip.
+fn Store.save_choices(edit self, take addendum: Addendum) {
   (earlier, _) = catalog.load(edit @pager)
-  bytes = catalog.encode(
-    earlier.summary, earlier.journal_bytes_counted, @backlog.chain, @backlog.done, @runs.blocks,
-    chosen,
-  )
+  counted = earlier.journal_bytes_counted
+  bytes =
+    catalog.encode(earlier.summary, counted, @backlog.chain, @backlog.done, @runs.blocks, addendum)
 
   @pager.begin()
   saved = @pager.write(bytes)
   @pager.commit(saved.link(), @journal.chain.link(), @catalog_pages)
+
   @catalog_pages = saved.pages
-  @choices = chosen
+  @journal.cutoffs = take addendum.journal_cutoffs
+  @backlog.cutoffs = take addendum.backlog_cutoffs
+  @choices = take addendum.chosen
+}
+
+// Saves choices that refuse an author who's held, and drops that author's tips in the same commit.
+fn Store.save_refusal(edit self, author: u64, take chosen: Choices) {
+  // Every read comes first, so that meeting a worn page doesn't force a reopening.
+  var (earlier, _) = catalog.load(edit @pager)
+  remains = patches.remains_without(edit @pager, @runs.blocks, author)
+  planned = patches.plan(edit @pager, @runs.blocks, remains)
+
+  var replaced = copy @catalog_pages
+  recent = @journal.without(author, edit replaced)
+  waiting = @backlog.without(author, edit replaced)
+  earlier.summary.remove(author)
+  counted = if recent.bytes.is_empty() { 0 } else { earlier.journal_bytes_counted }
+  addendum = Addendum { chosen, journal_cutoffs: recent.cutoffs, backlog_cutoffs: waiting.cutoffs }
+
+  @pager.begin()
+  mended = patches.mend(edit @pager, @runs.blocks, planned, edit replaced)
+  bytes =
+    catalog.encode(earlier.summary, counted, waiting.chain, waiting.done, mended.blocks, addendum)
+  saved = @pager.write(bytes)
+  @pager.commit(saved.link(), recent.chain.link(), replaced)
+
+  // Nothing in memory changes until now, so a store whose refusal failed still shows what it did.
+  @catalog_pages = saved.pages
+  @journal = recent
+  @backlog = waiting
+  @runs = mended
+  @summary.remove(author)
+  @choices = take addendum.chosen
 }
 
 // The worn pages that a repair saves again from memory. It always saves a new catalog too.
@@ -341,8 +403,14 @@ fn Store.save_repair(edit self, take left: Summary, planned: [Patch], worn: Worn
     @pager.rewrite(edit journal_chain, @journal.bytes, edit replaced)
   }
 
-  bytes =
-    catalog.encode(left, @journal.bytes.size, backlog_chain, @backlog.done, mended.blocks, @choices)
+  bytes = catalog.encode(
+    left,
+    @journal.bytes.size,
+    backlog_chain,
+    @backlog.done,
+    mended.blocks,
+    @addendum(),
+  )
   saved = @pager.write(bytes)
   @pager.commit(saved.link(), journal_chain.link(), replaced)
 
@@ -371,7 +439,7 @@ fn Store.regroup_step(edit self) {
 
   @pager.begin()
   if @backlog.is_finished() {
-    @backlog = replace(edit @journal, Journal.new()).into_backlog()
+    @backlog = replace(edit @journal, Journal.new()).into_backlog(@choices)
   }
 
   budget = step_pages_per_catalog_page * (@catalog_pages.size + 1)
@@ -384,7 +452,12 @@ fn Store.regroup_step(edit self) {
   }
 
   bytes = catalog.encode(
-    @summary, @journal.bytes.size, @backlog.chain, @backlog.done, @runs.blocks, @choices,
+    @summary,
+    @journal.bytes.size,
+    @backlog.chain,
+    @backlog.done,
+    @runs.blocks,
+    @addendum(),
   )
   saved = @pager.write(bytes)
   @pager.commit(saved.link(), @journal.chain.link(), replaced)

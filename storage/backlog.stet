@@ -1,20 +1,42 @@
 // A journal that has been closed to new entries, and is being regrouped in order of key. Its pages
 // stay in the file until the last of its entries is in a run.
 
+import ../choices { Choices }
+import ./cutoffs { Cutoffs }
 import ./pager { Chain, FileError }
 import ./records { Key, Record, Sorted }
 
 pub data Backlog {
   chain: Chain = Chain {},
-  entries: Sorted = Sorted.new(),
-  done: Size = 0,  // how many of the entries are in the runs already
+  entries: Sorted = Sorted.new(),  // These leave out any that have been dropped.
+  done: Size = 0,                  // how many of the entries are in the runs already
+  cutoffs: Cutoffs = Cutoffs.new(),
 }
 
-pub fn Backlog.of(take chain: Chain, take bytes: List<u8>, done: Size = 0) -> Backlog {
+pub fn Backlog.of(
+  take chain: Chain,
+  take bytes: List<u8>,
+  take cutoffs: Cutoffs,
+  chosen: Choices,
+  done: Size = 0,
+) -> Backlog {
   page = chain.link().page
-  entries = Sorted.decode(bytes) catch _ { fail FileError.damaged(page) }
+  var entries = Sorted.decode(bytes) catch _ { fail FileError.damaged(page) }
+  entries.retain(slot => cutoffs.keeps(slot, chosen))
   if done > entries.slots.size { fail FileError.damaged(page) }
-  Backlog { chain, entries, done }
+  Backlog { chain, entries, done, cutoffs }
+}
+
+// Returns the backlog without an author's entries. If that finishes it, its pages are added to
+// those that are replaced.
+pub fn Backlog.without(self, author: u64, edit replaced: List<Size>) -> Backlog {
+  var rest = copy self
+  rest.done = @entries.slots[..@done].count(slot => slot.key.author != author)
+  rest.entries.retain(slot => slot.key.author != author)
+  if not rest.is_finished() { return rest }
+
+  replaced.extend(@chain.pages)
+  Backlog {}
 }
 
 pub fn Backlog.is_finished(self) -> Bool { @done == @entries.slots.size }

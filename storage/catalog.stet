@@ -5,7 +5,8 @@
 //   how many of the journal's bytes that summary has counted
 //   the backlog's last page and checksum, and how many of its entries are done
 //   a count of blocks, and for each, its first and last keys, size, page count, pages and checksum
-//   the choices, as they're advertised, unless there are none
+//   the choices, as they're advertised, and the journal's and the backlog's cutoffs, unless all
+//     three are empty
 //
 // Authors and checksums take 8 bytes, and the other numbers are varints.
 
@@ -15,6 +16,7 @@ import ../choices { Choices }
 import ../disk { Disk }
 import ../ranges { Number }
 import ../summary { Summary }
+import ./cutoffs { Cutoffs }
 import ./pager { Chain, FileError, Link, Pager }
 import ./records { Key, Malformed }
 import ./runs { Block }
@@ -25,7 +27,14 @@ pub data Catalog {
   backlog_link: Link = Link {},
   backlog_done: Size = 0,
   blocks: List<Block> = [],
+  addendum: Addendum = Addendum {},
+}
+
+// What choices add to a catalog.
+pub data Addendum {
   chosen: Choices = Choices.new(),
+  journal_cutoffs: Cutoffs = Cutoffs.new(),
+  backlog_cutoffs: Cutoffs = Cutoffs.new(),
 }
 
 pub fn encode(
@@ -34,7 +43,7 @@ pub fn encode(
   backlog_chain: Chain,
   backlog_done: Size,
   blocks: [Block],
-  chosen: Choices = Choices.new(),
+  addendum: Addendum = Addendum {},
 ) -> List<u8> {
   var out = List<u8>()
   holdings.encode(edit out)
@@ -44,7 +53,7 @@ pub fn encode(
   leb128.put(edit out, u64(backlog_done))
   leb128.put(edit out, u64(blocks.size))
   for block in blocks { put_block(edit out, block) }
-  if not chosen.is_empty() { chosen.encode(edit out) }
+  if addendum != Addendum {} { put_addendum(edit out, addendum) }
   out
 }
 
@@ -68,7 +77,7 @@ pub fn decode(bytes: [u8]) -> Catalog {
   }
 
   for _ in 0..input.varint_size() { found.blocks.push(read_block(edit input)) }
-  if not input.is_at_end() { found.chosen = Choices.decode(edit input) }
+  if not input.is_at_end() { found.addendum = read_addendum(edit input) }
   if not input.is_at_end() { fail Malformed {} }
   found
 }
@@ -96,4 +105,18 @@ fn read_block(edit input: cursor.Cursor) -> Block {
 
 fn read_key(edit input: cursor.Cursor) -> Key {
   Key { author: input.le64(), number: Number.of(input.varint()) else fail Malformed {} }
+}
+
+fn put_addendum(edit out: List<u8>, addendum: Addendum) {
+  addendum.chosen.encode(edit out)
+  addendum.journal_cutoffs.encode(edit out)
+  addendum.backlog_cutoffs.encode(edit out)
+}
+
+fn read_addendum(edit input: cursor.Cursor) -> Addendum {
+  Addendum {
+    chosen: Choices.decode(edit input),
+    journal_cutoffs: Cutoffs.decode(edit input),
+    backlog_cutoffs: Cutoffs.decode(edit input),
+  }
 }

@@ -1,18 +1,30 @@
 // The entries that arrived most recently, in the order that they were appended to the file. They're
 // also kept in memory, so finding one reads no page.
 
+import ../choices { Choices }
 import ./backlog { Backlog }
+import ./cutoffs { Cutoffs }
 import ./pager { Chain, FileError }
 import ./records { Key, Record, Slot }
 
 pub type Journal {
   pub readonly chain: Chain = Chain {},
   pub readonly bytes: List<u8> = [],
+  pub cutoffs: Cutoffs = Cutoffs.new(),
+
+  // These leave out the entries that have been dropped.
   first_versions: Map<Key, Slot> = Map(),
   other_versions: Map<Key, List<Slot>> = Map(),
 }
 
 pub fn Journal.new() -> Journal { Journal {} }
+
+pub fn Journal.of(chain: Chain, bytes: [u8], take cutoffs: Cutoffs, chosen: Choices) -> Journal {
+  kept = decode(chain, bytes).filter(slot => cutoffs.keeps(slot, chosen))
+  var found = Journal { cutoffs }
+  found.extend(chain, bytes, kept)
+  found
+}
 
 // Returns where the records lie in the bytes of some of a journal's pages.
 pub fn decode(pages: Chain, bytes: [u8]) -> List<Slot> {
@@ -36,7 +48,21 @@ pub fn Journal.extend(edit self, more: Chain, bytes: [u8], slots: [Slot]) {
 // Records that the same bytes have been saved in other pages.
 pub fn Journal.move_to(edit self, take chain: Chain) { @chain = chain }
 
-pub fn Journal.into_backlog(take self) -> Backlog { Backlog.of(take @chain, take @bytes) }
+// Returns the journal without an author's entries. If it has no others, its pages are added to
+// those that are replaced.
+pub fn Journal.without(self, author: u64, edit replaced: List<Size>) -> Journal {
+  var rest = copy self
+  rest.first_versions.retain((key, _) => key.author != author)
+  rest.other_versions.retain((key, _) => key.author != author)
+  if not rest.first_versions.is_empty() { return rest }
+
+  replaced.extend(@chain.pages)
+  Journal {}
+}
+
+pub fn Journal.into_backlog(take self, chosen: Choices) -> Backlog {
+  Backlog.of(take @chain, take @bytes, take @cutoffs, chosen)
+}
 
 // Adds the body of each entry that has this key.
 pub fn Journal.find(self, key: Key, edit bodies: List<List<u8>>) {

@@ -8,6 +8,32 @@ import ./runs { Block, Runs, read_block, write_blocks }
 // Adjacent blocks that are to be replaced, and the entries that are left of them.
 pub data Patch { first_block: Size, end_block: Size, entries: Sorted }
 
+// Returns what each block with an author's entries would have left without them, by its position.
+// It reads only the blocks that have another author too, and there are at most two of those.
+pub fn remains_without<D: Disk>(
+  edit pages: Pager<D>,
+  blocks: [Block],
+  author: u64,
+) -> Map<Size, Sorted> {
+  var remains = Map<Size, Sorted>()
+  start = blocks.partition_point(block => block.last.author < author)
+  for at in start..blocks.partition_point(block => block.first.author <= author) {
+    block = blocks[at]
+    if block.first.author == block.last.author {
+      remains[at] = Sorted.new()
+      continue
+    }
+
+    var entries = read_block(edit pages, block)
+    if entries.slots.any(slot => slot.key.author == author) {
+      entries.retain(slot => slot.key.author != author)
+      remains[at] = entries
+    }
+  }
+
+  remains
+}
+
 // A block that's thin may have been worth a page only for a large entry beside it (see runs.stet).
 fn is_thin(size: Size) -> Bool { 2 * size <= payload_size }
 

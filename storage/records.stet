@@ -133,6 +133,9 @@ pub fn Sorted.extend(edit self, more: [Record]) {
   }
 }
 
+// Takes records out of the index. Their bytes stay where they are.
+pub fn Sorted.retain(edit self, keeps: fn(Slot) -> Bool) { @slots.retain(slot => keeps(slot)) }
+
 pub fn Sorted.record(self, at: Size) -> Record {
   require at < @slots.size
 

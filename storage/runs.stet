@@ -6,8 +6,8 @@
 // Blocks average over a quarter full, whatever order entries come in, which is what bounds a
 // history's page reads. A block that's emptier than that is only made beside a large entry: with
 // the entry before it, it fills over half a page, or with the one after it, over a whole page. It
-// then gets each new key that falls between them, so the large entry stays next to it. A repair
-// keeps to that too, except that it may leave the last block nearly empty.
+// then gets each new key that falls between them, so the large entry stays next to it. A repair or
+// a refusal keeps to that too, except that it may leave the last block nearly empty.
 
 import ../disk { Disk }
 import ./pager { Chain, FileError, Pager, payload_size }

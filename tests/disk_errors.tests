@@ -1,7 +1,7 @@
 // A disk that gives an io_error and then works again. Unlike a dead battery, that leaves the store
 // open, with whatever the failed call had done to its memory.
 
-import tiplog { Entry, FileError, Receipt }
+import tiplog { Entry, FileError, Receipt, Refused }
 import ../disk { DiskError, Progress }
 import ./helpers {
   Model, Phone, after_power_cut, agrees, entry, market_day, new_phone, parcels, reopened, shown,
@@ -114,7 +114,7 @@ fn regrouped_phone(is_cache_warm: Bool) -> (Phone, Model) {
 // Returns the phone that's left by failing each of the reads that some work makes.
 fn after_each_failed_read(
   phone: Phone,
-  work: fn(edit Phone) fails DiskError | FileError,
+  work: fn(edit Phone) fails Refused | DiskError | FileError,
 ) -> List<Phone> {
   var trial = copy phone
   work(edit trial)

@@ -24,6 +24,13 @@ pub fn tips(author: u64, first: Number, last: Number) -> List<Entry> {
   )
 }
 
+// It holds tips 1 to 200 by authors 1 to 200, and has made no choices.
+pub fn market_phone() -> Phone {
+  var phone = Store.open(SimulatedDisk.new())
+  for author in u64(1)..=200 { phone.add(tips(author, 1, 200)) }
+  phone
+}
+
 // Returns what the phone would be if its power failed now.
 pub fn after_power_cut(phone: Phone, seed: Int = 0) -> Phone {
   var disk = phone.disk()

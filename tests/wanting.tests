@@ -1,6 +1,6 @@
 // A neighbor sends what a phone wants, its followed authors first, and the phone saves no other.
 
-import tiplog { Entry, Receipt }
+import tiplog { Entry, Receipt, Refused }
 import ./helpers { Phone, entry, hand_over, new_phone, parcels, tips }
 
 fn phone_with(entries: [Entry]) -> Phone {
@@ -67,4 +67,18 @@ test "a parcel that's older than the switch has its ordinary authors declined, e
   phone.set_followed_only(true)
   expect phone.receive(mixed_parcel()) == Receipt { added: 2, declined: 4 }
   expect phone.history(1) == held and phone.history(2).size == 2 and phone.history(3) == []
+}
+
+test "a refused author's entries are declined from a parcel, and fail the app's own batch" {
+  var phone = new_phone()
+  phone.choose(1, :refused)
+  expect phone.receive(mixed_parcel()) == Receipt { added: 3, declined: 3 }
+  writes = phone.disk().page_writes
+  expect phone.receive(mixed_parcel()) == Receipt { repeated: 3, declined: 3 }
+  expect phone.add(tips(1, 4, 4) + tips(2, 3, 3)) fails Refused { author: 1 }
+  expect phone.disk().page_writes == writes and phone.summary.authors() == [2, 3]
+  expect phone.add(tips(2, 3, 3)) == Receipt { added: 1 }
+
+  phone.choose(9, :refused)
+  expect phone.add(tips(9, 1, 1) + tips(0, 1, 1) + tips(1, 1, 1)) fails Refused { author: 1 }
 }
