@@ -72,6 +72,9 @@ pub type Store<D: Disk> {
   // This only ever counts entries whose commit has finished.
   pub readonly summary: Summary,
   pub readonly choices: Choices,
+
+  // The author of a refusal that failed as it was committing, and so may have taken effect.
+  author_in_doubt: u64? = none,
 }
 
 // Opens the store on a disk, as of its last commit. A blank disk gets an empty store.
@@ -200,7 +203,14 @@ pub fn Store.set_followed_only(edit self, is_on: Bool) fails DiskError | FileErr
 }
 
 // Returns the summary and the choices as a message for a neighbor.
-pub fn Store.advertisement(self) -> List<u8> { message.advertisement(@summary, @choices) }
+pub fn Store.advertisement(self) -> List<u8> {
+  author = @author_in_doubt else return message.advertisement(@summary, @choices)
+
+  // A power cut could take this author's tips.
+  var certain = copy @summary
+  certain.remove(author)
+  message.advertisement(certain, @choices)
+}
 
 // Chooses what to send to the neighbor whose advertisement this is.
 pub fn Store.plan_handover(self, advertisement: [u8]) -> Handover fails Malformed {
@@ -363,9 +373,11 @@ fn Store.save_refusal(edit self, author: u64, take chosen: Choices) {
   bytes =
     catalog.encode(earlier.summary, counted, waiting.chain, waiting.done, mended.blocks, addendum)
   saved = @pager.write(bytes)
+  @author_in_doubt = author
   @pager.commit(saved.link(), recent.chain.link(), replaced)
+  @author_in_doubt = none
 
-  // Nothing in memory changes until now, so a store whose refusal failed still shows what it did.
+  // Nothing else changes until now, so a store whose refusal failed still shows what it did.
   @catalog_pages = saved.pages
   @journal = recent
   @backlog = waiting

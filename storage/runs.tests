@@ -118,6 +118,33 @@ test "after repairs, a nearly empty block is the last or is next to a fuller one
   }
 }
 
+fn Runs.refuse(edit self, edit pages: Pager<SimulatedDisk>, author: u64) {
+  var replaced = List<Size>()
+  remains = patches.remains_without(edit pages, @blocks, author)
+  planned = patches.plan(edit pages, @blocks, remains)
+  writes = pages.disk.page_writes
+  self = patches.mend(edit pages, @blocks, planned, edit replaced)
+  expect pages.disk.page_writes - writes <= min(replaced.size, 5)
+}
+
+test "a refusal writes few pages, and leaves a nearly empty block only as a repair would" (
+  seed: u16,
+) {
+  var pages = changing_pager(), runs = Runs.new(), rng = random.new(seed)
+  sizes = awkward_sizes[..rng.below(awkward_sizes.size) + 1]
+  for _ in 0..100 {
+    batch = List.filled_by(rng.below(20) + 1, _ => {
+      (Key { author: u64(rng.below(20)), number: rng.below(500) + 1 }, sizes[rng.below(sizes.size)])
+    })
+
+    runs.absorb_all(edit pages, sorted_of(batch), rng.below(4) + 1)
+    runs.refuse(edit pages, u64(rng.below(20)))
+    for at in 1..runs.blocks.size {
+      expect runs.is_worth_a_page(at - 1) and runs.blocks[at - 1].last < runs.blocks[at].first
+    }
+  }
+}
+
 // Returns runs with a block for each list of sizes, whose entries are all by one author.
 fn runs_of(edit pages: Pager<SimulatedDisk>, sizes: [List<Size>]) -> Runs {
   var blocks = List<Block>()

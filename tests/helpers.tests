@@ -81,6 +81,10 @@ pub fn Model.add(edit self, entries: [Entry]) {
   for each in entries { @entries.push_unique(each) }
 }
 
+pub fn Model.without(self, author: u64) -> Model {
+  Model { entries: @entries.filter(each => each.author != author) }
+}
+
 pub fn Model.bodies(self, author: u64, number: Int) -> List<List<u8>> {
   @entries
     .filter(each => each.author == author and each.number == number)

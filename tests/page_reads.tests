@@ -157,6 +157,48 @@ test "the bound holds after any repair, and as the lost numbers are filled again
   }
 }
 
+test "the bound holds as authors are refused and come back, between logs that grow" (seed: u16) {
+  set_time_limit(120s)
+  var rng = random.new(seed), phone = new_phone()
+  are_small = rng.chance(0.5)
+  sizes: List<Size> = if are_small { [0, 3, 100, 100] } else { [0, 9, 100, 1020, 2040, 4060, 4100] }
+  is_rising = rng.chance(0.5)
+
+  // Authors 1 and 3 grow a little beside the others each time, at one end of their logs.
+  for round in 0..30 {
+    for author in [0, 2, 4] {
+      phone.choose(u64(author), :ordinary)
+      phone.add(
+        List.filled_by(rng.below(60), i => sized(author, i + 1, sizes[rng.below(sizes.size)]))
+      )
+    }
+
+    first = 4 * (if is_rising { round } else { 29 - round }) + 1
+    for author in [1, 3] {
+      phone.add(List.filled_by(4, i => sized(author, first + i, 100)))
+    }
+
+    while phone.regroup() {}
+    for author in reverse u64(0)..5 {
+      _ = read_history(edit phone, author, if are_small { 1900 } else { 1000 })
+    }
+
+    for author in [0, 2, 4] { phone.choose(u64(author), :refused) }
+  }
+
+  for author in [3, 1] {
+    expect read_history(edit phone, u64(author), bytes_per_read: 1900) == 120
+  }
+}
+
+test "tiny logs that are left between refused authors are packed together" {
+  var phone = new_phone()
+  phone.add(List.filled_by(80, author => sized(author, 1, if author % 2 == 0 { 4100 } else { 1 })))
+  while phone.regroup() {}
+  for author in 0..80 by 2 { phone.choose(u64(author), :refused) }
+  expect layout_of(phone.disk()).blocks.size == 1
+}
+
 test "a history reads no page twice, and none for what it leaves out" {
   var phone = new_phone()
   phone.add(arriving(:shuffled, 40, [3000]).filter(entry => entry.number != 31))

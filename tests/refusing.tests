@@ -71,6 +71,30 @@ fn regrouped_phone() -> Phone {
   reopened(phone)
 }
 
+test "a store whose refusal failed advertises no tip that a power cut could take" {
+  sound = regrouped_phone()
+  var without = new_phone(), losses = 0
+  without.add(tips(1, 1, 200) + tips(3, 1, 200))
+  for operations in 0..1000 {
+    var phone = copy sound
+    phone.disk().glitch_after(operations, :everything)
+    phone.choose(2, :refused) catch :io_error {
+      expect [sound.advertisement(), without.advertisement()].has(phone.advertisement())
+      for seed in 0..8 {
+        if after_power_cut(phone, seed).summary == sound.summary { continue }
+        expect phone.advertisement() == without.advertisement()
+        losses += 1
+      }
+
+      continue
+    }
+
+    break
+  }
+
+  expect losses > 0
+}
+
 test "a worn page that's all one author's doesn't stop their refusal, and isn't reported" {
   var phone = regrouped_phone()
   phone.disk().flip_bit(layout_of(phone.disk()).pages_with(2, 100)[0], 200)

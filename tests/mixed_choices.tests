@@ -1,0 +1,133 @@
+// Choices among everything else that happens to a phone, against a plain list of tips and choices.
+
+import random
+import tiplog { Choice, Entry, Refused }
+import ../disk { Progress }
+import ./helpers {
+  Body, Model, Phone, Sample, after_power_cut, agrees, entries_of, fail_after, new_phone, parcels,
+  reopened, summary_of,
+}
+import ./layout { layout_of }
+
+const authors = 3
+
+data Farmer {
+  held: Model = Model {},
+  choices: [Choice; authors] = [:ordinary; authors],
+  is_followed_only: Bool = false,
+}
+
+fn Farmer.wants(self, author: u64) -> Bool {
+  choice = @choices[Int(author)]
+  choice == :followed or (choice == :ordinary and not @is_followed_only)
+}
+
+fn Farmer.choose(edit self, author: u64, choice: Choice) {
+  @choices[Int(author)] = choice
+  if choice == :refused { @held = @held.without(author) }
+}
+
+fn Farmer.is_like(self, edit phone: Phone) -> Bool {
+  List.filled_by(authors, author => phone.choices.of(u64(author))) == @choices[..]
+    and phone.choices.is_followed_only == @is_followed_only
+    and phone.summary == summary_of(@held)
+    and agrees(edit phone, @held)
+}
+
+fn random_batch(edit rng: random.Rng) -> List<Entry> {
+  entries_of(List.filled_by(rng.below(rng.below(30) + 1) + 1, _ => Sample {
+    author: u8(rng.below(authors)),
+    number: rng.below(8) + 1,
+    body: Body.all[rng.below(5)],
+  }))
+}
+
+fn add_own(edit phone: Phone, edit farmer: Farmer, batch: [Entry]) {
+  refused = batch.map(each => each.author).filter(author => farmer.choices[Int(author)] == :refused)
+  if refused.min() is some(lowest) {
+    expect (phone.add(batch).added < 0) catch Refused(error) { error.author == lowest }
+  } else {
+    phone.add(batch)
+    farmer.held.add(batch)
+  }
+}
+
+// The parcels are made for a blank phone, so they ignore this one's choices.
+fn receive(edit phone: Phone, edit farmer: Farmer, batch: [Entry]) {
+  var sender = new_phone(), offered = Model {}
+  sender.add(batch)
+  offered.add(batch)
+  wanted = offered.entries.filter(each => farmer.wants(each.author))
+  declined = parcels(edit sender, new_phone()).sum(parcel => phone.receive(parcel).declined)
+  expect declined == offered.entries.size - wanted.size
+  farmer.held.add(wanted)
+}
+
+// Everything but the runs is saved again from memory, so this wear costs no tip.
+fn wear_and_repair(edit phone: Phone) {
+  layout = layout_of(phone.disk())
+  for page in layout.catalog + layout.journal.pages + layout.backlog.pages {
+    phone.disk().flip_bit(page, 200)
+  }
+
+  expect phone.repair().is_empty()
+}
+
+fn take_step(edit phone: Phone, edit farmer: Farmer, edit rng: random.Rng) {
+  match rng.below(12) {
+    0 | 1 => add_own(edit phone, edit farmer, random_batch(edit rng))
+    2 | 3 | 4 => receive(edit phone, edit farmer, random_batch(edit rng))
+    5 => _ = phone.regroup()
+    6 => phone = after_power_cut(phone, rng.below(100))
+    7 => wear_and_repair(edit phone)
+    8 => {
+      farmer.is_followed_only = rng.chance(0.3)
+      phone.set_followed_only(farmer.is_followed_only)
+    }
+    else => {
+      author = u64(rng.below(authors))
+      choice = Choice.all[rng.below(3)]
+      phone.choose(author, choice)
+      farmer.choose(author, choice)
+    }
+  }
+}
+
+test "a phone that makes choices agrees with a plain list" (seed: u16) {
+  set_time_limit(120s)
+  var rng = random.new(seed), phone = new_phone(), farmer = Farmer {}
+  for _ in 0..40 {
+    take_step(edit phone, edit farmer, edit rng)
+    var restarted = after_power_cut(phone)
+    expect farmer.is_like(edit phone) and restarted.advertisement() == phone.advertisement()
+  }
+}
+
+test "a refusal drops all or none, wherever it fails" (seed: u16) {
+  set_time_limit(120s)
+  var rng = random.new(seed), sound = new_phone(), before = Farmer {}
+  for _ in 0..rng.below(15) { take_step(edit sound, edit before, edit rng) }
+  author = u64(rng.below(authors))
+  var after = copy before
+  after.choose(author, :refused)
+
+  glitch: Progress? = if rng.chance(0.5) { none } else { Progress.all[rng.below(3)] }
+  for operations in 0..1000 {
+    var phone = copy sound
+    fail_after(edit phone, operations, glitch)
+    phone.choose(author, :refused) catch :no_power | :io_error {
+      if glitch is not none { expect before.is_like(edit phone) }
+      var revived = if glitch is none or rng.chance(0.5) {
+        after_power_cut(phone, rng.below(100))
+      } else {
+        reopened(phone)
+      }
+
+      is_refused = revived.choices.of(author) == :refused
+      expect (if is_refused { after } else { before }).is_like(edit revived)
+      continue
+    }
+
+    break
+  }
+}
