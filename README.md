@@ -59,7 +59,7 @@ fn main() {
   var store = Store.open(SimulatedDisk.new())
   store.add([Entry { author: 7, number: 1, body: "Sprout the seed.".bytes }])
   while store.regroup() {}
-  store.disk().flip_bit(5, 200)  // The page with that tip wears.
+  store.disk().flip_bit(12, 200)  // The page with that tip wears.
 
   tips = store.history(7) catch FileError.damaged(_) {
     // Reopen only if you must, since the open store may have the last copy of a worn page.

@@ -43,6 +43,14 @@ pub fn Summary.of(self, author: u64) -> read Holding { @holdings.get(author) els
 // Whether an author has at least one entry.
 internal fn Summary.has(self, author: u64) -> Bool { @holdings.has(author) }
 
+internal fn Summary.author_count(self) -> Size { @holdings.size }
+
+// Returns how many authors there would be with a batch that's in order of key.
+internal fn Summary.author_count_with(self, batch: [Record]) -> Size {
+  logs = batch.chunks_by(record => record.key.author)
+  @holdings.size + logs.count(log => not @has(log[0].key.author))
+}
+
 // Forgets an author, as if none of their entries had been counted.
 internal fn Summary.remove(edit self, author: u64) { @holdings.swap_remove(author) }
 

@@ -19,6 +19,7 @@ import ./storage/pager { Pager }
 import ./storage/patches { Patch }
 import ./storage/records { Record }
 import ./storage/runs { Runs }
+import ./storage/spare { Footprint }
 import ./storage/wear
 import ./summary { Summary }
 
@@ -64,7 +65,7 @@ const step_pages_per_catalog_page = 4
 pub type Store<D: Disk> {
   pager: Pager<D>,
   max_journal_pages: JournalPages,
-  catalog_pages: List<Size>,
+  saved_catalog: Footprint,
   journal: Journal,
   backlog: Backlog,
   runs: Runs,
@@ -84,23 +85,28 @@ pub type Store<D: Disk> {
 pub fn Store.open(take disk: D, max_journal_pages: JournalPages = 1024) -> Store<D>
     fails DiskError | FileError {
   var pages = Pager.open(disk)
-  var (saved, catalog_pages) = catalog.load(edit pages)
+  var (saved, saved_catalog) = catalog.load(edit pages)
   (backlog_chain, backlog_bytes) = pages.read(saved.backlog_link)
   (journal_chain, journal_bytes) = pages.read(pages.root.journal)
-  var used = catalog_pages + backlog_chain.pages + journal_chain.pages
+  var used = saved_catalog.pages + backlog_chain.pages + journal_chain.pages
   for block in saved.blocks { used.extend(block.chain.pages) }
   pages.free_all_except(used)
 
   Addendum { chosen, journal_cutoffs, backlog_cutoffs } = take saved.addendum
   recent = Journal.of(journal_chain, journal_bytes, journal_cutoffs, chosen)
   saved.summary.count(recent.records(saved.journal_bytes_counted, journal_bytes.size))
+  waiting = Backlog.of(backlog_chain, backlog_bytes, backlog_cutoffs, chosen, saved.backlog_done)
+
+  // An older file has no room kept for refusing its authors.
+  authors = saved.summary.author_count()
+  if authors > 0 { pages.restore_spare(saved_catalog.spare_pages(authors)) }
 
   Store {
     pager: pages,
     max_journal_pages,
-    catalog_pages,
+    saved_catalog,
     journal: recent,
-    backlog: Backlog.of(backlog_chain, backlog_bytes, backlog_cutoffs, chosen, saved.backlog_done),
+    backlog: waiting,
     runs: Runs.new(take saved.blocks),
     summary: take saved.summary,
     choices: chosen,
@@ -171,7 +177,7 @@ pub fn Store.history(edit self, author: u64, from: Number = 1, limit: Size? = no
 }
 
 // Makes an author ordinary, followed or refused, whether or not any of their tips are held.
-// Refusing drops them all. It's durable
+// Refusing drops them all, and if there are any, it works even on a full disk. It's durable
 // once it returns, and writes nothing if that's already the choice.
 pub fn Store.choose(edit self, author: u64, choice: Choice) fails DiskError | FileError {
   @pager.refuse_if_mid_change()
@@ -344,11 +350,13 @@ fn Store.save_choices(edit self, take addendum: Addendum) {
   bytes =
     catalog.encode(earlier.summary, counted, @backlog.chain, @backlog.done, @runs.blocks, addendum)
 
-  @pager.begin()
+  @pager.begin(@spare_pages())
   saved = @pager.write(bytes)
-  @pager.commit(saved.link(), @journal.chain.link(), @catalog_pages)
+  footprint = Footprint.of(saved.pages, bytes.size, earlier.summary.author_count(), @runs.blocks)
+  @pager.keep_spare(footprint.spare_pages(@summary.author_count()), @saved_catalog.pages)
+  @pager.commit(saved.link(), @journal.chain.link(), @saved_catalog.pages)
 
-  @catalog_pages = saved.pages
+  @saved_catalog = footprint
   @journal.cutoffs = take addendum.journal_cutoffs
   @backlog.cutoffs = take addendum.backlog_cutoffs
   @choices = take addendum.chosen
@@ -361,24 +369,26 @@ fn Store.save_refusal(edit self, author: u64, take chosen: Choices) {
   remains = patches.remains_without(edit @pager, @runs.blocks, author)
   planned = patches.plan(edit @pager, @runs.blocks, remains)
 
-  var replaced = copy @catalog_pages
+  var replaced = copy @saved_catalog.pages
   recent = @journal.without(author, edit replaced)
   waiting = @backlog.without(author, edit replaced)
   earlier.summary.remove(author)
   counted = if recent.bytes.is_empty() { 0 } else { earlier.journal_bytes_counted }
   addendum = Addendum { chosen, journal_cutoffs: recent.cutoffs, backlog_cutoffs: waiting.cutoffs }
 
-  @pager.begin()
+  // This is what the spare pages are for. It frees enough to leave what the next refusal needs.
+  @pager.begin(spare: 0)
   mended = patches.mend(edit @pager, @runs.blocks, planned, edit replaced)
   bytes =
     catalog.encode(earlier.summary, counted, waiting.chain, waiting.done, mended.blocks, addendum)
   saved = @pager.write(bytes)
+  footprint = Footprint.of(saved.pages, bytes.size, earlier.summary.author_count(), mended.blocks)
   @author_in_doubt = author
   @pager.commit(saved.link(), recent.chain.link(), replaced)
   @author_in_doubt = none
 
   // Nothing else changes until now, so a store whose refusal failed still shows what it did.
-  @catalog_pages = saved.pages
+  @saved_catalog = footprint
   @journal = recent
   @backlog = waiting
   @runs = mended
@@ -399,12 +409,15 @@ fn Store.save_repair(edit self, take left: Summary, planned: [Patch], worn: Worn
   claim @must_reopen() == fails
   claim identical(@summary, if fails { old @summary } else { old left })
 
+  // An older file that was already full may never have had its spare pages.
+  had_spare = @pager.free_count() >= @spare_pages()
+
   // The root comes first. If both its copies have worn, a power cut would bring back the one
   // before, whose pages may be among the free ones.
-  @pager.begin()
+  @pager.begin(@spare_pages())
   @pager.restore_root(worn.roots)
 
-  var replaced = copy @catalog_pages
+  var replaced = copy @saved_catalog.pages
   mended = patches.mend(edit @pager, @runs.blocks, planned, edit replaced)
   var backlog_chain = copy @backlog.chain, journal_chain = copy @journal.chain
   if worn.has_backlog {
@@ -424,15 +437,22 @@ fn Store.save_repair(edit self, take left: Summary, planned: [Patch], worn: Worn
     @addendum(),
   )
   saved = @pager.write(bytes)
+  footprint = Footprint.of(saved.pages, bytes.size, left.author_count(), mended.blocks)
+  if had_spare {
+    @pager.keep_spare(footprint.spare_pages(left.author_count()), replaced)
+  }
+
   @pager.commit(saved.link(), journal_chain.link(), replaced)
 
   // Nothing in memory changes until now, so a store whose repair failed still shows what it did.
-  @catalog_pages = saved.pages
+  @saved_catalog = footprint
   @journal.move_to(journal_chain)
   @backlog.chain = backlog_chain
   @runs = mended
   @summary = left
 }
+
+fn Store.spare_pages(self) -> Size { @saved_catalog.spare_pages(@summary.author_count()) }
 
 fn Store.is_regrouped(self) -> Bool { @backlog.is_finished() and @journal.bytes.is_empty() }
 
@@ -449,15 +469,15 @@ fn Store.regroup_step(edit self) {
   claim @must_reopen() == fails
   claim if (old self).must_reopen() { fails and identical(self, old self) }
 
-  @pager.begin()
+  @pager.begin(@spare_pages())
   if @backlog.is_finished() {
     @backlog = replace(edit @journal, Journal.new()).into_backlog(@choices)
   }
 
-  budget = step_pages_per_catalog_page * (@catalog_pages.size + 1)
+  budget = step_pages_per_catalog_page * (@saved_catalog.pages.size + 1)
   absorbed = @runs.absorb(edit @pager, @backlog.entries, @backlog.done, budget)
   @backlog.done = absorbed.next
-  var replaced = absorbed.replaced + @catalog_pages
+  var replaced = absorbed.replaced + @saved_catalog.pages
   if @backlog.is_finished() {
     replaced.extend(@backlog.chain.pages)
     @backlog = Backlog {}
@@ -472,8 +492,10 @@ fn Store.regroup_step(edit self) {
     @addendum(),
   )
   saved = @pager.write(bytes)
+  footprint = Footprint.of(saved.pages, bytes.size, @summary.author_count(), @runs.blocks)
+  @pager.keep_spare(footprint.spare_pages(@summary.author_count()), replaced)
   @pager.commit(saved.link(), @journal.chain.link(), replaced)
-  @catalog_pages = saved.pages
+  @saved_catalog = footprint
 }
 
 fn Store.add_records(edit self, take batch: List<Record>) -> Receipt {
@@ -554,9 +576,11 @@ fn Store.append(edit self, fresh: [Record]) {
   var bytes = List<u8>()
   records.encode(fresh, edit bytes)
 
-  @pager.begin()
+  spare = @saved_catalog.spare_pages(@summary.author_count_with(fresh))
+  @pager.begin(spare)
   pages = @pager.write(bytes, @journal.chain.link())
   slots = journal.decode(pages, bytes)
+  @pager.keep_spare(spare)
   @pager.commit(@pager.root.catalog, pages.link(), [])
 
   // Nothing from here on may fail, since the commit has let the store accept changes again.

@@ -20,6 +20,7 @@ import ./cutoffs { Cutoffs }
 import ./pager { Chain, FileError, Link, Pager }
 import ./records { Key, Malformed }
 import ./runs { Block }
+import ./spare { Footprint }
 
 pub data Catalog {
   summary: Summary = Summary.new(),
@@ -57,11 +58,12 @@ pub fn encode(
   out
 }
 
-// Returns the catalog that the newest root names, and its pages.
-pub fn load<D: Disk>(edit pages: Pager<D>) -> (Catalog, List<Size>) {
+// Returns the catalog that the newest root names, and the room that it takes.
+pub fn load<D: Disk>(edit pages: Pager<D>) -> (Catalog, Footprint) {
   (chain, bytes) = pages.read(pages.root.catalog)
   found = decode(bytes) catch _ { fail FileError.damaged(pages.root.catalog.page) }
-  (found, chain.pages)
+  footprint = Footprint.of(chain.pages, bytes.size, found.summary.author_count(), found.blocks)
+  (found, footprint)
 }
 
 // A store that has never regrouped or chosen has no catalog, so no bytes stand for an empty one.

@@ -6,6 +6,9 @@
 // and 1, and odd ones in 2 and 3, so a torn root leaves the one before it. Each is written twice so
 // that one worn page can't quietly undo a commit, and opening restores a copy that's missing.
 //
+// A disk doesn't say how much room it has left, so the only way to keep some back is as free pages
+// inside the file. A change makes the file longer before it uses those spare pages.
+//
 //   root        "tiplog/1", generation, catalog's link, journal's link, checksum of all those
 //   other page  link to the previous page, size of the payload (2 bytes), payload, zeros
 //   link        page number or 0 for none, checksum of that whole page
@@ -14,7 +17,7 @@
 // the link and not in the page, a stale or misplaced page is caught just as a torn one is.
 
 import xxh { xxh64 }
-import ../disk { Disk, page_size }
+import ../disk { Disk, DiskError, page_size }
 
 const root_pages = 4
 const root_magic = "tiplog/1"
@@ -50,7 +53,8 @@ pub type Pager<D: Disk> {
   pub disk: D,
   pub readonly root: Root,
   free: List<Size> = [],
-  end: Size,  // Pages from here on have never been used.
+  held_back: Size = 0,  // how many of the free pages the current change uses only on a full disk
+  end: Size,            // Pages from here on have never been used.
   pub readonly is_mid_change: Bool = false,
   buffer: List<u8>,
 }
@@ -111,12 +115,28 @@ pub fn Pager.refuse_if_mid_change(self) {
   if @is_mid_change { fail FileError.must_reopen }
 }
 
-// Starts a change.
-pub fn Pager.begin(edit self) {
+// Starts a change, which uses the last `spare` free pages only if the disk is full.
+pub fn Pager.begin(edit self, spare: Size = 0) {
   claim @is_mid_change and fails == old @is_mid_change
 
   @refuse_if_mid_change()
   @is_mid_change = true
+  @held_back = spare
+}
+
+pub fn Pager.free_count(self) -> Size { @free.size }
+
+// Makes the file longer, until `spare` pages will be free once the replaced ones are.
+pub fn Pager.keep_spare(edit self, spare: Size, replaced: [Size] = []) {
+  @buffer.fill(0)
+  while @free.size + replaced.size < spare { @free.push(@append_buffer()) }
+}
+
+// Does that durably, as far as the disk has room, for a file that was saved without spare pages.
+pub fn Pager.restore_spare(edit self, spare: Size) {
+  if @free.size >= spare { return }
+  @keep_spare(spare) catch DiskError.full {}
+  @disk.sync()
 }
 
 // Writes bytes to free pages, as a continuation of the chain that ends at `previous`, and returns
@@ -131,8 +151,7 @@ pub fn Pager.write(edit self, bytes: [u8], previous: Link = Link {}) -> Chain {
     @buffer[header_size..header_size + payload.size].copy_from(payload)
     @buffer[header_size + payload.size..].fill(0)
 
-    link = Link { page: @allocate(), checksum: xxh64(@buffer) }
-    @disk.write(link.page, @buffer)
+    link = Link { page: @save_buffer(), checksum: xxh64(@buffer) }
     pages.push(link.page)
   }
 
@@ -206,8 +225,21 @@ pub fn Pager.read_worn(edit self, chain: Chain) -> (List<u8>, List<Size>) {
   (bytes, unsound)
 }
 
-fn Pager.allocate(edit self) -> Size {
-  if @free.pop() is some(page) { return page }
+// Writes the buffer to a page that isn't in use, and returns which.
+fn Pager.save_buffer(edit self) -> Size {
+  if @free.size <= @held_back {
+    appended: Size? = @append_buffer() catch DiskError.full { none }
+    if appended is some(page) { return page }
+    @held_back = 0
+  }
+
+  page = @free.pop() else fail DiskError.full
+  @disk.write(page, @buffer)
+  page
+}
+
+fn Pager.append_buffer(edit self) -> Size {
+  @disk.write(@end, @buffer)
   @end += 1
   @end - 1
 }

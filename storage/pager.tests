@@ -135,6 +135,18 @@ test "replaced pages are reused" {
   expect reopened.disk.page_count() == root_pages + 2
 }
 
+test "spare pages are used only on a full disk, and a change fails if it can't give them back" {
+  var pager = pager_with("first")
+  pager.restore_spare(2)
+  pager.begin(spare: 2)
+  expect pager.write("frost").pages == [7]
+
+  pager.disk.max_pages = 8
+  expect pager.write("hail").pages == [6]
+  expect pager.keep_spare(2, replaced: [4]) succeeds
+  expect pager.keep_spare(2) fails :full
+}
+
 test "nothing more is written after a change fails" {
   var pager = pager_with("first")
   pager.disk.max_pages = 5

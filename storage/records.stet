@@ -111,7 +111,7 @@ fn step_between(previous: Key?, key: Key) -> u64 {
   u64(key.number - last.number) + 1
 }
 
-fn varint_size(number: u64) -> Int { max(1, (number.bit_width() + 6) / 7) }
+pub fn varint_size(number: u64) -> Int { max(1, (number.bit_width() + 6) / 7) }
 
 // Encoded records, with an index that's in order of key.
 pub type Sorted { pub readonly bytes: List<u8> = [], pub readonly slots: List<Slot> = [] }

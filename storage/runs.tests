@@ -1,6 +1,7 @@
 import random
 import ../disk { SimulatedDisk }
 import ./patches
+import ./spare
 
 type SmallNumber = Int where 1 <= it <= 12
 
@@ -124,7 +125,7 @@ fn Runs.refuse(edit self, edit pages: Pager<SimulatedDisk>, author: u64) {
   planned = patches.plan(edit pages, @blocks, remains)
   writes = pages.disk.page_writes
   self = patches.mend(edit pages, @blocks, planned, edit replaced)
-  expect pages.disk.page_writes - writes <= min(replaced.size, 5)
+  expect pages.disk.page_writes - writes <= min(replaced.size, spare.max_patched_blocks)
 }
 
 test "a refusal writes few pages, and leaves a nearly empty block only as a repair would" (

@@ -4,7 +4,8 @@ import gzip
 import tiplog { Store }
 import xxh { xxh64 }
 import ../disk { SimulatedDisk, page_size }
-import ./helpers { after_power_cut }
+import ./helpers { after_power_cut, tips }
+import ./layout { layout_of }
 
 // That version saved this for the busy_phone of damage.tests. It has runs, a backlog that's partly
 // done, a journal and some free pages.
@@ -41,5 +42,31 @@ test "an old file has no choices, and advertises its old bytes again once a choi
   phone.choose(7, :followed)
   expect phone.disk().page_writes == writes
   phone.choose(7, :ordinary)
+  expect xxh64(after_power_cut(phone).advertisement()) == old_advertisement_hash
+}
+
+test "once an old file has been opened with room, its authors can be refused on a full disk" {
+  var phone = after_power_cut(Store.open(old_disk()))
+  phone.disk().max_pages = phone.disk().page_count()
+  phone.choose(0, :refused)
+  phone.choose(1, :refused)
+  phone.add(tips(2, 1, 200))
+  expect after_power_cut(phone).summary.authors() == [2]
+}
+
+test "an old file that's already full opens, can be read and takes no more tips" {
+  var disk = old_disk()
+  disk.max_pages = disk.page_count()
+  var phone = Store.open(disk)
+  expect xxh64(phone.advertisement()) == old_advertisement_hash and phone.history(0).size == 31
+  expect phone.add(tips(2, 1, 1)) fails :full
+}
+
+test "an old file with too little room for its spare pages can still be repaired" {
+  var disk = old_disk()
+  disk.max_pages = disk.page_count() + 1
+  var phone = Store.open(disk)
+  phone.disk().flip_bit(layout_of(phone.disk()).catalog[0], 200)
+  expect phone.repair().is_empty()
   expect xxh64(after_power_cut(phone).advertisement()) == old_advertisement_hash
 }

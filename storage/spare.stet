@@ -1,0 +1,49 @@
+// Works out how many free pages the file has to keep, so that any of its authors can be refused in
+// turn without making it longer.
+//
+// A refusal writes a few blocks and a new catalog before it can free anything. It then frees at
+// least as many blocks as it wrote (see patches.stet), and the old catalog. So only the catalog can
+// use up room. A refusal changes the one that was saved, and doesn't count the journal in it, so
+// that there's a limit on its size that no refusal raises.
+
+import ./pager { payload_size }
+import ./records { varint_size }
+import ./runs { Block }
+
+// A refusal's patches may hold what's left at each end of the author's run, a block before those,
+// and two after them. These pages are kept even if there are no runs, so that a few tips can be
+// regrouped out of a journal that's mostly dropped.
+pub const max_patched_blocks = 5
+
+// The most that a refusal adds to the catalog: 9 bytes for the choice, 1 for a longer count of
+// choices, and 4 if it starts the addendum. If the author was in its summary, that loses more.
+const choice_size = 14
+
+const empty_catalog_size = 13
+const max_varint_size = 9
+
+// The room that the saved catalog takes, and what it lists.
+pub type Footprint { pub readonly pages: List<Size>, max_size: Int, authors: Size }
+
+pub fn Footprint.of(
+  take pages: List<Size>,
+  size: Size,
+  authors: Size,
+  blocks: [Block],
+) -> Footprint {
+  // A block that's been patched may take more bytes to describe than the one that it replaces.
+  slack = blocks.sum(block => {
+    numbers: [Int; 4] = [block.first.number, block.last.number, block.size, block.chain.link().page]
+    numbers.sum(number => max_varint_size - varint_size(u64(number)))
+  })
+
+  Footprint { pages, max_size: max(size, empty_catalog_size) + slack, authors }
+}
+
+// The authors who are held include all of the catalog's, and any who are only in the journal.
+pub fn Footprint.spare_pages(self, held_authors: Size) -> Size {
+  most = (@max_size + choice_size * (held_authors - @authors)).ceil_div(payload_size)
+
+  // The catalog may grow to that many pages, and then there still has to be room for the next one.
+  max_patched_blocks + (most - @pages.size) + most
+}

@@ -1,0 +1,154 @@
+// However full a disk is, refusing an author works, and gives room back.
+
+import random
+import tiplog { Entry, Store }
+import ../disk { Progress, SimulatedDisk }
+import ../ranges { Number }
+import ./helpers {
+  Phone, after_power_cut, fail_after, hand_over, market_phone, new_phone, parcels, reopened, tips,
+}
+import ./layout { layout_of }
+
+// A phone with room for 300 pages, which has taken parcels until one didn't fit.
+fn filled_by(edit market: Phone) -> Phone {
+  var phone = Store.open(SimulatedDisk.new())
+  phone.disk().max_pages = 300
+  for parcel in parcels(edit market, phone, max_bytes: 32_768) {
+    _ = phone.receive(parcel) catch :full { return Store.open(phone.close()) }
+  }
+
+  panic("the market phone's tips shouldn't fit")
+}
+
+test "a full phone refuses some authors, and has room for those it follows and for its own tips" {
+  var market = market_phone(), phone = filled_by(edit market)
+  expect phone.summary.authors().size >= 40
+  for author in u64(1)..=20 { phone.choose(author, :refused) }
+  phone.choose(150, :followed)
+  phone.choose(200, :followed)
+  phone.set_followed_only(true)
+
+  expect hand_over(edit market, edit phone) == 400
+  expect phone.history(150).size == 200 and phone.history(200).size == 200
+  for tip in tips(999, 1, 500) { phone.add([tip]) }
+  expect phone.history(999).size == 500
+}
+
+test "a refusal on a full phone can meet a power cut or a disk error at any operation" {
+  set_time_limit(120s)
+  var market = market_phone(), full = filled_by(edit market), failures = 0
+  others = full.summary.authors()[1..]
+  histories = others.map(author => full.history(author))
+
+  glitch = each<Progress?>(none, :nothing, :half, :everything)
+  loop {
+    var phone = copy full
+    fail_after(edit phone, failures, glitch)
+    phone.choose(1, :refused) catch :no_power | :io_error {
+      phone = if glitch is none { after_power_cut(phone, failures) } else { reopened(phone) }
+      found = (phone.choices.of(1), phone.history(1).size)
+      expect found == (:ordinary, 200) or found == (:refused, 0)
+      expect others.all(author => phone.summary.of(author) == full.summary.of(author))
+      expect others.map(author => phone.history(author)) == histories
+
+      phone.choose(1, :refused)
+      expect phone.summary.authors() == others
+      failures += 1
+      continue
+    }
+
+    break
+  }
+
+  expect failures >= 10
+}
+
+fn sized(author: Size, number: Number, size: Size) -> Entry {
+  Entry { author: u64(author), number, body: List.filled(size, u8(7)) }
+}
+
+// Leaves the disk with no room beyond the file, as if another app had taken it.
+fn fill_disk(edit phone: Phone) { phone.disk().max_pages = phone.disk().page_count() }
+
+const sizes: List<Size> = [0, 0, 100, 100, 1020, 2040, 3000, 4060, 9000]
+
+// Makes any change but a refusal of a held author. Long numbers make the catalog's entries vary.
+fn make_change(edit phone: Phone, authors: Size, edit rng: random.Rng) {
+  match rng.below(10) {
+    0 => _ = phone.regroup()
+    1 => phone.choose(u64(rng.below(authors)), :followed)
+    2 => {
+      pages = layout_of(phone.disk()).run_pages()
+      if rng.choice(pages) is some(page) { phone.disk().flip_bit(page, 200) }
+      _ = phone.repair()
+    }
+    else => {
+      kinds = rng.below(sizes.size) + 1
+      phone.add(List.filled_by(rng.below(if kinds <= 4 { 200 } else { 10 }) + 1, _ => {
+        sized(rng.below(authors), rng.below(5) + (1 << rng.below(62)), sizes[rng.below(kinds)])
+      }))
+    }
+  }
+}
+
+test "every author can be refused in turn, however the disk filled up" (seed: u16) {
+  set_time_limit(120s)
+  var rng = random.new(seed), phone = Store.open(SimulatedDisk.new(), rng.below(16) + 1)
+  authors = [2, 10, 60, 300][rng.below(4)]
+  for _ in 0..rng.below(20) { make_change(edit phone, authors, edit rng) }
+
+  // These use up what they can of the free pages.
+  fill_disk(edit phone)
+  for _ in 0..rng.below(10) {
+    make_change(edit phone, authors, edit rng) catch :full | :damaged(_) { phone = reopened(phone) }
+  }
+
+  var held = phone.summary.authors()
+  rng.shuffle(edit held)
+  for author in held {
+    phone.choose(author, :refused) catch :damaged(_) {
+      _ = phone.repair()
+      phone.choose(author, :refused)
+    }
+
+    if rng.chance(0.05) { phone = after_power_cut(phone, seed) }
+  }
+
+  layout = layout_of(phone.disk())
+  expect layout.pages_in_use().size == 2 + layout.catalog.size
+}
+
+test "thousands of authors can be refused on a full disk, though their choices fill pages" {
+  set_time_limit(120s)
+  var phone = Store.open(SimulatedDisk.new())
+  phone.add(List.filled_by(1500, author => sized(author, 1, 0)))
+  if each(false, true) {
+    while phone.regroup() {}
+  }
+
+  fill_disk(edit phone)
+  for author in u64(0)..1500 { phone.choose(author, :refused) }
+  expect after_power_cut(phone).choices.refused().size == 1500
+}
+
+test "one author's batch that fills the disk is regrouped away, and the owner's tip stays" {
+  var phone = Store.open(SimulatedDisk.new())
+  phone.add(tips(999, 1, 1))
+  phone.add(tips(1, 1, 4000))
+  fill_disk(edit phone)
+  phone.choose(1, :refused)
+  for batch in tips(999, 2, 2000).chunks(100) { phone.add(batch) }
+  expect phone.history(999).size == 2000
+}
+
+test "the file doesn't grow as authors come and are refused" {
+  var phone = new_phone(), lengths = List<Size>()
+  for author in u64(1)..=30 {
+    phone.add(tips(0, Int(author), Int(author)) + tips(author, 1, 500))
+    if author % 3 == 0 { _ = phone.regroup() }
+    phone.choose(author, :refused)
+    lengths.push(phone.disk().page_count())
+  }
+
+  expect lengths[29] <= lengths[5]
+}
