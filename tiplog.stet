@@ -66,6 +66,7 @@ pub type Store<D: Disk> {
   pager: Pager<D>,
   max_journal_pages: JournalPages,
   saved_catalog: Footprint,
+  journal_bytes_counted: Size,  // by the summary in that catalog
   journal: Journal,
   backlog: Backlog,
   runs: Runs,
@@ -105,6 +106,7 @@ pub fn Store.open(take disk: D, max_journal_pages: JournalPages = 1024) -> Store
     pager: pages,
     max_journal_pages,
     saved_catalog,
+    journal_bytes_counted: saved.journal_bytes_counted,
     journal: recent,
     backlog: waiting,
     runs: Runs.new(take saved.blocks),
@@ -324,14 +326,18 @@ pub fn Store.repair(edit self) -> Map<u64, Ranges> fails DiskError | FileError {
   // A lost body can't be taken back out of a digest, so all that's left is counted afresh. The runs
   // have gained nothing since the catalog was saved, so comparing with its summary keeps a later
   // fork from being taken for a loss.
-  earlier = saved else Catalog { summary: @summary, journal_bytes_counted: @journal.bytes.size }
-  var left = take found.readable
-  left.count(@backlog.entries.records(skipped: @backlog.done))
-  left.count(@journal.records(0, earlier.journal_bytes_counted))
-  lost = earlier.summary.losses(left, found.holes)
-  left.count(@journal.records(earlier.journal_bytes_counted, @journal.bytes.size))
+  var counted = take found.readable
+  counted.count(@backlog.entries.records(skipped: @backlog.done))
+  counted.count(@journal.records(0, @journal_bytes_counted))
+  var left = copy counted
+  left.count(@journal.records(@journal_bytes_counted, @journal.bytes.size))
+  lost = if saved is some(earlier) {
+    earlier.summary.losses(counted, found.holes)
+  } else {
+    @summary.losses(left, found.holes)
+  }
 
-  @save_repair(left, planned, worn)
+  @save_repair(counted, left, planned, worn)
   lost
 }
 
@@ -346,7 +352,7 @@ fn Store.addendum(self) -> Addendum {
 // Saves choices that drop no tip.
 fn Store.save_choices(edit self, take addendum: Addendum) {
   (earlier, _) = catalog.load(edit @pager)
-  counted = earlier.journal_bytes_counted
+  counted = @journal_bytes_counted
   bytes =
     catalog.encode(earlier.summary, counted, @backlog.chain, @backlog.done, @runs.blocks, addendum)
 
@@ -373,7 +379,7 @@ fn Store.save_refusal(edit self, author: u64, take chosen: Choices) {
   recent = @journal.without(author, edit replaced)
   waiting = @backlog.without(author, edit replaced)
   earlier.summary.remove(author)
-  counted = if recent.bytes.is_empty() { 0 } else { earlier.journal_bytes_counted }
+  counted = if recent.bytes.is_empty() { 0 } else { @journal_bytes_counted }
   addendum = Addendum { chosen, journal_cutoffs: recent.cutoffs, backlog_cutoffs: waiting.cutoffs }
 
   // This is what the spare pages are for. It frees enough to leave what the next refusal needs.
@@ -389,6 +395,7 @@ fn Store.save_refusal(edit self, author: u64, take chosen: Choices) {
 
   // Nothing else changes until now, so a store whose refusal failed still shows what it did.
   @saved_catalog = footprint
+  @journal_bytes_counted = counted
   @journal = recent
   @backlog = waiting
   @runs = mended
@@ -405,7 +412,15 @@ fn Store.read_catalog(edit self) -> Catalog? {
   catalog.decode(bytes) catch _ { none }
 }
 
-fn Store.save_repair(edit self, take left: Summary, planned: [Patch], worn: WornParts) {
+// The new catalog counts no more of the journal than the old one did, so that it fits on a full
+// disk.
+fn Store.save_repair(
+  edit self,
+  counted: Summary,
+  take left: Summary,
+  planned: [Patch],
+  worn: WornParts,
+) {
   claim @must_reopen() == fails
   claim identical(@summary, if fails { old @summary } else { old left })
 
@@ -429,15 +444,15 @@ fn Store.save_repair(edit self, take left: Summary, planned: [Patch], worn: Worn
   }
 
   bytes = catalog.encode(
-    left,
-    @journal.bytes.size,
+    counted,
+    @journal_bytes_counted,
     backlog_chain,
     @backlog.done,
     mended.blocks,
     @addendum(),
   )
   saved = @pager.write(bytes)
-  footprint = Footprint.of(saved.pages, bytes.size, left.author_count(), mended.blocks)
+  footprint = Footprint.of(saved.pages, bytes.size, counted.author_count(), mended.blocks)
   if had_spare {
     @pager.keep_spare(footprint.spare_pages(left.author_count()), replaced)
   }
@@ -496,6 +511,7 @@ fn Store.regroup_step(edit self) {
   @pager.keep_spare(footprint.spare_pages(@summary.author_count()), replaced)
   @pager.commit(saved.link(), @journal.chain.link(), replaced)
   @saved_catalog = footprint
+  @journal_bytes_counted = @journal.bytes.size
 }
 
 fn Store.add_records(edit self, take batch: List<Record>) -> Receipt {

@@ -131,6 +131,21 @@ test "thousands of authors can be refused on a full disk, though their choices f
   expect after_power_cut(phone).choices.refused().size == 1500
 }
 
+test "a full phone can be repaired to let a refusal through, however many gaps its journal has" {
+  var phone = Store.open(SimulatedDisk.new())
+  phone.add(tips(1, 1, 200) + tips(2, 1, 200))
+  while phone.regroup() {}
+  phone.add(List.filled_by(25_000, i => sized(3, 2 * i + 1, 0)))
+  fill_disk(edit phone)
+
+  layout = layout_of(phone.disk())
+  phone.disk().flip_bit(each(layout.catalog[0], layout.pages_with(2, 1)[0]), 200)
+  expect phone.choose(2, :refused) fails :damaged(_)
+  _ = phone.repair()
+  phone.choose(2, :refused)
+  expect after_power_cut(phone).summary == phone.summary and phone.summary.authors() == [1, 3]
+}
+
 test "one author's batch that fills the disk is regrouped away, and the owner's tip stays" {
   var phone = Store.open(SimulatedDisk.new())
   phone.add(tips(999, 1, 1))
