@@ -33,6 +33,8 @@ pub fn Choices.of(self, author: u64) -> Choice { @chosen.get(author) else :ordin
 
 // Whether the phone takes an author's tips from a neighbor.
 pub fn Choices.wants(self, author: u64) -> Bool {
+  claim result == (@of(author) == :followed or (@of(author) == :ordinary and not @is_followed_only))
+
   match @of(author) {
     :followed => true
     :ordinary => not @is_followed_only

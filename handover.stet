@@ -54,16 +54,27 @@ pub fn plan(ours: Summary, theirs: Summary, chosen: Choices) -> Handover {
 
   // No number is sent twice, and each author's lowest go first.
   claim is_rising(result.stretches)
+  claim is_in_turn(result.stretches, ours, theirs, chosen)
 
-  var turns = ours.authors().filter(author => chosen.wants(author)).map(author => Turn {
-    is_whole_log: hides_a_fork(ours.of(author), theirs.of(author)),
-    is_unfollowed: chosen.of(author) != :followed,
-    author,
-  })
+  // They're never sent a refused author, or with their switch on, one whom they don't follow.
+  claim every stretch in result.stretches {
+    choice = chosen.of(stretch.author)
+    choice != :refused and (choice == :followed or not chosen.is_followed_only)
+  }
 
-  turns.sort()
+  turns = turns_of(ours, theirs, chosen)
   var stretches = List<Stretch>()
-  for turn in turns {
+  for at, turn in turns {
+    invariant every author: u64 {
+      every number: Int {
+        includes(stretches, author, number)
+          == (has_turn(turns[..at], author) and is_owed(ours, theirs, chosen, author, number))
+      }
+    }
+
+    invariant is_rising(stretches) and is_in_turn(stretches, ours, theirs, chosen)
+    invariant every stretch in stretches { has_turn(turns[..at], stretch.author) }
+
     holding = ours.of(turn.author)
     if turn.is_whole_log {
       add_stretches(edit stretches, turn.author, holding.held)
@@ -73,6 +84,33 @@ pub fn plan(ours: Summary, theirs: Summary, chosen: Choices) -> Handover {
   }
 
   Handover { stretches }
+}
+
+// Returns a turn for each of our authors whom they want, in order.
+fn turns_of(ours: Summary, theirs: Summary, chosen: Choices) -> List<Turn> {
+  claim every author: u64 {
+    has_turn(result, author) or not chosen.wants(author) or ours.of(author).held.spans.is_empty()
+  }
+
+  claim every turn in result {
+    chosen.wants(turn.author)
+      and turn.is_whole_log == differs_only_in_digest(ours.of(turn.author), theirs.of(turn.author))
+  }
+
+  claim every i in 0..result.size {
+    every j in 0..i {
+      goes_before(result[j].author, result[i].author, ours, theirs, chosen)
+    }
+  }
+
+  var turns = ours.authors().filter(author => chosen.wants(author)).map(author => Turn {
+    is_whole_log: hides_a_fork(ours.of(author), theirs.of(author)),
+    is_unfollowed: chosen.of(author) != :followed,
+    author,
+  })
+
+  turns.sort()
+  turns
 }
 
 fn add_stretches(edit stretches: List<Stretch>, author: u64, numbers: Ranges) {
@@ -96,21 +134,52 @@ internal spec fn Handover.is_planned_for(
   theirs: Summary,
   chosen: Choices,
 ) -> Bool {
-  @position == Position {} and is_rising(@stretches) and every author: u64 {
-    every number: Int {
-      includes(@stretches, author, number) == is_owed(ours, theirs, chosen, author, number)
+  @position == Position {}
+    and is_rising(@stretches)
+    and is_in_turn(@stretches, ours, theirs, chosen)
+    and every author: u64 {
+      every number: Int {
+        includes(@stretches, author, number) == is_owed(ours, theirs, chosen, author, number)
+      }
     }
-  }
 }
 
 spec fn is_owed(ours: Summary, theirs: Summary, chosen: Choices, author: u64, number: Int) -> Bool {
-  mine = ours.of(author)
-  yours = theirs.of(author)
   chosen.wants(author)
     and ours.holds(author, number)
     and (not theirs.holds(author, number)
       or (ours.flags(author, number) and not theirs.flags(author, number))
-      or (mine.held == yours.held and mine.forked == yours.forked and mine.digest != yours.digest))
+      or differs_only_in_digest(ours.of(author), theirs.of(author)))
+}
+
+spec fn differs_only_in_digest(mine: Holding, yours: Holding) -> Bool {
+  mine.held == yours.held and mine.forked == yours.forked and mine.digest != yours.digest
+}
+
+// Whether one author is sent before another: a whole log last, then the followed first, then by id.
+spec fn goes_before(one: u64, other: u64, ours: Summary, theirs: Summary, chosen: Choices) -> Bool {
+  is_other_whole = differs_only_in_digest(ours.of(other), theirs.of(other))
+  is_followed = chosen.of(one) == :followed
+  if differs_only_in_digest(ours.of(one), theirs.of(one)) != is_other_whole {
+    is_other_whole
+  } else if is_followed != (chosen.of(other) == :followed) {
+    is_followed
+  } else {
+    one < other
+  }
+}
+
+spec fn is_in_turn(stretches: [Stretch], ours: Summary, theirs: Summary, chosen: Choices) -> Bool {
+  every i in 0..stretches.size {
+    every j in 0..i {
+      stretches[j].author == stretches[i].author
+        or goes_before(stretches[j].author, stretches[i].author, ours, theirs, chosen)
+    }
+  }
+}
+
+spec fn has_turn(turns: [Turn], author: u64) -> Bool {
+  any turn in turns { turn.author == author }
 }
 
 spec fn is_rising(stretches: [Stretch]) -> Bool {

@@ -9,7 +9,7 @@ import ./storage/pager { Link, Pager }
 import ./storage/runs { Runs }
 import ./storage/wear
 import ./summary { Summary }
-import ./tiplog { Entry, Handover, Store }
+import ./tiplog { Choice, Entry, Handover, Store }
 
 pub type Change = add(List<Entry>) | receive(List<u8>) | regroup
 
@@ -30,10 +30,38 @@ pub fn change(edit store: Store<SimulatedDisk>, request: Change) {
   claim before SimulatedDisk.write(_, _, _) { last Pager.begin returned _ }
   claim if (old store).must_reopen() { store.must_reopen() }
 
+  // No parcel brings a neighbor's choices, and regrouping loses none.
+  claim identical(store.choices, old store.choices)
+
   match request {
     :add(entries) => _ = store.add(entries)
     :receive(parcel) => _ = store.receive(parcel)
     :regroup => _ = store.regroup()
+  }
+}
+
+pub type Decision = choose(u64, Choice) | set_followed_only(Bool)
+
+pub fn decide(edit store: Store<SimulatedDisk>, request: Decision) {
+  // Nothing is read once the change has begun, so a worn page doesn't force a reopening.
+  claim before SimulatedDisk.read(_, _, _) { Pager.begin never called }
+  claim if Pager.begin never called { store.must_reopen() == (old store).must_reopen() }
+
+  // A choice is one commit. It writes as any other change does, and marks the store if that fails.
+  claim Pager.commit.calls.size <= 1
+  claim before SimulatedDisk.write(_, _, _) { last Pager.begin returned _ }
+  claim before Pager.save_root(_, _, _) {
+    after SimulatedDisk.write(_, _, _) returned _ { SimulatedDisk.sync returned _ }
+  }
+
+  claim if fails and SimulatedDisk.write called { store.must_reopen() }
+  claim if succeeds {
+    after SimulatedDisk.write(_, _, _) returned _ { SimulatedDisk.sync returned _ }
+  }
+
+  match request {
+    :choose(author, choice) => store.choose(author, choice)
+    :set_followed_only(is_on) => store.set_followed_only(is_on)
   }
 }
 
@@ -75,6 +103,7 @@ pub fn repair(edit store: Store<SimulatedDisk>) {
   }
 
   claim identical(store.summary, old store.summary) or Pager.commit returned _
+  claim identical(store.choices, old store.choices)
 
   _ = store.repair()
 }

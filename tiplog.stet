@@ -21,7 +21,7 @@ import ./storage/records { Record }
 import ./storage/runs { Runs }
 import ./storage/spare { Footprint }
 import ./storage/wear
-import ./summary { Summary }
+import ./summary { Holding, Summary }
 
 pub type Key = records.Key
 pub type Choice = choices.Choice
@@ -139,6 +139,10 @@ pub fn Store.add(edit self, entries: [Entry]) -> ignorable Receipt
     }
   }
 
+  claim if entries.any(entry => (old @choices).of(entry.author) == :refused) {
+    fails Refused { .. } and identical(self, old self)
+  }
+
   refused = entries.map(entry => entry.author).filter(author => @choices.of(author) == :refused)
   if refused.min() is some(author) { fail Refused { author } }
 
@@ -182,6 +186,26 @@ pub fn Store.history(edit self, author: u64, from: Number = 1, limit: Size? = no
 // Refusing drops them all, and if there are any, it works even on a full disk. It's durable
 // once it returns, and writes nothing if that's already the choice.
 pub fn Store.choose(edit self, author: u64, choice: Choice) fails DiskError | FileError {
+  claim if fails {
+    identical(@summary, old @summary) and identical(@choices, old @choices)
+  }
+
+  claim if (old self).must_reopen() { fails and identical(self, old self) }
+  claim if succeeds { @choices.of(author) == choice and not @must_reopen() }
+  claim @choices.is_followed_only == old @choices.is_followed_only
+
+  // A refusal drops all of the author's tips, and no other choice drops any.
+  claim if succeeds and choice == :refused and (old @choices).of(author) != :refused {
+    @summary.of(author) == Holding {}
+  }
+
+  claim if choice != :refused { identical(@summary, old @summary) }
+  claim every other: u64 {
+    other == author
+      or (@summary.of(other) == (old @summary).of(other)
+        and @choices.of(other) == (old @choices).of(other))
+  }
+
   @pager.refuse_if_mid_change()
   if @choices.of(author) == choice { return }
 
@@ -202,6 +226,11 @@ pub fn Store.choose(edit self, author: u64, choice: Choice) fails DiskError | Fi
 // Turns the switch that keeps a neighbor from sending ordinary authors' tips. It drops none that
 // are held. It's durable once it returns, and writes nothing if the switch is already that way.
 pub fn Store.set_followed_only(edit self, is_on: Bool) fails DiskError | FileError {
+  claim identical(@summary, old @summary)
+  claim if (old self).must_reopen() { fails and identical(self, old self) }
+  claim @choices.is_followed_only == if succeeds { is_on } else { old @choices.is_followed_only }
+  claim every author: u64 { @choices.of(author) == (old @choices).of(author) }
+
   @pager.refuse_if_mid_change()
   if @choices.is_followed_only == is_on { return }
 
