@@ -32,7 +32,8 @@ pub trait Disk: Owned {
   read(edit self, page: Size, edit into: [u8]) fails DiskError
     require into.size == page_size
 
-  // A write past the end makes the file longer.
+  // A write past the end makes the file longer. The store keeps room back as pages inside the
+  // file, so only such a write should fail with `full`.
   write(edit self, page: Size, contents: [u8]) fails DiskError
     require contents.size == page_size
 

@@ -30,7 +30,7 @@ app_prints() {
   [ "$printed" = "$1" ] || fail "the app printed:" "$printed" "and not:" "$1"
 }
 
-# Makes the app's code the first or the second example in README.md.
+# Makes the app's code the first, second or third example in README.md.
 copy_example() {
   awk -v wanted="$1" '/^```$/ { inside = 0 } inside; /^```stet$/ { inside = ++seen == wanted }' \
     "$package/README.md" >src/main.stet
@@ -47,6 +47,8 @@ app_prints "1. Sprout the seed.
 copy_example 2
 app_prints "Lost 7's 1 to 1.
 0 tips are left."
+copy_example 3
+app_prints "Refused [1, 2], and holds [3, 7]."
 passes prove deps
 
 # The package's own code only ever uses the simulated disk, so this app brings another.
