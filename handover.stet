@@ -54,6 +54,9 @@ pub fn plan(ours: Summary, theirs: Summary, chosen: Choices) -> Handover {
 
   // No number is sent twice, and each author's lowest go first.
   claim is_rising(result.stretches)
+
+  // It starts at its beginning, and the authors come in turn.
+  claim result.position == Position {}
   claim is_in_turn(result.stretches, ours, theirs, chosen)
 
   // They're never sent a refused author, or with their switch on, one whom they don't follow.
