@@ -1,7 +1,7 @@
 # Notes
 
 ## Open questions about the spec
-None.
+- Does an author's "last" number include one that a repair or a refusal has dropped? The ticket for `write` doesn't say. It does here, since other phones may still have that tip, and reusing its number would fork the log for good and break rule 11. The price is that if no phone has it, the author's history stops at that gap (rule 3) until an app fills it with `add`.
 
 ## Rules that must always hold
 1. My phone never advertises a tip that it couldn't produce after a power cut.
@@ -18,6 +18,8 @@ None.
 12. However full my disk is, I can refuse an author and get room back.
 13. A refusal drops all of that author's tips or none, and no one else's, wherever the battery dies. Dropped tips never come back by themselves.
 14. My phone saves no tip from a neighbor that I don't want.
+15. Each tip that I write gets my next number, and is safe under that number once the call returns. It's never a number that my phone has held for me before.
+16. To a neighbor, a tip that I write without numbering it is like any other.
 
 ## Other rules
 - Entries aren't signed, so the store believes every one. An app that fears forgery has to sign its bodies and check them itself.
@@ -25,7 +27,7 @@ None.
 - A log starts at number 1. A phone that lacks number 1 shows nothing by that author.
 - A fork that neither phone knows of shows only as a difference in an author's digest, once both hold the same numbers. That author's whole log is then sent, after everything else. This is the one exception to sending only the rest: if it's cut short, it starts over.
 - Digests and checksums catch accidents. They don't stop someone who sets out to hide a fork.
-- A batch whose `add` or `receive` failed may still turn up, whole, when the store is reopened. So may a repair that failed as it was committing, and then the next repair doesn't report those numbers again.
+- A batch whose `add`, `write` or `receive` failed may still turn up, whole, when the store is reopened. So may a repair that failed as it was committing, and then the next repair doesn't report those numbers again.
 - After a failed write or sync, including on a full disk, or any failure in regrouping, the store can be read but refuses changes until it's reopened. After any other failed read, the call can just be made again.
 - The file never shrinks.
 - The newest root page has two copies. If a power cut or wear has left only one, opening writes the other again, so opening can fail as a write does. If both wear between two openings, and no repair saves them again, that looks just like a power cut, and the last commit may be undone with no error. The owner accepts that limit.
@@ -44,3 +46,6 @@ None.
 - The room for refusals is kept as spare pages inside the file. Any other change may borrow them on a full disk, but fails with `full` if it can't give them back.
 - Opening an older file that holds tips adds the spare pages, as far as the disk has room. Until they're all there, only a refusal of a held author or a repair may leave the file without them.
 - An older version can't open a file that has choices. Nor can it open one in which a refused author has been made ordinary or followed again, until regrouping has finished.
+- An author's last number is the highest that the store has ever held for them. A declined entry doesn't count, and nor does a number that a neighbor only advertises. Nothing lowers it, so one stray tip with the largest number stops `write` for that author for good.
+- If `write` has several reasons to fail, a refused author comes first, as in `add`, then a store that must be reopened, and then having no number left.
+- The version from before `write` can't open a file in which this one has refused a held author, or given up an author's highest number in a repair.
