@@ -52,6 +52,13 @@ Refused is Shown {
   fn text(self) -> Text { "this phone refuses author {@author}'s tips" }
 }
 
+// The author's last number is the largest that there is, so no tip can be written after it.
+pub data OutOfNumbers { author: u64 }
+
+OutOfNumbers is Shown {
+  fn text(self) -> Text { "author {@author} has no number left for another tip" }
+}
+
 pub type JournalPages = Int where it >= 1
 
 // A pass over the backlog may rewrite every block. Letting the journal grow to an eighth of the
@@ -150,6 +157,22 @@ pub fn Store.add(edit self, entries: [Entry]) -> ignorable Receipt
     key: Key { author: entry.author, number: entry.number },
     body: entry.body,
   }))
+}
+
+// Saves a body as an author's next tip, and returns its number, which is one more than their last.
+// In every other way it's an add of that one entry.
+pub fn Store.write(edit self, author: u64, body: [u8]) -> ignorable Number
+    fails Refused | OutOfNumbers | DiskError | FileError {
+  // These come first, as they would for a batch, whether or not there's a number left.
+  if @choices.of(author) == :refused { fail Refused { author } }
+  @pager.refuse_if_mid_change()
+
+  last = @summary.of(author).held.highest()
+  if last == Int.max_value() { fail OutOfNumbers { author } }
+
+  number = last + 1
+  @append([Record { key: Key { author, number }, body }])
+  number
 }
 
 // Returns an author's tips in order, starting at a number and stopping at the first gap in the log,

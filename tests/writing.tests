@@ -1,0 +1,136 @@
+// The store numbers a tip that's written without one.
+
+import tiplog { Entry, OutOfNumbers, Refused }
+import ../disk { Progress }
+import ./helpers {
+  Model, Phone, after_power_cut, agrees, entry, fail_after, hand_over, new_phone, parcels, reopened,
+  shown, tips,
+}
+
+test "each author's tips are numbered from 1, and look to a neighbor like a batch" {
+  var phone = new_phone(), batched = new_phone(), neighbor = new_phone()
+  expect phone.write(7, "Sprout the seed.") == 1
+  expect phone.write(7, "Hill the rows.") == 2
+  expect phone.write(8, "Watch for frost.") == 1
+  batched.add([
+    entry(7, 1, "Sprout the seed."),
+    entry(7, 2, "Hill the rows."),
+    entry(8, 1, "Watch for frost."),
+  ])
+
+  phone = after_power_cut(phone)
+  expect phone.advertisement() == batched.advertisement()
+  expect parcels(edit phone, neighbor) == parcels(edit batched, neighbor)
+  expect hand_over(edit phone, edit neighbor) == 3
+  expect phone.write(7, "Dig in May.") == 3
+}
+
+test "the same body twice makes two tips, and an empty body makes one" {
+  var phone = new_phone()
+  expect ["a", "a", ""].map(body => phone.write(7, body)) == [1, 2, 3]
+  expect shown(phone.history(7)) == "1:a 2:a 3:" and phone.summary.of(7).forked.spans == []
+}
+
+fn receive(edit phone: Phone, batch: [Entry]) {
+  var sender = new_phone()
+  sender.add(batch)
+  [parcel] = parcels(edit sender, new_phone()) else panic("the batch should fit in one parcel")
+  phone.receive(parcel)
+}
+
+test "a written tip comes after those from a parcel, and doesn't fill their gap" {
+  var phone = new_phone()
+  receive(edit phone, tips(5, 1, 3) + tips(5, 7, 7))
+  expect phone.write(5, "mine") == 8 and phone.history(5).size == 3
+
+  receive(edit phone, tips(5, 4, 6))
+  history = phone.history(5)
+  expect history.size == 8 and shown(history[7..]) == "8:mine"
+}
+
+test "a forked number is still one number" {
+  var phone = new_phone()
+  phone.add(tips(1, 1, 4) + [entry(1, 4, "rival")])
+  while phone.regroup() {}
+  phone = reopened(phone)
+  expect phone.write(1, "mine") == 5
+  expect phone.summary.of(1).forked.spans.map(span => (span.first, span.last)) == [(4, 4)]
+}
+
+test "writing ignores the switch, and fails for a refused author with no reopening" {
+  var phone = new_phone()
+  phone.set_followed_only(true)
+  phone.choose(9, :refused)
+  expect phone.write(3, "a") == 1
+
+  writes = phone.disk().page_writes
+  expect phone.write(9, "b") fails Refused { author: 9 }
+  expect phone.disk().page_writes == writes
+  expect phone.write(3, "c") == 2
+}
+
+test "no tip is written after the largest number, and that needs no reopening" {
+  var phone = new_phone()
+  phone.add([entry(1, 9_223_372_036_854_775_806, "a")])
+  expect phone.write(1, "b") == 9_223_372_036_854_775_807
+
+  writes = phone.disk().page_writes
+  expect phone.write(1, "c") fails OutOfNumbers { author: 1 }
+  expect phone.disk().page_writes == writes
+  expect phone.write(2, "d") == 1
+  expect "{OutOfNumbers { author: 1 }}" == "author 1 has no number left for another tip"
+}
+
+test "a store that must be reopened rejects a tip as it would a batch" {
+  var phone = new_phone()
+  phone.add([entry(1, Int.max_value(), "a")])
+  phone.choose(9, :refused)
+  phone.disk().glitch_after(0)
+  expect phone.write(2, "b") fails :io_error
+
+  writes = phone.disk().page_writes
+  expect phone.write(each(1, 2), "c") fails :must_reopen
+  expect phone.write(9, "c") fails Refused { author: 9 }
+  expect phone.disk().page_writes == writes
+}
+
+test "a tip that doesn't fit on the disk uses up no number" {
+  var phone = new_phone()
+  phone.disk().max_pages = phone.disk().page_count()
+  expect phone.write(1, "a") fails :full
+
+  phone.disk().max_pages = none
+  phone = reopened(phone)
+  expect phone.write(1, "a") == 1
+}
+
+test "a write that fails uses up a number only if its tip turns up" {
+  var sound = new_phone(), failures = 0, turned_up = 0
+  before = Model { entries: tips(1, 1, 3) + if each(false, true) { tips(2, 1, 200) } else { [] } }
+  after = Model { entries: before.entries + [entry(1, 4, "mine")] }
+  sound.add(before.entries)  // With author 2's tips, the write has to regroup first.
+
+  glitch = each<Progress?>(none, :nothing, :half, :everything)
+  loop {
+    var phone = copy sound
+    fail_after(edit phone, failures, glitch)
+    _ = phone.write(1, "mine") catch :no_power | :io_error {
+      expect phone.summary == sound.summary
+      var revived = List.filled_by(8, seed => after_power_cut(phone, seed))
+      if glitch is not none { revived.push(reopened(phone)) }
+      for edit found in revived {
+        has_tip = found.summary != sound.summary
+        if has_tip { turned_up += 1 }
+        expect agrees(edit found, if has_tip { after } else { before })
+        expect found.write(1, "next") == if has_tip { 5 } else { 4 }
+      }
+
+      failures += 1
+      continue
+    }
+
+    break
+  }
+
+  expect failures >= 5 and turned_up > 0
+}
