@@ -1,4 +1,4 @@
-// A file that was saved before phones had choices still works.
+// Files that older versions saved still work.
 
 import gzip
 import tiplog { Store }
@@ -7,15 +7,18 @@ import ../disk { SimulatedDisk, page_size }
 import ./helpers { after_power_cut, tips }
 import ./layout { layout_of }
 
-// That version saved this for the busy_phone of damage.tests. It has runs, a backlog that's partly
-// done, a journal and some free pages.
+// The version from before choices saved this for the busy_phone of damage.tests. It has runs, a
+// backlog that's partly done, a journal and some free pages.
 const old_file: [u8] = embed "before_choices.gz"
 const old_advertisement_hash: u64 = 11383551281330025179
 
 fn old_disk() -> SimulatedDisk {
   file = gzip.decompress(old_file)
   expect xxh64(file) == 3904663037122477733
+  disk_with(file)
+}
 
+fn disk_with(file: [u8]) -> SimulatedDisk {
   var disk = SimulatedDisk.new()
   for page, contents in file.chunks(page_size).list() { disk.write(page, contents) }
   disk.sync()
@@ -69,4 +72,23 @@ test "an old file with too little room for its spare pages can still be repaired
   phone.disk().flip_bit(layout_of(phone.disk()).catalog[0], 200)
   expect phone.repair().is_empty()
   expect xxh64(after_power_cut(phone).advertisement()) == old_advertisement_hash
+}
+
+// The version from before `write` saved this. It has runs, a journal, every kind of choice, and a
+// cutoff for author 2, who was refused and then made ordinary.
+const file_with_choices: [u8] = embed "before_write.gz"
+
+test "a file from before `write` opens, and its authors go on from their highest numbers" {
+  var phone = Store.open(disk_with(gzip.decompress(file_with_choices)))
+  expect xxh64(phone.advertisement()) == 18267090101288809909
+  expect [1, 3, 4, 5].map(author => phone.write(u64(author), "new")) == [43, 41, 3, 1]
+  expect phone.history(1).size == 43 and phone.history(2) == []
+}
+
+test "a file from before `write` has room to refuse each of its authors on a full disk" {
+  var disk = disk_with(gzip.decompress(file_with_choices))
+  disk.max_pages = disk.page_count()
+  var phone = Store.open(disk)
+  for author in phone.summary.authors() { phone.choose(author, :refused) }
+  expect after_power_cut(phone).choices.refused() == [1, 3, 4, 9]
 }
