@@ -13,6 +13,11 @@ pub table Choice | tag: u8 {
   refused        | 'R'
 }
 
+internal fn Choice.decode(edit input: cursor.Cursor) -> Choice fails Malformed | cursor.Error {
+  tag = input.u8()
+  Choice.all.first_where(each => each.tag == tag) else fail Malformed {}
+}
+
 pub type Choices {
   // Ordinary authors are left out, so that undoing a choice leaves no trace of it.
   chosen: Map<u64, Choice> = Map(),
@@ -76,8 +81,7 @@ internal fn Choices.decode(edit input: cursor.Cursor) -> Choices fails Malformed
   var chosen = Map<u64, Choice>()
   for _ in 0..input.varint_size() {
     author = input.le64()
-    tag = input.u8()
-    choice = Choice.all.first_where(each => each.tag == tag) else fail Malformed {}
+    choice = Choice.decode(edit input)
     if choice == :ordinary or chosen.has(author) { fail Malformed {} }
     chosen[author] = choice
   }

@@ -18,6 +18,7 @@ import ./storage/journal { Journal }
 import ./storage/pager { Pager }
 import ./storage/patches { Patch }
 import ./storage/records { Record }
+import ./storage/retired { Retired }
 import ./storage/runs { Runs }
 import ./storage/spare { Footprint }
 import ./storage/wear
@@ -77,6 +78,7 @@ pub type Store<D: Disk> {
   journal: Journal,
   backlog: Backlog,
   runs: Runs,
+  retired: Retired,
 
   // This only ever counts entries whose commit has finished.
   pub readonly summary: Summary,
@@ -100,7 +102,7 @@ pub fn Store.open(take disk: D, max_journal_pages: JournalPages = 1024) -> Store
   for block in saved.blocks { used.extend(block.chain.pages) }
   pages.free_all_except(used)
 
-  Addendum { chosen, journal_cutoffs, backlog_cutoffs } = take saved.addendum
+  Addendum { chosen, journal_cutoffs, backlog_cutoffs, retired } = take saved.addendum
   recent = Journal.of(journal_chain, journal_bytes, journal_cutoffs, chosen)
   saved.summary.count(recent.records(saved.journal_bytes_counted, journal_bytes.size))
   waiting = Backlog.of(backlog_chain, backlog_bytes, backlog_cutoffs, chosen, saved.backlog_done)
@@ -117,6 +119,7 @@ pub fn Store.open(take disk: D, max_journal_pages: JournalPages = 1024) -> Store
     journal: recent,
     backlog: waiting,
     runs: Runs.new(take saved.blocks),
+    retired,
     summary: take saved.summary,
     choices: chosen,
   }
@@ -127,6 +130,11 @@ pub fn Store.disk(self) -> edit D { @pager.disk }
 
 // Whether a change has failed partway, so that the store refuses any more.
 internal spec fn Store.must_reopen(self) -> Bool { @pager.is_mid_change }
+
+// Returns the highest number that the store has ever held for an author, or 0 if there's none.
+internal fn Store.last_number(self, author: u64) -> Int {
+  max(@summary.of(author).held.highest(), @retired.of(author))
+}
 
 // Gives the disk back. There's nothing left to save.
 pub fn Store.close(take self) -> D { take @pager.disk }
@@ -167,7 +175,7 @@ pub fn Store.write(edit self, author: u64, body: [u8]) -> ignorable Number
   if @choices.of(author) == :refused { fail Refused { author } }
   @pager.refuse_if_mid_change()
 
-  last = @summary.of(author).held.highest()
+  last = @last_number(author)
   if last == Int.max_value() { fail OutOfNumbers { author } }
 
   number = last + 1
@@ -398,6 +406,7 @@ fn Store.addendum(self) -> Addendum {
     chosen: @choices,
     journal_cutoffs: @journal.cutoffs,
     backlog_cutoffs: @backlog.cutoffs,
+    retired: @retired,
   }
 }
 
@@ -432,7 +441,12 @@ fn Store.save_refusal(edit self, author: u64, take chosen: Choices) {
   waiting = @backlog.without(author, edit replaced)
   earlier.summary.remove(author)
   counted = if recent.bytes.is_empty() { 0 } else { @journal_bytes_counted }
-  addendum = Addendum { chosen, journal_cutoffs: recent.cutoffs, backlog_cutoffs: waiting.cutoffs }
+  addendum = Addendum {
+    chosen,
+    journal_cutoffs: recent.cutoffs,
+    backlog_cutoffs: waiting.cutoffs,
+    retired: @retired,
+  }
 
   // This is what the spare pages are for. It frees enough to leave what the next refusal needs.
   @pager.begin(spare: 0)
@@ -478,6 +492,8 @@ fn Store.save_repair(
 
   // An older file that was already full may never have had its spare pages.
   had_spare = @pager.free_count() >= @spare_pages()
+  var addendum = @addendum()
+  addendum.retired.add_lost(@summary, left)
 
   // The root comes first. If both its copies have worn, a power cut would bring back the one
   // before, whose pages may be among the free ones.
@@ -496,12 +512,7 @@ fn Store.save_repair(
   }
 
   bytes = catalog.encode(
-    counted,
-    @journal_bytes_counted,
-    backlog_chain,
-    @backlog.done,
-    mended.blocks,
-    @addendum(),
+    counted, @journal_bytes_counted, backlog_chain, @backlog.done, mended.blocks, addendum,
   )
   saved = @pager.write(bytes)
   footprint = Footprint.of(saved.pages, bytes.size, counted.author_count(), mended.blocks)
@@ -516,6 +527,7 @@ fn Store.save_repair(
   @journal.move_to(journal_chain)
   @backlog.chain = backlog_chain
   @runs = mended
+  @retired = take addendum.retired
   @summary = left
 }
 

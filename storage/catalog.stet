@@ -5,20 +5,24 @@
 //   how many of the journal's bytes that summary has counted
 //   the backlog's last page and checksum, and how many of its entries are done
 //   a count of blocks, and for each, its first and last keys, size, page count, pages and checksum
-//   the choices, as they're advertised, and the journal's and the backlog's cutoffs, unless all
-//     three are empty
+//   the choices, as they're advertised, and the journal's and the backlog's cutoffs, unless those
+//     and what follows are all empty
+//   up to the end, each author who has a retired number, their choice's tag and that number
 //
-// Authors and checksums take 8 bytes, and the other numbers are varints.
+// Authors and checksums take 8 bytes, and the other numbers are varints. An author with a retired
+// number is left out of the list of choices, since a refusal has room for their id only once (see
+// spare.stet).
 
 import cursor
 import leb128
-import ../choices { Choices }
+import ../choices { Choice, Choices }
 import ../disk { Disk }
 import ../ranges { Number }
 import ../summary { Summary }
 import ./cutoffs { Cutoffs }
 import ./pager { Chain, FileError, Link, Pager }
 import ./records { Key, Malformed }
+import ./retired { Retired }
 import ./runs { Block }
 import ./spare { Footprint }
 
@@ -31,11 +35,12 @@ pub data Catalog {
   addendum: Addendum = Addendum {},
 }
 
-// What choices add to a catalog.
+// What choices and dropped tips add to a catalog.
 pub data Addendum {
   chosen: Choices = Choices.new(),
   journal_cutoffs: Cutoffs = Cutoffs.new(),
   backlog_cutoffs: Cutoffs = Cutoffs.new(),
+  retired: Retired = Retired.new(),
 }
 
 pub fn encode(
@@ -110,15 +115,30 @@ fn read_key(edit input: cursor.Cursor) -> Key {
 }
 
 fn put_addendum(edit out: List<u8>, addendum: Addendum) {
-  addendum.chosen.encode(edit out)
+  var others = copy addendum.chosen
+  for author, _ in addendum.retired.numbers { others.set(author, :ordinary) }
+  others.encode(edit out)
   addendum.journal_cutoffs.encode(edit out)
   addendum.backlog_cutoffs.encode(edit out)
+  for author, number in addendum.retired.numbers {
+    out.put_le64(author)
+    out.push(addendum.chosen.of(author).tag)
+    leb128.put(edit out, u64(number))
+  }
 }
 
 fn read_addendum(edit input: cursor.Cursor) -> Addendum {
-  Addendum {
+  var found = Addendum {
     chosen: Choices.decode(edit input),
     journal_cutoffs: Cutoffs.decode(edit input),
     backlog_cutoffs: Cutoffs.decode(edit input),
   }
+
+  while not input.is_at_end() {
+    author = input.le64()
+    found.chosen.set(author, Choice.decode(edit input))
+    found.retired.add(author, Number.of(input.varint()) else fail Malformed {})
+  }
+
+  found
 }

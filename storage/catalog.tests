@@ -27,3 +27,13 @@ test "a catalog that's cut short or too long is refused" {
   for size in 1..bytes.size { expect decode(bytes[..size]) fails cursor.Error { .. } }
   expect decode(concat([bytes, [0]])) fails Malformed {}
 }
+
+test "choices and retired numbers read back, whichever authors have both" (
+  choices: List<(u8, Choice)>,
+  numbers: List<(u8, Number)>,
+) {
+  var addendum = Addendum {}
+  for (author, choice) in choices { addendum.chosen.set(author % 8, choice) }
+  for (author, number) in numbers { addendum.retired.add(author % 8, number) }
+  expect decode(encode(Summary.new(), 0, Chain {}, 0, [], addendum)).addendum == addendum
+}

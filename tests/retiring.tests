@@ -1,0 +1,93 @@
+// A written tip never takes the number of one that was dropped, which other phones may still have.
+
+import ../disk { Progress }
+import ./helpers {
+  Phone, after_power_cut, entry, fail_after, hand_over, new_phone, reopened, shown, tips,
+}
+import ./layout { layout_of }
+
+// Tips 1 to 200 by authors 1 and 2, and tip 1 by author 3, all in the runs.
+fn regrouped_phone() -> Phone {
+  var phone = new_phone()
+  phone.add(tips(1, 1, 200) + tips(2, 1, 200) + tips(3, 1, 1))
+  while phone.regroup() {}
+  phone
+}
+
+// Returns the phone once the page with author 2's last tips, and author 3's only one, has worn.
+fn worn(take phone: Phone) -> Phone {
+  phone.disk().flip_bit(layout_of(phone.disk()).pages_with(3, 1)[0], 200)
+  reopened(phone)
+}
+
+test "a tip that's written after a repair makes no fork with those that a neighbor brings back" {
+  var twin = regrouped_phone(), phone = worn(twin)
+  expect phone.repair().keys() == [2, 3]
+  expect phone.summary.of(2).held.highest() < 200 and phone.summary.authors() == [1, 2]
+  if each(false, true) { phone = after_power_cut(phone) }
+
+  var unworn = copy twin
+  for author in u64(1)..=3 {
+    expect phone.write(author, "new") == unworn.write(author, "new")
+  }
+
+  _ = hand_over(edit twin, edit phone)
+  expect phone.advertisement() == unworn.advertisement()
+  expect shown(phone.history(2, from: 201)) == "201:new"
+}
+
+test "a lost number is remembered through every later change, and isn't advertised" {
+  var phone = worn(regrouped_phone()), plain = new_phone()
+  _ = phone.repair()
+  _ = hand_over(edit phone, edit plain)
+  expect phone.advertisement() == plain.advertisement()
+
+  match each(0..5) {
+    0 => phone.choose(2, :followed)
+    1 => phone.choose(1, :refused)
+    2 => phone.set_followed_only(true)
+    3 => {
+      phone.add(tips(2, 199, 199))
+      while phone.regroup() {}
+    }
+    else => {
+      // This loses a lower number from the end of the same log.
+      highest = phone.summary.of(2).held.highest()
+      phone.disk().flip_bit(layout_of(phone.disk()).pages_with(2, highest)[0], 200)
+      phone = reopened(phone)
+      expect phone.repair().keys() == [2]
+    }
+  }
+
+  phone = after_power_cut(phone)
+  expect phone.write(2, "new") == 201 and phone.write(3, "new") == 2
+}
+
+test "a higher number that arrives later counts, and a lost one can still be added" {
+  var phone = worn(regrouped_phone())
+  _ = phone.repair()
+  phone.add([entry(2, 300, "later"), entry(3, 1, "again")])
+  expect phone.write(2, "new") == 301 and phone.write(3, "new") == 2
+  expect shown(phone.history(3)) == "1:again 2:new"
+}
+
+test "no number is reused, wherever the change that drops it fails" {
+  before = worn(regrouped_phone())
+  glitch = each<Progress?>(none, :nothing, :half, :everything)
+  var failures = 0, took_effect = 0
+  loop {
+    var phone = copy before
+    fail_after(edit phone, failures, glitch)
+    _ = phone.repair() catch :no_power | :io_error {
+      phone = if glitch is none { after_power_cut(phone, failures) } else { reopened(phone) }
+      if phone.summary != before.summary { took_effect += 1 }
+      expect phone.write(2, "new") == 201
+      failures += 1
+      continue
+    }
+
+    break
+  }
+
+  expect took_effect > 0
+}
