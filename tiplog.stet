@@ -441,12 +441,14 @@ fn Store.save_refusal(edit self, author: u64, take chosen: Choices) {
   waiting = @backlog.without(author, edit replaced)
   earlier.summary.remove(author)
   counted = if recent.bytes.is_empty() { 0 } else { @journal_bytes_counted }
-  addendum = Addendum {
+  var addendum = Addendum {
     chosen,
     journal_cutoffs: recent.cutoffs,
     backlog_cutoffs: waiting.cutoffs,
     retired: @retired,
   }
+
+  addendum.retired.add(author, @summary.of(author).held.highest())
 
   // This is what the spare pages are for. It frees enough to leave what the next refusal needs.
   @pager.begin(spare: 0)
@@ -465,6 +467,7 @@ fn Store.save_refusal(edit self, author: u64, take chosen: Choices) {
   @journal = recent
   @backlog = waiting
   @runs = mended
+  @retired = take addendum.retired
   @summary.remove(author)
   @choices = take addendum.chosen
 }

@@ -15,9 +15,12 @@ import ./runs { Block }
 // regrouped out of a journal that's mostly dropped.
 pub const max_patched_blocks = 5
 
-// The most that a refusal adds to the catalog: 9 bytes for the choice, 1 for a longer count of
-// choices, and 4 if it starts the addendum. If the author was in its summary, that loses more.
-const choice_size = 14
+// The most that a refusal adds to the catalog: 8 bytes for the author, 1 for the choice and 9 for
+// their retired number. If the author was in its summary, that loses at least 20.
+const choice_size = 18
+
+// The first refusal may also start the addendum.
+const empty_addendum_size = 4
 
 const empty_catalog_size = 13
 const max_varint_size = 9
@@ -37,7 +40,11 @@ pub fn Footprint.of(
     numbers.sum(number => max_varint_size - varint_size(u64(number)))
   })
 
-  Footprint { pages, max_size: max(size, empty_catalog_size) + slack, authors }
+  Footprint {
+    pages,
+    max_size: max(size, empty_catalog_size) + empty_addendum_size + slack,
+    authors,
+  }
 }
 
 // The authors who are held include all of the catalog's, and any who are only in the journal.

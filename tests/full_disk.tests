@@ -121,7 +121,8 @@ test "every author can be refused in turn, however the disk filled up" (seed: u1
 test "thousands of authors can be refused on a full disk, though their choices fill pages" {
   set_time_limit(120s)
   var phone = Store.open(SimulatedDisk.new())
-  phone.add(List.filled_by(1500, author => sized(author, 1, 0)))
+  number: Number = each(1, Int.max_value())
+  phone.add(List.filled_by(1500, author => sized(author, number, 0)))
   if each(false, true) {
     while phone.regroup() {}
   }

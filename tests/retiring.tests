@@ -1,5 +1,6 @@
 // A written tip never takes the number of one that was dropped, which other phones may still have.
 
+import tiplog { OutOfNumbers, Refused }
 import ../disk { Progress }
 import ./helpers {
   Phone, after_power_cut, entry, fail_after, hand_over, new_phone, reopened, shown, tips,
@@ -71,16 +72,48 @@ test "a higher number that arrives later counts, and a lost one can still be add
   expect shown(phone.history(3)) == "1:again 2:new"
 }
 
+test "an author who was refused goes on after their dropped tips, wherever those lay" {
+  var phone = new_phone()
+  phone.add(tips(1, 1, 200) + tips(2, 1, 1))
+  for _ in 0..each(0..3) { _ = phone.regroup() }
+  var neighbor = copy phone
+
+  phone.choose(1, :refused)
+  if each(false, true) { phone = after_power_cut(phone) }
+  expect phone.write(1, "new") fails Refused { author: 1 }
+  phone.choose(1, each(:ordinary, :followed))
+  expect phone.write(1, "new") == 201 and phone.history(1) == []
+
+  _ = hand_over(edit neighbor, edit phone)
+  expect phone.history(1).size == 201 and phone.summary.of(1).forked.spans == []
+}
+
+test "a refusal doesn't free the largest number" {
+  var phone = new_phone()
+  phone.add([entry(1, Int.max_value(), "a")])
+  phone.choose(1, :refused)
+  phone = after_power_cut(phone)
+  expect phone.write(1, "b") fails Refused { author: 1 }
+  phone.choose(1, :ordinary)
+  expect phone.write(1, "b") fails OutOfNumbers { author: 1 }
+}
+
+fn drop_tips(edit phone: Phone, is_refusal: Bool) {
+  if is_refusal { phone.choose(2, :refused) } else { _ = phone.repair() }
+}
+
 test "no number is reused, wherever the change that drops it fails" {
-  before = worn(regrouped_phone())
+  is_refusal = each(false, true)
+  before = if is_refusal { regrouped_phone() } else { worn(regrouped_phone()) }
   glitch = each<Progress?>(none, :nothing, :half, :everything)
   var failures = 0, took_effect = 0
   loop {
     var phone = copy before
     fail_after(edit phone, failures, glitch)
-    _ = phone.repair() catch :no_power | :io_error {
+    drop_tips(edit phone, is_refusal) catch :no_power | :io_error {
       phone = if glitch is none { after_power_cut(phone, failures) } else { reopened(phone) }
       if phone.summary != before.summary { took_effect += 1 }
+      phone.choose(2, :ordinary)
       expect phone.write(2, "new") == 201
       failures += 1
       continue
