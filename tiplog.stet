@@ -520,7 +520,10 @@ fn Store.save_repair(
   saved = @pager.write(bytes)
   footprint = Footprint.of(saved.pages, bytes.size, counted.author_count(), mended.blocks)
   if had_spare {
-    @pager.keep_spare(footprint.spare_pages(left.author_count()), replaced)
+    // Leaving room for these authors' numbers a second time could fail on a full disk.
+    retired_in_journal =
+      addendum.retired.numbers.count((author, _) => left.has(author) and not counted.has(author))
+    @pager.keep_spare(footprint.spare_pages(left.author_count(), retired_in_journal), replaced)
   }
 
   @pager.commit(saved.link(), journal_chain.link(), replaced)

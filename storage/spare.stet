@@ -19,6 +19,9 @@ pub const max_patched_blocks = 5
 // their retired number. If the author was in its summary, that loses at least 20.
 const choice_size = 18
 
+// The least of those bytes that the catalog has already, if the author has a retired number.
+const min_retired_size = 10
+
 // The first refusal may also start the addendum.
 const empty_addendum_size = 4
 
@@ -47,9 +50,11 @@ pub fn Footprint.of(
   }
 }
 
-// The authors who are held include all of the catalog's, and any who are only in the journal.
-pub fn Footprint.spare_pages(self, held_authors: Size) -> Size {
-  most = (@max_size + choice_size * (held_authors - @authors)).ceil_div(payload_size)
+// The authors who are held include all of the catalog's, and any who are only in the journal. It
+// may take fewer pages if some of the latter are known to have a retired number.
+pub fn Footprint.spare_pages(self, held_authors: Size, retired_in_journal: Size = 0) -> Size {
+  growth = choice_size * (held_authors - @authors) - min_retired_size * retired_in_journal
+  most = (@max_size + growth).ceil_div(payload_size)
 
   // The catalog may grow to that many pages, and then there still has to be room for the next one.
   max_patched_blocks + (most - @pages.size) + most

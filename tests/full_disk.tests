@@ -147,6 +147,25 @@ test "a full phone can be repaired to let a refusal through, however many gaps i
   expect after_power_cut(phone).summary == phone.summary and phone.summary.authors() == [1, 3]
 }
 
+test "a full phone can be repaired, though it has to remember hundreds of authors' lost numbers" {
+  set_time_limit(120s)
+  authors = Size(each(300, 400, 500, 600))
+  var phone = Store.open(SimulatedDisk.new())
+  phone.add(List.filled_by(authors, author => sized(author, 2, 0)))
+  while phone.regroup() {}
+
+  // The newcomers make the journal use up the pages that regrouping freed.
+  phone.add(List.filled_by(2 * authors, author => sized(author, 1, 0)))
+  fill_disk(edit phone)
+  phone.disk().flip_bit(layout_of(phone.disk()).pages_with(0, 2)[0], 200)
+  phone = reopened(phone)
+  expect phone.choose(0, :refused) fails :damaged(_)
+
+  expect phone.repair().size >= 150
+  for author in phone.summary.authors() { phone.choose(author, :refused) }
+  expect after_power_cut(phone).choices.refused().size == 2 * authors
+}
+
 test "one author's batch that fills the disk is regrouped away, and the owner's tip stays" {
   var phone = Store.open(SimulatedDisk.new())
   phone.add(tips(999, 1, 1))
