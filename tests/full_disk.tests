@@ -166,6 +166,27 @@ test "a full phone can be repaired, though it has to remember hundreds of author
   expect after_power_cut(phone).choices.refused().size == 2 * authors
 }
 
+test "a repair with no room for its lost numbers forgets none, and fits after other refusals" {
+  var phone = Store.open(SimulatedDisk.new())
+  phone.add(List.filled_by(500, author => sized(author, 2, 0)))
+  while phone.regroup() {}
+
+  // The backlog keeps these authors in the catalog's summary, so that doesn't shrink.
+  phone.add(tips(0, 3, 3000) + List.filled_by(500, author => sized(author, 1, 0)))
+  expect phone.regroup()
+  phone.add(List.filled_by(500, i => sized(1000 + i, 1, 0)))
+  fill_disk(edit phone)
+  phone.disk().flip_bit(layout_of(phone.disk()).pages_with(250, 2)[0], 200)
+  phone = reopened(phone)
+  expect phone.repair() fails :full
+
+  phone = reopened(phone)
+  for author in u64(1000)..1500 { phone.choose(author, :refused) }
+  expect phone.repair().has(250)
+  phone.choose(0, :refused)
+  expect phone.write(250, "new") == 3
+}
+
 test "one author's batch that fills the disk is regrouped away, and the owner's tip stays" {
   var phone = Store.open(SimulatedDisk.new())
   phone.add(tips(999, 1, 1))

@@ -15,6 +15,12 @@ data Farmer {
   held: Model = Model {},
   choices: [Choice; authors] = [:ordinary; authors],
   is_followed_only: Bool = false,
+  ever_held: Model = Model {},
+}
+
+fn Farmer.add(edit self, batch: [Entry]) {
+  @held.add(batch)
+  @ever_held.add(batch)
 }
 
 fn Farmer.wants(self, author: u64) -> Bool {
@@ -48,8 +54,20 @@ fn add_own(edit phone: Phone, edit farmer: Farmer, batch: [Entry]) {
     expect (phone.add(batch).added < 0) catch Refused(error) { error.author == lowest }
   } else {
     phone.add(batch)
-    farmer.held.add(batch)
+    farmer.add(batch)
   }
+}
+
+fn write_own(edit phone: Phone, edit farmer: Farmer, author: u64, body: [u8]) {
+  if farmer.choices[Int(author)] == :refused {
+    expect (phone.write(author, body) < 0) catch Refused(error) { error.author == author }
+    return
+  }
+
+  used = farmer.ever_held.entries.filter(each => each.author == author).map(each => each.number)
+  number = if used.max() is some(last) { last + 1 } else { 1 }
+  expect phone.write(author, body) == number
+  farmer.add([Entry { author, number, body }])
 }
 
 // The parcels are made for a blank phone, so they ignore this one's choices.
@@ -60,7 +78,7 @@ fn receive(edit phone: Phone, edit farmer: Farmer, batch: [Entry]) {
   wanted = offered.entries.filter(each => farmer.wants(each.author))
   declined = parcels(edit sender, new_phone()).sum(parcel => phone.receive(parcel).declined)
   expect declined == offered.entries.size - wanted.size
-  farmer.held.add(wanted)
+  farmer.add(wanted)
 }
 
 // Everything but the runs is saved again from memory, so this wear costs no tip.
@@ -74,7 +92,7 @@ fn wear_and_repair(edit phone: Phone) {
 }
 
 fn take_step(edit phone: Phone, edit farmer: Farmer, edit rng: random.Rng) {
-  match rng.below(12) {
+  match rng.below(14) {
     0 | 1 => add_own(edit phone, edit farmer, random_batch(edit rng))
     2 | 3 | 4 => receive(edit phone, edit farmer, random_batch(edit rng))
     5 => _ = phone.regroup()
@@ -83,6 +101,10 @@ fn take_step(edit phone: Phone, edit farmer: Farmer, edit rng: random.Rng) {
     8 => {
       farmer.is_followed_only = rng.chance(0.3)
       phone.set_followed_only(farmer.is_followed_only)
+    }
+    9 | 10 => {
+      body = List.filled(Body.all[rng.below(5)].size, u8('w'))
+      write_own(edit phone, edit farmer, u64(rng.below(authors)), body)
     }
     else => {
       author = u64(rng.below(authors))
@@ -96,7 +118,7 @@ fn take_step(edit phone: Phone, edit farmer: Farmer, edit rng: random.Rng) {
 test "a phone that makes choices agrees with a plain list" (seed: u16) {
   set_time_limit(120s)
   var rng = random.new(seed), phone = new_phone(), farmer = Farmer {}
-  for _ in 0..40 {
+  for _ in 0..47 {
     take_step(edit phone, edit farmer, edit rng)
     var restarted = after_power_cut(phone)
     expect farmer.is_like(edit phone) and restarted.advertisement() == phone.advertisement()
@@ -106,7 +128,7 @@ test "a phone that makes choices agrees with a plain list" (seed: u16) {
 test "a refusal drops all or none, wherever it fails" (seed: u16) {
   set_time_limit(120s)
   var rng = random.new(seed), sound = new_phone(), before = Farmer {}
-  for _ in 0..rng.below(15) { take_step(edit sound, edit before, edit rng) }
+  for _ in 0..rng.below(18) { take_step(edit sound, edit before, edit rng) }
   author = u64(rng.below(authors))
   var after = copy before
   after.choose(author, :refused)

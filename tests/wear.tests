@@ -106,6 +106,23 @@ test "worn pages cost just their own tips, until a neighbor brings them back" (s
   expect phone.advertisement() == unworn and agrees(edit phone, layout.readable([]))
 }
 
+test "a tip that's written before a refill gets the number that it would have without wear" (
+  seed: u16,
+) {
+  set_time_limit(120s)
+  var rng = random.new(seed), phone = used_phone(edit rng), twin = copy phone, unworn = copy phone
+  for _ in 0..2 {
+    _ = wear_some(edit phone, layout_of(phone.disk()).run_pages(), edit rng)
+    _ = phone.repair()
+    if rng.chance(0.5) { phone = after_power_cut(phone, seed) }
+    author = u64(rng.below(3))
+    expect phone.write(author, "new") == unworn.write(author, "new")
+  }
+
+  meet(edit twin, edit phone)
+  expect phone.advertisement() == unworn.advertisement()
+}
+
 // It has runs, a backlog that's partly done, a journal and some free pages.
 fn busy_phone() -> Phone {
   var phone = new_phone()
