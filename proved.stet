@@ -11,7 +11,7 @@ import ./storage/wear
 import ./summary { Summary }
 import ./tiplog { Choice, Entry, Handover, Store }
 
-pub type Change = add(List<Entry>) | receive(List<u8>) | regroup
+pub type Change = add(List<Entry>) | write(u64, List<u8>) | receive(List<u8>) | regroup
 
 pub fn change(edit store: Store<SimulatedDisk>, request: Change) {
   // An entry enters the summary only once a commit has finished, and every write has been synced.
@@ -33,8 +33,15 @@ pub fn change(edit store: Store<SimulatedDisk>, request: Change) {
   // No parcel brings a neighbor's choices, and regrouping loses none.
   claim identical(store.choices, old store.choices)
 
+  // No author's last number goes down, and a failure uses up none.
+  claim every author: u64 { store.last_number(author) >= (old store).last_number(author) }
+  claim if fails {
+    every author: u64 { store.last_number(author) == (old store).last_number(author) }
+  }
+
   match request {
     :add(entries) => _ = store.add(entries)
+    :write(author, body) => _ = store.write(author, body)
     :receive(parcel) => _ = store.receive(parcel)
     :regroup => _ = store.regroup()
   }
@@ -59,6 +66,9 @@ pub fn decide(edit store: Store<SimulatedDisk>, request: Decision) {
     after SimulatedDisk.write(_, _, _) returned _ { SimulatedDisk.sync returned _ }
   }
 
+  // A refusal frees no number to be written again, and no choice uses one up.
+  claim every author: u64 { store.last_number(author) == (old store).last_number(author) }
+
   match request {
     :choose(author, choice) => store.choose(author, choice)
     :set_followed_only(is_on) => store.set_followed_only(is_on)
@@ -74,6 +84,7 @@ pub fn look_up(edit store: Store<SimulatedDisk>, request: Lookup) {
   claim SimulatedDisk.write never called
   claim identical(store.summary, old store.summary)
   claim store.must_reopen() == (old store).must_reopen()
+  claim every author: u64 { store.last_number(author) == (old store).last_number(author) }
 
   match request {
     :history(author, from, limit) => _ = store.history(author, from, limit)
@@ -104,6 +115,9 @@ pub fn repair(edit store: Store<SimulatedDisk>) {
 
   claim identical(store.summary, old store.summary) or Pager.commit returned _
   claim identical(store.choices, old store.choices)
+
+  // Giving up a tip doesn't free its number to be written again.
+  claim every author: u64 { store.last_number(author) >= (old store).last_number(author) }
 
   _ = store.repair()
 }

@@ -81,7 +81,7 @@ internal fn Summary.count(edit self, batch: [Record]) {
 
 // Whether the later summary is the earlier one with just the batch's numbers added, and just the
 // forks that they make flagged.
-spec fn has_counted(earlier: Summary, later: Summary, batch: [Record]) -> Bool {
+internal spec fn has_counted(earlier: Summary, later: Summary, batch: [Record]) -> Bool {
   every author: u64 {
     every number: Int {
       offered = batch.count(record => record.key.author == author and record.key.number == number)

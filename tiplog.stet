@@ -22,7 +22,7 @@ import ./storage/retired { Retired }
 import ./storage/runs { Runs }
 import ./storage/spare { Footprint }
 import ./storage/wear
-import ./summary { Holding, Summary }
+import ./summary { Holding, Summary, has_counted }
 
 pub type Key = records.Key
 pub type Choice = choices.Choice
@@ -133,6 +133,10 @@ internal spec fn Store.must_reopen(self) -> Bool { @pager.is_mid_change }
 
 // Returns the highest number that the store has ever held for an author, or 0 if there's none.
 internal fn Store.last_number(self, author: u64) -> Int {
+  claim every number: Int {
+    if @summary.holds(author, number) { number <= result }
+  }
+
   max(@summary.of(author).held.highest(), @retired.of(author))
 }
 
@@ -171,6 +175,36 @@ pub fn Store.add(edit self, entries: [Entry]) -> ignorable Receipt
 // In every other way it's an add of that one entry.
 pub fn Store.write(edit self, author: u64, body: [u8]) -> ignorable Number
     fails Refused | OutOfNumbers | DiskError | FileError {
+  spec earlier = (old self).last_number(author)
+
+  claim if fails { identical(@summary, old @summary) }
+  claim if succeeds { result == earlier + 1 and @last_number(author) == result }
+
+  // It fills no gap and makes no fork, and the summary gains only its number.
+  claim if succeeds {
+    every number: Int {
+      if (old @summary).holds(author, number) { number < result }
+    }
+  }
+
+  claim if succeeds {
+    every other: u64 {
+      every number: Int {
+        is_new = other == author and number == result
+        @summary.holds(other, number) == (is_new or (old @summary).holds(other, number))
+          and @summary.flags(other, number) == (old @summary).flags(other, number)
+      }
+    }
+  }
+
+  claim if (old @choices).of(author) == :refused {
+    fails Refused { author } and identical(self, old self)
+  } else if (old self).must_reopen() {
+    fails FileError.must_reopen and identical(self, old self)
+  } else if earlier == Int.max_value() {
+    fails OutOfNumbers { author } and identical(self, old self)
+  }
+
   // These come first, as they would for a batch, whether or not there's a number left.
   if @choices.of(author) == :refused { fail Refused { author } }
   @pager.refuse_if_mid_change()
@@ -180,6 +214,8 @@ pub fn Store.write(edit self, author: u64, body: [u8]) -> ignorable Number
 
   number = last + 1
   @append([Record { key: Key { author, number }, body }])
+  prove @summary.holds(author, number)
+  prove @summary.holds(author, @summary.of(author).held.highest())
   number
 }
 
@@ -492,6 +528,7 @@ fn Store.save_repair(
 ) {
   claim @must_reopen() == fails
   claim identical(@summary, if fails { old @summary } else { old left })
+  claim every author: u64 { @last_number(author) >= (old self).last_number(author) }
 
   // An older file that was already full may never have had its spare pages.
   had_spare = @pager.free_count() >= @spare_pages()
@@ -653,6 +690,7 @@ fn Store.news_in(edit self, batch: [Record]) -> News {
 fn Store.append(edit self, fresh: [Record]) {
   claim if fails { identical(@summary, old @summary) }
   claim if succeeds { has_gained(old @summary, @summary, fresh) }
+  claim if succeeds { has_counted(old @summary, @summary, fresh) }
   claim @must_reopen() == fails
   claim if (old self).must_reopen() { fails and identical(self, old self) }
 

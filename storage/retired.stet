@@ -20,8 +20,19 @@ pub fn Retired.add(edit self, author: u64, number: Int) {
 
 // Adds each author's highest number, if it's above all that are left.
 pub fn Retired.add_lost(edit self, earlier: Summary, left: Summary) {
-  for author in earlier.authors() {
+  claim every author: u64 { @of(author) >= (old self).of(author) }
+  claim every author: u64 { @accounts_for(author, earlier, left) }
+
+  authors = earlier.authors()
+  for at, author in authors {
+    invariant every other: u64 { @of(other) >= (old self).of(other) }
+    invariant every other in authors[..at] { @accounts_for(other, earlier, left) }
+
     highest = earlier.of(author).held.highest()
     if highest > left.of(author).held.highest() { @add(author, highest) }
   }
+}
+
+spec fn Retired.accounts_for(self, author: u64, earlier: Summary, left: Summary) -> Bool {
+  earlier.of(author).held.highest() <= max(left.of(author).held.highest(), @of(author))
 }
