@@ -116,9 +116,6 @@ pub fn repair(edit store: Store<SimulatedDisk>) {
   claim identical(store.summary, old store.summary) or Pager.commit returned _
   claim identical(store.choices, old store.choices)
 
-  // Giving up a tip doesn't free its number to be written again.
-  claim every author: u64 { store.last_number(author) >= (old store).last_number(author) }
-
   _ = store.repair()
 }
 

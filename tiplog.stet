@@ -137,6 +137,8 @@ internal fn Store.last_number(self, author: u64) -> Int {
     if @summary.holds(author, number) { number <= result }
   }
 
+  claim result == @retired.of(author) or @summary.holds(author, result)
+
   max(@summary.of(author).held.highest(), @retired.of(author))
 }
 
@@ -178,7 +180,8 @@ pub fn Store.write(edit self, author: u64, body: [u8]) -> ignorable Number
   spec earlier = (old self).last_number(author)
 
   claim if fails { identical(@summary, old @summary) }
-  claim if succeeds { result == earlier + 1 and @last_number(author) == result }
+  claim if succeeds { result == earlier + 1 and @summary.holds(author, result) }
+  claim if succeeds { @last_number(author) == result }
 
   // It fills no gap and makes no fork, and the summary gains only its number.
   claim if succeeds {
@@ -214,8 +217,6 @@ pub fn Store.write(edit self, author: u64, body: [u8]) -> ignorable Number
 
   number = last + 1
   @append([Record { key: Key { author, number }, body }])
-  prove @summary.holds(author, number)
-  prove @summary.holds(author, @summary.of(author).held.highest())
   number
 }
 
@@ -403,6 +404,9 @@ pub fn Store.repair(edit self) -> Map<u64, Ranges> fails DiskError | FileError {
   claim if fails { identical(@summary, old @summary) }
   claim if (old self).must_reopen() { fails and identical(self, old self) }
   claim if succeeds { not @must_reopen() }
+
+  // Giving up a tip doesn't free its number to be written again.
+  claim every author: u64 { @last_number(author) >= (old self).last_number(author) }
 
   @pager.refuse_if_mid_change()
 
