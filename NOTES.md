@@ -18,7 +18,7 @@
 12. However full my disk is, I can refuse an author and get room back.
 13. A refusal drops all of that author's tips or none, and no one else's, wherever the battery dies. Dropped tips never come back by themselves.
 14. My phone saves no tip from a neighbor that I don't want.
-15. Each tip that I write gets my next number, and is safe under that number once the call returns. It's never a number that my phone has held for me before.
+15. Each tip that I write gets my next number, and is safe under that number once the call returns. It's never a number that my phone has held for me before, unless an older version dropped it.
 16. To a neighbor, a tip that I write without numbering it is like any other.
 
 ## Other rules

@@ -33,6 +33,7 @@ That's one handover. **When two phones meet, hand over in both directions, three
 |-|-|
 | `Store.open(disk)` | Opens the store as of its last commit, or makes one on a blank disk. |
 | `add(entries)` | Saves a batch, all or nothing. It's durable when the call returns. It fails with `Refused`, which names the lowest such author, if it has a refused author's entry. |
+| `write(author, body)` | Saves a body as the author's next tip, and returns its number. Otherwise it's like an `add` of that one entry. |
 | `history(author, from, limit)` | Returns the author's tips in order, up to the first gap. |
 | `summary.authors()`, `summary.of(author)` | Lists the authors, and each one's `held` and `forked` ranges. `held.gaps()` is what's missing. |
 | `choose(author, choice)` | Makes an author `:ordinary`, `:followed` or `:refused`. Refusing drops all of their tips. |
@@ -82,9 +83,9 @@ fn main() {
 }
 ```
 
-The store is then just like one that was never given the lost tips, so the next meeting with a neighbor who has them brings them back. A worn page whose contents are still in memory is saved again, and costs no tip. If nothing is worn, nothing is written. Like any change, a repair is durable when it returns, and may fail with `full`.
+The store then shows and advertises what it would if it had never been given the lost tips, so the next meeting with a neighbor who has them brings them back. A worn page whose contents are still in memory is saved again, and costs no tip. If nothing is worn, nothing is written. Like any change, a repair is durable when it returns, and may fail with `full`.
 
-**An author mustn't reuse a number that was lost.** Other phones may still have the tip, and a new one under its number would be a fork for good. After a repair, `held.highest()` may be lower than the last number that the author used, so keep that count outside the store.
+**An author mustn't reuse a number that was lost.** Other phones may still have the tip, and a new one under its number would be a fork for good. `write` sees to that. After a repair, `held.highest()` may be lower than the last number that the author used, so an app that numbers its own batches has to keep that count outside the store.
 
 ## Choosing authors, and getting a full phone working again
 A phone wants its followed authors, and its ordinary ones unless *followed only* is on. Neighbors send it just those, the followed first. A choice is durable when it returns, and never spreads to another phone.
@@ -129,21 +130,48 @@ fn main() {
 
 Then follow the authors who matter and call `set_followed_only(true)`, or the next neighbor may fill the phone again. Those choices can fail with `full`, so make them after the refusals. Any choice may fail with `damaged` until a repair.
 
-**Refusing yourself may drop the only copy of your tips.** Dropped tips stay gone, even if their author is made ordinary or followed again, until they're added or received again. As after a repair, don't reuse their numbers.
+**Refusing yourself may drop the only copy of your tips.** Dropped tips stay gone, even if their author is made ordinary or followed again, until they're added or received again. As after a repair, `write` doesn't reuse their numbers, and your own batches mustn't.
 
 **A phone with the version from before choices may reject an advertisement that has any,** as `Malformed`, and then sends nothing. A phone with no choices advertises the same bytes as that version, and files from it still open.
 
 To make sure of a refusal, the store keeps spare pages in its file. That's 7 in a small store, and 2% of the benchmark's. It's nearer a tenth if most authors have only a tip or two.
+
+## Writing a tip without numbering it
+`write` gives a tip the number after its author's last, or 1 for a new author. The tip is durable under that number when the call returns.
+
+```stet
+import market/tiplog { Entry, Store }
+import market/tiplog/disk { SimulatedDisk }
+
+fn main() {
+  var store = Store.open(SimulatedDisk.new())
+  first = store.write(7, "Sprout the seed.")
+  second = store.write(7, "Hill the rows.")
+
+  // Tips 3 and 4 are on other phones, so that gap is left for them.
+  store.add([Entry { author: 7, number: 5, body: "Watch for frost.".bytes }])
+  third = store.write(7, "Dig in May.")
+  Console.print("Wrote tips {first}, {second} and {third}.")
+}
+```
+
+The last number is the highest that this store has ever held for the author, however it came, and even if a repair or a refusal has dropped it since. A tip that's written after a gap shows in the history once the gap is filled.
+
+`write` ignores the followed-only switch, and fails as `add` does. It also fails with `OutOfNumbers`, which names the author, if their last number is the largest Int. That saves nothing, and needs no reopening. A call that fails uses up no number, unless its tip turns up when the store is reopened. So look for it then before you try again, since the same body written twice makes two tips.
+
+**Two phones that write for the same author may still make a fork,** since each knows only the numbers that it has held. Both tips are then kept and flagged. So a farmer with a new phone should get their earlier tips from a neighbor before writing.
 
 ## Limits
 - A worn page that opening needs, in the catalog, the journal or the backlog, stops the store from opening. Only a repair that finishes while the store is still open can mend it. If that repair's writes fail, hand the tips to a neighbor before you close the store.
 - A fork that neither phone knows of needs one handover that's long enough for that author's whole log. Meetings that are always shorter never find it.
 - Regrouping needs spare room, at least as much as the journal holds, which includes the whole of a large batch. Without it, every add of a new tip fails with `full` once regrouping is due, until the disk has more room or enough authors are refused. A refused author's pages in the journal wait for that regrouping, unless it has nobody else's tips.
 - A refusal needs a disk that can always overwrite a page that's already in the file. It may also fail with `full` in a file that the version from before choices had already filled.
+- A repair has to save the highest number of each author who lost it. On a full disk that may not fit, if many such authors have an earlier tip waiting to be regrouped. It then fails with `full` until the disk has more room, or enough other authors are refused.
+- The version from before `write` kept no record of the numbers that its repairs and refusals dropped, so `write` may reuse one. If an app kept its own count then, and that's above `held.highest()`, it should `add` the next tip under its own number.
 - A file of up to 8 KB that isn't a store counts as blank, and opening overwrites it. A longer one is refused.
 
 ## How it works
-A batch is appended to a journal, which is also kept in memory. A full journal is merged, a step at a time, into pages that are sorted by author and number. Each step saves a catalog of those pages and of the ranges held. Pages in use are never overwritten, and a change takes effect when a new root page is synced. A repair reads every page in use, drops the worn ones, and counts the summary afresh. A refusal frees the author's pages, repacks the few at each end of their run, and saves a catalog that has the choice, which hides their entries in the journal. The top of storage/pager.stet describes the file, and storage/spare.stet its spare pages.
+A batch is appended to a journal, which is also kept in memory. A full journal is merged, a step at a time, into pages that are sorted by author and number. Each step saves a catalog of those pages and of the ranges held. Pages in use are never overwritten, and a change takes effect when a new root page is synced. A repair reads every page in use, drops the worn ones, and counts the summary afresh. A refusal frees the author's pages, repacks the few at each end of their run, and saves a catalog that has the choice, which hides their entries in the journal. When either drops an author's highest number, the same catalog records it for `write`. It isn't advertised. The top of storage/pager.stet describes the file, and storage/spare.stet its spare pages.
 
 Whatever order its tips arrived in, a history takes at most **2 page reads, plus 1 for each 1,000 bytes** that it returns, counting 4 more bytes for each body. That's about four times the pages that they would fill. If the store has no forks and no tip over 100 bytes, it's 1 for each 1,900 bytes. Pages are emptiest when tips come a few at a time, since a full page splits in half, or when their sizes pack badly, since a tip that fits in a page is never split between two.
 
@@ -165,12 +193,14 @@ The proofs about a store are made for one on the simulated disk. They're about t
 - A set of ranges has exactly the numbers that were added to it, in the fewest ranges, and its gaps and differences are exact.
 - Counting new entries in the summary adds just their numbers, and newly flags exactly those that were already held or come twice. Telling a new version from a repeat is only tested.
 - After an `add` or a `receive` succeeds, the summary holds every number that it held before, every number in the batch or among the decoded parcel's wanted authors, and no other. A batch with a refused author's entry fails with `Refused`, and changes nothing. Which author it names, and a receipt's counts, are only tested. That a parcel decodes to what was sent, and that these calls do succeed on a sound disk, are only tested.
-- An `add` or a `receive` that fails leaves the summary as it was. A `next_parcel` that fails leaves the plan as it was, and a failed read leaves nothing behind in the cache of blocks.
-- `add` and `receive` count an entry only after a commit has finished and every write has been synced, and a commit syncs its pages before it writes its root. That reopening then finds those entries is only tested.
-- If a step of regrouping fails, or writing or committing a batch does, the store is marked as needing to be reopened. It stays marked, and every write by `add`, `receive` or `regroup` comes after a check that refuses a marked store. That it can still be read is only tested.
+- A `write` that succeeds returns one more than the author's last number, which is above every number held for them, and is then their last. The summary gains just that number, and no fork. For a refused author, a store that must be reopened or the largest number, it fails with that error and changes nothing. That it otherwise succeeds on a sound disk, and that the right body is under that number, are only tested.
+- No call on an open store lowers an author's last number, even a repair or a refusal, and a `write` that fails leaves it as it was. That reopening finds the same, and that a repair never raises it, are only tested.
+- An `add`, a `write` or a `receive` that fails leaves the summary as it was. A `next_parcel` that fails leaves the plan as it was, and a failed read leaves nothing behind in the cache of blocks.
+- `add`, `write` and `receive` count an entry only after a commit has finished and every write has been synced, and a commit syncs its pages before it writes its root. That reopening then finds those entries is only tested.
+- If a step of regrouping fails, or writing or committing a batch does, the store is marked as needing to be reopened. It stays marked, and every page written by `add`, `write`, `receive` or `regroup` comes after a check that refuses a marked store. That it can still be read is only tested.
 - `history` and `next_parcel` write nothing, and leave the summary and that mark as they were. `regroup` leaves the summary as it was too.
 - A repair is refused by a marked store, and marks the store if it fails once it has begun to write. It reads all that it needs first, and its checks of pages never take a disk error for wear. It changes the summary only if its commit finishes, and has synced every write by the time that it succeeds. One that fails leaves the summary as it was. That it finds all wear, passes every disk error on, and keeps just the readable tips is only tested.
-- A choice that succeeds is in the store's choices, and changes no other. A new refusal leaves nothing of its author in the summary, and every other author as they were. No other choice changes the summary, and nor does one that fails. `add`, `receive`, `regroup` and `repair` leave the choices alone.
+- A choice that succeeds is in the store's choices, and changes no other. A new refusal leaves nothing of its author in the summary, and every other author as they were. No other choice changes the summary, and nor does one that fails. `add`, `write`, `receive`, `regroup` and `repair` leave the choices alone.
 - A choice is refused by a marked store, reads all that it needs first, makes at most one commit, and has synced every write by the time that it succeeds. If it fails once it has begun to write, it marks the store. That reopening finds the same, that dropped tips stay gone, and that a refusal has room are only tested.
 - Comparing two summaries for a repair's report finds every number that's gone or is no longer a fork, and any other number in it was a fork. That a repair compares the right summaries, and which forks it adds, are only tested.
 - For the authors whom the neighbor wants, a handover's plan has every number that we hold and the neighbor lacks, and every one that we hold and have flagged as a fork and they haven't. It has nothing else, except such an author's whole log if our lists of it differ only in their digests. No number is in it twice, and each author's lowest come first. Whole logs come last, and within each part, followed authors come first and then by id. Encoding and decoding the advertisement, working out digests and turning the plan into parcels are only tested.
@@ -190,10 +220,12 @@ The proofs about a store are made for one on the simulated disk. They're about t
 - With worn runs and a worn root, each disk operation of a repair meets a power cut or an `io_error`, and a repair after reopening keeps the same tips.
 - A store of 300,000 tips, with a third of its pages worn, takes at most five times as long to repair as to build.
 - The largest authors and numbers, and a body of 2 MB, survive regrouping, reopening and a handover.
-- A phone that makes choices among adds, parcels, regrouping, repairs and power cuts agrees with a plain list. Each disk operation of a refusal meets a power cut or an `io_error`, and reopening finds all of the author's tips or none.
+- A phone that makes choices among adds, written tips, parcels, regrouping, repairs and power cuts agrees with a plain list. Each disk operation of a refusal meets a power cut or an `io_error`, and reopening finds all of the author's tips or none.
 - On a disk with no room beyond its file, every author can be refused in turn, after drawn changes of every kind, and 1,500 can be when their choices fill pages. The freed pages take new tips.
 - In a store of 300,000 tips, a refusal takes less time than building it did.
-- A file that the version from before choices saved opens, and advertises the same bytes.
+- Written tips are advertised and handed over in the same bytes as a batch. Each disk operation of a `write` meets a power cut or an `io_error`, and after reopening its number is used only if its tip is there.
+- A tip that's written after a repair or a refusal gets the number that it would have without them, wherever they were cut short, and makes no fork when a neighbor brings the dropped tips back.
+- Files that the versions from before choices and before `write` saved open, and advertise the same bytes.
 - Handovers that are cut short resume, and two phones agree after three swaps, forks included.
 - The bound on page reads, for five orders of arrival and for sizes that pack badly, and after a repair or refusals and refilling. The rule that it follows from, at the top of storage/runs.stet, is tested on generated arrivals.
 - A batch of 300,000 tips that makes or fills gaps, forks or has many authors takes at most 15 times as long as one in order, from adding it through reopening, a handover and regrouping.

@@ -4,7 +4,7 @@
 set -eu
 . test/new_app.inc
 
-# Makes the app's code the first, second or third example in README.md.
+# Makes the app's code one of the examples in README.md, counting from 1.
 copy_example() {
   awk -v wanted="$1" '/^```$/ { inside = 0 } inside; /^```stet$/ { inside = ++seen == wanted }' \
     "$package/README.md" >src/main.stet
@@ -20,4 +20,6 @@ app_prints "Lost 7's 1 to 1.
 0 tips are left."
 copy_example 3
 app_prints "Refused [1, 2], and holds [3, 7]."
+copy_example 4
+app_prints "Wrote tips 1, 2 and 6."
 passes prove deps
