@@ -165,7 +165,7 @@ The last number is the highest that this store has ever held for the author, how
 - A worn page that opening needs, in the catalog, the journal or the backlog, stops the store from opening. Only a repair that finishes while the store is still open can mend it. If that repair's writes fail, hand the tips to a neighbor before you close the store.
 - A fork that neither phone knows of needs one handover that's long enough for that author's whole log. Meetings that are always shorter never find it.
 - Regrouping needs spare room, at least as much as the journal holds, which includes the whole of a large batch. Without it, every add of a new tip fails with `full` once regrouping is due, until the disk has more room or enough authors are refused. A refused author's pages in the journal wait for that regrouping, unless it has nobody else's tips.
-- A refusal needs a disk that can always overwrite a page that's already in the file. It may also fail with `full` in a file that the version from before choices had already filled.
+- A refusal needs a disk that can always overwrite a page that's already in the file. It may also fail with `full` in a file that the version from before choices had already filled. So may one in a file that the version from before `write` had filled, if many authors in its journal have numbers of 2^35 or more.
 - A repair has to save the highest number of each author who lost it. On a full disk that may not fit, if many such authors have an earlier tip waiting to be regrouped. It then fails with `full` until the disk has more room, or enough other authors are refused.
 - The version from before `write` kept no record of the numbers that its repairs and refusals dropped, so `write` may reuse one. If an app kept its own count then, and that's above `held.highest()`, it should `add` the next tip under its own number.
 - A file of up to 8 KB that isn't a store counts as blank, and opening overwrites it. A longer one is refused.
