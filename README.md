@@ -187,23 +187,43 @@ bench/main.stet times it. With a million 100-byte tips by 1,000 authors, arrivin
 Each batch also takes time in proportion to the gaps in the logs that it adds to, and to the versions of any forked number in it. If that same million are all by one author, there are 250,000 gaps at the worst, and adding takes 8 s.
 
 ## What's proved
-The proofs about a store are made for one on the simulated disk. They're about the calls that return or fail, and only the last rules out a panic.
+Most of these rules are about the *summary*, which is the open store's list of the numbers that it holds and has flagged as forks. They're proved for a store on the simulated disk. Three things are left out of them all:
+- **That the tips themselves are safe is only tested.** That means that the right bodies stay under their numbers through every change, and that reopening finds the same tips, choices and last numbers, also after a power cut.
+- That a call succeeds on a sound disk is only tested. The rules say what's true when it returns or fails.
+- Only the last rule says that there's no panic.
 
-- A history has consecutive numbers, never goes past a gap in the summary, and ends only at the first gap or at your limit. That the right bodies are under those numbers is only tested.
+**Reading**
+- A history has consecutive numbers, never goes past a gap in the summary, and ends only at the first gap or at your limit.
 - A set of ranges has exactly the numbers that were added to it, in the fewest ranges, and its gaps and differences are exact.
-- Counting new entries in the summary adds just their numbers, and newly flags exactly those that were already held or come twice. Telling a new version from a repeat is only tested.
-- After an `add` or a `receive` succeeds, the summary holds every number that it held before, every number in the batch or among the decoded parcel's wanted authors, and no other. A batch with a refused author's entry fails with `Refused`, and changes nothing. Which author it names, and a receipt's counts, are only tested. That a parcel decodes to what was sent, and that these calls do succeed on a sound disk, are only tested.
-- A `write` that succeeds returns one more than the author's last number, which is above every number held for them, and is then their last. The summary gains just that number, and no fork. For a refused author, a store that must be reopened or the largest number, it fails with that error and changes nothing. That it otherwise succeeds on a sound disk, and that the right body is under that number, are only tested.
-- No call on an open store lowers an author's last number, even a repair or a refusal, and a `write` that fails leaves it as it was. That reopening finds the same, and that a repair never raises it, are only tested.
-- An `add`, a `write` or a `receive` that fails leaves the summary as it was. A `next_parcel` that fails leaves the plan as it was, and a failed read leaves nothing behind in the cache of blocks.
-- `add`, `write` and `receive` count an entry only after a commit has finished and every write has been synced, and a commit syncs its pages before it writes its root. That reopening then finds those entries is only tested.
-- If a step of regrouping fails, or writing or committing a batch does, the store is marked as needing to be reopened. It stays marked, and every page written by `add`, `write`, `receive` or `regroup` comes after a check that refuses a marked store. That it can still be read is only tested.
-- `history` and `next_parcel` write nothing, and leave the summary and that mark as they were. `regroup` leaves the summary as it was too.
-- A repair is refused by a marked store, and marks the store if it fails once it has begun to write. It reads all that it needs first, and its checks of pages never take a disk error for wear. It changes the summary only if its commit finishes, and has synced every write by the time that it succeeds. One that fails leaves the summary as it was. That it finds all wear, passes every disk error on, and keeps just the readable tips is only tested.
-- A choice that succeeds is in the store's choices, and changes no other. A new refusal leaves nothing of its author in the summary, and every other author as they were. No other choice changes the summary, and nor does one that fails. `add`, `write`, `receive`, `regroup` and `repair` leave the choices alone.
-- A choice is refused by a marked store, reads all that it needs first, makes at most one commit, and has synced every write by the time that it succeeds. If it fails once it has begun to write, it marks the store. That reopening finds the same, that dropped tips stay gone, and that a refusal has room are only tested.
-- Comparing two summaries for a repair's report finds every number that's gone or is no longer a fork, and any other number in it was a fork. That a repair compares the right summaries, and which forks it adds, are only tested.
-- For the authors whom the neighbor wants, a handover's plan has every number that we hold and the neighbor lacks, and every one that we hold and have flagged as a fork and they haven't. It has nothing else, except such an author's whole log if our lists of it differ only in their digests. No number is in it twice, and each author's lowest come first. Whole logs come last, and within each part, followed authors come first and then by id. Encoding and decoding the advertisement, working out digests and turning the plan into parcels are only tested.
+- `history` and `next_parcel` write nothing, and never make a store need reopening. They and `regroup` leave the summary as it was. A read that fails leaves nothing wrong in the cache.
+
+**Saving tips**
+- A successful `add` or `receive` adds just the numbers of its entries to the summary, and removes none. For a parcel, those are the entries by wanted authors. A receipt's counts are only tested.
+- Counting a new entry flags its number exactly when that number was already held or comes twice. Telling a new version from a repeat is only tested.
+- An `add` with a refused author's entry fails with `Refused`, and changes nothing. Which author it names is only tested.
+- A successful `write` returns one more than the author's last number, and so more than any that's held for them. That becomes their last number. The summary gains just that number, and no fork.
+- `write` fails with the matching error, and changes nothing, if the author is refused, the store must be reopened or no number is left.
+- No call on an open store lowers an author's last number, even a repair or a refusal, and a failed `write` uses up none. That no call raises it too far, which would make `write` skip numbers, is only tested.
+- An `add`, a `write` or a `receive` that fails leaves the summary as it was.
+
+**Choices and repairs**
+- A successful choice takes effect, and changes no other choice. Saving tips, regrouping and repairing change none.
+- Refusing an author takes them out of the summary, and leaves everyone else's numbers in it. No other kind of choice changes the summary, and nor does one that fails. That dropped tips stay gone, and that a refusal has room, are only tested.
+- A repair that fails leaves the summary as it was. That a repair finds all wear, keeps just the readable tips and passes every disk error on is only tested. It's proved only that checking a page of tips or of the catalog never takes a disk error for wear.
+- A repair's report comes from comparing two summaries. That finds every number that's gone or is no longer a fork, and any other number that it reports was a fork. That it's given the right summaries, and which other forks it reports, are only tested.
+
+**Disk failures**
+- A commit syncs its pages before it writes the root page that makes them count. The summary gains a tip, or loses one to a repair, only after a commit has finished.
+- Every write has been synced by the time that a tip enters the summary, or that a choice or a repair succeeds.
+- A store must be reopened if a step of regrouping fails, or if a batch, a choice or a repair fails once it has begun to write. Until then it writes nothing more, and rejects every `write`, choice and repair. That it can still be read is only tested.
+- A choice or a repair does all its reading before it writes, so a failed read doesn't force a reopening. A choice makes at most one commit.
+
+**Handovers**
+
+Working out digests, making and reading advertisements and parcels, and sending all that a plan lists are only tested.
+- A plan covers only the authors whom the neighbor wants. It has every number that we hold and they lack, and every fork that we've flagged and they haven't. If our lists for an author differ only in their digests, it has that author's whole log. It has nothing else, and no number twice.
+- Whole logs come last in a plan. Within each part, followed authors come first, then the order is by id, and each author's lowest numbers come first.
+- A `next_parcel` that fails leaves the plan as it was.
 - No bytes can make the decoding of an advertisement or a parcel panic.
 
 ## What's checked as it runs
