@@ -1,14 +1,19 @@
 // Some flash gives io_error for a page that was being written at a power cut, until it's written
 // again.
 
-import tiplog { Store }
-import ../disk { Disk, DiskError, SimulatedDisk }
+import random
+import tiplog { Choice, Store }
+import ../disk { Disk, DiskError, Progress, SimulatedDisk }
 import ./helpers { tips }
 
 type Flash {
   inner: SimulatedDisk = SimulatedDisk.new(),
   unsynced: List<Size> = [],  // in the order that they were written
   dead: List<Size> = [],
+
+  // After so many writes, it silently does no more writes or syncs. That stands for a power cut in
+  // opening, which wouldn't give the disk back if it failed.
+  writes_left: Size? = none,
 }
 
 Flash is Disk {
@@ -20,12 +25,14 @@ Flash is Disk {
   }
 
   fn write(edit self, page: Size, contents: [u8]) {
+    if @writes_left is some(left) { @writes_left = Size.of(left - 1) else return }
     @inner.write(page, contents)
     @unsynced.push(page)
     @dead.retain(each => each != page)
   }
 
   fn sync(edit self) {
+    if @writes_left == 0 { return }
     @inner.sync()
     @unsynced.clear()
   }
@@ -35,6 +42,7 @@ Flash is Disk {
 fn Flash.restart(edit self, seed: Int, most_killed: Size) {
   @dead.extend(@unsynced.last_items(most_killed))
   @unsynced.clear()
+  @writes_left = none
   @inner.restart(seed)
 }
 
@@ -83,4 +91,55 @@ test "one unreadable root page costs nothing, whether or not it comes back by it
   flash.dead = each<List<Size>>([], [0], [1], [2], [3])
   phone = Store.open(flash)
   expect phone.history(1).size == 501
+}
+
+// Makes any kind of change, and counts the tips that author 1 is told are saved.
+fn make_change(edit phone: Store<Flash>, edit saved: Int, edit rng: random.Rng) {
+  match rng.below(6) {
+    0 => _ = phone.regroup()
+    1 => _ = phone.repair()
+    2 => phone.choose(2, Choice.all[rng.below(3)])
+    3 => if phone.choices.of(2) != :refused { phone.add(tips(2, 1, rng.below(200) + 1)) }
+    else => saved = phone.write(1, "tip".repeat(rng.below(2000)))
+  }
+}
+
+test "no power cut locks a farmer out, whatever it interrupts and leaves unreadable" (seed: u16) {
+  set_time_limit(120s)
+  var rng = random.new(seed), flash = Flash {}, saved = 0
+  for _ in 0..60 {
+    // This may cut short the first opening of a blank disk, or one that mends a root.
+    if rng.chance(0.3) {
+      flash.writes_left = rng.below(3)
+      flash = Store.open(flash).close()
+      flash.restart(rng.below(100), rng.below(4))
+    }
+
+    var phone = Store.open(flash)
+    held = phone.history(1).size
+    expect held == saved or held == saved + 1
+    saved = held
+
+    phone.disk().inner.drain_battery_after(rng.below(rng.below(40) + 1))
+    {
+      for _ in 0..100 { make_change(edit phone, edit saved, edit rng) }
+    } catch :no_power {}
+
+    flash = phone.close()
+    flash.restart(rng.below(100), rng.below(4))
+    if rng.chance(0.3) { flash.dead.clear() }
+  }
+}
+
+test "an error that comes once loses nothing, even beside a root page that's dead or worn" {
+  var flash = flash_with_500_tips()
+  page: Size = each(0, 1, 2, 3)
+  if each(false, true) { flash.dead = [page] } else { flash.inner.flip_bit(page, 200) }
+  progress = each(Progress.all)
+  for operations in 0..40 {
+    var glitching = copy flash
+    glitching.inner.glitch_after(operations, progress)
+    var phone = Store.open(glitching) catch :io_error { Store.open(flash) }
+    expect phone.history(1).size == 500
+  }
 }
