@@ -20,6 +20,7 @@
 14. My phone saves no tip from a neighbor that I don't want.
 15. Each tip that I write gets my next number, and is safe under that number once the call returns. It's never a number that my phone has held for me before, unless an older version dropped it.
 16. To a neighbor, a tip that I write without numbering it is like any other.
+17. A power cut never locks me out of my tips.
 
 ## Other rules
 - Entries aren't signed, so the store believes every one. An app that fears forgery has to sign its bodies and check them itself.
@@ -31,6 +32,7 @@
 - After a failed write or sync, including on a full disk, or any failure in regrouping, the store can be read but refuses changes until it's reopened. After any other failed read, the call can just be made again.
 - The file never shrinks.
 - The newest root page has two copies. If a power cut or wear has left only one, opening writes the other again, so opening can fail as a write does. If both wear between two openings, and no repair saves them again, that looks just like a power cut, and the last commit may be undone with no error. The owner accepts that limit.
+- A root page counts as worn if it gives `io_error` three times running while another can be read. Opening then writes the newest root that it found over that page, so that a later root can't come back. An error that doesn't repeat is passed on. A file of up to 8 KB counts as blank even if none of it can be read, since a power cut in its first opening can leave it so.
 - Until it's repaired, a worn page in the runs still has its tips advertised, and a history, an add or a handover that needs it fails with `damaged`. So does every add of a new tip, once regrouping has to rewrite it.
 - A repair also keeps the tips of a worn page if that page was the last to be read, since they're still in memory.
 - When one number's versions fill several pages, a repair keeps each that lies in sound pages. It gives one up too if the wear is in the page with an earlier version's size, or in the checksum of one of its own pages, since it then can't be found or can't be trusted.

@@ -52,6 +52,8 @@ To use other storage, implement the four members of the `Disk` trait in disk.ste
 - Only one store may be open on a file at a time, so lock the file.
 - A sync that succeeds has to cover the writes from before one that failed, even if the file has been reopened since. Linux's fsync doesn't promise that.
 
+Some flash gives `io_error` for a page until it's written again. A root page that keeps doing that, while another can be read, counts as worn, so a power cut doesn't stop the store from opening. **Any other unreadable page goes on failing with `io_error`, even in a repair.** If your disk knows that a page is dead, have `read` fill the buffer with zeros and succeed. The store then sees a worn page, and a repair gives up its tips. So don't do that for an error that may pass.
+
 ## Recovering from a worn page
 A call that needs a worn page fails with `damaged`. Call `repair` then, or while the phone charges, and make the failed call again.
 
@@ -209,7 +211,7 @@ Most of these rules are about the *summary*, which is the open store's list of t
 **Choices and repairs**
 - A successful choice takes effect, and changes no other choice. Saving tips, regrouping and repairing change none.
 - Refusing an author takes them out of the summary, and leaves everyone else's numbers in it. No other kind of choice changes the summary, and nor does one that fails. That dropped tips stay gone, and that a refusal has room, are only tested.
-- A repair that fails leaves the summary as it was. That a repair finds all wear, keeps just the readable tips and passes every disk error on is only tested. It's proved only that checking a page of tips or of the catalog never takes a disk error for wear.
+- A repair that fails leaves the summary as it was. That a repair finds all wear, keeps just the readable tips and passes on every disk error but a dead root page's is only tested. It's proved only that checking a page of tips or of the catalog never takes a disk error for wear.
 - A repair's report comes from comparing two summaries. That finds every number that's gone or is no longer a fork, and any other number that it reports was a fork. That it's given the right summaries, and which other forks it reports, are only tested.
 
 **Disk failures**
@@ -234,6 +236,7 @@ Working out digests, making and reading advertisements and parcels, and sending 
 ## What's only tested
 - A new app can add the package with no warning that it isn't proved, prove its packages, and run the examples above. An app that brings its own disk can add it as cleanly, and save and read a tip.
 - Recovery: each disk operation of a workload with forks and regrouping meets a power cut, and an `io_error` that does none, half or all of its work. The reopened store has to show, advertise and hand over just what a plain list does, and so does one that stays open after the error.
+- On a disk whose unsynced pages may be unreadable after a power cut, the store always opens with its last commit, whichever change or opening was cut short. One error in reading the roots loses nothing.
 - A history, an add or a parcel whose read failed gives the right answer when it's tried again.
 - One worn page is reported or does no harm, and never changes what's shown, even in a file that has been through a power cut. That doesn't hold if both copies of the newest root wear between two openings (NOTES.md).
 - After a repair of any worn pages, at any stage of regrouping, the store shows, advertises and hands over just the tips that had a good copy, also after a power cut. It reports each number that lost a tip, and once it's refilled it advertises what it did before. An earlier plan goes on.

@@ -24,7 +24,8 @@ DiskError is Shown {
 // A read sees every earlier write, and a sync that succeeds makes every earlier write durable. A
 // power cut may do anything to a page that has been written since the last such sync, but has to
 // leave the other pages alone. A call that fails may have done part of its work, so it may have
-// changed the page that it was writing, or the buffer that it was reading into.
+// changed the page that it was writing, or the buffer that it was reading into. README.md says what
+// to do about a page that can never be read.
 pub trait Disk: Owned {
   page_count(self) -> Size
 

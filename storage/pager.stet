@@ -4,7 +4,9 @@
 // is found from those. No page that the newest root leads to is ever overwritten. A commit syncs
 // its new pages, then writes a root, and syncs again. Even generations of the root go in pages 0
 // and 1, and odd ones in 2 and 3, so a torn root leaves the one before it. Each is written twice so
-// that one worn page can't quietly undo a commit, and opening restores a copy that's missing.
+// that one worn page can't quietly undo a commit, and opening restores a copy that's missing. A
+// root page that keeps giving an io_error counts as worn, since a power cut can leave one like
+// that.
 //
 // A disk doesn't say how much room it has left, so the only way to keep some back is as free pages
 // inside the file. A change makes the file longer before it uses those spare pages.
@@ -22,6 +24,7 @@ import ../disk { Disk, DiskError, page_size }
 const root_pages = 4
 const root_magic = "tiplog/1"
 const root_body_size = 48
+const root_read_tries = 3
 const link_size = 16
 const header_size = link_size + 2
 pub const payload_size = page_size - header_size
@@ -49,6 +52,9 @@ pub fn Chain.link(self) -> Link {
 
 pub data Root { generation: Size = 0, catalog: Link = Link {}, journal: Link = Link {} }
 
+// What's in each of the root pages that the file has, and which of them gave an io_error.
+data RootPages { roots: List<Root?> = [], unreadable: List<Size> = [] }
+
 pub type Pager<D: Disk> {
   pub disk: D,
   pub readonly root: Root,
@@ -71,22 +77,28 @@ fn Pager.recover(edit self) {
   // If the last run stopped with the power still on, a root can be readable and not yet durable.
   @disk.sync()
   found = @read_roots()
-  if found.filter_map(root => root).max_by(root => root.generation) is some(newest) {
+  if found.roots.filter_map(root => root).max_by(root => root.generation) is some(newest) {
     // A power cut may have saved just one copy, and its entries are about to be advertised.
     @root = newest
-    @restore_root(missing_copies(newest, found))
-  } else if @disk.page_count() <= 2 {
-    // The file is blank, or its first root was torn. It's too short to have held an entry.
+    var stale = missing_copies(newest, found.roots)
+
+    // An unreadable page may hide a later root, which mustn't come back once its pages are reused.
+    for page in found.unreadable { stale.push_unique(page) }
+    @restore_root(stale)
+  } else if @is_blank() {
     @save_root(@root, pages_of(@root))
   } else {
     fail FileError.unrecognized
   }
 }
 
+// Whether the file is too short to have held an entry, as it is if its first root was torn.
+fn Pager.is_blank(self) -> Bool { @disk.page_count() <= 2 }
+
 // Returns the pages that should have a copy of the newest root, and don't.
 pub fn Pager.worn_roots(edit self) -> List<Size> {
   found = @read_roots()
-  missing_copies(@root, found)
+  missing_copies(@root, found.roots)
 }
 
 // Writes the newest root's missing copies. A good copy isn't written again, since a power cut could
@@ -244,15 +256,33 @@ fn Pager.append_buffer(edit self) -> Size {
   @end - 1
 }
 
-// Returns what's in each of the root pages that the file has.
-fn Pager.read_roots(edit self) -> List<Root?> {
-  var roots = List<Root?>()
-  for page in 0..min(root_pages, @disk.page_count()) {
-    @disk.read(page, edit @buffer)
-    roots.push(load_root(@buffer))
+// Passes an io_error on, unless the same pages give one each time while another can be read. Taking
+// a passing error for wear could undo the last commit.
+fn Pager.read_roots(edit self) -> RootPages {
+  found = @read_roots_once()
+  if found.unreadable.is_empty() { return found }
+
+  for _ in 1..root_read_tries {
+    if @read_roots_once().unreadable != found.unreadable { fail DiskError.io_error }
   }
 
-  roots
+  if found.unreadable.size == found.roots.size and not @is_blank() { fail DiskError.io_error }
+  found
+}
+
+fn Pager.read_roots_once(edit self) -> RootPages {
+  var found = RootPages {}
+  for page in 0..min(root_pages, @disk.page_count()) {
+    @disk.read(page, edit @buffer) catch DiskError.io_error {
+      found.unreadable.push(page)
+      found.roots.push(none)
+      continue
+    }
+
+    found.roots.push(load_root(@buffer))
+  }
+
+  found
 }
 
 fn Pager.save_root(edit self, root: Root, pages: [Size]) {

@@ -121,7 +121,7 @@ test "a blank disk's first root has two copies, wherever the power failed" {
   expect pager.recover() fails :no_power
   pager.disk.restart(each(0..20))
   pager = Pager.open(pager.disk)
-  expect pager.read_roots() == [Root {}, Root {}]
+  expect pager.read_roots().roots == [Root {}, Root {}]
 }
 
 test "replaced pages are reused" {

@@ -5,11 +5,13 @@ import random
 import tiplog { Choice, Store }
 import ../disk { Disk, DiskError, Progress, SimulatedDisk }
 import ./helpers { tips }
+import ./layout { layout_of }
 
 type Flash {
   inner: SimulatedDisk = SimulatedDisk.new(),
   unsynced: List<Size> = [],  // in the order that they were written
   dead: List<Size> = [],
+  shows_dead_as_zeros: Bool = false,  // as README.md suggests
 
   // After so many writes, it silently does no more writes or syncs. That stands for a power cut in
   // opening, which wouldn't give the disk back if it failed.
@@ -21,7 +23,8 @@ Flash is Disk {
 
   fn read(edit self, page: Size, edit into: [u8]) {
     @inner.read(page, edit into)
-    if @dead.has(page) { fail DiskError.io_error }
+    if not @dead.has(page) { return }
+    if @shows_dead_as_zeros { into.fill(0) } else { fail DiskError.io_error }
   }
 
   fn write(edit self, page: Size, contents: [u8]) {
@@ -142,4 +145,31 @@ test "an error that comes once loses nothing, even beside a root page that's dea
     var phone = Store.open(glitching) catch :io_error { Store.open(flash) }
     expect phone.history(1).size == 500
   }
+}
+
+test "if no root page can be read, opening fails and writes nothing" {
+  var flash = flash_with_500_tips()
+  flash.dead = [0, 1, 2, 3]
+
+  // The battery lasts for the first sync and the reads, so a write would fail with no_power.
+  flash.inner.drain_battery_after(1 + 3 * 4)
+  expect Store.open(flash) fails :io_error
+}
+
+test "a repair saves an unreadable copy of the newest root again" {
+  var phone = Store.open(flash_with_500_tips())
+  phone.disk().dead = [layout_of(phone.disk().inner).roots[each(0, 1)]]
+  expect phone.repair().is_empty() and phone.disk().dead == []
+}
+
+test "any other unreadable page is an io_error, unless the disk shows it as worn" {
+  var phone = Store.open(flash_with_500_tips())
+  while phone.regroup() {}
+  phone.disk().dead = layout_of(phone.disk().inner).pages_with(1, 500)
+  expect phone.history(1) fails :io_error
+  expect phone.repair() fails :io_error
+
+  phone.disk().shows_dead_as_zeros = true
+  expect phone.history(1) fails :damaged(_)
+  expect phone.repair().keys() == [1] and phone.history(1).size >= 460
 }
