@@ -3,7 +3,9 @@
 import tiplog { Entry, Receipt, Store }
 import ../disk { Progress, SimulatedDisk, page_size }
 import ../ranges { Number, Ranges }
-import ./helpers { Phone, after_power_cut, entry, hand_over, new_phone, parcels, reopened, shown }
+import ./helpers {
+  Phone, after_power_cut, entry, hand_over, new_phone, parcels, reopened, shown, tips,
+}
 import ./layout { layout_of }
 
 fn tip(author: u64, number: Number) -> Entry {
@@ -78,6 +80,28 @@ test "one worn page doesn't stop a phone from saving tips" {
   expect spans_of(phone.summary.of(3).held) == "1-180,201-201" and phone.history(4) == []
   for number in 216..716 { phone.add([tip(20, number)]) }
   expect phone.history(20).size == 715
+}
+
+test "a write that meets a worn page leaves the store able to save its worn journal" {
+  var phone = Store.open(SimulatedDisk.new())
+  phone.add(tips(1, 1, 5000))
+  while phone.regroup() {}
+  var last = phone.write(1, "Sprout the seed.")
+  layout = layout_of(phone.disk())
+  for page in layout.journal.pages + layout.pages_with(1, 5000) { phone.disk().flip_bit(page, 200) }
+
+  while last < 6000 {
+    last = phone.write(1, "Sprout the seed.") catch :damaged(_) { break }
+  }
+
+  expect last == 5017
+  expect repair(edit phone) == "1:4966-5000"
+  expect phone.write(1, "Sprout the seed.") == 5018
+
+  var neighbor = new_phone()
+  phone = after_power_cut(phone)
+  expect spans_of(phone.summary.of(1).held) == "1-4965,5001-5018"
+  expect hand_over(edit phone, edit neighbor) == 4983
 }
 
 // A phone with one page of author 1's tips, each of which is "a".
