@@ -5,7 +5,7 @@
 import ./disk { SimulatedDisk }
 import ./ranges { Number }
 import ./storage/backlog { Backlog }
-import ./storage/pager { Link, Pager }
+import ./storage/pager { FileError, Link, Pager }
 import ./storage/runs { Runs }
 import ./storage/wear
 import ./summary { Summary }
@@ -29,6 +29,9 @@ pub fn change(edit store: Store<SimulatedDisk>, request: Change) {
   // and such a store stays that way.
   claim before SimulatedDisk.write(_, _, _) { last Pager.begin returned _ }
   claim if (old store).must_reopen() { store.must_reopen() }
+
+  // Meeting a worn page never forces a reopening, which other wear might stop.
+  claim if fails FileError.damaged(_) { store.must_reopen() == (old store).must_reopen() }
 
   // No parcel brings a neighbor's choices, and regrouping loses none.
   claim identical(store.choices, old store.choices)

@@ -5,7 +5,7 @@ import tiplog { Entry }
 import ../disk { Progress, page_size }
 import ../ranges { Ranges }
 import ./helpers {
-  Model, Phone, after_power_cut, agrees, entry, hand_over, new_phone, reopened, summary_of,
+  Model, Phone, after_power_cut, agrees, entry, hand_over, new_phone, parcels, reopened, summary_of,
 }
 import ./layout { Flip, layout_of }
 
@@ -121,6 +121,37 @@ test "a tip that's written before a refill gets the number that it would have wi
 
   meet(edit twin, edit phone)
   expect phone.advertisement() == unworn.advertisement()
+}
+
+test "a change that meets a worn page saves nothing, and a repair lets it through" (seed: u16) {
+  set_time_limit(120s)
+  var rng = random.new(seed), phone = used_phone(edit rng)
+  _ = wear_some(edit phone, layout_of(phone.disk()).pages_in_use(), edit rng)
+  for _ in 0..10 {
+    before = copy phone.summary
+    change = rng.below(1 << 30)
+    make_change(edit phone, change) catch :damaged(_) {
+      expect phone.summary == before
+      var repaired = copy phone
+      _ = repaired.repair()
+      expect after_power_cut(repaired, seed).summary == repaired.summary
+      make_change(edit repaired, change)
+    }
+  }
+}
+
+fn make_change(edit phone: Phone, seed: Int) {
+  var rng = random.new(seed), sender = new_phone()
+  batch = List.filled_by(rng.below(10) + 1, _ => random_entry(edit rng))
+  match rng.below(4) {
+    0 => _ = phone.regroup()
+    1 => phone.write(batch[0].author, batch[0].body)
+    2 => phone.add(batch)
+    else => {
+      sender.add(batch)
+      phone.receive(parcels(edit sender, new_phone(), max_bytes: 1 << 30)[0])
+    }
+  }
 }
 
 // It has runs, a backlog that's partly done, a journal and some free pages.
