@@ -11,7 +11,7 @@
 5. A neighbor gets every tip that I have and they want and lack, their followed authors first. If we're cut off, they keep what arrived, and the next handover sends only the rest.
 6. Reading an author's tips takes few page reads, however scattered their arrival was. README.md gives the bound.
 7. I can add the package to a new app as README.md says, with no warning that it isn't proved, and README.md's example then runs as shown.
-8. After a change has failed partway, my store writes nothing more until I reopen it.
+8. After a change has failed partway, my store writes nothing more until I reopen it. A call that only met a worn page hasn't failed partway.
 9. After a repair succeeds, and until more wears, my phone opens and can produce every tip that it advertises.
 10. A repair never gives up a tip that could still be read, wherever the battery dies. No other call gives up a tip, except a refusal.
 11. Once a neighbor has refilled it, my phone advertises exactly what it would have if no page had worn.
@@ -29,7 +29,7 @@
 - A fork that neither phone knows of shows only as a difference in an author's digest, once both hold the same numbers. That author's whole log is then sent, after everything else. This is the one exception to sending only the rest: if it's cut short, it starts over.
 - Digests and checksums catch accidents. They don't stop someone who sets out to hide a fork.
 - A batch whose `add`, `write` or `receive` failed may still turn up, whole, when the store is reopened. So may a repair that failed as it was committing, and then the next repair doesn't report those numbers again.
-- After a failed write or sync, including on a full disk, or any failure in regrouping, the store can be read but refuses changes until it's reopened. After any other failed read, the call can just be made again.
+- After a failed write or sync, including on a full disk, the store can be read but refuses changes until it's reopened. After a failed read, even in regrouping, the call can just be made again.
 - The file never shrinks.
 - The newest root page has two copies. If a power cut or wear has left only one, opening writes the other again, so opening can fail as a write does. If both wear between two openings, and no repair saves them again, that looks just like a power cut, and the last commit may be undone with no error. The owner accepts that limit.
 - A root page counts as worn if it gives `io_error` three times running while another can be read. Opening then writes the newest root that it found over that page, so that a later root can't come back. An error that doesn't repeat is passed on. A file of up to 8 KB counts as blank even if none of it can be read, since a power cut in its first opening can leave it so.

@@ -55,7 +55,7 @@ To use other storage, implement the four members of the `Disk` trait in disk.ste
 Some flash gives `io_error` for a page until it's written again. A root page that keeps doing that, while another can be read, counts as worn, so a power cut doesn't stop the store from opening. **Any other unreadable page goes on failing with `io_error`, even in a repair.** If your disk knows that a page is dead, have `read` fill the buffer with zeros and succeed. The store then sees a worn page, and a repair gives up its tips. So don't do that for an error that may pass.
 
 ## Recovering from a worn page
-A call that needs a worn page fails with `damaged`. Call `repair` then, or while the phone charges, and make the failed call again.
+A call that needs a worn page fails with `damaged`. It saves none of its batch, and needs no reopening. Call `repair` then, or while the phone charges, and make the failed call again.
 
 ```stet
 import market/tiplog { Entry, FileError, Store }
@@ -217,7 +217,8 @@ Most of these rules are about the *summary*, which is the open store's list of t
 **Disk failures**
 - A commit syncs its pages before it writes the root page that makes them count. The summary gains a tip, or loses one to a repair, only after a commit has finished.
 - Every write has been synced by the time that a tip enters the summary, or that a choice or a repair succeeds.
-- A store must be reopened if a step of regrouping fails, or if a batch, a choice or a repair fails once it has begun to write. Until then it writes nothing more, and rejects every `write`, choice and repair. That it can still be read is only tested.
+- A store must be reopened if a step of regrouping, a batch, a choice or a repair fails once it has begun to write. Until then it writes nothing more, and rejects every `write`, choice and repair. That it can still be read is only tested.
+- An `add`, a `write`, a `receive` or a `regroup` that fails with `damaged` never forces a reopening.
 - A choice or a repair does all its reading before it writes, so a failed read doesn't force a reopening. A choice makes at most one commit.
 
 **Handovers**

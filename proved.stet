@@ -33,6 +33,11 @@ pub fn change(edit store: Store<SimulatedDisk>, request: Change) {
   // Meeting a worn page never forces a reopening, which other wear might stop.
   claim if fails FileError.damaged(_) { store.must_reopen() == (old store).must_reopen() }
 
+  // A change that begins and isn't committed does.
+  claim if not store.must_reopen() {
+    after Pager.begin returned _ { Pager.commit returned _ }
+  }
+
   // No parcel brings a neighbor's choices, and regrouping loses none.
   claim identical(store.choices, old store.choices)
 

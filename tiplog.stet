@@ -591,19 +591,26 @@ fn Store.is_regrouping_due(self) -> Bool {
 }
 
 fn Store.regroup_step(edit self) {
-  // A step that fails may leave the runs ahead of the file, so no change can be allowed after it.
-  claim @must_reopen() == fails
+  claim if succeeds { not @must_reopen() }
+  claim if fails FileError.damaged(_) { @must_reopen() == (old self).must_reopen() }
   claim if (old self).must_reopen() { fails and identical(self, old self) }
 
+  // Every read comes first, so that meeting a worn page doesn't force a reopening.
+  @pager.refuse_if_mid_change()
+  closed: Backlog? = if @backlog.is_finished() { @journal.as_backlog(@choices) } else { none }
+  waiting = closed else @backlog
+  budget = step_pages_per_catalog_page * (@saved_catalog.pages.size + 1)
+  step = @runs.plan_step(edit @pager, waiting.entries, waiting.done, budget)
+
+  // A failure from here on may leave the runs ahead of the file, so no change is allowed after it.
   @pager.begin(@spare_pages())
-  if @backlog.is_finished() {
-    @backlog = replace(edit @journal, Journal.new()).into_backlog(@choices)
+  if take closed is some(backlog) {
+    @backlog = backlog
+    @journal = Journal.new()
   }
 
-  budget = step_pages_per_catalog_page * (@saved_catalog.pages.size + 1)
-  absorbed = @runs.absorb(edit @pager, @backlog.entries, @backlog.done, budget)
-  @backlog.done = absorbed.next
-  var replaced = absorbed.replaced + @saved_catalog.pages
+  var replaced = @runs.absorb(edit @pager, @backlog.entries, step) + @saved_catalog.pages
+  @backlog.done = step.next
   if @backlog.is_finished() {
     replaced.extend(@backlog.chain.pages)
     @backlog = Backlog {}
@@ -695,7 +702,8 @@ fn Store.append(edit self, fresh: [Record]) {
   claim if fails { identical(@summary, old @summary) }
   claim if succeeds { has_gained(old @summary, @summary, fresh) }
   claim if succeeds { has_counted(old @summary, @summary, fresh) }
-  claim @must_reopen() == fails
+  claim if succeeds { not @must_reopen() }
+  claim if fails FileError.damaged(_) { @must_reopen() == (old self).must_reopen() }
   claim if (old self).must_reopen() { fails and identical(self, old self) }
 
   // This comes first, so that a batch isn't saved by a call that then fails in regrouping.
@@ -703,11 +711,11 @@ fn Store.append(edit self, fresh: [Record]) {
 
   var bytes = List<u8>()
   records.encode(fresh, edit bytes)
+  slots = records.decode(bytes) catch _ { panic("a batch's own encoding doesn't decode") }
 
   spare = @saved_catalog.spare_pages(@summary.author_count_with(fresh))
   @pager.begin(spare)
   pages = @pager.write(bytes, @journal.chain.link())
-  slots = journal.decode(pages, bytes)
   @pager.keep_spare(spare)
   @pager.commit(@pager.root.catalog, pages.link(), [])
 

@@ -20,18 +20,14 @@ pub type Journal {
 pub fn Journal.new() -> Journal { Journal {} }
 
 pub fn Journal.of(chain: Chain, bytes: [u8], take cutoffs: Cutoffs, chosen: Choices) -> Journal {
-  kept = decode(chain, bytes).filter(slot => cutoffs.keeps(slot, chosen))
+  slots = records.decode(bytes) catch _ { fail FileError.damaged(chain.link().page) }
+  kept = slots.filter(slot => cutoffs.keeps(slot, chosen))
   var found = Journal { cutoffs }
   found.extend(chain, bytes, kept)
   found
 }
 
-// Returns where the records lie in the bytes of some of a journal's pages.
-pub fn decode(pages: Chain, bytes: [u8]) -> List<Slot> {
-  records.decode(bytes) catch _ { fail FileError.damaged(pages.link().page) }
-}
-
-// Takes in pages that continue the journal's chain. The slots are what decode returned for them.
+// Takes in pages that continue the journal's chain. The slots say where their records lie.
 pub fn Journal.extend(edit self, more: Chain, bytes: [u8], slots: [Slot]) {
   for found in slots {
     slot = Slot { key: found.key, start: @bytes.size + found.start, end: @bytes.size + found.end }
@@ -60,8 +56,8 @@ pub fn Journal.without(self, author: u64, edit replaced: List<Size>) -> Journal 
   Journal {}
 }
 
-pub fn Journal.into_backlog(take self, chosen: Choices) -> Backlog {
-  Backlog.of(take @chain, take @bytes, take @cutoffs, chosen)
+pub fn Journal.as_backlog(self, chosen: Choices) -> Backlog {
+  Backlog.of(@chain, @bytes, @cutoffs, chosen)
 }
 
 // Adds the body of each entry that has this key.

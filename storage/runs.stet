@@ -24,10 +24,10 @@ pub type Runs {
   cached: Sorted = Sorted.new(),
 }
 
-// What a call of absorb has done.
-pub data Absorbed {
-  next: Size,            // the first of the pending records that is still to do
-  replaced: List<Size>,  // pages that can be freed by the commit
+// A step of regrouping whose blocks have been read, and that has written nothing yet.
+pub type Step {
+  streaks: List<(Streak, List<Sorted>)>,  // each with the entries of its blocks
+  pub readonly next: Size,                // the first of the pending records that it leaves
 }
 
 // Adjacent blocks, and the pending records that belong in them. They're repacked together, which
@@ -55,25 +55,38 @@ pub fn Runs.cached_block(self, at: Size) -> read Sorted? {
   if @cached_at == at { @cached } else { none }
 }
 
-// Merges pending records into new copies of their blocks, starting at `from`, until about `budget`
-// pages have been written.
-pub fn Runs.absorb<D: Disk>(
-  edit self,
+// Reads the blocks that pending records belong in, starting at `from`, until merging them would
+// write about `budget` pages.
+pub fn Runs.plan_step<D: Disk>(
+  self,
   edit pages: Pager<D>,
   pending: Sorted,
   from: Size,
   budget: Size,
-) -> Absorbed {
-  claim if fails { identical(self, old self) }
-
-  var rewritten = List<(Streak, List<Block>)>(), next = from, bytes_left = budget * payload_size
-  while next < pending.slots.size and bytes_left > 0 {
-    streak = @streak_from(pending, next, edit bytes_left)
-    rewritten.push((streak, @rewrite(edit pages, streak, pending)))
-    next = streak.end_record
+) -> Step {
+  var step = Step { streaks: [], next: from }, bytes_left = budget * payload_size
+  while step.next < pending.slots.size and bytes_left > 0 {
+    streak = @streak_from(pending, step.next, edit bytes_left)
+    blocks = @blocks[streak.first_block..streak.end_block]
+    step.streaks.push((streak, blocks.map(block => read_block(edit pages, block))))
+    step.next = streak.end_record
   }
 
-  Absorbed { next, replaced: @replace_blocks(rewritten) }
+  step
+}
+
+// Merges a step's records into new copies of their blocks, and returns the old ones' pages.
+pub fn Runs.absorb<D: Disk>(
+  edit self,
+  edit pages: Pager<D>,
+  pending: Sorted,
+  step: Step,
+) -> List<Size> {
+  claim if fails { identical(self, old self) }
+
+  @replace_blocks(step.streaks.map(((streak, stored)) => {
+    (streak, write_blocks(edit pages, merge(streak, stored, pending)))
+  }))
 }
 
 fn Runs.block_with(self, key: Key) -> Size? {
@@ -120,13 +133,7 @@ fn Runs.streak_from(self, pending: Sorted, first_record: Size, edit bytes_left: 
   Streak { first_block, end_block, first_record, end_record }
 }
 
-fn Runs.rewrite<D: Disk>(
-  self,
-  edit pages: Pager<D>,
-  streak: Streak,
-  pending: Sorted,
-) -> List<Block> {
-  stored = @blocks[streak.first_block..streak.end_block].map(block => read_block(edit pages, block))
+fn merge(streak: Streak, stored: [Sorted], pending: Sorted) -> List<Record> {
   var merged = List<Record>(), next = streak.first_record
   for block in stored {
     for at, slot in block.slots {
@@ -140,7 +147,7 @@ fn Runs.rewrite<D: Disk>(
   }
 
   for at in next..streak.end_record { merged.push(pending.record(at)) }
-  write_blocks(edit pages, merged)
+  merged
 }
 
 // Puts each streak's new blocks in place of its old ones, and returns the old ones' pages.

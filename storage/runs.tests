@@ -33,7 +33,11 @@ fn changing_pager() -> Pager<SimulatedDisk> {
 
 fn Runs.absorb_all(edit self, edit pages: Pager<SimulatedDisk>, pending: Sorted, budget: Size) {
   var next = 0
-  while next < pending.slots.size { next = @absorb(edit pages, pending, next, budget).next }
+  while next < pending.slots.size {
+    step = @plan_step(edit pages, pending, next, budget)
+    _ = @absorb(edit pages, pending, step)
+    next = step.next
+  }
 }
 
 fn short_entries(numbers: [Int]) -> Sorted {
@@ -184,13 +188,17 @@ test "one new record rewrites one block" {
   expect runs.blocks.size == 26
 
   expected = runs.blocks[runs.home_of(Key { author: 1, number: 1000 })].chain.pages
-  expect runs.absorb(edit pages, short_entries([1000]), 0, 100).replaced == expected
+  pending = short_entries([1000])
+  step = runs.plan_step(edit pages, pending, 0, 100)
+  expect runs.absorb(edit pages, pending, step) == expected
 }
 
 test "a step stops at its budget" {
   var pages = changing_pager(), runs = Runs.new()
-  done = runs.absorb(edit pages, short_entries(List.filled_by(1000, i => i + 1)), 0, 3)
-  expect done.next == 120 and runs.blocks.size == 4
+  pending = short_entries(List.filled_by(1000, i => i + 1))
+  step = runs.plan_step(edit pages, pending, 0, 3)
+  _ = runs.absorb(edit pages, pending, step)
+  expect step.next == 120 and runs.blocks.size == 4
 }
 
 test "blocks stay half full when records arrive one at a time, in either direction" {
