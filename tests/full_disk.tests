@@ -5,7 +5,8 @@ import tiplog { Entry, Store }
 import ../disk { Progress, SimulatedDisk }
 import ../ranges { Number }
 import ./helpers {
-  Phone, after_power_cut, fail_after, hand_over, market_phone, new_phone, parcels, reopened, tips,
+  Phone, after_power_cut, fail_after, fill_disk, hand_over, market_phone, new_phone, parcels,
+  reopened, tips,
 }
 import ./layout { layout_of }
 
@@ -66,9 +67,6 @@ test "a refusal on a full phone can meet a power cut or a disk error at any oper
 fn sized(author: Size, number: Number, size: Size) -> Entry {
   Entry { author: u64(author), number, body: List.filled(size, u8(7)) }
 }
-
-// Leaves the disk with no room beyond the file, as if another app had taken it.
-fn fill_disk(edit phone: Phone) { phone.disk().max_pages = phone.disk().page_count() }
 
 const sizes: List<Size> = [0, 0, 100, 100, 1020, 2040, 3000, 4060, 9000]
 

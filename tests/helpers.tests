@@ -41,6 +41,9 @@ pub fn after_power_cut(phone: Phone, seed: Int = 0) -> Phone {
 // Returns what the phone would be if its app restarted now, with the power still on.
 pub fn reopened(phone: Phone) -> Phone { Store.open(phone.disk(), journal_pages) }
 
+// Leaves the disk with no room beyond the file, as if another app had taken it.
+pub fn fill_disk(edit phone: Phone) { phone.disk().max_pages = phone.disk().page_count() }
+
 // Lets so many disk operations work. The next one meets an io_error, or else a dead battery.
 pub fn fail_after(edit phone: Phone, operations: Size, glitch: Progress?) {
   if glitch is some(progress) {
