@@ -1,8 +1,9 @@
 // A farmer never has to drop tips for room that the phone could make itself.
 
-import tiplog { Store }
+import random
+import tiplog { Entry, Store }
 import ../disk { SimulatedDisk }
-import ./helpers { Phone, after_power_cut, fill_disk, tips }
+import ./helpers { Phone, after_power_cut, fill_disk, new_phone, parcels, tips }
 
 fn add_three_logs(edit phone: Phone, length: Size) {
   for author in u64(1)..=3 {
@@ -34,4 +35,59 @@ test "a disk that's small from the start needs no regrouping by hand" {
 
   for number in 1..=15_000 { expect phone.write(7, "Sprout the seed.") == number }
   expect lengths_after_power_cut(phone) == [10_000, 10_000, 10_000, 15_000]
+}
+
+const sizes: List<Size> = [0, 16, 100, 100, 700, 1400, 2100, 4100, 9000]
+
+// Saves a new batch by any of the three calls. The same seed makes the same call.
+fn save_batch(edit phone: Phone, authors: Size, size: Size, seed: Int) {
+  var rng = random.new(seed), sender = new_phone()
+  length = rng.below(rng.below(8000 / (size + 50) + 1) + 1) + 1
+  batch = List.filled_by(length, _ => Entry {
+    author: u64(rng.below(authors)),
+    number: rng.below(1 << 20) + 1,
+    body: List.filled(size, u8(7)),
+  })
+
+  match rng.below(3) {
+    0 => phone.write(batch[0].author, batch[0].body)
+    1 => phone.add(batch)
+    else => {
+      sender.add(batch)
+      phone.receive(parcels(edit sender, new_phone(), max_bytes: 1 << 30)[0])
+    }
+  }
+}
+
+test "a call says `full` only where regrouping wouldn't have helped" (seed: u16) {
+  set_time_limit(120s)
+  var rng = random.new(seed), phone = Store.open(SimulatedDisk.new()), failures = 0
+  phone.disk().max_pages = rng.below(50) + 12
+  authors = [1, 3, 50][rng.below(3)]
+  usual_size = sizes[rng.below(sizes.size)]
+  for _ in 0..100 {
+    size = if rng.chance(0.8) { usual_size } else { sizes[rng.below(sizes.size)] }
+    call = rng.below(1 << 30)
+    advertised = phone.advertisement()
+    save_batch(edit phone, authors, size, call) catch :full {
+      expect phone.advertisement() == advertised
+      phone = Store.open(phone.close())
+      expect phone.advertisement() == advertised
+
+      var by_hand = copy phone
+      {
+        while by_hand.regroup() {}
+      } catch :full {
+        by_hand = Store.open(by_hand.close())
+      }
+
+      expect save_batch(edit by_hand, authors, size, call) fails :full
+      failures += 1
+      if failures == 4 { break }
+    }
+  }
+
+  // Whatever was tried and given up along the way has overwritten nothing.
+  var restarted = after_power_cut(phone, seed)
+  expect restarted.repair().is_empty() and restarted.summary == phone.summary
 }
