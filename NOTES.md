@@ -21,6 +21,7 @@
 15. Each tip that I write gets my next number, and is safe under that number once the call returns. It's never a number that my phone has held for me before, unless an older version dropped it.
 16. To a neighbor, a tip that I write without numbering it is like any other.
 17. A power cut never locks me out of my tips.
+18. I never have to drop tips for room that my phone could make itself.
 
 ## Other rules
 - Entries aren't signed, so the store believes every one. An app that fears forgery has to sign its bodies and check them itself.
@@ -30,6 +31,7 @@
 - Digests and checksums catch accidents. They don't stop someone who sets out to hide a fork.
 - A batch whose `add`, `write` or `receive` failed may still turn up, whole, when the store is reopened. So may a repair that failed as it was committing, and then the next repair doesn't report those numbers again.
 - After a failed write or sync, including on a full disk, the store can be read but refuses changes until it's reopened. After a failed read, even in regrouping, the call can just be made again.
+- A batch or a step of regrouping that runs out of room before its commit is taken back, and the same call tries again, after regrouping or with a smaller step. That isn't a failure, for rule 8, unless the call ends with `full`. Such a call may have regrouped, and may fail with `damaged` if regrouping meets a worn page.
 - The file never shrinks.
 - The newest root page has two copies. If a power cut or wear has left only one, opening writes the other again, so opening can fail as a write does. If both wear between two openings, and no repair saves them again, that looks just like a power cut, and the last commit may be undone with no error. The owner accepts that limit.
 - A root page counts as worn if it gives `io_error` three times running while another can be read. Opening then writes the newest root that it found over that page, so that a later root can't come back. An error that doesn't repeat is passed on. A file of up to 8 KB counts as blank even if none of it can be read, since a power cut in its first opening can leave it so.

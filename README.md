@@ -42,7 +42,7 @@ That's one handover. **When two phones meet, hand over in both directions, three
 | `advertisement()` | Returns the summary and the choices as bytes, about 20 for an author with no gaps, and 9 for a choice. |
 | `plan_handover(advertisement)`, `next_parcel(edit plan)` | Choose what a neighbor wants and lacks, their followed authors first, and return it in parcels that each stand alone. Use a plan only with the store that made it. It skips what a repair or a refusal has dropped since. |
 | `receive(parcel)` | Adds a parcel's wanted entries as one batch, and counts the others as `declined`. |
-| `regroup()` | Does a step of regrouping early, and says whether there's more. It's optional, since adding keeps pace. |
+| `regroup()` | Does a step of regrouping early, and says whether there's more. It's optional, since adding keeps pace, and regroups sooner on a full disk. |
 | `repair()` | Checks every page in use, gives up the tips that wear has made unreadable, and returns each author's ranges of numbers that lost one. |
 | `disk()`, `close()` | Lend the disk, or give it back. |
 
@@ -92,7 +92,7 @@ The store then shows and advertises what it would if it had never been given the
 ## Choosing authors, and getting a full phone working again
 A phone wants its followed authors, and its ordinary ones unless *followed only* is on. Neighbors send it just those, the followed first. A choice is durable when it returns, and never spreads to another phone.
 
-Refusing an author who's held works however full the disk is, and their pages are then reused. So when a change fails with `full`, reopen the store, refuse someone, and try again.
+`write`, `add` and `receive` regroup if they need the room, so they fail with `full` only where that wouldn't have helped. Refusing an author who's held works however full the disk is, and their pages are then reused. So when one of those calls fails with `full`, reopen the store, refuse someone, and try again.
 
 ```stet
 import market/tiplog { Entry, Store }
@@ -112,14 +112,6 @@ fn main() {
     _ = store.add([tip]) catch DiskError.full {
       store = Store.open(store.close())
       store.choose(least_wanted.pop() else fail DiskError.full, :refused)
-
-      // Pages in the journal come back only by regrouping, which may not fit yet.
-      {
-        while store.regroup() {}
-      } catch DiskError.full {
-        store = Store.open(store.close())
-      }
-
       continue
     }
 
@@ -217,7 +209,7 @@ Most of these rules are about the *summary*, which is the open store's list of t
 **Disk failures**
 - A commit syncs its pages before it writes the root page that makes them count. The summary gains a tip, or loses one to a repair, only after a commit has finished.
 - Every write has been synced by the time that a tip enters the summary, or that a choice or a repair succeeds.
-- A store must be reopened if a step of regrouping, a batch, a choice or a repair fails once it has begun to write. Until then it writes nothing more, and rejects every `write`, choice and repair. That it can still be read is only tested.
+- A store must be reopened if a step of regrouping, a batch, a choice or a repair fails once it has begun to write, unless it ran out of room before its commit and was taken back to be tried again. Until then it writes nothing more, and rejects every `write`, choice and repair. That it can still be read is only tested.
 - An `add`, a `write`, a `receive` or a `regroup` that fails with `damaged` never forces a reopening.
 - A choice or a repair does all its reading before it writes, so a failed read doesn't force a reopening. A choice makes at most one commit.
 
@@ -245,6 +237,7 @@ Working out digests, making and reading advertisements and parcels, and sending 
 - A store of 300,000 tips, with a third of its pages worn, takes at most five times as long to repair as to build.
 - The largest authors and numbers, and a body of 2 MB, survive regrouping, reopening and a handover.
 - A phone that makes choices among adds, written tips, parcels, regrouping, repairs and power cuts agrees with a plain list. Each disk operation of a refusal meets a power cut or an `io_error`, and reopening finds all of the author's tips or none.
+- A `write`, an `add` or a `receive` that fails with `full` still does after regrouping by hand, for drawn batches on small disks.
 - On a disk with no room beyond its file, every author can be refused in turn, after drawn changes of every kind, and 1,500 can be when their choices fill pages. The freed pages take new tips.
 - In a store of 300,000 tips, a refusal takes less time than building it did.
 - Written tips are advertised and handed over in the same bytes as a batch. Each disk operation of a `write` meets a power cut or an `io_error`, and after reopening its number is used only if its tip is there.

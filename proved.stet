@@ -33,10 +33,14 @@ pub fn change(edit store: Store<SimulatedDisk>, request: Change) {
   // Meeting a worn page never forces a reopening, which other wear might stop.
   claim if fails FileError.damaged(_) { store.must_reopen() == (old store).must_reopen() }
 
-  // A change that begins and isn't committed does.
+  // A change that begins and isn't committed does, unless it's abandoned. One whose root may have
+  // been written never is.
   claim if not store.must_reopen() {
-    after Pager.begin returned _ { Pager.commit returned _ }
+    after Pager.begin returned _ { Pager.commit returned _ or Pager.abandon called }
   }
+
+  claim if Pager.commit failed { store.must_reopen() }
+  claim before Pager.abandon(_) { Pager.commit never failed }
 
   // No parcel brings a neighbor's choices, and regrouping loses none.
   claim identical(store.choices, old store.choices)

@@ -15,7 +15,7 @@ import ./ranges { Number, Ranges }
 import ./storage/backlog { Backlog }
 import ./storage/catalog { Addendum, Catalog }
 import ./storage/journal { Journal }
-import ./storage/pager { Pager }
+import ./storage/pager { Chain, Link, Pager, payload_size }
 import ./storage/patches { Patch }
 import ./storage/records { Record }
 import ./storage/retired { Retired }
@@ -69,6 +69,12 @@ const min_journal_pages = 16
 
 // Each step of regrouping ends by saving the catalog, so it does several times that much work.
 const step_pages_per_catalog_page = 4
+
+// The least that a step is cut down to on a full disk, which is a block and a page of entries.
+const min_step_pages = 2
+
+const no_journal = Journal.new()
+const no_backlog = Backlog {}
 
 pub type Store<D: Disk> {
   pager: Pager<D>,
@@ -595,41 +601,65 @@ fn Store.regroup_step(edit self) {
   claim if fails FileError.damaged(_) { @must_reopen() == (old self).must_reopen() }
   claim if (old self).must_reopen() { fails and identical(self, old self) }
 
-  // Every read comes first, so that meeting a worn page doesn't force a reopening.
   @pager.refuse_if_mid_change()
-  closed: Backlog? = if @backlog.is_finished() { @journal.as_backlog(@choices) } else { none }
-  waiting = closed else @backlog
-  budget = step_pages_per_catalog_page * (@saved_catalog.pages.size + 1)
-  step = @runs.plan_step(edit @pager, waiting.entries, waiting.done, budget)
+  var budget = step_pages_per_catalog_page * (@saved_catalog.pages.size + 1)
+  loop {
+    // A step frees no page until it's committed, so a smaller one may fit where this doesn't.
+    (saved, replaced) = @write_step(budget) catch DiskError.full {
+      if budget == min_step_pages { fail DiskError.full }
+      @pager.abandon()
+      budget = max(budget / 2, min_step_pages)
+      continue
+    }
 
-  // A failure from here on may leave the runs ahead of the file, so no change is allowed after it.
+    @pager.commit(saved, @journal.chain.link(), replaced)
+    return
+  }
+}
+
+// Does all of a step but its commit, and returns the new catalog and the pages that are replaced.
+// That leaves the store ahead of its file. If it fails, the store is as it was.
+fn Store.write_step(edit self, budget: Size) -> (Link, List<Size>) {
+  closed: Backlog? = if @backlog.is_finished() { @journal.as_backlog(@choices) } else { none }
+  recent = if closed is none { @journal } else { no_journal }
+  waiting = closed else @backlog
+
+  // Every read comes first, so that meeting a worn page doesn't force a reopening.
+  step = @runs.plan_step(edit @pager, waiting.entries, waiting.done, budget)
+  is_last = step.next == waiting.entries.slots.size
+  left = if is_last { no_backlog } else { waiting }
+  done = if is_last { 0 } else { step.next }
+  addendum = Addendum {
+    ..@addendum(),
+    journal_cutoffs: recent.cutoffs,
+    backlog_cutoffs: left.cutoffs,
+  }
+
   @pager.begin(@spare_pages())
+  undo = @runs.splice(step.write(edit @pager, waiting.entries))
+  var replaced = undo.flat_map(splice => splice.pages()) + @saved_catalog.pages
+  if is_last { replaced.extend(waiting.chain.pages) }
+
+  bytes = catalog.encode(@summary, recent.bytes.size, left.chain, done, @runs.blocks, addendum)
+  saved = {
+    chain = @pager.write(bytes)
+    footprint = Footprint.of(chain.pages, bytes.size, @summary.author_count(), @runs.blocks)
+    @pager.keep_spare(footprint.spare_pages(@summary.author_count()), replaced)
+    @saved_catalog = footprint
+    chain.link()
+  } catch error {
+    _ = @runs.splice(undo)
+    fail error
+  }
+
   if take closed is some(backlog) {
     @backlog = backlog
     @journal = Journal.new()
   }
 
-  var replaced = @runs.absorb(edit @pager, @backlog.entries, step) + @saved_catalog.pages
-  @backlog.done = step.next
-  if @backlog.is_finished() {
-    replaced.extend(@backlog.chain.pages)
-    @backlog = Backlog {}
-  }
-
-  bytes = catalog.encode(
-    @summary,
-    @journal.bytes.size,
-    @backlog.chain,
-    @backlog.done,
-    @runs.blocks,
-    @addendum(),
-  )
-  saved = @pager.write(bytes)
-  footprint = Footprint.of(saved.pages, bytes.size, @summary.author_count(), @runs.blocks)
-  @pager.keep_spare(footprint.spare_pages(@summary.author_count()), replaced)
-  @pager.commit(saved.link(), @journal.chain.link(), replaced)
-  @saved_catalog = footprint
+  if is_last { @backlog = Backlog {} } else { @backlog.done = done }
   @journal_bytes_counted = @journal.bytes.size
+  (saved, replaced)
 }
 
 fn Store.add_records(edit self, take batch: List<Record>) -> Receipt {
@@ -713,15 +743,32 @@ fn Store.append(edit self, fresh: [Record]) {
   records.encode(fresh, edit bytes)
   slots = records.decode(bytes) catch _ { panic("a batch's own encoding doesn't decode") }
 
-  spare = @saved_catalog.spare_pages(@summary.author_count_with(fresh))
-  @pager.begin(spare)
-  pages = @pager.write(bytes, @journal.chain.link())
-  @pager.keep_spare(spare)
+  authors = @summary.author_count_with(fresh)
+  pages = @write_batch(bytes, authors) catch DiskError.full {
+    // The file is now as long as it can be, so only regrouping can free more pages.
+    @pager.abandon()
+    while not @is_regrouped() and not @has_room_for(bytes, authors) { @regroup_step() }
+    @write_batch(bytes, authors)
+  }
+
   @pager.commit(@pager.root.catalog, pages.link(), [])
 
   // Nothing from here on may fail, since the commit has let the store accept changes again.
   @journal.extend(pages, bytes, slots)
   @summary.count(fresh)
+}
+
+// Does all of appending a batch but its commit. There will then be so many authors.
+fn Store.write_batch(edit self, bytes: [u8], authors: Size) -> Chain {
+  spare = @saved_catalog.spare_pages(authors)
+  @pager.begin(spare)
+  pages = @pager.write(bytes, @journal.chain.link())
+  @pager.keep_spare(spare)
+  pages
+}
+
+fn Store.has_room_for(self, bytes: [u8], authors: Size) -> Bool {
+  @pager.free_count() >= bytes.size.ceil_div(payload_size) + @saved_catalog.spare_pages(authors)
 }
 
 spec fn has_key(batch: [Record], key: Key) -> Bool {

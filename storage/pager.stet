@@ -59,8 +59,9 @@ pub type Pager<D: Disk> {
   pub disk: D,
   pub readonly root: Root,
   free: List<Size> = [],
-  held_back: Size = 0,  // how many of the free pages the current change uses only on a full disk
-  end: Size,            // Pages from here on have never been used.
+  taken: List<Size> = [],  // the pages that the current change has written
+  held_back: Size = 0,     // how many of the free pages the current change uses only on a full disk
+  end: Size,               // Pages from here on have never been used.
   pub readonly is_mid_change: Bool = false,
   buffer: List<u8>,
 }
@@ -136,6 +137,12 @@ pub fn Pager.begin(edit self, spare: Size = 0) {
   @held_back = spare
 }
 
+// Gives up a change that hasn't begun to commit. No root leads to its pages, so they're free again.
+pub fn Pager.abandon(edit self) {
+  @free.append(replace(edit @taken, []))
+  @is_mid_change = false
+}
+
 pub fn Pager.free_count(self) -> Size { @free.size }
 
 // Makes the file longer, until `spare` pages will be free once the replaced ones are.
@@ -190,6 +197,7 @@ pub fn Pager.commit(edit self, catalog: Link, journal: Link, replaced: [Size]) {
   @save_root(root, pages_of(root))
   @root = root
   @free.extend(replaced)
+  @taken.clear()
   @is_mid_change = false
 }
 
@@ -241,11 +249,16 @@ pub fn Pager.read_worn(edit self, chain: Chain) -> (List<u8>, List<Size>) {
 fn Pager.save_buffer(edit self) -> Size {
   if @free.size <= @held_back {
     appended: Size? = @append_buffer() catch DiskError.full { none }
-    if appended is some(page) { return page }
+    if appended is some(page) {
+      @taken.push(page)
+      return page
+    }
+
     @held_back = 0
   }
 
   page = @free.pop() else fail DiskError.full
+  @taken.push(page)
   @disk.write(page, @buffer)
   page
 }

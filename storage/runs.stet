@@ -34,6 +34,11 @@ pub type Step {
 // leaves fuller pages than splitting each block alone would.
 data Streak { first_block: Size, end_block: Size, first_record: Size, end_record: Size }
 
+// Blocks that are to take the place of those from one position to another.
+pub type Splice { first_block: Size, end_block: Size, blocks: List<Block> }
+
+pub fn Splice.pages(self) -> List<Size> { @blocks.flat_map(block => block.chain.pages) }
+
 pub fn Runs.new(take blocks: List<Block> = []) -> Runs { Runs { blocks } }
 
 // Adds the body of each entry that has this key.
@@ -75,18 +80,34 @@ pub fn Runs.plan_step<D: Disk>(
   step
 }
 
-// Merges a step's records into new copies of their blocks, and returns the old ones' pages.
-pub fn Runs.absorb<D: Disk>(
-  edit self,
-  edit pages: Pager<D>,
-  pending: Sorted,
-  step: Step,
-) -> List<Size> {
-  claim if fails { identical(self, old self) }
+// Merges a step's records into new copies of their blocks.
+pub fn Step.write<D: Disk>(self, edit pages: Pager<D>, pending: Sorted) -> List<Splice> {
+  @streaks.map(((streak, stored)) => Splice {
+    first_block: streak.first_block,
+    end_block: streak.end_block,
+    blocks: write_blocks(edit pages, merge(streak, stored, pending)),
+  })
+}
 
-  @replace_blocks(step.streaks.map(((streak, stored)) => {
-    (streak, write_blocks(edit pages, merge(streak, stored, pending)))
-  }))
+// Makes splices that are in order, and returns those that would put the old blocks back.
+pub fn Runs.splice(edit self, take splices: List<Splice>) -> List<Splice> {
+  @cached_at = none
+
+  // Working from the end moves each block just twice, however many splices there are.
+  var pieces = List<(List<Block>, List<Block>, List<Block>)>(), undo = List<Splice>()
+  while splices.pop() is some(each) {
+    kept = @blocks.split_off(each.end_block)
+    pieces.push((@blocks.split_off(each.first_block), take each.blocks, kept))
+  }
+
+  while pieces.pop() is some((removed, added, kept)) {
+    first_block = @blocks.size
+    undo.push(Splice { first_block, end_block: first_block + added.size, blocks: removed })
+    @blocks.append(added)
+    @blocks.append(kept)
+  }
+
+  undo
 }
 
 fn Runs.block_with(self, key: Key) -> Size? {
@@ -148,22 +169,6 @@ fn merge(streak: Streak, stored: [Sorted], pending: Sorted) -> List<Record> {
 
   for at in next..streak.end_record { merged.push(pending.record(at)) }
   merged
-}
-
-// Puts each streak's new blocks in place of its old ones, and returns the old ones' pages.
-fn Runs.replace_blocks(edit self, take rewritten: List<(Streak, List<Block>)>) -> List<Size> {
-  @cached_at = none
-
-  // Working from the end moves each block just twice, however many streaks there are.
-  var replaced = List<Size>(), pieces = List<List<Block>>()
-  while rewritten.pop() is some((streak, blocks)) {
-    pieces.push(@blocks.split_off(streak.end_block))
-    pieces.push(blocks)
-    for block in @blocks.split_off(streak.first_block) { replaced.extend(block.chain.pages) }
-  }
-
-  while pieces.pop() is some(piece) { @blocks.append(piece) }
-  replaced
 }
 
 pub fn read_block<D: Disk>(edit pages: Pager<D>, block: Block) -> Sorted {

@@ -35,7 +35,7 @@ fn Runs.absorb_all(edit self, edit pages: Pager<SimulatedDisk>, pending: Sorted,
   var next = 0
   while next < pending.slots.size {
     step = @plan_step(edit pages, pending, next, budget)
-    _ = @absorb(edit pages, pending, step)
+    _ = @splice(step.write(edit pages, pending))
     next = step.next
   }
 }
@@ -190,14 +190,26 @@ test "one new record rewrites one block" {
   expected = runs.blocks[runs.home_of(Key { author: 1, number: 1000 })].chain.pages
   pending = short_entries([1000])
   step = runs.plan_step(edit pages, pending, 0, 100)
-  expect runs.absorb(edit pages, pending, step) == expected
+  undo = runs.splice(step.write(edit pages, pending))
+  expect undo.flat_map(splice => splice.pages()) == expected
+}
+
+test "a step can be undone" (earlier: List<Sample>, later: List<Sample>) {
+  var pages = changing_pager(), runs = Runs.new()
+  runs.absorb_all(edit pages, sorted_of(earlier.map(each => (each.key(), each.body.size))), 100)
+  before = copy runs.blocks
+
+  pending = sorted_of(later.map(each => (each.key(), each.body.size)))
+  undo = runs.splice(runs.plan_step(edit pages, pending, 0, 100).write(edit pages, pending))
+  _ = runs.splice(undo)
+  expect runs.blocks == before
 }
 
 test "a step stops at its budget" {
   var pages = changing_pager(), runs = Runs.new()
   pending = short_entries(List.filled_by(1000, i => i + 1))
   step = runs.plan_step(edit pages, pending, 0, 3)
-  _ = runs.absorb(edit pages, pending, step)
+  _ = runs.splice(step.write(edit pages, pending))
   expect step.next == 120 and runs.blocks.size == 4
 }
 

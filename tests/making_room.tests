@@ -2,8 +2,9 @@
 
 import random
 import tiplog { Entry, Store }
-import ../disk { SimulatedDisk }
-import ./helpers { Phone, after_power_cut, fill_disk, new_phone, parcels, tips }
+import ../disk { Progress, SimulatedDisk }
+import ./helpers { Phone, after_power_cut, entry, fail_after, fill_disk, new_phone, parcels, tips }
+import ./layout { layout_of }
 
 fn add_three_logs(edit phone: Phone, length: Size) {
   for author in u64(1)..=3 {
@@ -90,4 +91,58 @@ test "a call says `full` only where regrouping wouldn't have helped" (seed: u16)
   // Whatever was tried and given up along the way has overwritten nothing.
   var restarted = after_power_cut(phone, seed)
   expect restarted.repair().is_empty() and restarted.summary == phone.summary
+}
+
+test "regrouping takes smaller steps where a usual one has no room" {
+  // Each author's tip takes most of a block.
+  var phone = Store.open(SimulatedDisk.new())
+  phone.disk().max_pages = 70
+  {
+    for author in u64(0)..100 {
+      phone.write(author, "x".repeat(3000))
+      _ = phone.regroup()
+    }
+  } catch :full {}
+
+  phone = Store.open(phone.close())
+  phone.choose(0, :refused)
+
+  // That has freed one page, and this batch takes it. It belongs in 40 blocks.
+  phone.add(List.filled_by(40, i => entry(u64(i + 1), 2, "short")))
+  expect phone.write(1, "short") == 3
+  expect after_power_cut(phone).summary == phone.summary
+}
+
+test "a write that makes room can meet a power cut or a disk error at any operation" {
+  set_time_limit(120s)
+  var sound = Store.open(SimulatedDisk.new()), failures = 0
+  sound.disk().max_pages = 24
+
+  // This stops at the first write that has to regroup.
+  loop {
+    var next = copy sound
+    next.write(7, "Sprout the seed.")
+    if not layout_of(next.disk()).blocks.is_empty() { break }
+    sound = next
+  }
+
+  held = sound.history(7).size
+  glitch = each<Progress?>(none, :nothing, :half, :everything)
+  loop {
+    var phone = copy sound
+    fail_after(edit phone, failures, glitch)
+    _ = phone.write(7, "last") catch :no_power | :io_error {
+      expect phone.summary == sound.summary
+      expect phone.write(7, "next") fails :must_reopen
+      phone = after_power_cut(phone, failures)
+      found = phone.history(7).size
+      expect (found == held or found == held + 1) and phone.write(7, "next") == found + 1
+      failures += 1
+      continue
+    }
+
+    break
+  }
+
+  expect held < 16 and failures >= 12
 }
