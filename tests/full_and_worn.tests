@@ -1,8 +1,9 @@
 // However full a disk is, worn tips never block both a repair and every refusal.
 
+import random
 import tiplog { Entry, Store }
 import ../disk { SimulatedDisk }
-import ./helpers { Phone, after_power_cut, entry, fill_disk, summary_of, tips }
+import ./helpers { Phone, after_power_cut, entry, fill_disk, hand_over, summary_of, tips }
 import ./layout { Flip, layout_of }
 
 fn empty_tips(authors: Size, number: Int) -> List<Entry> {
@@ -81,4 +82,80 @@ test "a full phone whose every page of tips has worn gets working again" {
 
   readable.add([entry(999, 1, "mine")])
   expect after_power_cut(phone).summary == summary_of(readable)
+}
+
+// Returns a phone at any stage of regrouping, that has used up what it can of a tight disk. Its
+// batches interleave, so that losing a page leaves many gaps, and many authors' last numbers.
+fn full_phone(edit rng: random.Rng) -> Phone {
+  var phone = Store.open(SimulatedDisk.new())
+  authors = [2, 20, 150, 400][rng.below(4)]
+  body = "x".repeat([0, 0, 30, 1300][rng.below(4)])
+  length = rng.below(30_000 / (body.size + 6)) + 1
+  spacing = [2, 3, 1 << 30][rng.below(3)]
+  for offset in [2, 1] {
+    while phone.regroup() {}
+    phone.add(List.filled_by(length, i => {
+      entry(u64(i % authors), i / authors * spacing + offset, body)
+    }))
+  }
+
+  if rng.chance(0.7) { phone.add(tips(u64(authors), 1, rng.below(600) + 1)) }
+  for _ in 0..rng.below(3) { _ = phone.regroup() }
+  fill_disk(edit phone)
+  filler = "x".repeat([2100, 9000][rng.below(2)])
+  for _ in 0..1000 {
+    _ = phone.write(u64(authors), filler) catch :full { break }
+  }
+
+  Store.open(phone.close())
+}
+
+test "any one page of short tips can be repaired on a full disk, and leaves room to refuse" (
+  seed: u16,
+) {
+  set_time_limit(120s)
+  var rng = random.new(seed), phone = full_phone(edit rng)
+  blocks = layout_of(phone.disk()).blocks.filter(block => block.pages.size == 1)
+  worn = rng.choice(blocks) else return
+  phone.disk().flip_bit(worn.pages[0], 200)
+  _ = phone.repair()
+  for author in phone.summary.authors() { phone.choose(author, :refused) }
+}
+
+test "whatever tips wear on a full disk, a repair or any refusal works" (seed: u16) {
+  set_time_limit(120s)
+  var rng = random.new(seed), phone = full_phone(edit rng)
+  layout = layout_of(phone.disk())
+  share = [0.1, 0.4, 1.0][rng.below(3)]
+  var unworn = copy layout.journal.entries
+  for block in layout.blocks {
+    if rng.chance(share) {
+      phone.disk().flip_bit(block.pages[0], 200)
+    } else {
+      unworn.extend(block.entries)
+    }
+  }
+
+  var held = phone.summary.authors()
+  rng.shuffle(edit held)
+  loop {
+    _ = phone.repair() catch :full {
+      phone = after_power_cut(phone, seed)
+      for _ in 0..=held.size / 4 {
+        phone.choose(held.pop() else panic("there's nobody left to refuse"), :refused)
+      }
+
+      continue
+    }
+
+    break
+  }
+
+  // It can produce all that it advertises, and that has the others' unworn tips.
+  var neighbor = Store.open(SimulatedDisk.new())
+  phone = after_power_cut(phone, seed)
+  _ = hand_over(edit phone, edit neighbor)
+  expect neighbor.summary == phone.summary
+  expect phone.summary.authors().all(author => held.has(author))
+  expect neighbor.add(unworn.filter(each => phone.choices.wants(each.author))).added == 0
 }
