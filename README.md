@@ -85,7 +85,7 @@ fn main() {
 }
 ```
 
-The store then shows and advertises what it would if it had never been given the lost tips, so the next meeting with a neighbor who has them brings them back. A worn page whose contents are still in memory is saved again, and costs no tip. If nothing is worn, nothing is written. Like any change, a repair is durable when it returns, and may fail with `full`.
+The store then shows and advertises what it would if it had never been given the lost tips, so the next meeting with a neighbor who has them brings them back. A worn page whose contents are still in memory is saved again, and costs no tip. If nothing is worn, nothing is written. Like any change, a repair is durable when it returns. A full phone keeps room to repair one page of tips. If more have worn, the repair may fail with `full`. Then reopen the store, refuse someone, which worn tips never stop, and repair again.
 
 **An author mustn't reuse a number that was lost.** Other phones may still have the tip, and a new one under its number would be a fork for good. `write` sees to that. After a repair, `held.highest()` may be lower than the last number that the author used, so an app that numbers its own batches has to keep that count outside the store.
 
@@ -122,13 +122,13 @@ fn main() {
 }
 ```
 
-Then follow the authors who matter and call `set_followed_only(true)`, or the next neighbor may fill the phone again. Those choices can fail with `full`, so make them after the refusals. Any choice may fail with `damaged` until a repair.
+Then follow the authors who matter and call `set_followed_only(true)`, or the next neighbor may fill the phone again. Those choices can fail with `full`, so make them after the refusals. If the catalog has worn, any choice fails with `damaged` until a repair.
 
 **Refusing yourself may drop the only copy of your tips.** Dropped tips stay gone, even if their author is made ordinary or followed again, until they're added or received again. As after a repair, `write` doesn't reuse their numbers, and your own batches mustn't.
 
 **A phone with the version from before choices may reject an advertisement that has any,** as `Malformed`, and then sends nothing. A phone with no choices advertises the same bytes as that version, and files from it still open.
 
-To make sure of a refusal, the store keeps spare pages in its file. That's 7 in a small store, and 2% of the benchmark's. It's nearer a tenth if most authors have only a tip or two.
+To make sure of a refusal or a small repair, the store keeps spare pages in its file. That's 6 to 9 in a small store, and 2% of the benchmark's. It's nearer a tenth if most authors have only a tip or two.
 
 ## Writing a tip without numbering it
 `write` gives a tip the number after its author's last, or 1 for a new author. The tip is durable under that number when the call returns.
@@ -160,7 +160,7 @@ The last number is the highest that this store has ever held for the author, how
 - A fork that neither phone knows of needs one handover that's long enough for that author's whole log. Meetings that are always shorter never find it.
 - Regrouping needs spare room, at least as much as the journal holds, which includes the whole of a large batch. Without it, every add of a new tip fails with `full` once regrouping is due, until the disk has more room or enough authors are refused. A refused author's pages in the journal wait for that regrouping, unless it has nobody else's tips.
 - A refusal needs a disk that can always overwrite a page that's already in the file. It may also fail with `full` in a file that the version from before choices had already filled. So may one in a file that the version from before `write` had filled, if many authors in its journal have numbers of 2^35 or more.
-- A repair has to save the highest number of each author who lost it. On a full disk that may not fit, if many such authors have an earlier tip waiting to be regrouped. It then fails with `full` until the disk has more room, or enough other authors are refused.
+- A repair has to save the gaps that it makes, the highest number of each author who lost it, and a new copy of the tips that it keeps from worn pages. On a full disk that may not fit if several pages have worn, or if it keeps a tip that's longer than a page. It then fails with `full` until the disk has more room, or enough authors are refused.
 - The version from before `write` kept no record of the numbers that its repairs and refusals dropped, so `write` may reuse one. If an app kept its own count then, and that's above `held.highest()`, it should `add` the next tip under its own number.
 - A file of up to 8 KB that isn't a store counts as blank, and opening overwrites it. A longer one is refused.
 
@@ -239,6 +239,7 @@ Working out digests, making and reading advertisements and parcels, and sending 
 - A phone that makes choices among adds, written tips, parcels, regrouping, repairs and power cuts agrees with a plain list. Each disk operation of a refusal meets a power cut or an `io_error`, and reopening finds all of the author's tips or none.
 - A `write`, an `add` or a `receive` that fails with `full` still does after regrouping by hand, for drawn batches on small disks.
 - On a disk with no room beyond its file, every author can be refused in turn, after drawn changes of every kind, and 1,500 can be when their choices fill pages. The freed pages take new tips.
+- On a full disk, any one page of short tips can be repaired with nobody refused. With any more worn, authors can be refused in any order until the repair fits, and the others keep their unworn tips.
 - In a store of 300,000 tips, a refusal takes less time than building it did.
 - Written tips are advertised and handed over in the same bytes as a batch. Each disk operation of a `write` meets a power cut or an `io_error`, and after reopening its number is used only if its tip is there.
 - A tip that's written after a repair or a refusal gets the number that it would have without them, wherever they were cut short, and makes no fork when a neighbor brings the dropped tips back.

@@ -257,8 +257,8 @@ pub fn Store.history(edit self, author: u64, from: Number = 1, limit: Size? = no
 }
 
 // Makes an author ordinary, followed or refused, whether or not any of their tips are held.
-// Refusing drops them all, and if there are any, it works even on a full disk. It's durable
-// once it returns, and writes nothing if that's already the choice.
+// Refusing drops them all, and if there are any, it works even on a full disk with worn tips. It's
+// durable once it returns, and writes nothing if that's already the choice.
 pub fn Store.choose(edit self, author: u64, choice: Choice) fails DiskError | FileError {
   claim if fails {
     identical(@summary, old @summary) and identical(@choices, old @choices)
@@ -419,7 +419,7 @@ pub fn Store.repair(edit self) -> Map<u64, Ranges> fails DiskError | FileError {
   // Every read comes first, since a failure among the writes forces a reopening, which wear may
   // stop.
   found = wear.survey(edit @pager, @runs, @backlog)
-  planned = patches.plan(edit @pager, @runs.blocks, found.remains)
+  planned = patches.plan(edit @pager, @runs, found.remains)
   saved = @read_catalog()
   worn = WornParts {
     roots: @pager.worn_roots(),
@@ -463,10 +463,11 @@ fn Store.save_choices(edit self, take addendum: Addendum) {
   bytes =
     catalog.encode(earlier.summary, counted, @backlog.chain, @backlog.done, @runs.blocks, addendum)
 
+  excused = @missing_repair_pages()
   @pager.begin(@spare_pages())
   saved = @pager.write(bytes)
   footprint = Footprint.of(saved.pages, bytes.size, earlier.summary.author_count(), @runs.blocks)
-  @pager.keep_spare(footprint.spare_pages(@summary.author_count()), @saved_catalog.pages)
+  @pager.keep_spare(footprint.spare_pages(@summary.author_count()), @saved_catalog.pages, excused)
   @pager.commit(saved.link(), @journal.chain.link(), @saved_catalog.pages)
 
   @saved_catalog = footprint
@@ -477,10 +478,10 @@ fn Store.save_choices(edit self, take addendum: Addendum) {
 
 // Saves choices that refuse an author who's held, and drops that author's tips in the same commit.
 fn Store.save_refusal(edit self, author: u64, take chosen: Choices) {
-  // Every read comes first, so that meeting a worn page doesn't force a reopening.
+  // Every read comes first, so that a worn catalog doesn't force a reopening.
   var (earlier, _) = catalog.load(edit @pager)
-  remains = patches.remains_without(edit @pager, @runs.blocks, author)
-  planned = patches.plan(edit @pager, @runs.blocks, remains)
+  (remains, worn) = patches.remains_without(edit @pager, @runs, author)
+  planned = patches.plan(edit @pager, @runs, remains)
 
   var replaced = copy @saved_catalog.pages
   recent = @journal.without(author, edit replaced)
@@ -498,7 +499,8 @@ fn Store.save_refusal(edit self, author: u64, take chosen: Choices) {
 
   // This is what the spare pages are for. It frees enough to leave what the next refusal needs.
   @pager.begin(spare: 0)
-  mended = patches.mend(edit @pager, @runs.blocks, planned, edit replaced)
+  var mended = patches.mend(edit @pager, @runs.blocks, planned, edit replaced)
+  for key in worn { mended.keep_worn(key) }
   bytes =
     catalog.encode(earlier.summary, counted, waiting.chain, waiting.done, mended.blocks, addendum)
   saved = @pager.write(bytes)
@@ -541,7 +543,7 @@ fn Store.save_repair(
   claim every author: u64 { @last_number(author) >= (old self).last_number(author) }
 
   // An older file that was already full may never have had its spare pages.
-  had_spare = @pager.free_count() >= @spare_pages()
+  had_spare = @pager.free_count() >= @saved_catalog.refusal_pages(@summary.author_count())
   var addendum = @addendum()
   addendum.retired.add_lost(@summary, left)
 
@@ -570,7 +572,9 @@ fn Store.save_repair(
     // Leaving room for these authors' numbers a second time could fail on a full disk.
     retired_in_journal =
       addendum.retired.numbers.count((author, _) => left.has(author) and not counted.has(author))
-    @pager.keep_spare(footprint.spare_pages(left.author_count(), retired_in_journal), replaced)
+    needed = footprint.refusal_pages(left.author_count(), retired_in_journal)
+    spare = footprint.spare_pages(left.author_count())
+    @pager.keep_spare(spare, replaced, excused: spare - needed)
   }
 
   @pager.commit(saved.link(), journal_chain.link(), replaced)
@@ -585,6 +589,13 @@ fn Store.save_repair(
 }
 
 fn Store.spare_pages(self) -> Size { @saved_catalog.spare_pages(@summary.author_count()) }
+
+// A repair may have used up the pages that are kept for one, and an older file has none. Only a new
+// batch has to make up for that, so that regrouping can still make room.
+fn Store.missing_repair_pages(self) -> Int {
+  refusal_pages = @saved_catalog.refusal_pages(@summary.author_count())
+  max(0, @spare_pages() - max(@pager.free_count(), refusal_pages))
+}
 
 fn Store.is_regrouped(self) -> Bool { @backlog.is_finished() and @journal.bytes.is_empty() }
 
@@ -635,6 +646,7 @@ fn Store.write_step(edit self, budget: Size) -> (Link, List<Size>) {
     backlog_cutoffs: left.cutoffs,
   }
 
+  excused = @missing_repair_pages()
   @pager.begin(@spare_pages())
   undo = @runs.splice(step.write(edit @pager, waiting.entries))
   var replaced = undo.flat_map(splice => splice.pages()) + @saved_catalog.pages
@@ -644,7 +656,7 @@ fn Store.write_step(edit self, budget: Size) -> (Link, List<Size>) {
   saved = {
     chain = @pager.write(bytes)
     footprint = Footprint.of(chain.pages, bytes.size, @summary.author_count(), @runs.blocks)
-    @pager.keep_spare(footprint.spare_pages(@summary.author_count()), replaced)
+    @pager.keep_spare(footprint.spare_pages(@summary.author_count()), replaced, excused)
     @saved_catalog = footprint
     chain.link()
   } catch error {

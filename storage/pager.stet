@@ -145,16 +145,24 @@ pub fn Pager.abandon(edit self) {
 
 pub fn Pager.free_count(self) -> Size { @free.size }
 
-// Makes the file longer, until `spare` pages will be free once the replaced ones are.
-pub fn Pager.keep_spare(edit self, spare: Size, replaced: [Size] = []) {
+// Makes the file longer, until `spare` pages will be free once the replaced ones are. If the disk
+// fills first, it may be short by the `excused` ones.
+pub fn Pager.keep_spare(edit self, spare: Size, replaced: [Size] = [], excused: Int = 0) {
   @buffer.fill(0)
-  while @free.size + replaced.size < spare { @free.push(@append_buffer()) }
+  while @free.size + replaced.size < spare {
+    page = @append_buffer() catch DiskError.full {
+      if @free.size + replaced.size + excused >= spare { return }
+      fail DiskError.full
+    }
+
+    @free.push(page)
+  }
 }
 
 // Does that durably, as far as the disk has room, for a file that was saved without spare pages.
 pub fn Pager.restore_spare(edit self, spare: Size) {
   if @free.size >= spare { return }
-  @keep_spare(spare) catch DiskError.full {}
+  @keep_spare(spare, excused: spare)
   @disk.sync()
 }
 

@@ -60,6 +60,18 @@ pub fn Runs.cached_block(self, at: Size) -> read Sorted? {
   if @cached_at == at { @cached } else { none }
 }
 
+// Returns a block's entries, or none if it has worn and they aren't in memory.
+pub fn Runs.read_unless_worn<D: Disk>(self, edit pages: Pager<D>, at: Size) -> Sorted? {
+  read_block(edit pages, @blocks[at]) catch FileError.damaged(_) { @cached_block(at) }
+}
+
+// Makes sure that the worn block with this key never matches its checksum again. If its page came
+// back, so would any entries that have been dropped from it.
+pub fn Runs.keep_worn(edit self, key: Key) {
+  at = @block_with(key) else panic("the worn block is no longer in the runs")
+  @blocks[at].chain.checksum = 0
+}
+
 // Reads the blocks that pending records belong in, starting at `from`, until merging them would
 // write about `budget` pages.
 pub fn Runs.plan_step<D: Disk>(

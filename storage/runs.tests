@@ -101,7 +101,7 @@ fn Runs.wear_some(edit self, edit pages: Pager<SimulatedDisk>, edit rng: random.
     remains[at] = left
   }
 
-  planned = patches.plan(edit pages, @blocks, remains)
+  planned = patches.plan(edit pages, self, remains)
   before = @blocks.size
   self = patches.mend(edit pages, @blocks, planned, edit replaced)
   if remains.all((_, left) => left.bytes.size <= payload_size) { expect @blocks.size <= before }
@@ -125,8 +125,8 @@ test "after repairs, a nearly empty block is the last or is next to a fuller one
 
 fn Runs.refuse(edit self, edit pages: Pager<SimulatedDisk>, author: u64) {
   var replaced = List<Size>()
-  remains = patches.remains_without(edit pages, @blocks, author)
-  planned = patches.plan(edit pages, @blocks, remains)
+  (remains, _) = patches.remains_without(edit pages, self, author)
+  planned = patches.plan(edit pages, self, remains)
   writes = pages.disk.page_writes
   self = patches.mend(edit pages, @blocks, planned, edit replaced)
   expect pages.disk.page_writes - writes <= min(replaced.size, spare.max_patched_blocks)
@@ -168,14 +168,14 @@ test "patching takes no more pages than it frees, however badly the entries pack
   var pages = changing_pager(), remains = Map<Size, Sorted>(), replaced = List<Size>()
   runs = runs_of(edit pages, [[3100, 900], [3260], [1830]])
   for at, block in runs.blocks { remains[at] = read_block(edit pages, block) }
-  planned = patches.plan(edit pages, runs.blocks, remains)
+  planned = patches.plan(edit pages, runs, remains)
   expect patches.mend(edit pages, runs.blocks, planned, edit replaced).blocks.size == 3
 }
 
 test "a thin patch leaves a huge entry after it where it is" {
   var pages = changing_pager()
   runs = runs_of(edit pages, [[10], [3000], [50_000]])
-  [patch] = patches.plan(edit pages, runs.blocks, Map.of_pairs([(Size(1), Sorted.new())])) else {
+  [patch] = patches.plan(edit pages, runs, Map.of_pairs([(Size(1), Sorted.new())])) else {
     panic("there should be one patch")
   }
 

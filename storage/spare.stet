@@ -5,6 +5,9 @@
 // least as many blocks as it wrote (see patches.stet), and the old catalog. So only the catalog can
 // use up room. A refusal changes the one that was saved, and doesn't count the journal in it, so
 // that there's a limit on its size that no refusal raises.
+//
+// A repair can raise it, since the catalog gains the gaps and the retired numbers that lost entries
+// leave. Those take no more bytes than the entries did, so a little more is kept for one worn page.
 
 import ./pager { payload_size }
 import ./records { varint_size }
@@ -29,7 +32,12 @@ const empty_catalog_size = 13
 const max_varint_size = 9
 
 // The room that the saved catalog takes, and what it lists.
-pub type Footprint { pub readonly pages: List<Size>, max_size: Int, authors: Size }
+pub type Footprint {
+  pub readonly pages: List<Size>,
+  max_size: Int,
+  authors: Size,
+  repair_growth: Int,
+}
 
 pub fn Footprint.of(
   take pages: List<Size>,
@@ -47,13 +55,23 @@ pub fn Footprint.of(
     pages,
     max_size: max(size, empty_catalog_size) + empty_addendum_size + slack,
     authors,
+    repair_growth: min(blocks.sum(block => block.size), payload_size),
   }
 }
 
-// The authors who are held include all of the catalog's, and any who are only in the journal. It
-// may take fewer pages if some of the latter are known to have a retired number.
-pub fn Footprint.spare_pages(self, held_authors: Size, retired_in_journal: Size = 0) -> Size {
-  growth = choice_size * (held_authors - @authors) - min_retired_size * retired_in_journal
+// Returns the pages to keep for the refusals, and for repairing one page before them. The authors
+// who are held include all of the catalog's, and any who are only in the journal.
+pub fn Footprint.spare_pages(self, held_authors: Size) -> Size {
+  @pages_to_grow(choice_size * (held_authors - @authors) + @repair_growth)
+}
+
+// Returns those for the refusals alone. That may be fewer if some of the authors who are only in
+// the journal are known to have a retired number.
+pub fn Footprint.refusal_pages(self, held_authors: Size, retired_in_journal: Size = 0) -> Size {
+  @pages_to_grow(choice_size * (held_authors - @authors) - min_retired_size * retired_in_journal)
+}
+
+fn Footprint.pages_to_grow(self, growth: Int) -> Size {
   most = (@max_size + growth).ceil_div(payload_size)
 
   // The catalog may grow to that many pages, and then there still has to be room for the next one.

@@ -138,8 +138,9 @@ test "a full phone can be repaired to let a refusal through, however many gaps i
   fill_disk(edit phone)
 
   layout = layout_of(phone.disk())
-  phone.disk().flip_bit(each(layout.catalog[0], layout.pages_with(2, 1)[0]), 200)
-  expect phone.choose(2, :refused) fails :damaged(_)
+  page = each(layout.catalog[0], layout.pages_with(2, 1)[0])
+  phone.disk().flip_bit(page, 200)
+  if page == layout.catalog[0] { expect phone.choose(2, :refused) fails :damaged(_) }
   _ = phone.repair()
   phone.choose(2, :refused)
   expect after_power_cut(phone).summary == phone.summary and phone.summary.authors() == [1, 3]
@@ -157,7 +158,6 @@ test "a full phone can be repaired, though it has to remember hundreds of author
   fill_disk(edit phone)
   phone.disk().flip_bit(layout_of(phone.disk()).pages_with(0, 2)[0], 200)
   phone = reopened(phone)
-  expect phone.choose(0, :refused) fails :damaged(_)
 
   expect phone.repair().size >= 150
   for author in phone.summary.authors() { phone.choose(author, :refused) }
@@ -165,24 +165,32 @@ test "a full phone can be repaired, though it has to remember hundreds of author
 }
 
 test "a repair with no room for its lost numbers forgets none, and fits after other refusals" {
+  set_time_limit(120s)
   var phone = Store.open(SimulatedDisk.new())
-  phone.add(List.filled_by(500, author => sized(author, 2, 0)))
+  phone.add(List.filled_by(2000, author => sized(author, 2, 0)))
   while phone.regroup() {}
 
   // The backlog keeps these authors in the catalog's summary, so that doesn't shrink.
-  phone.add(tips(0, 3, 3000) + List.filled_by(500, author => sized(author, 1, 0)))
+  phone.add(tips(0, 3, 3000) + List.filled_by(2000, author => sized(author, 1, 0)))
   expect phone.regroup()
-  phone.add(List.filled_by(500, i => sized(1000 + i, 1, 0)))
   fill_disk(edit phone)
-  phone.disk().flip_bit(layout_of(phone.disk()).pages_with(250, 2)[0], 200)
+  for author in 2000..100_000 {
+    phone.choose(u64(author), :followed) catch :full { break }
+  }
+
   phone = reopened(phone)
+  layout = layout_of(phone.disk())
+  for block in layout.blocks {
+    if block.entries[0].author > 0 { phone.disk().flip_bit(block.pages[0], 200) }
+  }
+
   expect phone.repair() fails :full
 
   phone = reopened(phone)
-  for author in u64(1000)..1500 { phone.choose(author, :refused) }
-  expect phone.repair().has(250)
+  for author in u64(1000)..2000 { phone.choose(author, :refused) }
+  expect phone.repair().has(500)
   phone.choose(0, :refused)
-  expect phone.write(250, "new") == 3
+  expect phone.write(500, "new") == 3
 }
 
 test "one author's batch that fills the disk is regrouped away, and the owner's tip stays" {

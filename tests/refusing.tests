@@ -102,14 +102,26 @@ test "a worn page that's all one author's doesn't stop their refusal, and isn't 
   expect phone.repair().is_empty() and phone.summary.authors() == [1, 3]
 }
 
-test "a worn page that's shared with another author stops a refusal until it's repaired" {
+test "a worn page that's shared with another author is left for a repair" {
   var phone = regrouped_phone(), before = copy phone
-  phone.disk().flip_bit(layout_of(phone.disk()).pages_with(2, 1)[0], 200)
-  expect phone.choose(2, :refused) fails :damaged(_)
-  expect phone.advertisement() == before.advertisement()
-
-  expect phone.repair().keys() == [1, 2]
+  page = layout_of(phone.disk()).pages_with(2, 1)[0]
+  phone.disk().flip_bit(page, 200)
   phone.choose(2, :refused)
+  expect phone.summary.authors() == [1, 3] and phone.summary.of(1) == before.summary.of(1)
+  expect phone.history(1) fails :damaged(_)
+
+  // The dropped tips stay gone, even if the page comes back by itself.
+  if each(false, true) { phone.disk().flip_bit(page, 200) }
+  phone = after_power_cut(phone)
+  expect phone.repair().keys() == [1]
   _ = hand_over(edit before, edit phone)
   expect phone.summary.authors() == [1, 3] and phone.history(1) == before.history(1)
+}
+
+test "a refusal saves the other tips of a worn page that was the last to be read" {
+  var phone = regrouped_phone()
+  expected = phone.history(1)
+  phone.disk().flip_bit(layout_of(phone.disk()).pages_with(2, 1)[0], 200)
+  phone.choose(2, :refused)
+  expect phone.repair().is_empty() and phone.history(1) == expected
 }
