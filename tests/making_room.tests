@@ -146,3 +146,14 @@ test "a write that makes room can meet a power cut or a disk error at any operat
 
   expect held < 16 and failures >= 12
 }
+
+test "refusing the author of most of a large batch gives its room back" {
+  set_time_limit(120s)
+  var phone = Store.open(SimulatedDisk.new())
+  phone.add(tips(1, 1, 10_000) + tips(2, 1, 500))
+  fill_disk(edit phone)
+  phone.choose(1, :refused)
+
+  for number in 501..=2500 { expect phone.write(2, "x".repeat(100)) == number }
+  expect lengths_after_power_cut(phone) == [2500] and phone.summary.authors() == [2]
+}
