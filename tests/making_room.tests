@@ -2,7 +2,7 @@
 
 import random
 import tiplog { Entry, Store }
-import ../disk { Progress, SimulatedDisk }
+import ../disk { Progress, SimulatedDisk, page_size }
 import ./helpers { Phone, after_power_cut, entry, fail_after, fill_disk, new_phone, parcels, tips }
 import ./layout { layout_of }
 
@@ -156,4 +156,44 @@ test "refusing the author of most of a large batch gives its room back" {
 
   for number in 501..=2500 { expect phone.write(2, "x".repeat(100)) == number }
   expect lengths_after_power_cut(phone) == [2500] and phone.summary.authors() == [2]
+}
+
+// Returns more of an author's log, in tips of one size or of any size up to it.
+fn more_tips(phone: Phone, author: u64, pages: Size, edit rng: random.Rng) -> List<Entry> {
+  var batch = List<Entry>(), bytes_left = pages * page_size
+  most = [20, 100, 300, 1400, 2100, 4100, 20_000][rng.below(7)]
+  is_even = rng.chance(0.5)
+  last = phone.summary.of(author).held.highest()
+  while bytes_left > 0 {
+    body = List.filled(if is_even { most } else { rng.below(most) + 1 }, u8(7))
+    bytes_left -= body.size
+    batch.push(Entry { author, number: last + batch.size + 1, body })
+  }
+
+  batch
+}
+
+test "most of a refused author's room takes new tips, wherever theirs were waiting" (seed: u16) {
+  set_time_limit(120s)
+  var rng = random.new(seed), phone = Store.open(SimulatedDisk.new()), dropped = 0
+  refused = u64(rng.below(3))
+  for _ in 0..=rng.below(3) {
+    var batch = List<Entry>()
+    for author in u64(0)..3 {
+      pages = if author == refused { 20 + rng.below(20) } else { rng.below(rng.below(80) + 1) }
+      batch.append(more_tips(phone, author, pages, edit rng))
+      if author == refused { dropped += pages }
+    }
+
+    phone.add(batch)
+    for _ in 0..rng.below(3) { _ = phone.regroup() }
+  }
+
+  fill_disk(edit phone)
+  if rng.chance(0.5) { phone = Store.open(phone.close()) }
+  phone.choose(refused, :refused)
+
+  // Each of these batches is a page of tips.
+  for page in 0..dropped * 2 / 3 { phone.add(tips(9, 39 * page + 1, 39 * page + 39)) }
+  expect after_power_cut(phone, seed).summary == phone.summary
 }
