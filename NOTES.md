@@ -50,7 +50,8 @@
 - A refusal leaves a worn page that the author shares with others for a repair, which reports the others' tips. That page counts as worn from then on, even if it comes back by itself, so that the dropped tips can't (rule 13).
 - A refusal frees the author's pages in the runs at once, and the journal's or the backlog's if nobody else's tips are waiting there. It doesn't erase a page, so a dropped tip's bytes stay in the file until that page is reused.
 - The room for refusals is kept as spare pages inside the file. Any other change may borrow them on a full disk, but fails with `full` if it can't give them back. Up to two more are kept for a repair, and once one has used them, the next batch has to make them up.
-- Opening an older file that holds tips adds the spare pages, as far as the disk has room. Until those for refusals are all there, only a refusal of a held author or a repair may leave the file without them.
+- Only a batch has to leave the room for regrouping free, and one of a few pages needs little or none. On a full disk, any other change may use that room up.
+- Opening a file that holds tips adds any of that room and of the spare pages that it lacks, as far as the disk has room. Until those for refusals are all there, only a refusal of a held author or a repair may leave the file without them.
 - An older version can't open a file that has choices. Nor can it open one in which a refused author has been made ordinary or followed again, until regrouping has finished.
 - An author's last number is the highest that the store has ever held for them. A declined entry doesn't count, and nor does a number that a neighbor only advertises. Nothing lowers it, so one stray tip with the largest number stops `write` for that author for good.
 - If `write` has several reasons to fail, a refused author comes first, as in `add`, then a store that must be reopened, and then having no number left.

@@ -100,13 +100,11 @@ import market/tiplog/disk { DiskError, SimulatedDisk }
 
 fn main() {
   var store = Store.open(SimulatedDisk.new())
-  for author in u64(1)..=3 {
-    store.add([Entry { author, number: 1, body: List.filled(9000, 'x') }])
-  }
+  store.disk().max_pages = 25  // There's room for just three long tips.
+  body = List.filled(9000, u8('x'))
+  for author in u64(1)..=3 { store.add([Entry { author, number: 1, body }]) }
 
-  store.disk().max_pages = store.disk().page_count()  // The disk is full.
-
-  tip = Entry { author: 7, number: 1, body: "Sprout the seed.".bytes }
+  tip = Entry { author: 7, number: 1, body }
   var least_wanted: List<u64> = [3, 2, 1]  // Ask the farmer. The last goes first.
   loop {
     _ = store.add([tip]) catch DiskError.full {
@@ -129,6 +127,8 @@ Then follow the authors who matter and call `set_followed_only(true)`, or the ne
 **A phone with the version from before choices may reject an advertisement that has any,** as `Malformed`, and then sends nothing. A phone with no choices advertises the same bytes as that version, and files from it still open.
 
 To make sure of a refusal or a small repair, the store keeps spare pages in its file. That's 6 to 9 in a small store, and 2% of the benchmark's. It's nearer a tenth if most authors have only a tip or two.
+
+It also keeps room to regroup the tips that are waiting, since their pages come back only then. **So a large batch is accepted only with room for a second copy of it.** With tips of 100 bytes that's 2.3 times its size in all, and with empty tips or ones near half a page to a page, up to 3.5 times. Once it's regrouped, that room takes other tips.
 
 ## Writing a tip without numbering it
 `write` gives a tip the number after its author's last, or 1 for a new author. The tip is durable under that number when the call returns.
@@ -158,7 +158,8 @@ The last number is the highest that this store has ever held for the author, how
 ## Limits
 - A worn page that opening needs, in the catalog, the journal or the backlog, stops the store from opening. Only a repair that finishes while the store is still open can mend it. If that repair's writes fail, hand the tips to a neighbor before you close the store.
 - A fork that neither phone knows of needs one handover that's long enough for that author's whole log. Meetings that are always shorter never find it.
-- Regrouping needs spare room, at least as much as the journal holds, which includes the whole of a large batch. Without it, every add of a new tip fails with `full` once regrouping is due, until the disk has more room or enough authors are refused. A refused author's pages in the journal wait for that regrouping, unless it has nobody else's tips.
+- The room that's kept for regrouping is an estimate. Tips that are scattered among many full pages split them, and may need more. Then every add of a new tip may fail with `full`, until the disk has more room or enough authors are refused. A refused author's pages in the journal wait for that regrouping, unless it has nobody else's tips.
+- An older version kept no room for regrouping or for a repair. Opening its file adds that, as far as the disk has room. A file that had already filled its disk may stay stuck as it was, so that a refusal gives no room back, or even a small repair has to wait for refusals.
 - A refusal needs a disk that can always overwrite a page that's already in the file. It may also fail with `full` in a file that the version from before choices had already filled. So may one in a file that the version from before `write` had filled, if many authors in its journal have numbers of 2^35 or more.
 - A repair has to save the gaps that it makes, the highest number of each author who lost it, and a new copy of the tips that it keeps from worn pages. On a full disk that may not fit if several pages have worn, or if it keeps a tip that's longer than a page. It then fails with `full` until the disk has more room, or enough authors are refused.
 - The version from before `write` kept no record of the numbers that its repairs and refusals dropped, so `write` may reuse one. If an app kept its own count then, and that's above `held.highest()`, it should `add` the next tip under its own number.
@@ -173,10 +174,10 @@ bench/main.stet times it. With a million 100-byte tips by 1,000 authors, arrivin
 
 | | Time, on the simulated disk | Pages of 4 KB |
 |-|-|-|
-| Adding them all | 3 s | 520,000 written, in a file of 32,000 |
+| Adding them all | 3 s | 520,000 written, in a file of 33,000 |
 | Reopening | 8 ms | 1,600 read |
 | One history of 1,000 tips | 0.16 ms | 29 read, where its bodies alone fill 25 |
-| Handing them all to a blank phone | 0.5 s | 68,000 written |
+| Handing them all to a blank phone | 0.5 s | 70,000 written |
 
 Each batch also takes time in proportion to the gaps in the logs that it adds to, and to the versions of any forked number in it. If that same million are all by one author, there are 250,000 gaps at the worst, and adding takes 8 s.
 
@@ -238,7 +239,7 @@ Working out digests, making and reading advertisements and parcels, and sending 
 - The largest authors and numbers, and a body of 2 MB, survive regrouping, reopening and a handover.
 - A phone that makes choices among adds, written tips, parcels, regrouping, repairs and power cuts agrees with a plain list. Each disk operation of a refusal meets a power cut or an `io_error`, and reopening finds all of the author's tips or none.
 - A `write`, an `add` or a `receive` that fails with `full` still does after regrouping by hand, for drawn batches on small disks.
-- On a disk with no room beyond its file, every author can be refused in turn, after drawn changes of every kind, and 1,500 can be when their choices fill pages. The freed pages take new tips.
+- On a disk with no room beyond its file, every author can be refused in turn, after drawn changes of every kind, and 1,500 can be when their choices fill pages. The freed pages take new tips, even those of a large batch that's shared with other authors.
 - On a full disk, any one page of short tips can be repaired with nobody refused. With any more worn, authors can be refused in any order until the repair fits, and the others keep their unworn tips.
 - In a store of 300,000 tips, a refusal takes less time than building it did.
 - Written tips are advertised and handed over in the same bytes as a batch. Each disk operation of a `write` meets a power cut or an `io_error`, and after reopening its number is used only if its tip is there.

@@ -17,7 +17,7 @@ import ./storage/catalog { Addendum, Catalog }
 import ./storage/journal { Journal }
 import ./storage/pager { Chain, Link, Pager, payload_size }
 import ./storage/patches { Patch }
-import ./storage/records { Record }
+import ./storage/records { Record, Slot }
 import ./storage/retired { Retired }
 import ./storage/runs { Runs }
 import ./storage/spare { Footprint }
@@ -113,9 +113,12 @@ pub fn Store.open(take disk: D, max_journal_pages: JournalPages = 1024) -> Store
   saved.summary.count(recent.records(saved.journal_bytes_counted, journal_bytes.size))
   waiting = Backlog.of(backlog_chain, backlog_bytes, backlog_cutoffs, chosen, saved.backlog_done)
 
-  // An older file has no room kept for refusing its authors.
+  // An older file has no room kept for refusing its authors, or for regrouping.
   authors = saved.summary.author_count()
-  if authors > 0 { pages.restore_spare(saved_catalog.spare_pages(authors)) }
+  room = waiting.room_with(recent.room_with())
+  if authors > 0 {
+    pages.restore_spare(saved_catalog.spare_pages(authors) + room)
+  }
 
   Store {
     pager: pages,
@@ -463,11 +466,16 @@ fn Store.save_choices(edit self, take addendum: Addendum) {
   bytes =
     catalog.encode(earlier.summary, counted, @backlog.chain, @backlog.done, @runs.blocks, addendum)
 
-  excused = @missing_repair_pages()
+  room = @regrouping_room()
+  excused = @missing_repair_pages() + room
   @pager.begin(@spare_pages())
   saved = @pager.write(bytes)
   footprint = Footprint.of(saved.pages, bytes.size, earlier.summary.author_count(), @runs.blocks)
-  @pager.keep_spare(footprint.spare_pages(@summary.author_count()), @saved_catalog.pages, excused)
+  @pager.keep_spare(
+    footprint.spare_pages(@summary.author_count()) + room,
+    @saved_catalog.pages,
+    excused,
+  )
   @pager.commit(saved.link(), @journal.chain.link(), @saved_catalog.pages)
 
   @saved_catalog = footprint
@@ -573,7 +581,7 @@ fn Store.save_repair(
     retired_in_journal =
       addendum.retired.numbers.count((author, _) => left.has(author) and not counted.has(author))
     needed = footprint.refusal_pages(left.author_count(), retired_in_journal)
-    spare = footprint.spare_pages(left.author_count())
+    spare = footprint.spare_pages(left.author_count()) + @regrouping_room()
     @pager.keep_spare(spare, replaced, excused: spare - needed)
   }
 
@@ -590,6 +598,10 @@ fn Store.save_repair(
 
 fn Store.spare_pages(self) -> Size { @saved_catalog.spare_pages(@summary.author_count()) }
 
+// The free pages to keep beyond the spare ones. On a full disk, any change but a batch may use
+// them.
+fn Store.regrouping_room(self) -> Size { @backlog.room_with(@journal.room_with()) }
+
 // A repair may have used up the pages that are kept for one, and an older file has none. Only a new
 // batch has to make up for that, so that regrouping can still make room.
 fn Store.missing_repair_pages(self) -> Int {
@@ -599,10 +611,13 @@ fn Store.missing_repair_pages(self) -> Int {
 
 fn Store.is_regrouped(self) -> Bool { @backlog.is_finished() and @journal.bytes.is_empty() }
 
+fn Store.journal_limit(self) -> Size {
+  min(max(min_journal_pages, @runs.blocks.size / blocks_per_journal_page), @max_journal_pages)
+}
+
 // Regrouping keeps pace with the journal, so that the backlog is gone by the time that it's full.
 fn Store.is_regrouping_due(self) -> Bool {
-  wanted = max(min_journal_pages, @runs.blocks.size / blocks_per_journal_page)
-  limit = min(wanted, @max_journal_pages)
+  limit = @journal_limit()
   length = @journal.chain.pages.size
   length >= limit or @backlog.is_behind(length, limit)
 }
@@ -623,6 +638,9 @@ fn Store.regroup_step(edit self) {
       continue
     }
 
+    // The step may have used more of the room than was estimated for it.
+    wanted = @spare_pages() + @regrouping_room()
+    @pager.keep_spare(wanted, replaced, excused: wanted)
     @pager.commit(saved, @journal.chain.link(), replaced)
     return
   }
@@ -647,7 +665,10 @@ fn Store.write_step(edit self, budget: Size) -> (Link, List<Size>) {
   }
 
   excused = @missing_repair_pages()
-  @pager.begin(@spare_pages())
+
+  // If the disk can grow, this leaves the room that the next journal would have to make again.
+  room = min(@regrouping_room(), @journal_limit())
+  @pager.begin(@spare_pages() + room)
   undo = @runs.splice(step.write(edit @pager, waiting.entries))
   var replaced = undo.flat_map(splice => splice.pages()) + @saved_catalog.pages
   if is_last { replaced.extend(waiting.chain.pages) }
@@ -669,7 +690,7 @@ fn Store.write_step(edit self, budget: Size) -> (Link, List<Size>) {
     @journal = Journal.new()
   }
 
-  if is_last { @backlog = Backlog {} } else { @backlog.done = done }
+  if is_last { @backlog = Backlog {} } else { @backlog.advance_to(done) }
   @journal_bytes_counted = @journal.bytes.size
   (saved, replaced)
 }
@@ -756,11 +777,16 @@ fn Store.append(edit self, fresh: [Record]) {
   slots = records.decode(bytes) catch _ { panic("a batch's own encoding doesn't decode") }
 
   authors = @summary.author_count_with(fresh)
-  pages = @write_batch(bytes, authors) catch DiskError.full {
+  pages = @write_batch(bytes, @spare_after(bytes, slots, authors)) catch DiskError.full {
     // The file is now as long as it can be, so only regrouping can free more pages.
     @pager.abandon()
-    while not @is_regrouped() and not @has_room_for(bytes, authors) { @regroup_step() }
-    @write_batch(bytes, authors)
+    length = bytes.size.ceil_div(payload_size)
+    while not @is_regrouped()
+        and @pager.free_count() < length + @spare_after(bytes, slots, authors) {
+      @regroup_step()
+    }
+
+    @write_batch(bytes, @spare_after(bytes, slots, authors))
   }
 
   @pager.commit(@pager.root.catalog, pages.link(), [])
@@ -770,17 +796,17 @@ fn Store.append(edit self, fresh: [Record]) {
   @summary.count(fresh)
 }
 
-// Does all of appending a batch but its commit. There will then be so many authors.
-fn Store.write_batch(edit self, bytes: [u8], authors: Size) -> Chain {
-  spare = @saved_catalog.spare_pages(authors)
+// Does all of appending a batch but its commit.
+fn Store.write_batch(edit self, bytes: [u8], spare: Size) -> Chain {
   @pager.begin(spare)
   pages = @pager.write(bytes, @journal.chain.link())
   @pager.keep_spare(spare)
   pages
 }
 
-fn Store.has_room_for(self, bytes: [u8], authors: Size) -> Bool {
-  @pager.free_count() >= bytes.size.ceil_div(payload_size) + @saved_catalog.spare_pages(authors)
+// Returns the pages that a batch has to leave free, if there will then be so many authors.
+fn Store.spare_after(self, bytes: [u8], slots: [Slot], authors: Size) -> Size {
+  @saved_catalog.spare_pages(authors) + @backlog.room_with(@journal.room_with(bytes.size, slots))
 }
 
 spec fn has_key(batch: [Record], key: Key) -> Bool {

@@ -5,12 +5,17 @@ import ../choices { Choices }
 import ./cutoffs { Cutoffs }
 import ./pager { Chain, FileError }
 import ./records { Key, Record, Sorted }
+import ./spare
 
 pub data Backlog {
   chain: Chain = Chain {},
   entries: Sorted = Sorted.new(),  // These leave out any that have been dropped.
   done: Size = 0,                  // how many of the entries are in the runs already
   cutoffs: Cutoffs = Cutoffs.new(),
+
+  // The bytes of the entries that aren't done, and what more they may take once they are.
+  size_left: Int = 0,
+  overhead_left: Int = 0,
 }
 
 pub fn Backlog.of(
@@ -24,7 +29,9 @@ pub fn Backlog.of(
   var entries = Sorted.decode(bytes) catch _ { fail FileError.damaged(page) }
   entries.retain(slot => cutoffs.keeps(slot, chosen))
   if done > entries.slots.size { fail FileError.damaged(page) }
-  Backlog { chain, entries, done, cutoffs }
+  var found = Backlog { chain, entries, done, cutoffs }
+  found.measure()
+  found
 }
 
 // Returns the backlog without an author's entries. If that finishes it, its pages are added to
@@ -33,10 +40,32 @@ pub fn Backlog.without(self, author: u64, edit replaced: List<Size>) -> Backlog 
   var rest = copy self
   rest.done = @entries.slots[..@done].count(slot => slot.key.author != author)
   rest.entries.retain(slot => slot.key.author != author)
+  rest.measure()
   if not rest.is_finished() { return rest }
 
   replaced.extend(@chain.pages)
   Backlog {}
+}
+
+fn Backlog.measure(edit self) {
+  @size_left = @entries.size_between(@done, @entries.slots.size)
+  @overhead_left = spare.overhead_of(@entries.slots[@done..])
+}
+
+// Records that the entries before this one are in the runs.
+pub fn Backlog.advance_to(edit self, next: Size) {
+  @size_left -= @entries.size_between(@done, next)
+  @overhead_left -= spare.overhead_of(@entries.slots[@done..next])
+  @done = next
+}
+
+// Returns the free pages to keep for regrouping the backlog, and then a journal that needs so many.
+pub fn Backlog.room_with(self, journal_room: Size) -> Size {
+  if @is_finished() { return journal_room }
+
+  // The backlog's own pages are free by the time that the journal needs them.
+  pages_left = (@chain.pages.size * @size_left).ceil_div(@entries.bytes.size)
+  spare.regrouping_pages(pages_left, @overhead_left) + max(0, journal_room - @chain.pages.size)
 }
 
 pub fn Backlog.is_finished(self) -> Bool { @done == @entries.slots.size }

@@ -4,13 +4,16 @@
 import ../choices { Choices }
 import ./backlog { Backlog }
 import ./cutoffs { Cutoffs }
-import ./pager { Chain, FileError }
+import ./pager { Chain, FileError, payload_size }
 import ./records { Key, Record, Slot }
+import ./spare
 
 pub type Journal {
   pub readonly chain: Chain = Chain {},
   pub readonly bytes: List<u8> = [],
   pub cutoffs: Cutoffs = Cutoffs.new(),
+
+  overhead: Int = 0,  // what its entries may take beyond their own bytes, once they're regrouped
 
   // These leave out the entries that have been dropped.
   first_versions: Map<Key, Slot> = Map(),
@@ -36,9 +39,18 @@ pub fn Journal.extend(edit self, more: Chain, bytes: [u8], slots: [Slot]) {
     }
   }
 
+  @overhead += spare.overhead_of(slots)
   @bytes.extend(bytes)
   @chain.pages.extend(more.pages)
   @chain.checksum = more.checksum
+}
+
+// Returns the free pages to keep for regrouping the journal, once it has a batch of so many bytes
+// too. The last step can borrow the spare pages, so a small batch needs no room of its own.
+pub fn Journal.room_with(self, size: Size = 0, slots: [Slot] = []) -> Size {
+  pages = @chain.pages.size + size.ceil_div(payload_size)
+  borrowed = min((@bytes.size + size).ceil_div(payload_size), spare.max_patched_blocks)
+  spare.regrouping_pages(pages, @overhead + spare.overhead_of(slots)) - borrowed
 }
 
 // Records that the same bytes have been saved in other pages.

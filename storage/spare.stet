@@ -8,9 +8,12 @@
 //
 // A repair can raise it, since the catalog gains the gaps and the retired numbers that lost entries
 // leave. Those take no more bytes than the entries did, so a little more is kept for one worn page.
+//
+// The journal's and the backlog's pages come back only once all that's left in them is in the runs.
+// So the file also keeps room for that second copy, which only a new batch has to leave free.
 
 import ./pager { payload_size }
-import ./records { varint_size }
+import ./records { Slot, varint_size }
 import ./runs { Block }
 
 // A refusal's patches may hold what's left at each end of the author's run, a block before those,
@@ -27,6 +30,9 @@ const min_retired_size = 10
 
 // The first refusal may also start the addendum.
 const empty_addendum_size = 4
+
+// What an entry beside a gap usually adds to the catalog, and so to the room for the next one too.
+const span_size = 2
 
 const empty_catalog_size = 13
 const max_varint_size = 9
@@ -76,4 +82,20 @@ fn Footprint.pages_to_grow(self, growth: Int) -> Size {
 
   // The catalog may grow to that many pages, and then there still has to be room for the next one.
   max_patched_blocks + (most - @pages.size) + most
+}
+
+// Estimates the bytes that entries will take once they're regrouped, beyond their own. One that
+// doesn't fit in the rest of a page wastes up to its own size there, and a larger one does so more
+// often.
+pub fn overhead_of(slots: [Slot]) -> Int {
+  slots.sum(slot => {
+    size = slot.end - slot.start
+    2 * span_size + min(size, payload_size) * min(2 * size, payload_size) / payload_size
+  })
+}
+
+// Estimates the free pages that regrouping takes, for entries that lie in so many. The extra
+// quarter is for the catalog's list of blocks, and for the one that each step leaves partly empty.
+pub fn regrouping_pages(pages: Size, overhead: Int) -> Size {
+  (pages + overhead / payload_size) * 5 / 4
 }

@@ -19,7 +19,7 @@ copy_example 2
 app_prints "Lost 7's 1 to 1.
 0 tips are left."
 copy_example 3
-app_prints "Refused [1, 2], and holds [3, 7]."
+app_prints "Refused [1], and holds [2, 3, 7]."
 copy_example 4
 app_prints "Wrote tips 1, 2 and 6."
 passes prove deps

@@ -184,7 +184,7 @@ test "the file and the messages keep their format" {
 
   var plan = phone.plan_handover(new_phone().advertisement())
   parcel = phone.next_parcel(edit plan) else panic("there's plenty to send")
-  expect xxh64(file) == 14913112011177242385
+  expect xxh64(file) == 13927054203795183780
   expect xxh64(phone.advertisement()) == 11383551281330025179
   expect xxh64(parcel) == 4851816519439067203
 }
