@@ -1,7 +1,7 @@
 # Notes
 
 ## Open questions about the spec
-- Does an author's "last" number include one that a repair or a refusal has dropped? The ticket for `write` doesn't say. It does here, since other phones may still have that tip, and reusing its number would fork the log for good and break rule 11. The price is that if no phone has it, the author's history stops at that gap (rule 3) until an app fills it with `add`.
+- May a repair that runs out of room leave the store open? Today it must be reopened (rule 8). But if the journal, the backlog or the catalog has worn, reopening fails, so the refusal that rule 19 promises can only be made before that repair is tried. The owner has accepted that such a repair can fail, so rule 8 stands.
 
 ## Rules that must always hold
 1. My phone never advertises a tip that it couldn't produce after a power cut.
@@ -18,7 +18,7 @@
 12. However full my disk is, I can refuse an author and get room back.
 13. A refusal drops all of that author's tips or none, and no one else's, wherever the battery dies. Dropped tips never come back by themselves.
 14. My phone saves no tip from a neighbor that I don't want.
-15. Each tip that I write gets my next number, and is safe under that number once the call returns. It's never a number that my phone has held for me before, unless an older version dropped it.
+15. Each tip that I write gets my next number, and is safe under that number once the call returns. It's never a number that my phone has held for me before, even one that a repair or a refusal dropped, unless an older version dropped it or both copies of the newest root have worn.
 16. To a neighbor, a tip that I write without numbering it is like any other.
 17. A power cut never locks me out of my tips.
 18. I never have to drop tips for room that my phone could make itself.
@@ -53,6 +53,6 @@
 - Only a batch has to leave the room for regrouping free, and one of a few pages needs little or none. On a full disk, any other change may use that room up.
 - Opening a file that holds tips adds any of that room and of the spare pages that it lacks, as far as the disk has room. Until those for refusals are all there, only a refusal of a held author or a repair may leave the file without them.
 - An older version can't open a file that has choices. Nor can it open one in which a refused author has been made ordinary or followed again, until regrouping has finished.
-- An author's last number is the highest that the store has ever held for them. A declined entry doesn't count, and nor does a number that a neighbor only advertises. Nothing lowers it, so one stray tip with the largest number stops `write` for that author for good.
+- An author's last number is the highest that the store has ever held for them. If that tip was dropped and no phone has it, their history stops at the gap (rule 3) until an app fills it with `add`. A declined entry doesn't count, and nor does a number that a neighbor only advertises. Nothing lowers it, so one stray tip with the largest number stops `write` for that author for good.
 - If `write` has several reasons to fail, a refused author comes first, as in `add`, then a store that must be reopened, and then having no number left.
 - The version from before `write` can't open a file in which this one has refused a held author, or given up an author's highest number in a repair.

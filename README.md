@@ -49,7 +49,7 @@ That's one handover. **When two phones meet, hand over in both directions, three
 An author is a u64, numbers start at 1, and a body is any bytes of any length. `SimulatedDisk` counts page reads, and can run out of battery or space, tear its unsynced pages, and fail once with `io_error`.
 
 To use other storage, implement the four members of the `Disk` trait in disk.stet. The store can't check two things, and may lose tips with no error if either is broken:
-- Only one store may be open on a file at a time, so lock the file.
+- Only one store may be open on a file at a time, so lock the file. Nor may a backup be restored under an open store.
 - A sync that succeeds has to cover the writes from before one that failed, even if the file has been reopened since. Linux's fsync doesn't promise that.
 
 Some flash gives `io_error` for a page until it's written again. A root page that keeps doing that, while another can be read, counts as worn, so a power cut doesn't stop the store from opening. **Any other unreadable page goes on failing with `io_error`, even in a repair.** If your disk knows that a page is dead, have `read` fill the buffer with zeros and succeed. The store then sees a worn page, and a repair gives up its tips. So don't do that for an error that may pass.
@@ -153,20 +153,24 @@ The last number is the highest that this store has ever held for the author, how
 
 `write` ignores the followed-only switch, and fails as `add` does. It also fails with `OutOfNumbers`, which names the author, if their last number is the largest Int. That saves nothing, and needs no reopening. A call that fails uses up no number, unless its tip turns up when the store is reopened. So look for it then before you try again, since the same body written twice makes two tips.
 
-**Two phones that write for the same author may still make a fork,** since each knows only the numbers that it has held. Both tips are then kept and flagged. So a farmer with a new phone should get their earlier tips from a neighbor before writing.
+**Two phones that write for the same author may still make a fork,** since each knows only the numbers that it has held. Both tips are then kept and flagged. So a new phone needs a whole handover of its farmer's earlier tips before they write. One that's cut short may leave no gap to warn of it.
 
 ## Limits
 - A worn page that opening needs, in the catalog, the journal or the backlog, stops the store from opening. Only a repair that finishes while the store is still open can mend it. If that repair's writes fail, hand the tips to a neighbor before you close the store.
 - A fork that neither phone knows of needs one handover that's long enough for that author's whole log. Meetings that are always shorter never find it.
 - The room that's kept for regrouping is an estimate. Tips that are scattered among many full pages split them, and may need more. Then every add of a new tip may fail with `full`, until the disk has more room or enough authors are refused. A refused author's pages in the journal wait for that regrouping, unless it has nobody else's tips.
+- Regrouping a tip beside a large one needs room for a second copy of the large one.
+- A batch that doesn't fit may still grow the file, which never shrinks. The store reuses those pages.
 - An older version kept no room for regrouping or for a repair. Opening its file adds that, as far as the disk has room. A file that had already filled its disk may stay stuck as it was, so that a refusal gives no room back, or even a small repair has to wait for refusals.
 - A refusal needs a disk that can always overwrite a page that's already in the file. It may also fail with `full` in a file that the version from before choices had already filled. So may one in a file that the version from before `write` had filled, if many authors in its journal have numbers of 2^35 or more.
 - A repair has to save the gaps that it makes, the highest number of each author who lost it, and a new copy of the tips that it keeps from worn pages. On a full disk that may not fit if several pages have worn, or if it keeps a tip that's longer than a page. It then fails with `full` until the disk has more room, or enough authors are refused.
 - The version from before `write` kept no record of the numbers that its repairs and refusals dropped, so `write` may reuse one. If an app kept its own count then, and that's above `held.highest()`, it should `add` the next tip under its own number.
+- If both copies of the newest root wear between two openings, the last commit may be undone with no error, and `write` may then reuse a number.
+- An older version may call a newer file `damaged`, though it's unharmed, so don't discard it on that answer.
 - A file of up to 8 KB that isn't a store counts as blank, and opening overwrites it. A longer one is refused.
 
 ## How it works
-A batch is appended to a journal, which is also kept in memory. A full journal is merged, a step at a time, into pages that are sorted by author and number. Each step saves a catalog of those pages and of the ranges held. Pages in use are never overwritten, and a change takes effect when a new root page is synced. A repair reads every page in use, drops the worn ones, and counts the summary afresh. A refusal frees the author's pages, repacks the few at each end of their run, and saves a catalog that has the choice, which hides their entries in the journal. When either drops an author's highest number, the same catalog records it for `write`. It isn't advertised. The top of storage/pager.stet describes the file, and storage/spare.stet its spare pages.
+A batch is appended to a journal, which is also kept in memory. A full journal, or any journal on a full disk, is merged a step at a time into pages that are sorted by author and number. Each step saves a catalog of those pages and of the ranges held. Pages in use are never overwritten, and a change takes effect when a new root page is synced. A repair reads every page in use, drops the worn ones, and counts the summary afresh. A refusal frees the author's pages, repacks the few at each end of their run, and saves a catalog that has the choice, which hides their entries in the journal. When either drops an author's highest number, the same catalog records it for `write`. It isn't advertised. The top of storage/pager.stet describes the file, and storage/spare.stet its spare pages.
 
 Whatever order its tips arrived in, a history takes at most **2 page reads, plus 1 for each 1,000 bytes** that it returns, counting 4 more bytes for each body. That's about four times the pages that they would fill. If the store has no forks and no tip over 100 bytes, it's 1 for each 1,900 bytes. Pages are emptiest when tips come a few at a time, since a full page splits in half, or when their sizes pack badly, since a tip that fits in a page is never split between two.
 
