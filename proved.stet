@@ -2,7 +2,7 @@
 // these are made about a store on the simulated one. On a function that takes any disk, such a
 // claim can be proved in this package and still be refused by `stet add`.
 
-import ./disk { SimulatedDisk }
+import ./disk { DiskError, SimulatedDisk }
 import ./ranges { Number }
 import ./storage/backlog { Backlog }
 import ./storage/pager { FileError, Link, Pager }
@@ -33,14 +33,14 @@ pub fn change(edit store: Store<SimulatedDisk>, request: Change) {
   // Meeting a worn page never forces a reopening, which other wear might stop.
   claim if fails FileError.damaged(_) { store.must_reopen() == (old store).must_reopen() }
 
-  // A change that begins and isn't committed does, unless it's abandoned. One whose root may have
-  // been written never is.
-  claim if not store.must_reopen() {
-    after Pager.begin returned _ { Pager.commit returned _ or Pager.abandon called }
+  // A change that has begun forces one, until it's committed or abandoned (see Pager). It's
+  // abandoned only once something has run out of room, and neither happens after a failed commit.
+  claim before Pager.abandon(_) {
+    Store.write_batch failed DiskError.full or Store.write_step failed DiskError.full
   }
 
-  claim if Pager.commit failed { store.must_reopen() }
   claim before Pager.abandon(_) { Pager.commit never failed }
+  claim before Pager.commit(_, _, _, _) { Pager.commit never failed }
 
   // No parcel brings a neighbor's choices, and regrouping loses none.
   claim identical(store.choices, old store.choices)

@@ -48,13 +48,23 @@ pub fn Backlog.without(self, author: u64, edit replaced: List<Size>) -> Backlog 
 }
 
 fn Backlog.measure(edit self) {
-  @size_left = @entries.size_between(@done, @entries.slots.size)
+  @size_left = @size_between(@done, @entries.slots.size)
   @overhead_left = spare.overhead_of(@entries.slots[@done..])
+}
+
+// Returns how many bytes the entries from one position to another take, if all are put in order.
+fn Backlog.size_between(self, start: Size, end: Size) -> Int {
+  var size = 0
+  for at in start..end {
+    size += records.encoded_size(@entries.record(at), @entries.slots.get(at - 1)?.key)
+  }
+
+  size
 }
 
 // Records that the entries before this one are in the runs.
 pub fn Backlog.advance_to(edit self, next: Size) {
-  @size_left -= @entries.size_between(@done, next)
+  @size_left -= @size_between(@done, next)
   @overhead_left -= spare.overhead_of(@entries.slots[@done..next])
   @done = next
 }

@@ -65,6 +65,9 @@ pub type Pager<D: Disk> {
   pub readonly is_mid_change: Bool = false,
   buffer: List<u8>,
 }
+  claim every method except [abandon, commit] {
+    if old @is_mid_change { @is_mid_change }
+  }
 
 // Finds the newest root, or writes the first one on a blank disk.
 pub fn Pager.open(take disk: D) -> Pager<D> {

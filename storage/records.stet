@@ -150,15 +150,6 @@ pub fn Sorted.records(self, skipped: Size = 0) -> List<Record> {
   rest
 }
 
-// Returns how many bytes the records from one position to another take, if all are put in order.
-pub fn Sorted.size_between(self, start: Size, end: Size) -> Int {
-  require end <= @slots.size
-
-  var size = 0
-  for at in start..end { size += encoded_size(@record(at), @slots.get(at - 1)?.key) }
-  size
-}
-
 // Adds the body of each record that has this key, leaving out the first `skipped` records.
 pub fn Sorted.find(self, key: Key, edit bodies: List<List<u8>>, skipped: Size = 0) {
   for at in max(skipped, @slots.partition_point(slot => slot.key < key))..@slots.size {
