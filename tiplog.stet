@@ -486,6 +486,8 @@ fn Store.save_choices(edit self, take addendum: Addendum) {
 
 // Saves choices that refuse an author who's held, and drops that author's tips in the same commit.
 fn Store.save_refusal(edit self, author: u64, take chosen: Choices) {
+  claim every other: u64 { @last_number(other) == (old self).last_number(other) }
+
   // Every read comes first, so that a worn catalog doesn't force a reopening.
   var (earlier, _) = catalog.load(edit @pager)
   (remains, worn) = patches.remains_without(edit @pager, @runs, author)

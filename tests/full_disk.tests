@@ -171,7 +171,7 @@ test "a repair with no room for its lost numbers forgets none, and fits after ot
   while phone.regroup() {}
 
   // The backlog keeps these authors in the catalog's summary, so that doesn't shrink.
-  phone.add(tips(0, 3, 3000) + List.filled_by(2000, author => sized(author, 1, 0)))
+  phone.add(tips(0, 3, 2000) + List.filled_by(2000, author => sized(author, 1, 0)))
   expect phone.regroup()
   fill_disk(edit phone)
   for author in 2000..100_000 {
