@@ -248,7 +248,7 @@ Working out digests, making and reading advertisements and parcels, and sending 
 - In a store of 300,000 tips, a refusal takes less time than building it did.
 - Written tips are advertised and handed over in the same bytes as a batch. Each disk operation of a `write` meets a power cut or an `io_error`, and after reopening its number is used only if its tip is there.
 - A tip that's written after a repair or a refusal gets the number that it would have without them, wherever they were cut short, and makes no fork when a neighbor brings the dropped tips back.
-- Files that the versions from before choices and before `write` saved open, and advertise the same bytes.
+- Files that the versions from before choices, before `write` and before room was kept for regrouping saved open, and advertise the same bytes.
 - Handovers that are cut short resume, and two phones agree after three swaps, forks included.
 - The bound on page reads, for five orders of arrival and for sizes that pack badly, and after a repair or refusals and refilling. The rule that it follows from, at the top of storage/runs.stet, is tested on generated arrivals.
 - A batch of 300,000 tips that makes or fills gaps, forks or has many authors takes at most 15 times as long as one in order, from adding it through reopening, a handover and regrouping.

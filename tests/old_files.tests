@@ -4,7 +4,7 @@ import gzip
 import tiplog { Store }
 import xxh { xxh64 }
 import ../disk { SimulatedDisk, page_size }
-import ./helpers { after_power_cut, tips }
+import ./helpers { after_power_cut, fill_disk, tips }
 import ./layout { layout_of }
 
 // The version from before choices saved this for the busy_phone of damage.tests. It has runs, a
@@ -91,4 +91,25 @@ test "a file from before `write` has room to refuse each of its authors on a ful
   var phone = Store.open(disk)
   for author in phone.summary.authors() { phone.choose(author, :refused) }
   expect after_power_cut(phone).choices.refused() == [1, 3, 4, 9]
+}
+
+// The version that kept no room for regrouping saved this. It's one batch of tips 1 to 2,000 by
+// author 1 and 1 to 500 by author 2.
+const file_with_batch: [u8] = embed "before_room.gz"
+
+test "once an old file has been opened with room, a refusal gives its batch's room back" {
+  var phone = Store.open(disk_with(gzip.decompress(file_with_batch)))
+  expect xxh64(phone.advertisement()) == 12400272022244666918
+  fill_disk(edit phone)
+  phone.choose(1, :refused)
+  for batch in tips(2, 501, 2000).chunks(100) { phone.add(batch) }
+  expect after_power_cut(phone).summary.of(2).held.highest() == 2000
+}
+
+test "an old file whose batch has filled its disk opens, and loses nothing by staying stuck" {
+  var disk = disk_with(gzip.decompress(file_with_batch))
+  disk.max_pages = disk.page_count()
+  var phone = Store.open(disk)
+  expect phone.write(2, "new") fails :full
+  expect xxh64(after_power_cut(phone).advertisement()) == 12400272022244666918
 }
