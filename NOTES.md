@@ -47,7 +47,7 @@
 - Every unwanted entry in a parcel counts as declined, even one that's already held or that the parcel has twice.
 - With the switch on, a neighbor doesn't refill what a repair gave up of an ordinary author, or report their forks.
 - A choice fails with `damaged` only if the catalog is worn, and that needs no reopening.
-- A refusal leaves a worn page that the author shares with others for a repair, which reports the others' tips. That page counts as worn from then on, even if it comes back by itself, so that the dropped tips can't (rule 13).
+- A refusal leaves a worn page that the author shares with others for a repair, which reports the others' tips. That page counts as worn from then on, even if it comes back by itself, so that the dropped tips can't (rule 13). A repair can take a worn page's tips from the backlog only until regrouping or a refusal has finished that.
 - A refusal frees the author's pages in the runs at once, and the journal's or the backlog's if nobody else's tips are waiting there. It doesn't erase a page, so a dropped tip's bytes stay in the file until that page is reused.
 - The room for refusals is kept as spare pages inside the file. Any other change may borrow them on a full disk, but fails with `full` if it can't give them back. Up to two more are kept for a repair, and once one has used them, the next batch has to make them up.
 - Only a batch has to leave the room for regrouping free, and one of a few pages needs little or none. On a full disk, any other change may use that room up.

@@ -214,7 +214,7 @@ Most of these rules are about the *summary*, which is the open store's list of t
 **Disk failures**
 - A commit syncs its pages before it writes the root page that makes them count. The summary gains a tip, or loses one to a repair, only after a commit has finished.
 - Every write has been synced by the time that a tip enters the summary, or that a choice or a repair succeeds.
-- A store must be reopened if a choice or a repair fails once it has begun to write, or if any commit fails. So must it if a batch or a step of regrouping fails like that, unless the call has run out of room and taken a change back. That it must then too, if it ends with `full` or a failed write, is only tested. Until then it writes nothing more, and rejects every `write`, choice and repair. That it can still be read is only tested.
+- A store must be reopened if a commit fails, or if any change fails once it has begun to write. Until then it writes nothing more, and rejects every `write`, choice and repair. That it can still be read is only tested. So is the need to reopen after a call that ran out of room, tried again and then failed before its commit.
 - An `add`, a `write`, a `receive` or a `regroup` that fails with `damaged` never forces a reopening.
 - A choice or a repair does all its reading before it writes, so a failed read doesn't force a reopening. A choice makes at most one commit.
 
