@@ -174,9 +174,7 @@ test "a repair with no room for its lost numbers forgets none, and fits after ot
   phone.add(tips(0, 3, 2000) + List.filled_by(2000, author => sized(author, 1, 0)))
   expect phone.regroup()
   fill_disk(edit phone)
-  for author in 2000..100_000 {
-    phone.choose(u64(author), :followed) catch :full { break }
-  }
+  _ = follow_until_full(edit phone, first: 2000)
 
   phone = reopened(phone)
   layout = layout_of(phone.disk())
@@ -213,4 +211,92 @@ test "the file doesn't grow as authors come and are refused" {
   }
 
   expect lengths[29] <= lengths[5]
+}
+
+// Follows one author after another until the disk is full, and returns how many that was.
+fn follow_until_full(edit phone: Phone, first: Size) -> Int {
+  for author in first..100_000 {
+    phone.choose(u64(author), :followed) catch :full { return author - first }
+  }
+
+  panic("the choices should fill the disk")
+}
+
+test "choices that fill the disk leave room for a refusal" {
+  var phone = Store.open(SimulatedDisk.new())
+  phone.add(tips(1, 1, 10) + tips(2, 1, 10) + tips(3, 1, 10))
+  while phone.regroup() {}
+  fill_disk(edit phone)
+  expect follow_until_full(edit phone, first: 1000) == 547
+
+  phone = Store.open(phone.close())
+  phone.choose(2, :refused)
+  phone = after_power_cut(phone)
+  expect [1, 2, 3].map(author => phone.history(u64(author)).size) == [10, 0, 10]
+  expect phone.choices.followed() == List.filled_by(547, i => u64(1000 + i))
+}
+
+fn expect_must_reopen(edit phone: Phone) {
+  writes = phone.disk().page_writes
+  expect phone.choose(9, :followed) fails :must_reopen
+  expect phone.write(1, "x") fails :must_reopen
+  expect phone.repair() fails :must_reopen
+  expect phone.disk().page_writes == writes
+}
+
+test "a write or a step of regrouping that ends with `full` forces a reopening" {
+  var phone = Store.open(SimulatedDisk.new())
+  phone.add([sized(5, 1, 2_000_000)])
+  while phone.regroup() {}
+  phone.add(tips(1, 1, 8000))
+  while phone.regroup() {}
+  fill_disk(edit phone)
+
+  // Regrouping these needs room for a second copy of the large tip.
+  for number in 2..=28 { expect phone.write(5, "x") == number }
+  expect phone.write(5, "x") fails :full
+  expect_must_reopen(edit phone)
+  expect phone.history(5).size == 28 and phone.history(1).size == 8000
+
+  phone = Store.open(phone.close())
+  expect finish_regrouping(edit phone) fails :full
+  expect_must_reopen(edit phone)
+
+  phone = Store.open(phone.close())
+  phone.choose(5, :refused)
+  expect phone.write(1, "x") == 8001
+}
+
+fn finish_regrouping(edit phone: Phone) {
+  while phone.regroup() {}
+}
+
+test "a repair that ends with `full` forces a reopening, even one that a worn journal stops" {
+  var phone = Store.open(SimulatedDisk.new()), neighbor = Store.open(SimulatedDisk.new())
+  phone.add(tips(1, 1, 200))
+  fill_disk(edit phone)
+  _ = follow_until_full(edit phone, first: 1000)
+  phone = Store.open(phone.close())
+  phone.disk().flip_bit(layout_of(phone.disk()).journal.pages[0], 200)
+
+  expect phone.repair() fails :full
+  expect phone.choose(1, :refused) fails :must_reopen
+  expect hand_over(edit phone, edit neighbor) == 200 and neighbor.history(1).size == 200
+  expect Store.open(phone.close()) fails :damaged(_)
+}
+
+test "the pages that a batch took before it ran out of room are reused" {
+  set_time_limit(120s)
+  var phone = Store.open(SimulatedDisk.new())
+  phone.disk().max_pages = 2000
+  expect phone.write(1, "x") == 1
+  expect phone.add([sized(2, 1, 9_000_000)]) fails :full
+  expect phone.disk().page_count() == 2000
+
+  phone = Store.open(phone.close())
+  expect phone.summary.authors() == [1]
+  for batch in tips(2, 1, 50_000).chunks(100) { phone.add(batch) }
+  phone.disk().restart(0)
+  phone = Store.open(phone.close())
+  expect phone.history(2).size == 50_000 and phone.write(1, "y") == 2
 }

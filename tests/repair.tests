@@ -284,3 +284,40 @@ test "a store that must be reopened refuses a repair, even with nothing worn" {
   expect phone.add([tip(1, 1)]) fails :io_error
   expect phone.repair() fails :must_reopen
 }
+
+test "a repair saves both worn copies of the newest root before it writes anything else" {
+  var worn = Store.open(SimulatedDisk.new()), undone = 0, kept = 0
+  worn.add(tips(1, 1, 200))
+  while worn.regroup() {}
+  expect worn.write(1, "x".repeat(100)) == 201
+  roots = layout_of(worn.disk()).roots
+  for page in roots { worn.disk().flip_bit(page, 200) }
+
+  for operations in 0..1000 {
+    var dying = copy worn
+    dying.disk().drain_battery_after(operations)
+    has_died = (not dying.repair().is_empty()) catch :no_power { true }
+    has_synced = dying.disk().syncs > worn.disk().syncs
+    has_written_more = pages_after_roots(dying) != pages_after_roots(worn)
+    for seed in 0..8 {
+      var revived = after_power_cut(dying, seed)
+      held = revived.history(1).size
+      expect held == 201 or (held == 200 and not has_synced and not has_written_more)
+      if held == 201 { kept += 1 } else { undone += 1 }
+    }
+
+    if not has_died { break }
+  }
+
+  expect undone > 0 and kept > 0
+}
+
+// Returns the rest of the file, with any writes that haven't been synced.
+fn pages_after_roots(phone: Phone) -> List<List<u8>> {
+  var disk = copy phone.disk(), contents = List.filled(page_size, u8(0))
+  disk.drain_battery_after(disk.page_count())
+  List.filled_by(disk.page_count() - 4, at => {
+    disk.read(4 + at, edit contents)
+    copy contents
+  })
+}

@@ -1,7 +1,7 @@
 // The store numbers a tip that's written without one.
 
-import tiplog { Entry, OutOfNumbers, Refused }
-import ../disk { Progress }
+import tiplog { Entry, OutOfNumbers, Refused, Store }
+import ../disk { Progress, SimulatedDisk }
 import ./helpers {
   Model, Phone, after_power_cut, agrees, entry, fail_after, hand_over, new_phone, parcels, reopened,
   shown, tips,
@@ -133,4 +133,18 @@ test "a write that fails uses up a number only if its tip turns up" {
   }
 
   expect failures >= 5 and turned_up > 0
+}
+
+test "two phones that write for the same author keep both tips, and go on after the highest" {
+  var one = Store.open(SimulatedDisk.new()), other = Store.open(SimulatedDisk.new())
+  expect one.write(7, "a") == 1
+  expect other.write(7, "b") == 1 and other.write(7, "c") == 2
+  for _ in 0..3 {
+    _ = hand_over(edit one, edit other)
+    _ = hand_over(edit other, edit one)
+  }
+
+  expect one.advertisement() == other.advertisement()
+  expect shown(one.history(7)) == "1:a|b 2:c" and shown(other.history(7)) == "1:a|b 2:c"
+  expect one.write(7, "d") == 3
 }
