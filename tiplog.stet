@@ -4,8 +4,12 @@
 // An entry is in one of three places. It's first appended to the journal. When the journal is long
 // enough it becomes the backlog, and while the next one fills, the backlog is merged into the
 // per-author runs a step at a time.
+//
+// This file has the public calls. Its parts, in changes/, say how each kind of change is saved.
 
 pub module
+
+part changes/adding, changes/choosing, changes/regrouping, changes/repairing
 
 import ./choices { Choices }
 import ./disk { Disk, DiskError }
@@ -61,20 +65,6 @@ OutOfNumbers is Shown {
 }
 
 pub type JournalPages = Int where it >= 1
-
-// A pass over the backlog may rewrite every block. Letting the journal grow to an eighth of the
-// runs' size spreads that cost over enough entries.
-const blocks_per_journal_page = 8
-const min_journal_pages = 16
-
-// Each step of regrouping ends by saving the catalog, so it does several times that much work.
-const step_pages_per_catalog_page = 4
-
-// The least that a step is cut down to on a full disk, which is a block and a page of entries.
-const min_step_pages = 2
-
-const no_journal = Journal.new()
-const no_backlog = Backlog {}
 
 pub type Store<D: Disk> {
   pager: Pager<D>,
@@ -418,414 +408,7 @@ pub fn Store.repair(edit self) -> Map<u64, Ranges> fails DiskError | FileError {
   claim every author: u64 { @last_number(author) >= (old self).last_number(author) }
 
   @pager.refuse_if_mid_change()
-
-  // Every read comes first, since a failure among the writes forces a reopening, which wear may
-  // stop.
-  found = wear.survey(edit @pager, @runs, @backlog)
-  planned = patches.plan(edit @pager, @runs, found.remains)
-  saved = @read_catalog()
-  worn = WornParts {
-    roots: @pager.worn_roots(),
-    has_backlog: @pager.read_unless_worn(@backlog.chain.link()) is none,
-    has_journal: @pager.read_unless_worn(@journal.chain.link()) is none,
-  }
-
-  if planned.is_empty() and saved is not none and worn == WornParts {} { return Map() }
-
-  // A lost body can't be taken back out of a digest, so all that's left is counted afresh. The runs
-  // have gained nothing since the catalog was saved, so comparing with its summary keeps a later
-  // fork from being taken for a loss.
-  var counted = take found.readable
-  counted.count(@backlog.entries.records(skipped: @backlog.done))
-  counted.count(@journal.records(0, @journal_bytes_counted))
-  var left = copy counted
-  left.count(@journal.records(@journal_bytes_counted, @journal.bytes.size))
-  lost = if saved is some(earlier) {
-    earlier.summary.losses(counted, found.holes)
-  } else {
-    @summary.losses(left, found.holes)
-  }
-
-  @save_repair(counted, left, planned, worn)
-  lost
-}
-
-fn Store.addendum(self) -> Addendum {
-  Addendum {
-    chosen: @choices,
-    journal_cutoffs: @journal.cutoffs,
-    backlog_cutoffs: @backlog.cutoffs,
-    retired: @retired,
-  }
-}
-
-// Saves choices that drop no tip.
-fn Store.save_choices(edit self, take addendum: Addendum) {
-  (earlier, _) = catalog.load(edit @pager)
-  counted = @journal_bytes_counted
-  bytes =
-    catalog.encode(earlier.summary, counted, @backlog.chain, @backlog.done, @runs.blocks, addendum)
-
-  room = @regrouping_room()
-  excused = @missing_repair_pages() + room
-  @pager.begin(@spare_pages())
-  saved = @pager.write(bytes)
-  footprint = Footprint.of(saved.pages, bytes.size, earlier.summary.author_count(), @runs.blocks)
-  @pager.keep_spare(
-    footprint.spare_pages(@summary.author_count()) + room,
-    @saved_catalog.pages,
-    excused,
-  )
-  @pager.commit(saved.link(), @journal.chain.link(), @saved_catalog.pages)
-
-  @saved_catalog = footprint
-  @journal.cutoffs = take addendum.journal_cutoffs
-  @backlog.cutoffs = take addendum.backlog_cutoffs
-  @choices = take addendum.chosen
-}
-
-// Saves choices that refuse an author who's held, and drops that author's tips in the same commit.
-fn Store.save_refusal(edit self, author: u64, take chosen: Choices) {
-  claim every other: u64 { @last_number(other) == (old self).last_number(other) }
-
-  // Every read comes first, so that a worn catalog doesn't force a reopening.
-  var (earlier, _) = catalog.load(edit @pager)
-  (remains, worn) = patches.remains_without(edit @pager, @runs, author)
-  planned = patches.plan(edit @pager, @runs, remains)
-
-  var replaced = copy @saved_catalog.pages
-  recent = @journal.without(author, edit replaced)
-  waiting = @backlog.without(author, edit replaced)
-  earlier.summary.remove(author)
-  counted = if recent.bytes.is_empty() { 0 } else { @journal_bytes_counted }
-  var addendum = Addendum {
-    chosen,
-    journal_cutoffs: recent.cutoffs,
-    backlog_cutoffs: waiting.cutoffs,
-    retired: @retired,
-  }
-
-  addendum.retired.add(author, @summary.of(author).held.highest())
-
-  // This is what the spare pages are for. It frees enough to leave what the next refusal needs.
-  @pager.begin(spare: 0)
-  var mended = patches.mend(edit @pager, @runs.blocks, planned, edit replaced)
-  for key in worn { mended.keep_worn(key) }
-  bytes =
-    catalog.encode(earlier.summary, counted, waiting.chain, waiting.done, mended.blocks, addendum)
-  saved = @pager.write(bytes)
-  footprint = Footprint.of(saved.pages, bytes.size, earlier.summary.author_count(), mended.blocks)
-  @author_in_doubt = author
-  @pager.commit(saved.link(), recent.chain.link(), replaced)
-  @author_in_doubt = none
-
-  // Nothing else changes until now, so a store whose refusal failed still shows what it did.
-  @saved_catalog = footprint
-  @journal_bytes_counted = counted
-  @journal = recent
-  @backlog = waiting
-  @runs = mended
-  @retired = take addendum.retired
-  @summary.remove(author)
-  @choices = take addendum.chosen
-}
-
-// The worn pages that a repair saves again from memory. It always saves a new catalog too.
-data WornParts { roots: List<Size> = [], has_backlog: Bool = false, has_journal: Bool = false }
-
-// Returns the catalog that's on the disk, or none if it has worn.
-fn Store.read_catalog(edit self) -> Catalog? {
-  bytes = try @pager.read_unless_worn(@pager.root.catalog)
-  catalog.decode(bytes) catch _ { none }
-}
-
-// The new catalog counts no more of the journal than the old one did, so that it fits on a full
-// disk.
-fn Store.save_repair(
-  edit self,
-  counted: Summary,
-  take left: Summary,
-  planned: [Patch],
-  worn: WornParts,
-) {
-  claim @must_reopen() == fails
-  claim identical(@summary, if fails { old @summary } else { old left })
-  claim every author: u64 { @last_number(author) >= (old self).last_number(author) }
-
-  // An older file that was already full may never have had its spare pages.
-  had_spare = @pager.free_count() >= @saved_catalog.refusal_pages(@summary.author_count())
-  var addendum = @addendum()
-  addendum.retired.add_lost(@summary, left)
-
-  // The root comes first. If both its copies have worn, a power cut would bring back the one
-  // before, whose pages may be among the free ones.
-  @pager.begin(@spare_pages())
-  @pager.restore_root(worn.roots)
-
-  var replaced = copy @saved_catalog.pages
-  mended = patches.mend(edit @pager, @runs.blocks, planned, edit replaced)
-  var backlog_chain = copy @backlog.chain, journal_chain = copy @journal.chain
-  if worn.has_backlog {
-    @pager.rewrite(edit backlog_chain, @backlog.entries.bytes, edit replaced)
-  }
-
-  if worn.has_journal {
-    @pager.rewrite(edit journal_chain, @journal.bytes, edit replaced)
-  }
-
-  bytes = catalog.encode(
-    counted, @journal_bytes_counted, backlog_chain, @backlog.done, mended.blocks, addendum,
-  )
-  saved = @pager.write(bytes)
-  footprint = Footprint.of(saved.pages, bytes.size, counted.author_count(), mended.blocks)
-  if had_spare {
-    // Leaving room for these authors' numbers a second time could fail on a full disk.
-    retired_in_journal =
-      addendum.retired.numbers.count((author, _) => left.has(author) and not counted.has(author))
-    needed = footprint.refusal_pages(left.author_count(), retired_in_journal)
-    spare = footprint.spare_pages(left.author_count()) + @regrouping_room()
-    @pager.keep_spare(spare, replaced, excused: spare - needed)
-  }
-
-  @pager.commit(saved.link(), journal_chain.link(), replaced)
-
-  // Nothing in memory changes until now, so a store whose repair failed still shows what it did.
-  @saved_catalog = footprint
-  @journal.move_to(journal_chain)
-  @backlog.chain = backlog_chain
-  @runs = mended
-  @retired = take addendum.retired
-  @summary = left
-}
-
-fn Store.spare_pages(self) -> Size { @saved_catalog.spare_pages(@summary.author_count()) }
-
-// The free pages to keep beyond the spare ones. On a full disk, any change but a batch may use
-// them.
-fn Store.regrouping_room(self) -> Size { @backlog.room_with(@journal.room_with()) }
-
-// A repair may have used up the pages that are kept for one, and an older file has none. Only a new
-// batch has to make up for that, so that regrouping can still make room.
-fn Store.missing_repair_pages(self) -> Int {
-  refusal_pages = @saved_catalog.refusal_pages(@summary.author_count())
-  max(0, @spare_pages() - max(@pager.free_count(), refusal_pages))
-}
-
-fn Store.is_regrouped(self) -> Bool { @backlog.is_finished() and @journal.bytes.is_empty() }
-
-fn Store.journal_limit(self) -> Size {
-  min(max(min_journal_pages, @runs.blocks.size / blocks_per_journal_page), @max_journal_pages)
-}
-
-// Regrouping keeps pace with the journal, so that the backlog is gone by the time that it's full.
-fn Store.is_regrouping_due(self) -> Bool {
-  limit = @journal_limit()
-  length = @journal.chain.pages.size
-  length >= limit or @backlog.is_behind(length, limit)
-}
-
-fn Store.regroup_step(edit self) {
-  claim if succeeds { not @must_reopen() }
-  claim if fails FileError.damaged(_) { @must_reopen() == (old self).must_reopen() }
-  claim if (old self).must_reopen() { fails and identical(self, old self) }
-
-  @pager.refuse_if_mid_change()
-  var budget = step_pages_per_catalog_page * (@saved_catalog.pages.size + 1)
-  loop {
-    // A step frees no page until it's committed, so a smaller one may fit where this doesn't.
-    (saved, replaced) = @write_step(budget) catch DiskError.full {
-      if budget == min_step_pages { fail DiskError.full }
-      @pager.abandon()
-      budget = max(budget / 2, min_step_pages)
-      continue
-    }
-
-    // The step may have used more of the room than was estimated for it.
-    wanted = @spare_pages() + @regrouping_room()
-    @pager.keep_spare(wanted, replaced, excused: wanted)
-    @pager.commit(saved, @journal.chain.link(), replaced)
-    return
-  }
-}
-
-// Does all of a step but its commit, and returns the new catalog and the pages that are replaced.
-// That leaves the store ahead of its file. If it fails, the store is as it was.
-fn Store.write_step(edit self, budget: Size) -> (Link, List<Size>) {
-  closed: Backlog? = if @backlog.is_finished() { @journal.as_backlog(@choices) } else { none }
-  recent = if closed is none { @journal } else { no_journal }
-  waiting = closed else @backlog
-
-  // Every read comes first, so that meeting a worn page doesn't force a reopening.
-  step = @runs.plan_step(edit @pager, waiting.entries, waiting.done, budget)
-  is_last = step.next == waiting.entries.slots.size
-  left = if is_last { no_backlog } else { waiting }
-  done = if is_last { 0 } else { step.next }
-  addendum = Addendum {
-    ..@addendum(),
-    journal_cutoffs: recent.cutoffs,
-    backlog_cutoffs: left.cutoffs,
-  }
-
-  excused = @missing_repair_pages()
-
-  // If the disk can grow, this leaves the room that the next journal would have to make again.
-  room = min(@regrouping_room(), @journal_limit())
-  @pager.begin(@spare_pages() + room)
-  undo = @runs.splice(step.write(edit @pager, waiting.entries))
-  var replaced = undo.flat_map(splice => splice.pages()) + @saved_catalog.pages
-  if is_last { replaced.extend(waiting.chain.pages) }
-
-  bytes = catalog.encode(@summary, recent.bytes.size, left.chain, done, @runs.blocks, addendum)
-  saved = {
-    chain = @pager.write(bytes)
-    footprint = Footprint.of(chain.pages, bytes.size, @summary.author_count(), @runs.blocks)
-    @pager.keep_spare(footprint.spare_pages(@summary.author_count()), replaced, excused)
-    @saved_catalog = footprint
-    chain.link()
-  } catch error {
-    _ = @runs.splice(undo)
-    fail error
-  }
-
-  if take closed is some(backlog) {
-    @backlog = backlog
-    @journal = Journal.new()
-  }
-
-  if is_last { @backlog = Backlog {} } else { @backlog.advance_to(done) }
-  @journal_bytes_counted = @journal.bytes.size
-  (saved, replaced)
-}
-
-fn Store.add_records(edit self, take batch: List<Record>) -> Receipt {
-  claim if fails { identical(@summary, old @summary) }
-  claim if succeeds { has_gained(old @summary, @summary, old batch) }
-  claim if (old self).must_reopen() { @must_reopen() }
-
-  offered = batch.size
-  batch.sort_with((a, b) => a.key < b.key or (a.key == b.key and a.body < b.body))
-  batch.dedup()
-  prove every record in old batch { has_key(batch, record.key) }
-  prove every record in batch { has_key(old batch, record.key) }
-
-  News { fresh, forked } = @news_in(batch)
-  if not fresh.is_empty() { @append(fresh) }
-  Receipt { added: fresh.size, repeated: offered - fresh.size, forked }
-}
-
-// The records of a batch that aren't held yet, and the numbers that they fork.
-data News { fresh: List<Record>, forked: List<Key> }
-
-// The batch is sorted, and has no repeats.
-fn Store.news_in(edit self, batch: [Record]) -> News {
-  from batch
-
-  claim identical(@summary, old @summary) and @must_reopen() == (old self).must_reopen()
-  claim if succeeds {
-    every record in result.fresh { has_key(batch, record.key) }
-  }
-
-  claim if succeeds {
-    every record in batch {
-      @summary.holds(record.key.author, record.key.number) or has_key(result.fresh, record.key)
-    }
-  }
-
-  var fresh = List<Record>(), forked = List<Key>()
-  groups = batch.chunks_by(record => record.key)
-  prove every record in batch {
-    any group in groups { group.has(record) }
-  }
-
-  prove every group in groups {
-    every record in group { record.key == group[0].key and has_key(batch, record.key) }
-  }
-
-  for at, rivals in groups {
-    invariant every group in groups[..at] {
-      @summary.holds(group[0].key.author, group[0].key.number) or has_key(fresh, group[0].key)
-    }
-
-    key = rivals[0].key
-    known = if @summary.of(key.author).held.has(key.number) { @versions(key) } else { [] }
-    before = fresh.size
-    spec earlier = fresh
-    for record in rivals {
-      invariant fresh.size >= before and fresh[..before] == earlier
-
-      if not has_sorted(known, record.body) { fresh.push(record) }
-    }
-
-    gained = fresh.size - before
-    if gained > 0 and known.size + gained > 1 { forked.push(key) }
-  }
-
-  News { fresh, forked }
-}
-
-fn Store.append(edit self, fresh: [Record]) {
-  claim if fails { identical(@summary, old @summary) }
-  claim if succeeds { has_gained(old @summary, @summary, fresh) }
-  claim if succeeds { has_counted(old @summary, @summary, fresh) }
-  claim if succeeds { not @must_reopen() }
-  claim if fails FileError.damaged(_) { @must_reopen() == (old self).must_reopen() }
-  claim if (old self).must_reopen() { fails and identical(self, old self) }
-
-  // This comes first, so that a batch isn't saved by a call that then fails in regrouping.
-  while @is_regrouping_due() { @regroup_step() }
-
-  var bytes = List<u8>()
-  records.encode(fresh, edit bytes)
-  slots = records.decode(bytes) catch _ { panic("a batch's own encoding doesn't decode") }
-
-  authors = @summary.author_count_with(fresh)
-  pages = @write_batch(bytes, @spare_after(bytes, slots, authors)) catch DiskError.full {
-    // The file is now as long as it can be, so only regrouping can free more pages.
-    @pager.abandon()
-    length = bytes.size.ceil_div(payload_size)
-    while not @is_regrouped()
-        and @pager.free_count() < length + @spare_after(bytes, slots, authors) {
-      @regroup_step()
-    }
-
-    @write_batch(bytes, @spare_after(bytes, slots, authors))
-  }
-
-  @pager.commit(@pager.root.catalog, pages.link(), [])
-
-  // Nothing from here on may fail, since the commit has let the store accept changes again.
-  @journal.extend(pages, bytes, slots)
-  @summary.count(fresh)
-}
-
-// Does all of appending a batch but its commit.
-fn Store.write_batch(edit self, bytes: [u8], spare: Size) -> Chain {
-  @pager.begin(spare)
-  pages = @pager.write(bytes, @journal.chain.link())
-  @pager.keep_spare(spare)
-  pages
-}
-
-// Returns the pages that a batch has to leave free, if there will then be so many authors.
-fn Store.spare_after(self, bytes: [u8], slots: [Slot], authors: Size) -> Size {
-  @saved_catalog.spare_pages(authors) + @backlog.room_with(@journal.room_with(bytes.size, slots))
-}
-
-spec fn has_key(batch: [Record], key: Key) -> Bool {
-  any record in batch { record.key == key }
-}
-
-// Whether the later summary holds just the earlier one's numbers and the batch's.
-spec fn has_gained(earlier: Summary, later: Summary, batch: [Record]) -> Bool {
-  every author: u64 {
-    every number: Int {
-      is_offered = any record in batch {
-        record.key.author == author and record.key.number == number
-      }
-
-      later.holds(author, number) == (is_offered or earlier.holds(author, number))
-    }
-  }
+  @find_and_mend_wear()
 }
 
 // Returns the sorted bodies of the entries under a number that's held.
@@ -841,7 +424,15 @@ fn Store.versions(edit self, key: Key) -> List<List<u8>> {
   bodies
 }
 
-fn has_sorted(bodies: [List<u8>], body: [u8]) -> Bool {
-  at = bodies.partition_point(each => each[..] < body)
-  at < bodies.size and bodies[at] == body
+fn Store.spare_pages(self) -> Size { @saved_catalog.spare_pages(@summary.author_count()) }
+
+// The free pages to keep beyond the spare ones. On a full disk, any change but a batch may use
+// them.
+fn Store.regrouping_room(self) -> Size { @backlog.room_with(@journal.room_with()) }
+
+// A repair may have used up the pages that are kept for one, and an older file has none. Only a new
+// batch has to make up for that, so that regrouping can still make room.
+fn Store.missing_repair_pages(self) -> Int {
+  refusal_pages = @saved_catalog.refusal_pages(@summary.author_count())
+  max(0, @spare_pages() - max(@pager.free_count(), refusal_pages))
 }

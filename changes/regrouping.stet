@@ -1,0 +1,103 @@
+// Merges the backlog into the runs, a step at a time.
+
+part of tiplog
+
+// A pass over the backlog may rewrite every block. Letting the journal grow to an eighth of the
+// runs' size spreads that cost over enough entries.
+const blocks_per_journal_page = 8
+const min_journal_pages = 16
+
+// Each step of regrouping ends by saving the catalog, so it does several times that much work.
+const step_pages_per_catalog_page = 4
+
+// The least that a step is cut down to on a full disk, which is a block and a page of entries.
+const min_step_pages = 2
+
+const no_journal = Journal.new()
+const no_backlog = Backlog {}
+
+fn Store.is_regrouped(self) -> Bool { @backlog.is_finished() and @journal.bytes.is_empty() }
+
+fn Store.journal_limit(self) -> Size {
+  min(max(min_journal_pages, @runs.blocks.size / blocks_per_journal_page), @max_journal_pages)
+}
+
+// Regrouping keeps pace with the journal, so that the backlog is gone by the time that it's full.
+fn Store.is_regrouping_due(self) -> Bool {
+  limit = @journal_limit()
+  length = @journal.chain.pages.size
+  length >= limit or @backlog.is_behind(length, limit)
+}
+
+fn Store.regroup_step(edit self) {
+  claim if succeeds { not @must_reopen() }
+  claim if fails FileError.damaged(_) { @must_reopen() == (old self).must_reopen() }
+  claim if (old self).must_reopen() { fails and identical(self, old self) }
+
+  @pager.refuse_if_mid_change()
+  var budget = step_pages_per_catalog_page * (@saved_catalog.pages.size + 1)
+  loop {
+    // A step frees no page until it's committed, so a smaller one may fit where this doesn't.
+    (saved, replaced) = @write_step(budget) catch DiskError.full {
+      if budget == min_step_pages { fail DiskError.full }
+      @pager.abandon()
+      budget = max(budget / 2, min_step_pages)
+      continue
+    }
+
+    // The step may have used more of the room than was estimated for it.
+    wanted = @spare_pages() + @regrouping_room()
+    @pager.keep_spare(wanted, replaced, excused: wanted)
+    @pager.commit(saved, @journal.chain.link(), replaced)
+    return
+  }
+}
+
+// Does all of a step but its commit, and returns the new catalog and the pages that are replaced.
+// That leaves the store ahead of its file. If it fails, the store is as it was.
+fn Store.write_step(edit self, budget: Size) -> (Link, List<Size>) {
+  closed: Backlog? = if @backlog.is_finished() { @journal.as_backlog(@choices) } else { none }
+  recent = if closed is none { @journal } else { no_journal }
+  waiting = closed else @backlog
+
+  // Every read comes first, so that meeting a worn page doesn't force a reopening.
+  step = @runs.plan_step(edit @pager, waiting.entries, waiting.done, budget)
+  is_last = step.next == waiting.entries.slots.size
+  left = if is_last { no_backlog } else { waiting }
+  done = if is_last { 0 } else { step.next }
+  addendum = Addendum {
+    ..@addendum(),
+    journal_cutoffs: recent.cutoffs,
+    backlog_cutoffs: left.cutoffs,
+  }
+
+  excused = @missing_repair_pages()
+
+  // If the disk can grow, this leaves the room that the next journal would have to make again.
+  room = min(@regrouping_room(), @journal_limit())
+  @pager.begin(@spare_pages() + room)
+  undo = @runs.splice(step.write(edit @pager, waiting.entries))
+  var replaced = undo.flat_map(splice => splice.pages()) + @saved_catalog.pages
+  if is_last { replaced.extend(waiting.chain.pages) }
+
+  bytes = catalog.encode(@summary, recent.bytes.size, left.chain, done, @runs.blocks, addendum)
+  saved = {
+    chain = @pager.write(bytes)
+    footprint = Footprint.of(chain.pages, bytes.size, @summary.author_count(), @runs.blocks)
+    @pager.keep_spare(footprint.spare_pages(@summary.author_count()), replaced, excused)
+    @saved_catalog = footprint
+    chain.link()
+  } catch error {
+    _ = @runs.splice(undo)
+    fail error
+  }
+
+  if take closed is some(backlog) {
+    @backlog = backlog
+    @journal = Journal.new()
+  }
+
+  if is_last { @backlog = Backlog {} } else { @backlog.advance_to(done) }
+  @journal_bytes_counted = @journal.bytes.size
+  (saved, replaced)
+}
