@@ -17,12 +17,12 @@ import ./handover
 import ./message
 import ./ranges { Number, Ranges }
 import ./storage/backlog { Backlog }
-import ./storage/catalog { Addendum, Catalog }
+import ./storage/catalog { Catalog }
+import ./storage/dropped { Dropped }
 import ./storage/journal { Journal }
 import ./storage/pager { Chain, Link, Pager, payload_size }
 import ./storage/patches { Patch }
 import ./storage/records { Record, Slot }
-import ./storage/retired { Retired }
 import ./storage/runs { Runs }
 import ./storage/spare { Footprint }
 import ./storage/wear
@@ -74,7 +74,7 @@ pub type Store<D: Disk> {
   journal: Journal,
   backlog: Backlog,
   runs: Runs,
-  retired: Retired,
+  dropped: Dropped,
 
   // This only ever counts entries whose commit has finished.
   pub readonly summary: Summary,
@@ -98,10 +98,11 @@ pub fn Store.open(take disk: D, max_journal_pages: JournalPages = 1024) -> Store
   for block in saved.blocks { used.extend(block.chain.pages) }
   pages.free_all_except(used)
 
-  Addendum { chosen, journal_cutoffs, backlog_cutoffs, retired } = take saved.addendum
-  recent = Journal.of(journal_chain, journal_bytes, journal_cutoffs, chosen)
+  recent = Journal.of(journal_chain, journal_bytes, saved.dropped.journal_cutoffs, saved.choices)
   saved.summary.count(recent.records(saved.journal_bytes_counted, journal_bytes.size))
-  waiting = Backlog.of(backlog_chain, backlog_bytes, backlog_cutoffs, chosen, saved.backlog_done)
+  waiting = Backlog.of(
+    backlog_chain, backlog_bytes, saved.dropped.backlog_cutoffs, saved.choices, saved.backlog_done,
+  )
 
   // An older file has no room kept for refusing its authors, or for regrouping.
   authors = saved.summary.author_count()
@@ -118,9 +119,9 @@ pub fn Store.open(take disk: D, max_journal_pages: JournalPages = 1024) -> Store
     journal: recent,
     backlog: waiting,
     runs: Runs.new(take saved.blocks),
-    retired,
+    dropped: take saved.dropped,
     summary: take saved.summary,
-    choices: chosen,
+    choices: take saved.choices,
   }
 }
 
@@ -136,9 +137,9 @@ internal fn Store.last_number(self, author: u64) -> Int {
     if @summary.holds(author, number) { number <= result }
   }
 
-  claim result == @retired.of(author) or @summary.holds(author, result)
+  claim result == @dropped.retired.of(author) or @summary.holds(author, result)
 
-  max(@summary.of(author).held.highest(), @retired.of(author))
+  max(@summary.of(author).held.highest(), @dropped.retired.of(author))
 }
 
 // Gives the disk back. There's nothing left to save.
@@ -276,18 +277,21 @@ pub fn Store.choose(edit self, author: u64, choice: Choice) fails DiskError | Fi
   @pager.refuse_if_mid_change()
   if @choices.of(author) == choice { return }
 
-  var addendum = @addendum()
-  addendum.chosen.set(author, choice)
-  if @choices.of(author) == :refused {
-    addendum.journal_cutoffs.add(author, @journal.bytes.size)
-    addendum.backlog_cutoffs.add(author, @backlog.entries.bytes.size)
+  var chosen = copy @choices
+  chosen.set(author, choice)
+  if choice == :refused and @summary.has(author) {
+    @save_refusal(author, chosen)
+    return
   }
 
-  if choice == :refused and @summary.has(author) {
-    @save_refusal(author, take addendum.chosen)
-  } else {
-    @save_choices(addendum)
+  // When a refusal ends, what's still waiting from before it has to stay dropped.
+  var dropped = copy @dropped
+  if @choices.of(author) == :refused {
+    dropped.journal_cutoffs.add(author, @journal.bytes.size)
+    dropped.backlog_cutoffs.add(author, @backlog.entries.bytes.size)
   }
+
+  @save_choices(chosen, dropped)
 }
 
 // Turns the switch that keeps a neighbor from sending ordinary authors' tips. It drops none that
@@ -301,9 +305,9 @@ pub fn Store.set_followed_only(edit self, is_on: Bool) fails DiskError | FileErr
   @pager.refuse_if_mid_change()
   if @choices.is_followed_only == is_on { return }
 
-  var addendum = @addendum()
-  addendum.chosen.set_followed_only(is_on)
-  @save_choices(addendum)
+  var chosen = copy @choices
+  chosen.set_followed_only(is_on)
+  @save_choices(chosen, copy @dropped)
 }
 
 // Returns the summary and the choices as a message for a neighbor.

@@ -2,21 +2,13 @@
 
 part of tiplog
 
-fn Store.addendum(self) -> Addendum {
-  Addendum {
-    chosen: @choices,
-    journal_cutoffs: @journal.cutoffs,
-    backlog_cutoffs: @backlog.cutoffs,
-    retired: @retired,
-  }
-}
-
 // Saves choices that drop no tip.
-fn Store.save_choices(edit self, take addendum: Addendum) {
+fn Store.save_choices(edit self, take chosen: Choices, take dropped: Dropped) {
   (earlier, _) = catalog.load(edit @pager)
   counted = @journal_bytes_counted
-  bytes =
-    catalog.encode(earlier.summary, counted, @backlog.chain, @backlog.done, @runs.blocks, addendum)
+  bytes = catalog.encode(
+    earlier.summary, counted, @backlog.chain, @backlog.done, @runs.blocks, chosen, dropped,
+  )
 
   room = @regrouping_room()
   excused = @missing_repair_pages() + room
@@ -31,9 +23,8 @@ fn Store.save_choices(edit self, take addendum: Addendum) {
   @pager.commit(saved.link(), @journal.chain.link(), @saved_catalog.pages)
 
   @saved_catalog = footprint
-  @journal.cutoffs = take addendum.journal_cutoffs
-  @backlog.cutoffs = take addendum.backlog_cutoffs
-  @choices = take addendum.chosen
+  @dropped = dropped
+  @choices = chosen
 }
 
 // Saves choices that refuse an author who's held, and drops that author's tips in the same commit.
@@ -50,21 +41,18 @@ fn Store.save_refusal(edit self, author: u64, take chosen: Choices) {
   waiting = @backlog.without(author, edit replaced)
   earlier.summary.remove(author)
   counted = if recent.bytes.is_empty() { 0 } else { @journal_bytes_counted }
-  var addendum = Addendum {
-    chosen,
-    journal_cutoffs: recent.cutoffs,
-    backlog_cutoffs: waiting.cutoffs,
-    retired: @retired,
-  }
-
-  addendum.retired.add(author, @summary.of(author).held.highest())
+  var dropped = copy @dropped
+  dropped.retired.add(author, @summary.of(author).held.highest())
+  if recent.bytes.is_empty() { dropped.forget_journal() }
+  if waiting.is_finished() { dropped.forget_backlog() }
 
   // This is what the spare pages are for. It frees enough to leave what the next refusal needs.
   @pager.begin(spare: 0)
   var mended = patches.mend(edit @pager, @runs.blocks, planned, edit replaced)
   for key in worn { mended.keep_worn(key) }
-  bytes =
-    catalog.encode(earlier.summary, counted, waiting.chain, waiting.done, mended.blocks, addendum)
+  bytes = catalog.encode(
+    earlier.summary, counted, waiting.chain, waiting.done, mended.blocks, chosen, dropped,
+  )
   saved = @pager.write(bytes)
   footprint = Footprint.of(saved.pages, bytes.size, earlier.summary.author_count(), mended.blocks)
   @author_in_doubt = author
@@ -77,7 +65,7 @@ fn Store.save_refusal(edit self, author: u64, take chosen: Choices) {
   @journal = recent
   @backlog = waiting
   @runs = mended
-  @retired = take addendum.retired
+  @dropped = dropped
   @summary.remove(author)
-  @choices = take addendum.chosen
+  @choices = chosen
 }

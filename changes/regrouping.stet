@@ -56,7 +56,12 @@ fn Store.regroup_step(edit self) {
 // Does all of a step but its commit, and returns the new catalog and the pages that are replaced.
 // That leaves the store ahead of its file. If it fails, the store is as it was.
 fn Store.write_step(edit self, budget: Size) -> (Link, List<Size>) {
-  closed: Backlog? = if @backlog.is_finished() { @journal.as_backlog(@choices) } else { none }
+  closed: Backlog? = if @backlog.is_finished() {
+    @journal.as_backlog(@dropped.journal_cutoffs, @choices)
+  } else {
+    none
+  }
+
   recent = if closed is none { @journal } else { no_journal }
   waiting = closed else @backlog
 
@@ -65,11 +70,9 @@ fn Store.write_step(edit self, budget: Size) -> (Link, List<Size>) {
   is_last = step.next == waiting.entries.slots.size
   left = if is_last { no_backlog } else { waiting }
   done = if is_last { 0 } else { step.next }
-  addendum = Addendum {
-    ..@addendum(),
-    journal_cutoffs: recent.cutoffs,
-    backlog_cutoffs: left.cutoffs,
-  }
+  var dropped = copy @dropped
+  if closed is not none { dropped.close_journal() }
+  if is_last { dropped.forget_backlog() }
 
   excused = @missing_repair_pages()
 
@@ -80,7 +83,8 @@ fn Store.write_step(edit self, budget: Size) -> (Link, List<Size>) {
   var replaced = undo.flat_map(splice => splice.pages()) + @saved_catalog.pages
   if is_last { replaced.extend(waiting.chain.pages) }
 
-  bytes = catalog.encode(@summary, recent.bytes.size, left.chain, done, @runs.blocks, addendum)
+  bytes =
+    catalog.encode(@summary, recent.bytes.size, left.chain, done, @runs.blocks, @choices, dropped)
   saved = {
     chain = @pager.write(bytes)
     footprint = Footprint.of(chain.pages, bytes.size, @summary.author_count(), @runs.blocks)
@@ -98,6 +102,7 @@ fn Store.write_step(edit self, budget: Size) -> (Link, List<Size>) {
   }
 
   if is_last { @backlog = Backlog {} } else { @backlog.advance_to(done) }
+  @dropped = dropped
   @journal_bytes_counted = @journal.bytes.size
   (saved, replaced)
 }

@@ -59,8 +59,8 @@ fn Store.save_repair(
 
   // An older file that was already full may never have had its spare pages.
   had_spare = @pager.free_count() >= @saved_catalog.refusal_pages(@summary.author_count())
-  var addendum = @addendum()
-  addendum.retired.add_lost(@summary, left)
+  var dropped = copy @dropped
+  dropped.retired.add_lost(@summary, left)
 
   // The root comes first. If both its copies have worn, a power cut would bring back the one
   // before, whose pages may be among the free ones.
@@ -79,14 +79,14 @@ fn Store.save_repair(
   }
 
   bytes = catalog.encode(
-    counted, @journal_bytes_counted, backlog_chain, @backlog.done, mended.blocks, addendum,
+    counted, @journal_bytes_counted, backlog_chain, @backlog.done, mended.blocks, @choices, dropped,
   )
   saved = @pager.write(bytes)
   footprint = Footprint.of(saved.pages, bytes.size, counted.author_count(), mended.blocks)
   if had_spare {
     // Leaving room for these authors' numbers a second time could fail on a full disk.
     retired_in_journal =
-      addendum.retired.numbers.count((author, _) => left.has(author) and not counted.has(author))
+      dropped.retired.numbers.count((author, _) => left.has(author) and not counted.has(author))
     needed = footprint.refusal_pages(left.author_count(), retired_in_journal)
     spare = footprint.spare_pages(left.author_count()) + @regrouping_room()
     @pager.keep_spare(spare, replaced, excused: spare - needed)
@@ -99,6 +99,6 @@ fn Store.save_repair(
   @journal.move_to(journal_chain)
   @backlog.chain = backlog_chain
   @runs = mended
-  @retired = take addendum.retired
+  @dropped = dropped
   @summary = left
 }

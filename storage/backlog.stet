@@ -11,7 +11,6 @@ pub data Backlog {
   chain: Chain = Chain {},
   entries: Sorted = Sorted.new(),  // These leave out any that have been dropped.
   done: Size = 0,                  // how many of the entries are in the runs already
-  cutoffs: Cutoffs = Cutoffs.new(),
 
   // The bytes of the entries that aren't done, and what more they may take once they are.
   size_left: Int = 0,
@@ -21,7 +20,7 @@ pub data Backlog {
 pub fn Backlog.of(
   take chain: Chain,
   take bytes: List<u8>,
-  take cutoffs: Cutoffs,
+  cutoffs: Cutoffs,
   chosen: Choices,
   done: Size = 0,
 ) -> Backlog {
@@ -29,7 +28,7 @@ pub fn Backlog.of(
   var entries = Sorted.decode(bytes) catch _ { fail FileError.damaged(page) }
   entries.retain(slot => cutoffs.keeps(slot, chosen))
   if done > entries.slots.size { fail FileError.damaged(page) }
-  var found = Backlog { chain, entries, done, cutoffs }
+  var found = Backlog { chain, entries, done }
   found.measure()
   found
 }

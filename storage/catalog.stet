@@ -1,13 +1,13 @@
-// What a store needs to open without reading its runs. Each step of regrouping writes a new one,
-// and so does each choice.
+// What a store needs to open without reading its runs. Each choice, repair and step of regrouping
+// writes a new one.
 //
 //   the summary, as it's advertised
 //   how many of the journal's bytes that summary has counted
 //   the backlog's last page and checksum, and how many of its entries are done
 //   a count of blocks, and for each, its first and last keys, size, page count, pages and checksum
-//   the choices, as they're advertised, and the journal's and the backlog's cutoffs, unless those
-//     and what follows are all empty
-//   up to the end, each author who has a retired number, their choice's tag and that number
+//   an addendum, unless there are no choices and nothing to remember of dropped tips:
+//     the choices, as they're advertised, and the journal's and the backlog's cutoffs
+//     up to the end, each author who has a retired number, their choice's tag and that number
 //
 // Authors and checksums take 8 bytes, and the other numbers are varints. An author with a retired
 // number is left out of the list of choices, since a refusal has room for their id only once (see
@@ -20,9 +20,9 @@ import ../disk { Disk }
 import ../ranges { Number }
 import ../summary { Summary }
 import ./cutoffs { Cutoffs }
+import ./dropped { Dropped }
 import ./pager { Chain, FileError, Link, Pager }
 import ./records { Key, Malformed }
-import ./retired { Retired }
 import ./runs { Block }
 import ./spare { Footprint }
 
@@ -32,34 +32,28 @@ pub data Catalog {
   backlog_link: Link = Link {},
   backlog_done: Size = 0,
   blocks: List<Block> = [],
-  addendum: Addendum = Addendum {},
-}
-
-// What choices and dropped tips add to a catalog.
-pub data Addendum {
-  chosen: Choices = Choices.new(),
-  journal_cutoffs: Cutoffs = Cutoffs.new(),
-  backlog_cutoffs: Cutoffs = Cutoffs.new(),
-  retired: Retired = Retired.new(),
+  choices: Choices = Choices.new(),
+  dropped: Dropped = Dropped {},
 }
 
 pub fn encode(
   holdings: Summary,
-  journal_size: Size,
+  journal_bytes_counted: Size,
   backlog_chain: Chain,
   backlog_done: Size,
   blocks: [Block],
-  addendum: Addendum = Addendum {},
+  chosen: Choices = Choices.new(),
+  dropped: Dropped = Dropped {},
 ) -> List<u8> {
   var out = List<u8>()
   holdings.encode(edit out)
-  leb128.put(edit out, u64(journal_size))
+  leb128.put(edit out, u64(journal_bytes_counted))
   leb128.put(edit out, u64(backlog_chain.link().page))
   out.put_le64(backlog_chain.checksum)
   leb128.put(edit out, u64(backlog_done))
   leb128.put(edit out, u64(blocks.size))
   for block in blocks { put_block(edit out, block) }
-  if addendum != Addendum {} { put_addendum(edit out, addendum) }
+  if not chosen.is_empty() or dropped != Dropped {} { put_addendum(edit out, chosen, dropped) }
   out
 }
 
@@ -84,7 +78,7 @@ pub fn decode(bytes: [u8]) -> Catalog {
   }
 
   for _ in 0..input.varint_size() { found.blocks.push(read_block(edit input)) }
-  if not input.is_at_end() { found.addendum = read_addendum(edit input) }
+  if not input.is_at_end() { read_addendum(edit input, edit found) }
   if not input.is_at_end() { fail Malformed {} }
   found
 }
@@ -114,31 +108,26 @@ fn read_key(edit input: cursor.Cursor) -> Key {
   Key { author: input.le64(), number: Number.of(input.varint()) else fail Malformed {} }
 }
 
-fn put_addendum(edit out: List<u8>, addendum: Addendum) {
-  var others = copy addendum.chosen
-  for author, _ in addendum.retired.numbers { others.set(author, :ordinary) }
+fn put_addendum(edit out: List<u8>, chosen: Choices, dropped: Dropped) {
+  var others = copy chosen
+  for author, _ in dropped.retired.numbers { others.set(author, :ordinary) }
   others.encode(edit out)
-  addendum.journal_cutoffs.encode(edit out)
-  addendum.backlog_cutoffs.encode(edit out)
-  for author, number in addendum.retired.numbers {
+  dropped.journal_cutoffs.encode(edit out)
+  dropped.backlog_cutoffs.encode(edit out)
+  for author, number in dropped.retired.numbers {
     out.put_le64(author)
-    out.push(addendum.chosen.of(author).tag)
+    out.push(chosen.of(author).tag)
     leb128.put(edit out, u64(number))
   }
 }
 
-fn read_addendum(edit input: cursor.Cursor) -> Addendum {
-  var found = Addendum {
-    chosen: Choices.decode(edit input),
-    journal_cutoffs: Cutoffs.decode(edit input),
-    backlog_cutoffs: Cutoffs.decode(edit input),
-  }
-
+fn read_addendum(edit input: cursor.Cursor, edit found: Catalog) {
+  found.choices = Choices.decode(edit input)
+  found.dropped.journal_cutoffs = Cutoffs.decode(edit input)
+  found.dropped.backlog_cutoffs = Cutoffs.decode(edit input)
   while not input.is_at_end() {
     author = input.le64()
-    found.chosen.set(author, Choice.decode(edit input))
-    found.retired.add(author, Number.of(input.varint()) else fail Malformed {})
+    found.choices.set(author, Choice.decode(edit input))
+    found.dropped.retired.add(author, Number.of(input.varint()) else fail Malformed {})
   }
-
-  found
 }

@@ -2,7 +2,7 @@ import ./records { Record }
 
 test "a catalog reads back" (
   keys: List<Key>,
-  journal_size: Size,
+  journal_bytes_counted: Size,
   chain: Chain,
   done: Size,
   blocks: List<Block>,
@@ -10,9 +10,9 @@ test "a catalog reads back" (
   var holdings = Summary.new()
   for key in keys { holdings.count([Record { key, body: "" }]) }
 
-  expect decode(encode(holdings, journal_size, chain, done, blocks)) == Catalog {
+  expect decode(encode(holdings, journal_bytes_counted, chain, done, blocks)) == Catalog {
     summary: holdings,
-    journal_bytes_counted: journal_size,
+    journal_bytes_counted,
     backlog_link: Link { ..chain.link(), checksum: chain.checksum },
     backlog_done: done,
     blocks,
@@ -32,8 +32,9 @@ test "choices and retired numbers read back, whichever authors have both" (
   choices: List<(u8, Choice)>,
   numbers: List<(u8, Number)>,
 ) {
-  var addendum = Addendum {}
-  for (author, choice) in choices { addendum.chosen.set(author % 8, choice) }
-  for (author, number) in numbers { addendum.retired.add(author % 8, number) }
-  expect decode(encode(Summary.new(), 0, Chain {}, 0, [], addendum)).addendum == addendum
+  var chosen = Choices.new(), dropped = Dropped {}
+  for (author, choice) in choices { chosen.set(author % 8, choice) }
+  for (author, number) in numbers { dropped.retired.add(author % 8, number) }
+  found = decode(encode(Summary.new(), 0, Chain {}, 0, [], chosen, dropped))
+  expect found.choices == chosen and found.dropped == dropped
 }

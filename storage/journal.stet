@@ -11,7 +11,6 @@ import ./spare
 pub type Journal {
   pub readonly chain: Chain = Chain {},
   pub readonly bytes: List<u8> = [],
-  pub cutoffs: Cutoffs = Cutoffs.new(),
 
   overhead: Int = 0,  // what its entries may take beyond their own bytes, once they're regrouped
 
@@ -22,10 +21,10 @@ pub type Journal {
 
 pub fn Journal.new() -> Journal { Journal {} }
 
-pub fn Journal.of(chain: Chain, bytes: [u8], take cutoffs: Cutoffs, chosen: Choices) -> Journal {
+pub fn Journal.of(chain: Chain, bytes: [u8], cutoffs: Cutoffs, chosen: Choices) -> Journal {
   slots = records.decode(bytes) catch _ { fail FileError.damaged(chain.link().page) }
   kept = slots.filter(slot => cutoffs.keeps(slot, chosen))
-  var found = Journal { cutoffs }
+  var found = Journal {}
   found.extend(chain, bytes, kept)
   found
 }
@@ -68,8 +67,8 @@ pub fn Journal.without(self, author: u64, edit replaced: List<Size>) -> Journal 
   Journal {}
 }
 
-pub fn Journal.as_backlog(self, chosen: Choices) -> Backlog {
-  Backlog.of(@chain, @bytes, @cutoffs, chosen)
+pub fn Journal.as_backlog(self, cutoffs: Cutoffs, chosen: Choices) -> Backlog {
+  Backlog.of(@chain, @bytes, cutoffs, chosen)
 }
 
 // Adds the body of each entry that has this key.
