@@ -17,14 +17,13 @@ import ./handover
 import ./message
 import ./ranges { Number, Ranges }
 import ./storage/backlog { Backlog }
-import ./storage/catalog { Catalog }
+import ./storage/catalog { Catalog, Draft, SavedCatalog }
 import ./storage/dropped { Dropped }
 import ./storage/journal { Journal }
 import ./storage/pager { Chain, Link, Pager, payload_size }
 import ./storage/patches { Patch }
 import ./storage/records { Record, Slot }
 import ./storage/runs { Runs }
-import ./storage/spare { Footprint }
 import ./storage/wear
 import ./summary { Holding, Summary, has_counted }
 
@@ -69,8 +68,7 @@ pub type JournalPages = Int where it >= 1
 pub type Store<D: Disk> {
   pager: Pager<D>,
   max_journal_pages: JournalPages,
-  saved_catalog: Footprint,
-  journal_bytes_counted: Size,  // by the summary in that catalog
+  saved_catalog: SavedCatalog,
   journal: Journal,
   backlog: Backlog,
   runs: Runs,
@@ -94,7 +92,7 @@ pub fn Store.open(take disk: D, max_journal_pages: JournalPages = 1024) -> Store
   var (saved, saved_catalog) = catalog.load(edit pages)
   (backlog_chain, backlog_bytes) = pages.read(saved.backlog_link)
   (journal_chain, journal_bytes) = pages.read(pages.root.journal)
-  var used = saved_catalog.pages + backlog_chain.pages + journal_chain.pages
+  var used = saved_catalog.chain.pages + backlog_chain.pages + journal_chain.pages
   for block in saved.blocks { used.extend(block.chain.pages) }
   pages.free_all_except(used)
 
@@ -108,14 +106,13 @@ pub fn Store.open(take disk: D, max_journal_pages: JournalPages = 1024) -> Store
   authors = saved.summary.author_count()
   room = waiting.room_with(recent.room_with())
   if authors > 0 {
-    pages.restore_spare(saved_catalog.spare_pages(authors) + room)
+    pages.restore_spare(saved_catalog.footprint.spare_pages(authors) + room)
   }
 
   Store {
     pager: pages,
     max_journal_pages,
     saved_catalog,
-    journal_bytes_counted: saved.journal_bytes_counted,
     journal: recent,
     backlog: waiting,
     runs: Runs.new(take saved.blocks),
@@ -428,7 +425,23 @@ fn Store.versions(edit self, key: Key) -> List<List<u8>> {
   bodies
 }
 
-fn Store.spare_pages(self) -> Size { @saved_catalog.spare_pages(@summary.author_count()) }
+// Returns a catalog of the store as it is, for a change to say how its own differs. The store's
+// own summary counts all of the journal, so the caller gives the one that the catalog is to have.
+fn Store.draft(self, summary: Summary) -> Draft {
+  Draft {
+    summary,
+    journal_bytes_counted: @saved_catalog.journal_bytes_counted,
+    backlog_link: @backlog.chain.link(),
+    backlog_done: @backlog.done,
+    blocks: @runs.blocks,
+    choices: @choices,
+    dropped: @dropped,
+  }
+}
+
+fn Store.spare_pages(self) -> Size {
+  @saved_catalog.footprint.spare_pages(@summary.author_count())
+}
 
 // The free pages to keep beyond the spare ones. On a full disk, any change but a batch may use
 // them.
@@ -437,6 +450,6 @@ fn Store.regrouping_room(self) -> Size { @backlog.room_with(@journal.room_with()
 // A repair may have used up the pages that are kept for one, and an older file has none. Only a new
 // batch has to make up for that, so that regrouping can still make room.
 fn Store.missing_repair_pages(self) -> Int {
-  refusal_pages = @saved_catalog.refusal_pages(@summary.author_count())
+  refusal_pages = @saved_catalog.footprint.refusal_pages(@summary.author_count())
   max(0, @spare_pages() - max(@pager.free_count(), refusal_pages))
 }

@@ -118,7 +118,8 @@ fn Store.write_batch(edit self, bytes: [u8], spare: Size) -> Chain {
 
 // Returns the pages that a batch has to leave free, if there will then be so many authors.
 fn Store.spare_after(self, bytes: [u8], slots: [Slot], authors: Size) -> Size {
-  @saved_catalog.spare_pages(authors) + @backlog.room_with(@journal.room_with(bytes.size, slots))
+  @saved_catalog.footprint.spare_pages(authors)
+    + @backlog.room_with(@journal.room_with(bytes.size, slots))
 }
 
 spec fn has_key(batch: [Record], key: Key) -> Bool {

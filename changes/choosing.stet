@@ -5,24 +5,16 @@ part of tiplog
 // Saves choices that drop no tip.
 fn Store.save_choices(edit self, take chosen: Choices, take dropped: Dropped) {
   (earlier, _) = catalog.load(edit @pager)
-  counted = @journal_bytes_counted
-  bytes = catalog.encode(
-    earlier.summary, counted, @backlog.chain, @backlog.done, @runs.blocks, chosen, dropped,
-  )
-
   room = @regrouping_room()
   excused = @missing_repair_pages() + room
+  replaced = copy @saved_catalog.chain.pages
   @pager.begin(@spare_pages())
-  saved = @pager.write(bytes)
-  footprint = Footprint.of(saved.pages, bytes.size, earlier.summary.author_count(), @runs.blocks)
-  @pager.keep_spare(
-    footprint.spare_pages(@summary.author_count()) + room,
-    @saved_catalog.pages,
-    excused,
-  )
-  @pager.commit(saved.link(), @journal.chain.link(), @saved_catalog.pages)
+  draft = Draft { ..@draft(earlier.summary), choices: chosen, dropped }
+  saved = draft.encode().write(edit @pager)
+  @pager.keep_spare(saved.footprint.spare_pages(@summary.author_count()) + room, replaced, excused)
+  @pager.commit(saved.chain.link(), @journal.chain.link(), replaced)
 
-  @saved_catalog = footprint
+  @saved_catalog = saved
   @dropped = dropped
   @choices = chosen
 }
@@ -36,11 +28,10 @@ fn Store.save_refusal(edit self, author: u64, take chosen: Choices) {
   (remains, worn) = patches.remains_without(edit @pager, @runs, author)
   planned = patches.plan(edit @pager, @runs, remains)
 
-  var replaced = copy @saved_catalog.pages
+  var replaced = copy @saved_catalog.chain.pages
   recent = @journal.without(author, edit replaced)
   waiting = @backlog.without(author, edit replaced)
   earlier.summary.remove(author)
-  counted = if recent.bytes.is_empty() { 0 } else { @journal_bytes_counted }
   var dropped = copy @dropped
   dropped.retired.add(author, @summary.of(author).held.highest())
   if recent.bytes.is_empty() { dropped.forget_journal() }
@@ -50,18 +41,23 @@ fn Store.save_refusal(edit self, author: u64, take chosen: Choices) {
   @pager.begin(spare: 0)
   var mended = patches.mend(edit @pager, @runs.blocks, planned, edit replaced)
   for key in worn { mended.keep_worn(key) }
-  bytes = catalog.encode(
-    earlier.summary, counted, waiting.chain, waiting.done, mended.blocks, chosen, dropped,
-  )
-  saved = @pager.write(bytes)
-  footprint = Footprint.of(saved.pages, bytes.size, earlier.summary.author_count(), mended.blocks)
+  draft = Draft {
+    summary: earlier.summary,
+    journal_bytes_counted: if recent.bytes.is_empty() { 0 } else { earlier.journal_bytes_counted },
+    backlog_link: waiting.chain.link(),
+    backlog_done: waiting.done,
+    blocks: mended.blocks,
+    choices: chosen,
+    dropped,
+  }
+
+  saved = draft.encode().write(edit @pager)
   @author_in_doubt = author
-  @pager.commit(saved.link(), recent.chain.link(), replaced)
+  @pager.commit(saved.chain.link(), recent.chain.link(), replaced)
   @author_in_doubt = none
 
   // Nothing else changes until now, so a store whose refusal failed still shows what it did.
-  @saved_catalog = footprint
-  @journal_bytes_counted = counted
+  @saved_catalog = saved
   @journal = recent
   @backlog = waiting
   @runs = mended

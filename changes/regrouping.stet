@@ -13,9 +13,6 @@ const step_pages_per_catalog_page = 4
 // The least that a step is cut down to on a full disk, which is a block and a page of entries.
 const min_step_pages = 2
 
-const no_journal = Journal.new()
-const no_backlog = Backlog {}
-
 fn Store.is_regrouped(self) -> Bool { @backlog.is_finished() and @journal.bytes.is_empty() }
 
 fn Store.journal_limit(self) -> Size {
@@ -35,10 +32,10 @@ fn Store.regroup_step(edit self) {
   claim if (old self).must_reopen() { fails and identical(self, old self) }
 
   @pager.refuse_if_mid_change()
-  var budget = step_pages_per_catalog_page * (@saved_catalog.pages.size + 1)
+  var budget = step_pages_per_catalog_page * (@saved_catalog.chain.pages.size + 1)
   loop {
     // A step frees no page until it's committed, so a smaller one may fit where this doesn't.
-    (saved, replaced) = @write_step(budget) catch DiskError.full {
+    replaced = @write_step(budget) catch DiskError.full {
       if budget == min_step_pages { fail DiskError.full }
       @pager.abandon()
       budget = max(budget / 2, min_step_pages)
@@ -48,28 +45,29 @@ fn Store.regroup_step(edit self) {
     // The step may have used more of the room than was estimated for it.
     wanted = @spare_pages() + @regrouping_room()
     @pager.keep_spare(wanted, replaced, excused: wanted)
-    @pager.commit(saved, @journal.chain.link(), replaced)
+    @pager.commit(@saved_catalog.chain.link(), @journal.chain.link(), replaced)
     return
   }
 }
 
-// Does all of a step but its commit, and returns the new catalog and the pages that are replaced.
-// That leaves the store ahead of its file. If it fails, the store is as it was.
-fn Store.write_step(edit self, budget: Size) -> (Link, List<Size>) {
+// Does all of a step but its commit, and returns the pages that it replaces. If it fails, the store
+// is as it was.
+//
+// Other changes alter the store only after their commit. A step does so before, since the room that
+// it tries to leave is measured on the store as it will be. That's safe because a step only moves
+// tips, to pages that can be read even if the commit fails.
+fn Store.write_step(edit self, budget: Size) -> List<Size> {
   closed: Backlog? = if @backlog.is_finished() {
     @journal.as_backlog(@dropped.journal_cutoffs, @choices)
   } else {
     none
   }
 
-  recent = if closed is none { @journal } else { no_journal }
   waiting = closed else @backlog
 
   // Every read comes first, so that meeting a worn page doesn't force a reopening.
   step = @runs.plan_step(edit @pager, waiting.entries, waiting.done, budget)
   is_last = step.next == waiting.entries.slots.size
-  left = if is_last { no_backlog } else { waiting }
-  done = if is_last { 0 } else { step.next }
   var dropped = copy @dropped
   if closed is not none { dropped.close_journal() }
   if is_last { dropped.forget_backlog() }
@@ -79,18 +77,24 @@ fn Store.write_step(edit self, budget: Size) -> (Link, List<Size>) {
   // If the disk can grow, this leaves the room that the next journal would have to make again.
   room = min(@regrouping_room(), @journal_limit())
   @pager.begin(@spare_pages() + room)
+
+  // Steps are too frequent to copy the list of blocks for each, so it's changed in place.
   undo = @runs.splice(step.write(edit @pager, waiting.entries))
-  var replaced = undo.flat_map(splice => splice.pages()) + @saved_catalog.pages
+  var replaced = undo.flat_map(splice => splice.pages()) + @saved_catalog.chain.pages
   if is_last { replaced.extend(waiting.chain.pages) }
 
-  bytes =
-    catalog.encode(@summary, recent.bytes.size, left.chain, done, @runs.blocks, @choices, dropped)
-  saved = {
-    chain = @pager.write(bytes)
-    footprint = Footprint.of(chain.pages, bytes.size, @summary.author_count(), @runs.blocks)
-    @pager.keep_spare(footprint.spare_pages(@summary.author_count()), replaced, excused)
-    @saved_catalog = footprint
-    chain.link()
+  draft = Draft {
+    ..@draft(@summary),
+    journal_bytes_counted: if closed is none { @journal.bytes.size } else { 0 },
+    backlog_link: if is_last { Link {} } else { waiting.chain.link() },
+    backlog_done: if is_last { 0 } else { step.next },
+    dropped,
+  }
+
+  {
+    saved = draft.encode().write(edit @pager)
+    @pager.keep_spare(saved.footprint.spare_pages(@summary.author_count()), replaced, excused)
+    @saved_catalog = saved
   } catch error {
     _ = @runs.splice(undo)
     fail error
@@ -101,8 +105,7 @@ fn Store.write_step(edit self, budget: Size) -> (Link, List<Size>) {
     @journal = Journal.new()
   }
 
-  if is_last { @backlog = Backlog {} } else { @backlog.advance_to(done) }
+  if is_last { @backlog = Backlog {} } else { @backlog.advance_to(step.next) }
   @dropped = dropped
-  @journal_bytes_counted = @journal.bytes.size
-  (saved, replaced)
+  replaced
 }

@@ -25,9 +25,9 @@ fn Store.find_and_mend_wear(edit self) -> Map<u64, Ranges> {
   // fork from being taken for a loss.
   var counted = take found.readable
   counted.count(@backlog.entries.records(skipped: @backlog.done))
-  counted.count(@journal.records(0, @journal_bytes_counted))
+  counted.count(@journal.records(0, @saved_catalog.journal_bytes_counted))
   var left = copy counted
-  left.count(@journal.records(@journal_bytes_counted, @journal.bytes.size))
+  left.count(@journal.records(@saved_catalog.journal_bytes_counted, @journal.bytes.size))
   lost = if saved is some(earlier) {
     earlier.summary.losses(counted, found.holes)
   } else {
@@ -58,7 +58,7 @@ fn Store.save_repair(
   claim every author: u64 { @last_number(author) >= (old self).last_number(author) }
 
   // An older file that was already full may never have had its spare pages.
-  had_spare = @pager.free_count() >= @saved_catalog.refusal_pages(@summary.author_count())
+  had_spare = @pager.free_count() >= @saved_catalog.footprint.refusal_pages(@summary.author_count())
   var dropped = copy @dropped
   dropped.retired.add_lost(@summary, left)
 
@@ -67,7 +67,7 @@ fn Store.save_repair(
   @pager.begin(@spare_pages())
   @pager.restore_root(worn.roots)
 
-  var replaced = copy @saved_catalog.pages
+  var replaced = copy @saved_catalog.chain.pages
   mended = patches.mend(edit @pager, @runs.blocks, planned, edit replaced)
   var backlog_chain = copy @backlog.chain, journal_chain = copy @journal.chain
   if worn.has_backlog {
@@ -78,24 +78,27 @@ fn Store.save_repair(
     @pager.rewrite(edit journal_chain, @journal.bytes, edit replaced)
   }
 
-  bytes = catalog.encode(
-    counted, @journal_bytes_counted, backlog_chain, @backlog.done, mended.blocks, @choices, dropped,
-  )
-  saved = @pager.write(bytes)
-  footprint = Footprint.of(saved.pages, bytes.size, counted.author_count(), mended.blocks)
+  draft = Draft {
+    ..@draft(counted),
+    backlog_link: backlog_chain.link(),
+    blocks: mended.blocks,
+    dropped,
+  }
+
+  saved = draft.encode().write(edit @pager)
   if had_spare {
     // Leaving room for these authors' numbers a second time could fail on a full disk.
     retired_in_journal =
       dropped.retired.numbers.count((author, _) => left.has(author) and not counted.has(author))
-    needed = footprint.refusal_pages(left.author_count(), retired_in_journal)
-    spare = footprint.spare_pages(left.author_count()) + @regrouping_room()
+    needed = saved.footprint.refusal_pages(left.author_count(), retired_in_journal)
+    spare = saved.footprint.spare_pages(left.author_count()) + @regrouping_room()
     @pager.keep_spare(spare, replaced, excused: spare - needed)
   }
 
-  @pager.commit(saved.link(), journal_chain.link(), replaced)
+  @pager.commit(saved.chain.link(), journal_chain.link(), replaced)
 
   // Nothing in memory changes until now, so a store whose repair failed still shows what it did.
-  @saved_catalog = footprint
+  @saved_catalog = saved
   @journal.move_to(journal_chain)
   @backlog.chain = backlog_chain
   @runs = mended

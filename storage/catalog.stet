@@ -36,33 +36,52 @@ pub data Catalog {
   dropped: Dropped = Dropped {},
 }
 
-pub fn encode(
-  holdings: Summary,
+// A catalog that's about to be written. It only borrows its parts, since some are large.
+pub data Draft {
+  summary: read Summary,
   journal_bytes_counted: Size,
-  backlog_chain: Chain,
+  backlog_link: Link,
   backlog_done: Size,
   blocks: [Block],
-  chosen: Choices = Choices.new(),
-  dropped: Dropped = Dropped {},
-) -> List<u8> {
-  var out = List<u8>()
-  holdings.encode(edit out)
-  leb128.put(edit out, u64(journal_bytes_counted))
-  leb128.put(edit out, u64(backlog_chain.link().page))
-  out.put_le64(backlog_chain.checksum)
-  leb128.put(edit out, u64(backlog_done))
-  leb128.put(edit out, u64(blocks.size))
-  for block in blocks { put_block(edit out, block) }
-  if not chosen.is_empty() or dropped != Dropped {} { put_addendum(edit out, chosen, dropped) }
-  out
+  choices: read Choices,
+  dropped: read Dropped,
 }
 
-// Returns the catalog that the newest root names, and the room that it takes.
-pub fn load<D: Disk>(edit pages: Pager<D>) -> (Catalog, Footprint) {
+// A draft's bytes. These borrow nothing, so the store that lent its parts can now write them.
+pub data Encoded { bytes: List<u8>, journal_bytes_counted: Size, footprint: Footprint }
+
+// What an open store remembers of the catalog that's in its file.
+pub data SavedCatalog { chain: Chain, journal_bytes_counted: Size, footprint: Footprint }
+
+pub fn Draft.encode(self) -> Encoded {
+  var out = List<u8>()
+  @summary.encode(edit out)
+  leb128.put(edit out, u64(@journal_bytes_counted))
+  leb128.put(edit out, u64(@backlog_link.page))
+  out.put_le64(@backlog_link.checksum)
+  leb128.put(edit out, u64(@backlog_done))
+  leb128.put(edit out, u64(@blocks.size))
+  for block in @blocks { put_block(edit out, block) }
+  if not @choices.is_empty() or @dropped != Dropped {} {
+    put_addendum(edit out, @choices, @dropped)
+  }
+
+  footprint = Footprint.of(out.size, @summary.author_count(), @blocks)
+  Encoded { bytes: out, journal_bytes_counted: @journal_bytes_counted, footprint }
+}
+
+pub fn Encoded.write<D: Disk>(self, edit pages: Pager<D>) -> SavedCatalog {
+  chain = pages.write(@bytes)
+  SavedCatalog { chain, journal_bytes_counted: @journal_bytes_counted, footprint: @footprint }
+}
+
+// Returns the catalog that the newest root names.
+pub fn load<D: Disk>(edit pages: Pager<D>) -> (Catalog, SavedCatalog) {
   (chain, bytes) = pages.read(pages.root.catalog)
   found = decode(bytes) catch _ { fail FileError.damaged(pages.root.catalog.page) }
-  footprint = Footprint.of(chain.pages, bytes.size, found.summary.author_count(), found.blocks)
-  (found, footprint)
+  footprint = Footprint.of(bytes.size, found.summary.author_count(), found.blocks)
+  saved = SavedCatalog { chain, journal_bytes_counted: found.journal_bytes_counted, footprint }
+  (found, saved)
 }
 
 // A store that has never regrouped or chosen has no catalog, so no bytes stand for an empty one.

@@ -38,19 +38,9 @@ const empty_catalog_size = 13
 const max_varint_size = 9
 
 // The room that the saved catalog takes, and what it lists.
-pub type Footprint {
-  pub readonly pages: List<Size>,
-  max_size: Int,
-  authors: Size,
-  repair_growth: Int,
-}
+pub type Footprint { pages: Size, max_size: Int, authors: Size, repair_growth: Int }
 
-pub fn Footprint.of(
-  take pages: List<Size>,
-  size: Size,
-  authors: Size,
-  blocks: [Block],
-) -> Footprint {
+pub fn Footprint.of(size: Size, authors: Size, blocks: [Block]) -> Footprint {
   // A block that's been patched may take more bytes to describe than the one that it replaces.
   slack = blocks.sum(block => {
     numbers: [Int; 4] = [block.first.number, block.last.number, block.size, block.chain.link().page]
@@ -58,7 +48,7 @@ pub fn Footprint.of(
   })
 
   Footprint {
-    pages,
+    pages: size.ceil_div(payload_size),
     max_size: max(size, empty_catalog_size) + empty_addendum_size + slack,
     authors,
     repair_growth: min(blocks.sum(block => block.size), payload_size),
@@ -81,7 +71,7 @@ fn Footprint.pages_to_grow(self, growth: Int) -> Size {
   most = (@max_size + growth).ceil_div(payload_size)
 
   // The catalog may grow to that many pages, and then there still has to be room for the next one.
-  max_patched_blocks + (most - @pages.size) + most
+  max_patched_blocks + (most - @pages) + most
 }
 
 // Estimates the bytes that entries will take once they're regrouped, beyond their own. One that
