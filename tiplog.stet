@@ -9,7 +9,7 @@
 
 pub module
 
-part changes/adding, changes/choosing, changes/regrouping, changes/repairing
+part changes/adding, changes/choosing, changes/regrouping, changes/repairing, changes/room
 
 import ./choices { Choices }
 import ./disk { Disk, DiskError }
@@ -20,10 +20,11 @@ import ./storage/backlog { Backlog }
 import ./storage/catalog { Catalog, Draft, SavedCatalog }
 import ./storage/dropped { Dropped }
 import ./storage/journal { Journal }
-import ./storage/pager { Chain, Link, Pager, payload_size }
+import ./storage/pager { Chain, Link, Pager, Reserve, payload_size }
 import ./storage/patches { Patch }
 import ./storage/records { Record, Slot }
 import ./storage/runs { Runs }
+import ./storage/spare
 import ./storage/wear
 import ./summary { Holding, Summary, has_counted }
 
@@ -102,14 +103,7 @@ pub fn Store.open(take disk: D, max_journal_pages: JournalPages = 1024) -> Store
     backlog_chain, backlog_bytes, saved.dropped.backlog_cutoffs, saved.choices, saved.backlog_done,
   )
 
-  // An older file has no room kept for refusing its authors, or for regrouping.
-  authors = saved.summary.author_count()
-  room = waiting.room_with(recent.room_with())
-  if authors > 0 {
-    pages.restore_spare(saved_catalog.footprint.spare_pages(authors) + room)
-  }
-
-  Store {
+  var store = Store {
     pager: pages,
     max_journal_pages,
     saved_catalog,
@@ -120,6 +114,12 @@ pub fn Store.open(take disk: D, max_journal_pages: JournalPages = 1024) -> Store
     summary: take saved.summary,
     choices: take saved.choices,
   }
+
+  if store.summary.author_count() > 0 {
+    store.pager.restore_spare(reserve_to_top_up(store.needs()))
+  }
+
+  store
 }
 
 // The disk that the store owns, so that a simulation can drain its battery or count its reads.
@@ -437,19 +437,4 @@ fn Store.draft(self, summary: Summary) -> Draft {
     choices: @choices,
     dropped: @dropped,
   }
-}
-
-fn Store.spare_pages(self) -> Size {
-  @saved_catalog.footprint.spare_pages(@summary.author_count())
-}
-
-// The free pages to keep beyond the spare ones. On a full disk, any change but a batch may use
-// them.
-fn Store.regrouping_room(self) -> Size { @backlog.room_with(@journal.room_with()) }
-
-// A repair may have used up the pages that are kept for one, and an older file has none. Only a new
-// batch has to make up for that, so that regrouping can still make room.
-fn Store.missing_repair_pages(self) -> Int {
-  refusal_pages = @saved_catalog.footprint.refusal_pages(@summary.author_count())
-  max(0, @spare_pages() - max(@pager.free_count(), refusal_pages))
 }

@@ -89,16 +89,16 @@ fn Store.append(edit self, fresh: [Record]) {
   slots = records.decode(bytes) catch _ { panic("a batch's own encoding doesn't decode") }
 
   authors = @summary.author_count_with(fresh)
-  pages = @write_batch(bytes, @spare_after(bytes, slots, authors)) catch DiskError.full {
+  pages = @write_batch(bytes, @needs_with_batch(bytes, slots, authors)) catch DiskError.full {
     // The file is now as long as it can be, so only regrouping can free more pages.
     @pager.abandon()
     length = bytes.size.ceil_div(payload_size)
     while not @is_regrouped()
-        and @pager.free_count() < length + @spare_after(bytes, slots, authors) {
+        and @pager.free_count() < length + @needs_with_batch(bytes, slots, authors).all() {
       @regroup_step()
     }
 
-    @write_batch(bytes, @spare_after(bytes, slots, authors))
+    @write_batch(bytes, @needs_with_batch(bytes, slots, authors))
   }
 
   @pager.commit(@pager.root.catalog, pages.link(), [])
@@ -109,17 +109,11 @@ fn Store.append(edit self, fresh: [Record]) {
 }
 
 // Does all of appending a batch but its commit.
-fn Store.write_batch(edit self, bytes: [u8], spare: Size) -> Chain {
-  @pager.begin(spare)
+fn Store.write_batch(edit self, bytes: [u8], later: Needs) -> Chain {
+  @pager.begin(later.all())
   pages = @pager.write(bytes, @journal.chain.link())
-  @pager.keep_spare(spare)
+  @pager.keep_spare(reserve_after_batch(later))
   pages
-}
-
-// Returns the pages that a batch has to leave free, if there will then be so many authors.
-fn Store.spare_after(self, bytes: [u8], slots: [Slot], authors: Size) -> Size {
-  @saved_catalog.footprint.spare_pages(authors)
-    + @backlog.room_with(@journal.room_with(bytes.size, slots))
 }
 
 spec fn has_key(batch: [Record], key: Key) -> Bool {

@@ -5,13 +5,13 @@ part of tiplog
 // Saves choices that drop no tip.
 fn Store.save_choices(edit self, take chosen: Choices, take dropped: Dropped) {
   (earlier, _) = catalog.load(edit @pager)
-  room = @regrouping_room()
-  excused = @missing_repair_pages() + room
+
+  start = @room()
   replaced = copy @saved_catalog.chain.pages
-  @pager.begin(@spare_pages())
+  @pager.begin(start.needs.spare)
   draft = Draft { ..@draft(earlier.summary), choices: chosen, dropped }
   saved = draft.encode().write(edit @pager)
-  @pager.keep_spare(saved.footprint.spare_pages(@summary.author_count()) + room, replaced, excused)
+  @pager.keep_spare(reserve_after_choice(start, @needs_with(saved)), replaced)
   @pager.commit(saved.chain.link(), @journal.chain.link(), replaced)
 
   @saved_catalog = saved
@@ -37,7 +37,7 @@ fn Store.save_refusal(edit self, author: u64, take chosen: Choices) {
   if recent.bytes.is_empty() { dropped.forget_journal() }
   if waiting.is_finished() { dropped.forget_backlog() }
 
-  // This is what the spare pages are for. It frees enough to leave what the next refusal needs.
+  // This is what the spare pages are for.
   @pager.begin(spare: 0)
   var mended = patches.mend(edit @pager, @runs.blocks, planned, edit replaced)
   for key in worn { mended.keep_worn(key) }

@@ -42,9 +42,7 @@ fn Store.regroup_step(edit self) {
       continue
     }
 
-    // The step may have used more of the room than was estimated for it.
-    wanted = @spare_pages() + @regrouping_room()
-    @pager.keep_spare(wanted, replaced, excused: wanted)
+    @pager.keep_spare(reserve_to_top_up(@needs()), replaced)
     @pager.commit(@saved_catalog.chain.link(), @journal.chain.link(), replaced)
     return
   }
@@ -72,11 +70,9 @@ fn Store.write_step(edit self, budget: Size) -> List<Size> {
   if closed is not none { dropped.close_journal() }
   if is_last { dropped.forget_backlog() }
 
-  excused = @missing_repair_pages()
-
   // If the disk can grow, this leaves the room that the next journal would have to make again.
-  room = min(@regrouping_room(), @journal_limit())
-  @pager.begin(@spare_pages() + room)
+  start = @room()
+  @pager.begin(start.needs.spare + min(start.needs.regrouping, @journal_limit()))
 
   // Steps are too frequent to copy the list of blocks for each, so it's changed in place.
   undo = @runs.splice(step.write(edit @pager, waiting.entries))
@@ -93,7 +89,7 @@ fn Store.write_step(edit self, budget: Size) -> List<Size> {
 
   {
     saved = draft.encode().write(edit @pager)
-    @pager.keep_spare(saved.footprint.spare_pages(@summary.author_count()), replaced, excused)
+    @pager.keep_spare(reserve_after_step(start, @needs_with(saved)), replaced)
     @saved_catalog = saved
   } catch error {
     _ = @runs.splice(undo)

@@ -57,14 +57,13 @@ fn Store.save_repair(
   claim identical(@summary, if fails { old @summary } else { old left })
   claim every author: u64 { @last_number(author) >= (old self).last_number(author) }
 
-  // An older file that was already full may never have had its spare pages.
-  had_spare = @pager.free_count() >= @saved_catalog.footprint.refusal_pages(@summary.author_count())
   var dropped = copy @dropped
   dropped.retired.add_lost(@summary, left)
 
   // The root comes first. If both its copies have worn, a power cut would bring back the one
   // before, whose pages may be among the free ones.
-  @pager.begin(@spare_pages())
+  start = @room()
+  @pager.begin(start.needs.spare)
   @pager.restore_root(worn.roots)
 
   var replaced = copy @saved_catalog.chain.pages
@@ -86,15 +85,12 @@ fn Store.save_repair(
   }
 
   saved = draft.encode().write(edit @pager)
-  if had_spare {
-    // Leaving room for these authors' numbers a second time could fail on a full disk.
-    retired_in_journal =
-      dropped.retired.numbers.count((author, _) => left.has(author) and not counted.has(author))
-    needed = saved.footprint.refusal_pages(left.author_count(), retired_in_journal)
-    spare = saved.footprint.spare_pages(left.author_count()) + @regrouping_room()
-    @pager.keep_spare(spare, replaced, excused: spare - needed)
-  }
 
+  // Leaving room for these authors' numbers a second time could fail on a full disk.
+  retired_in_journal =
+    dropped.retired.numbers.count((author, _) => left.has(author) and not counted.has(author))
+  later = Needs.of(saved, left.author_count(), @regrouping_room(), retired_in_journal)
+  @pager.keep_spare(reserve_after_repair(start, later), replaced)
   @pager.commit(saved.chain.link(), journal_chain.link(), replaced)
 
   // Nothing in memory changes until now, so a store whose repair failed still shows what it did.

@@ -68,13 +68,9 @@ pub fn Backlog.advance_to(edit self, next: Size) {
   @done = next
 }
 
-// Returns the free pages to keep for regrouping the backlog, and then a journal that needs so many.
-pub fn Backlog.room_with(self, journal_room: Size) -> Size {
-  if @is_finished() { return journal_room }
-
-  // The backlog's own pages are free by the time that the journal needs them.
-  pages_left = (@chain.pages.size * @size_left).ceil_div(@entries.bytes.size)
-  spare.regrouping_pages(pages_left, @overhead_left) + max(0, journal_room - @chain.pages.size)
+// Returns the share of its pages that the entries which aren't done take.
+pub fn Backlog.pages_left(self) -> Size {
+  (@chain.pages.size * @size_left).ceil_div(@entries.bytes.size)
 }
 
 pub fn Backlog.is_finished(self) -> Bool { @done == @entries.slots.size }

@@ -4,7 +4,7 @@
 import ../choices { Choices }
 import ./backlog { Backlog }
 import ./cutoffs { Cutoffs }
-import ./pager { Chain, FileError, payload_size }
+import ./pager { Chain, FileError }
 import ./records { Key, Record, Slot }
 import ./spare
 
@@ -12,7 +12,8 @@ pub type Journal {
   pub readonly chain: Chain = Chain {},
   pub readonly bytes: List<u8> = [],
 
-  overhead: Int = 0,  // what its entries may take beyond their own bytes, once they're regrouped
+  // What its entries may take beyond their own bytes, once they're regrouped.
+  pub readonly overhead: Int = 0,
 
   // These leave out the entries that have been dropped.
   first_versions: Map<Key, Slot> = Map(),
@@ -42,14 +43,6 @@ pub fn Journal.extend(edit self, more: Chain, bytes: [u8], slots: [Slot]) {
   @bytes.extend(bytes)
   @chain.pages.extend(more.pages)
   @chain.checksum = more.checksum
-}
-
-// Returns the free pages to keep for regrouping the journal, once it has a batch of so many bytes
-// too. The last step can borrow the spare pages, so a small batch needs no room of its own.
-pub fn Journal.room_with(self, size: Size = 0, slots: [Slot] = []) -> Size {
-  pages = @chain.pages.size + size.ceil_div(payload_size)
-  borrowed = min((@bytes.size + size).ceil_div(payload_size), spare.max_patched_blocks)
-  spare.regrouping_pages(pages, @overhead + spare.overhead_of(slots)) - borrowed
 }
 
 // Records that the same bytes have been saved in other pages.

@@ -52,6 +52,9 @@ pub fn Chain.link(self) -> Link {
 
 pub data Root { generation: Size = 0, catalog: Link = Link {}, journal: Link = Link {} }
 
+// How many free pages a change must leave, and how many it leaves if the disk has room.
+pub data Reserve { required: Size = 0, wanted: Size = 0 }
+
 // What's in each of the root pages that the file has, and which of them gave an io_error.
 data RootPages { roots: List<Root?> = [], unreadable: List<Size> = [] }
 
@@ -148,13 +151,13 @@ pub fn Pager.abandon(edit self) {
 
 pub fn Pager.free_count(self) -> Size { @free.size }
 
-// Makes the file longer, until `spare` pages will be free once the replaced ones are. If the disk
-// fills first, it may be short by the `excused` ones.
-pub fn Pager.keep_spare(edit self, spare: Size, replaced: [Size] = [], excused: Int = 0) {
+// Makes the file longer, until the wanted pages will be free once the replaced ones are. If the
+// disk fills first, it fails unless the required ones will be.
+pub fn Pager.keep_spare(edit self, reserve: Reserve, replaced: [Size] = []) {
   @buffer.fill(0)
-  while @free.size + replaced.size < spare {
+  while @free.size + replaced.size < reserve.wanted {
     page = @append_buffer() catch DiskError.full {
-      if @free.size + replaced.size + excused >= spare { return }
+      if @free.size + replaced.size >= reserve.required { return }
       fail DiskError.full
     }
 
@@ -162,10 +165,10 @@ pub fn Pager.keep_spare(edit self, spare: Size, replaced: [Size] = [], excused: 
   }
 }
 
-// Does that durably, as far as the disk has room, for a file that was saved without spare pages.
-pub fn Pager.restore_spare(edit self, spare: Size) {
-  if @free.size >= spare { return }
-  @keep_spare(spare, excused: spare)
+// Does that durably and outside any change, for a file that was saved without spare pages.
+pub fn Pager.restore_spare(edit self, reserve: Reserve) {
+  if @free.size >= reserve.wanted { return }
+  @keep_spare(reserve)
   @disk.sync()
 }
 

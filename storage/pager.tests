@@ -137,14 +137,16 @@ test "replaced pages are reused" {
 
 test "spare pages are used only on a full disk, and a change fails if it can't give them back" {
   var pager = pager_with("first")
-  pager.restore_spare(2)
+  reserve = Reserve { required: 2, wanted: 2 }
+  pager.restore_spare(reserve)
   pager.begin(spare: 2)
   expect pager.write("frost").pages == [7]
 
   pager.disk.max_pages = 8
   expect pager.write("hail").pages == [6]
-  expect pager.keep_spare(2, replaced: [4]) succeeds
-  expect pager.keep_spare(2) fails :full
+  expect pager.keep_spare(reserve, replaced: [4]) succeeds
+  expect pager.keep_spare(reserve) fails :full
+  expect pager.keep_spare(Reserve { required: 1, wanted: 2 }) succeeds
 }
 
 test "nothing more is written after a change fails" {

@@ -10,7 +10,8 @@
 // leave. Those take no more bytes than the entries did, so a little more is kept for one worn page.
 //
 // The journal's and the backlog's pages come back only once all that's left in them is in the runs.
-// So the file also keeps room for that second copy, which only a new batch has to leave free.
+// So the file also keeps room for that second copy. changes/room.stet says which changes have to
+// leave which of these pages free.
 
 import ./pager { payload_size }
 import ./records { Slot, varint_size }
