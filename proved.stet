@@ -59,6 +59,14 @@ pub fn change(edit store: Store<SimulatedDisk>, request: Change) {
   }
 }
 
+pub fn regroup(edit store: Store<SimulatedDisk>) {
+  // Running out of room forces a reopening, even after a step was taken back and tried smaller.
+  // Store.regroup_step can't claim this, since another kind of disk might fail a read with `full`.
+  claim if fails DiskError.full { store.must_reopen() }
+
+  _ = store.regroup()
+}
+
 pub type Decision = choose(u64, Choice) | set_followed_only(Bool)
 
 pub fn decide(edit store: Store<SimulatedDisk>, request: Decision) {

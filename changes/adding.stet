@@ -77,6 +77,7 @@ fn Store.append(edit self, fresh: [Record]) {
   claim if fails { identical(@summary, old @summary) }
   claim if succeeds { has_gained(old @summary, @summary, fresh) }
   claim if succeeds { has_counted(old @summary, @summary, fresh) }
+  claim identical(@dropped.retired, old @dropped.retired)
   claim if succeeds { not @must_reopen() }
   claim if fails FileError.damaged(_) { @must_reopen() == (old self).must_reopen() }
   claim if (old self).must_reopen() { fails and identical(self, old self) }
