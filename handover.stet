@@ -22,30 +22,8 @@ Turn is Ordered
 // An author's lowest numbers come before the rest, so that a handover that's cut short has done the
 // most to extend what the neighbor can read.
 pub fn plan(ours: Summary, theirs: Summary, chosen: Choices) -> Handover {
-  // Nothing that they want and lack is left out, and nothing that we lack is promised.
-  claim every author: u64 {
-    every number: Int {
-      if chosen.wants(author) and ours.holds(author, number) and not theirs.holds(author, number) {
-        includes(result.stretches, author, number)
-      }
-    }
-  }
-
-  claim is_held(result.stretches, ours)
-
-  // They hear of every fork that we know of and they don't, if they want its author.
-  claim every author: u64 {
-    every number: Int {
-      if chosen.wants(author)
-          and ours.holds(author, number)
-          and ours.flags(author, number)
-          and not theirs.flags(author, number) {
-        includes(result.stretches, author, number)
-      }
-    }
-  }
-
-  // Nothing else is sent, except a whole log that differs from theirs only in its digest.
+  // It has just what's owed: what they want and lack, the forks that they don't know of, and each
+  // whole log that differs from theirs only in its digest.
   claim every author: u64 {
     every number: Int {
       includes(result.stretches, author, number) == is_owed(ours, theirs, chosen, author, number)
@@ -189,14 +167,6 @@ spec fn is_rising(stretches: [Stretch]) -> Bool {
   every i in 0..stretches.size {
     every j in 0..i {
       stretches[j].author != stretches[i].author or stretches[j].span.last < stretches[i].span.first
-    }
-  }
-}
-
-spec fn is_held(stretches: [Stretch], holder: Summary) -> Bool {
-  every author: u64 {
-    every number: Int {
-      if includes(stretches, author, number) { holder.holds(author, number) }
     }
   }
 }

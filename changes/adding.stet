@@ -75,7 +75,6 @@ fn has_sorted(bodies: [List<u8>], body: [u8]) -> Bool {
 
 fn Store.append(edit self, fresh: [Record]) {
   claim if fails { identical(@summary, old @summary) }
-  claim if succeeds { has_gained(old @summary, @summary, fresh) }
   claim if succeeds { has_counted(old @summary, @summary, fresh) }
   claim identical(@dropped.retired, old @dropped.retired)
   claim if succeeds { not @must_reopen() }
