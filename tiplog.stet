@@ -68,7 +68,7 @@ pub type JournalPages = Int where it >= 1
 
 pub type Store<D: Disk> {
   pager: Pager<D>,
-  max_journal_pages: JournalPages,
+  internal readonly max_journal_pages: JournalPages,
   saved_catalog: SavedCatalog,
   journal: Journal,
   backlog: Backlog,

@@ -3,7 +3,9 @@
 import random
 import tiplog { Entry, Store }
 import ../disk { SimulatedDisk }
-import ./helpers { Phone, after_power_cut, entry, fill_disk, hand_over, summary_of, tips }
+import ./helpers {
+  Phone, after_power_cut, entry, fill_disk, hand_over, reopened, short_journal, summary_of, tips,
+}
 import ./layout { Flip, layout_of }
 
 fn empty_tips(authors: Size, number: Int) -> List<Entry> {
@@ -14,7 +16,7 @@ fn regroup_while_it_can(edit phone: Phone) {
   {
     while phone.regroup() {}
   } catch :full | :damaged(_) {
-    phone = Store.open(phone.close())
+    phone = reopened(phone)
   }
 }
 
@@ -32,18 +34,18 @@ test "a full phone repairs one worn page with nobody refused" {
   }
 
   middle = u64(authors / 2)
-  phone = Store.open(phone.close())
+  phone = reopened(phone)
   layout = layout_of(phone.disk())
   page = layout.pages_with(middle, 2)[0]
   phone.disk().flip_bit(page, 200)
-  phone = Store.open(phone.close())
+  phone = reopened(phone)
 
   lost = phone.repair()
   expect lost.has(middle) and phone.choices.is_empty()
   expect phone.summary == summary_of(layout.readable([Flip { page, bit: 200 }]))
 
   phone.disk().max_pages = none
-  phone = after_power_cut(phone)
+  phone = after_power_cut(phone, journal: short_journal)
   expect phone.write(middle, "new") == 3
 }
 
@@ -57,11 +59,11 @@ test "a full phone whose every page of tips has worn gets working again" {
     _ = phone.add(batch) catch :full { break }
   }
 
-  phone = Store.open(phone.close())
+  phone = reopened(phone)
   layout = layout_of(phone.disk())
   flips = layout.run_pages().map(page => Flip { page, bit: 200 })
   for flip in flips { phone.disk().flip_bit(flip.page, flip.bit) }
-  phone = Store.open(phone.close())
+  phone = reopened(phone)
 
   var readable = layout.readable(flips)
   loop {
@@ -69,7 +71,7 @@ test "a full phone whose every page of tips has worn gets working again" {
       _ = phone.repair()
       expect phone.write(999, "mine") == 1
     } catch :full {
-      phone = Store.open(phone.close())
+      phone = reopened(phone)
       author = phone.summary.authors()[0]
       phone.choose(author, :refused)
       readable = readable.without(author)
@@ -107,7 +109,7 @@ fn full_phone(edit rng: random.Rng) -> Phone {
     _ = phone.write(u64(authors), filler) catch :full { break }
   }
 
-  Store.open(phone.close())
+  reopened(phone)
 }
 
 test "any one page of short tips can be repaired on a full disk, and leaves room to refuse" (

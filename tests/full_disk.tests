@@ -6,7 +6,7 @@ import ../disk { Progress, SimulatedDisk }
 import ../ranges { Number }
 import ./helpers {
   Phone, after_power_cut, fail_after, fill_disk, hand_over, market_phone, new_phone, parcels,
-  reopened, tips,
+  reopened, short_journal, tips,
 }
 import ./layout { layout_of }
 
@@ -15,7 +15,7 @@ fn filled_by(edit market: Phone) -> Phone {
   var phone = Store.open(SimulatedDisk.new())
   phone.disk().max_pages = 300
   for parcel in parcels(edit market, phone, max_bytes: 32_768) {
-    _ = phone.receive(parcel) catch :full { return Store.open(phone.close()) }
+    _ = phone.receive(parcel) catch :full { return reopened(phone) }
   }
 
   panic("the market phone's tips shouldn't fit")
@@ -98,7 +98,9 @@ test "every author can be refused in turn, however the disk filled up" (seed: u1
   // These use up what they can of the free pages.
   fill_disk(edit phone)
   for _ in 0..rng.below(10) {
-    make_change(edit phone, authors, edit rng) catch :full | :damaged(_) { phone = reopened(phone) }
+    make_change(edit phone, authors, edit rng) catch :full | :damaged(_) {
+      phone = reopened(phone, short_journal)
+    }
   }
 
   var held = phone.summary.authors()
@@ -176,7 +178,7 @@ test "a repair with no room for its lost numbers forgets none, and fits after ot
   fill_disk(edit phone)
   _ = follow_until_full(edit phone, first: 2000)
 
-  phone = reopened(phone)
+  phone = reopened(phone, short_journal)
   layout = layout_of(phone.disk())
   for block in layout.blocks {
     if block.entries[0].author > 0 { phone.disk().flip_bit(block.pages[0], 200) }
@@ -229,7 +231,7 @@ test "choices that fill the disk leave room for a refusal" {
   fill_disk(edit phone)
   expect follow_until_full(edit phone, first: 1000) == 547
 
-  phone = Store.open(phone.close())
+  phone = reopened(phone)
   phone.choose(2, :refused)
   phone = after_power_cut(phone)
   expect [1, 2, 3].map(author => phone.history(u64(author)).size) == [10, 0, 10]
@@ -258,11 +260,11 @@ test "a write or a step of regrouping that ends with `full` forces a reopening" 
   expect_must_reopen(edit phone)
   expect phone.history(5).size == 28 and phone.history(1).size == 8000
 
-  phone = Store.open(phone.close())
+  phone = reopened(phone)
   expect finish_regrouping(edit phone) fails :full
   expect_must_reopen(edit phone)
 
-  phone = Store.open(phone.close())
+  phone = reopened(phone)
   phone.choose(5, :refused)
   expect phone.write(1, "x") == 8001
 }
@@ -276,13 +278,13 @@ test "a repair that ends with `full` forces a reopening, even one that a worn jo
   phone.add(tips(1, 1, 200))
   fill_disk(edit phone)
   _ = follow_until_full(edit phone, first: 1000)
-  phone = Store.open(phone.close())
+  phone = reopened(phone)
   phone.disk().flip_bit(layout_of(phone.disk()).journal.pages[0], 200)
 
   expect phone.repair() fails :full
   expect phone.choose(1, :refused) fails :must_reopen
   expect hand_over(edit phone, edit neighbor) == 200 and neighbor.history(1).size == 200
-  expect Store.open(phone.close()) fails :damaged(_)
+  expect reopened(phone) fails :damaged(_)
 }
 
 test "the pages that a batch took before it ran out of room are reused" {
@@ -293,10 +295,9 @@ test "the pages that a batch took before it ran out of room are reused" {
   expect phone.add([sized(2, 1, 9_000_000)]) fails :full
   expect phone.disk().page_count() == 2000
 
-  phone = Store.open(phone.close())
+  phone = reopened(phone)
   expect phone.summary.authors() == [1]
   for batch in tips(2, 1, 50_000).chunks(100) { phone.add(batch) }
-  phone.disk().restart(0)
-  phone = Store.open(phone.close())
+  phone = after_power_cut(phone)
   expect phone.history(2).size == 50_000 and phone.write(1, "y") == 2
 }

@@ -1,16 +1,19 @@
 // What the other tests share, including a plain model of a store that's written from the spec.
 
-import tiplog { Entry, Store, Tip }
 import ../disk { Progress, SimulatedDisk }
 import ../ranges { Number, Ranges }
 import ../summary { Summary }
+import ../tiplog { Entry, JournalPages, Store, Tip }
 
 pub type Phone = Store<SimulatedDisk>
 
 // With so short a journal, even a small test does a lot of regrouping.
-const journal_pages = 4
+pub const short_journal = 4
 
-pub fn new_phone() -> Phone { Store.open(SimulatedDisk.new(), journal_pages) }
+// The limit that Store.open has if it isn't given one.
+pub const default_journal = 1024
+
+pub fn new_phone() -> Phone { Store.open(SimulatedDisk.new(), short_journal) }
 
 pub fn entry(author: u64, number: Number, body: Str) -> Entry {
   Entry { author, number, body: body.bytes }
@@ -31,15 +34,18 @@ pub fn market_phone() -> Phone {
   phone
 }
 
-// Returns what the phone would be if its power failed now.
-pub fn after_power_cut(phone: Phone, seed: Int = 0) -> Phone {
+// Returns what the phone would be if its power failed now. It keeps its journal's limit, unless
+// another is given.
+pub fn after_power_cut(phone: Phone, seed: Int = 0, journal: JournalPages? = none) -> Phone {
   var disk = phone.disk()
   disk.restart(seed)
-  Store.open(disk, journal_pages)
+  Store.open(disk, journal else phone.max_journal_pages)
 }
 
-// Returns what the phone would be if its app restarted now, with the power still on.
-pub fn reopened(phone: Phone) -> Phone { Store.open(phone.disk(), journal_pages) }
+// Returns the same for a restart of its app, with the power still on.
+pub fn reopened(phone: Phone, journal: JournalPages? = none) -> Phone {
+  Store.open(phone.disk(), journal else phone.max_journal_pages)
+}
 
 // Leaves the disk with no room beyond the file, as if another app had taken it.
 pub fn fill_disk(edit phone: Phone) { phone.disk().max_pages = phone.disk().page_count() }

@@ -3,7 +3,10 @@
 import random
 import tiplog { Entry, Store }
 import ../disk { Progress, SimulatedDisk, page_size }
-import ./helpers { Phone, after_power_cut, entry, fail_after, fill_disk, new_phone, parcels, tips }
+import ./helpers {
+  Phone, after_power_cut, entry, fail_after, fill_disk, new_phone, parcels, reopened, short_journal,
+  tips,
+}
 import ./layout { layout_of }
 
 fn add_three_logs(edit phone: Phone, length: Size) {
@@ -72,14 +75,14 @@ test "a call says `full` only where regrouping wouldn't have helped" (seed: u16)
     advertised = phone.advertisement()
     save_batch(edit phone, authors, size, call) catch :full {
       expect phone.advertisement() == advertised
-      phone = Store.open(phone.close())
+      phone = reopened(phone)
       expect phone.advertisement() == advertised
 
       var by_hand = copy phone
       {
         while by_hand.regroup() {}
       } catch :full {
-        by_hand = Store.open(by_hand.close())
+        by_hand = reopened(by_hand)
       }
 
       expect save_batch(edit by_hand, authors, size, call) fails :full
@@ -104,7 +107,7 @@ test "regrouping takes smaller steps where a usual one has no room" {
     }
   } catch :full {}
 
-  phone = Store.open(phone.close())
+  phone = reopened(phone)
   phone.choose(0, :refused)
 
   // That has freed one page, and this batch takes it. It belongs in 40 blocks.
@@ -134,7 +137,7 @@ test "a write that makes room can meet a power cut or a disk error at any operat
     _ = phone.write(7, "last") catch :no_power | :io_error {
       expect phone.summary == sound.summary
       expect phone.write(7, "next") fails :must_reopen
-      phone = after_power_cut(phone, failures)
+      phone = after_power_cut(phone, failures, short_journal)
       found = phone.history(7).size
       expect (found == held or found == held + 1) and phone.write(7, "next") == found + 1
       failures += 1
@@ -190,7 +193,7 @@ test "most of a refused author's room takes new tips, wherever theirs were waiti
   }
 
   fill_disk(edit phone)
-  if rng.chance(0.5) { phone = Store.open(phone.close()) }
+  if rng.chance(0.5) { phone = reopened(phone) }
   phone.choose(refused, :refused)
 
   // Each of these batches is a page of tips.

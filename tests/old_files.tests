@@ -4,7 +4,7 @@ import gzip
 import tiplog { Store }
 import xxh { xxh64 }
 import ../disk { SimulatedDisk, page_size }
-import ./helpers { after_power_cut, fill_disk, tips }
+import ./helpers { after_power_cut, fill_disk, short_journal, tips }
 import ./layout { layout_of }
 
 // The version from before choices saved this for the busy_phone of damage.tests. It has runs, a
@@ -49,7 +49,7 @@ test "an old file has no choices, and advertises its old bytes again once a choi
 }
 
 test "once an old file has been opened with room, its authors can be refused on a full disk" {
-  var phone = after_power_cut(Store.open(old_disk()))
+  var phone = after_power_cut(Store.open(old_disk()), journal: short_journal)
   phone.disk().max_pages = phone.disk().page_count()
   phone.choose(0, :refused)
   phone.choose(1, :refused)

@@ -73,7 +73,7 @@ test "one worn page doesn't stop a phone from saving tips" {
   phone.add([tip(3, 201)])
   for number in 201..216 { phone.add([tip(20, number)]) }
   expect phone.add([tip(20, 216)]) fails :damaged(_)
-  if each(false, true) { phone = Store.open(phone.close()) }
+  if each(false, true) { phone = reopened(phone) }
 
   expect repair(edit phone) == "3:181-200 4:1-15"
   expect spans_of(phone.summary.of(3).held) == "1-180,201-201" and phone.history(4) == []

@@ -1,7 +1,8 @@
 import random
 import tiplog { Entry, Key, Receipt }
 import ./helpers {
-  Model, Sample, after_power_cut, agrees, entries_of, entry, hand_over, new_phone, shown,
+  Model, Sample, after_power_cut, agrees, default_journal, entries_of, entry, hand_over, new_phone,
+  reopened, shown,
 }
 
 test "tips are shown in order, up to the first gap" {
@@ -46,7 +47,7 @@ test "a full disk refuses a batch, and keeps what it had" {
   expect shown(phone.history(7)) == "1:a" and not phone.summary.of(7).held.has(2)
   expect phone.add([entry(7, 2, "b")]) fails :must_reopen
 
-  phone = tiplog.Store.open(phone.close())
+  phone = reopened(phone, default_journal)
   phone.add([entry(7, 2, "b")])
   expect shown(phone.history(7)) == "1:a 2:b"
 }
