@@ -5,8 +5,9 @@ import ./helpers { Phone, after_power_cut, entry, market_day, new_phone, reopene
 
 const root_pages = 4
 
-// The file has runs, a backlog that's partly done, a journal and some free pages.
-fn busy_phone() -> Phone {
+// The file has runs, a backlog that's partly done, a journal and some free pages. Its hash is
+// tested below, and old_files.tests has an older version's copy of it.
+fn sample_phone() -> Phone {
   var phone = new_phone()
   phone.add(List.filled_by(60, i => entry(u64(i % 2), i / 2 + 1, "{i}".pad_end(900))))
   phone.add([entry(0, 3, "rival"), entry(1, 31, "news")])
@@ -42,7 +43,7 @@ fn wear_each_page(phone: Phone, pages: Size) -> Size {
 }
 
 test "a worn page is reported or does no harm, and never changes what's shown" {
-  phone = busy_phone()
+  phone = sample_phone()
   expect wear_each_page(phone, phone.disk().page_count()) >= 15
 }
 
@@ -113,7 +114,7 @@ test "a power cut loses nothing from a file whose root has already worn" {
 }
 
 test "a file that has lost its end is reported or does no harm" {
-  var phone = busy_phone(), short = SimulatedDisk.new(), contents = List.filled(page_size, u8(0))
+  var phone = sample_phone(), short = SimulatedDisk.new(), contents = List.filled(page_size, u8(0))
   var reported = 0
   expected = histories(edit phone)
   for page in 0..phone.disk().page_count() {
@@ -176,7 +177,7 @@ test "a parcel is added whole or not at all" (tail: List<u8>) {
 
 // Phones keep their files and meet older versions, so a change of format has to be deliberate.
 test "the file and the messages keep their format" {
-  var phone = busy_phone(), file = List<u8>(), contents = List.filled(page_size, u8(0))
+  var phone = sample_phone(), file = List<u8>(), contents = List.filled(page_size, u8(0))
   for page in 0..phone.disk().page_count() {
     phone.disk().read(page, edit contents)
     file.extend(contents)

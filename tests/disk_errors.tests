@@ -99,7 +99,7 @@ test "after any disk error, reopening finds all of the batch or none, and the st
 
 // Every entry of a market day is in the runs, so that finding one takes a read. If is_cache_warm, a
 // block has been read already.
-fn regrouped_phone(is_cache_warm: Bool) -> (Phone, Model) {
+fn after_market_day(is_cache_warm: Bool) -> (Phone, Model) {
   var phone = new_phone(), model = Model {}
   for batch in market_day() {
     phone.add(batch)
@@ -131,7 +131,7 @@ fn after_each_failed_read(
 }
 
 test "after a failed read, a history is right from whichever number it's tried again" {
-  (phone, model) = regrouped_phone(is_cache_warm: each(false, true))
+  (phone, model) = after_market_day(is_cache_warm: each(false, true))
   expected = model.history(1)
   for failed in after_each_failed_read(phone, (edit failing) => { _ = failing.history(1) }) {
     for at, tip in expected {
@@ -142,7 +142,7 @@ test "after a failed read, a history is right from whichever number it's tried a
 }
 
 test "after a failed read, an add still tells repeats from new versions" {
-  (phone, model) = regrouped_phone(is_cache_warm: each(false, true))
+  (phone, model) = after_market_day(is_cache_warm: each(false, true))
   for failed in after_each_failed_read(phone, (edit failing) => { failing.add(model.entries) }) {
     for held in model.entries {
       var retried = copy failed
@@ -152,7 +152,7 @@ test "after a failed read, an add still tells repeats from new versions" {
 }
 
 test "after a failed read, a handover goes on with the same parcels" {
-  (phone, _) = regrouped_phone(is_cache_warm: each(false, true))
+  (phone, _) = after_market_day(is_cache_warm: each(false, true))
   max_bytes: Size = each(0, 20_000)
   progress = each(Progress.all)
   var trial = copy phone

@@ -1,10 +1,10 @@
 // However full a disk is, worn tips never block both a repair and every refusal.
 
 import random
-import tiplog { Entry, Store }
-import ../disk { SimulatedDisk }
+import tiplog { Entry }
 import ./helpers {
-  Phone, after_power_cut, entry, fill_disk, hand_over, reopened, short_journal, summary_of, tips,
+  Phone, after_power_cut, default_journal, entry, fill_disk, hand_over, new_phone, regrouped_phone,
+  reopened, short_journal, summary_of, tip, tips,
 }
 import ./layout { Flip, layout_of }
 
@@ -23,9 +23,7 @@ fn regroup_while_it_can(edit phone: Phone) {
 test "a full phone repairs one worn page with nobody refused" {
   set_time_limit(120s)
   authors = Size(20 * each(1..=40))
-  var phone = Store.open(SimulatedDisk.new())
-  phone.add(empty_tips(authors, 2))
-  while phone.regroup() {}
+  var phone = regrouped_phone(empty_tips(authors, 2), default_journal)
   phone.add(tips(0, 3, 3000) + empty_tips(authors, 1))
   _ = phone.regroup()
   fill_disk(edit phone)
@@ -52,10 +50,10 @@ test "a full phone repairs one worn page with nobody refused" {
 test "a full phone whose every page of tips has worn gets working again" {
   set_time_limit(120s)
   (authors, pages) = each<(u64, Size)>((100, 60), (300, 150))
-  var phone = Store.open(SimulatedDisk.new())
+  var phone = new_phone(default_journal)
   phone.disk().max_pages = pages
   for number in 1..1000 {
-    batch = List.filled_by(Size(authors), i => tips(u64(i + 1), number, number)[0])
+    batch = List.filled_by(Size(authors), i => tip(u64(i + 1), number))
     _ = phone.add(batch) catch :full { break }
   }
 
@@ -89,7 +87,7 @@ test "a full phone whose every page of tips has worn gets working again" {
 // Returns a phone at any stage of regrouping, that has used up what it can of a tight disk. Its
 // batches interleave, so that losing a page leaves many gaps, and many authors' last numbers.
 fn full_phone(edit rng: random.Rng) -> Phone {
-  var phone = Store.open(SimulatedDisk.new())
+  var phone = new_phone(default_journal)
   authors = [2, 20, 150, 400][rng.below(4)]
   body = "x".repeat([0, 0, 30, 1300][rng.below(4)])
   length = rng.below(30_000 / (body.size + 6)) + 1
@@ -154,7 +152,7 @@ test "whatever tips wear on a full disk, a repair or any refusal works" (seed: u
   }
 
   // It can produce all that it advertises, and that has the others' unworn tips.
-  var neighbor = Store.open(SimulatedDisk.new())
+  var neighbor = new_phone(default_journal)
   phone = after_power_cut(phone, seed)
   _ = hand_over(edit phone, edit neighbor)
   expect neighbor.summary == phone.summary

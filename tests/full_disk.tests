@@ -1,18 +1,17 @@
 // However full a disk is, refusing an author works, and gives room back.
 
 import random
-import tiplog { Entry, Store }
-import ../disk { Progress, SimulatedDisk }
+import ../disk { Progress }
 import ../ranges { Number }
 import ./helpers {
-  Phone, after_power_cut, fail_after, fill_disk, hand_over, market_phone, new_phone, parcels,
-  reopened, short_journal, tips,
+  Phone, after_power_cut, default_journal, fail_after, fill_disk, hand_over, market_phone,
+  new_phone, parcels, regrouped_phone, reopened, short_journal, sized, tips,
 }
 import ./layout { layout_of }
 
 // A phone with room for 300 pages, which has taken parcels until one didn't fit.
 fn filled_by(edit market: Phone) -> Phone {
-  var phone = Store.open(SimulatedDisk.new())
+  var phone = new_phone(default_journal)
   phone.disk().max_pages = 300
   for parcel in parcels(edit market, phone, max_bytes: 32_768) {
     _ = phone.receive(parcel) catch :full { return reopened(phone) }
@@ -64,10 +63,6 @@ test "a refusal on a full phone can meet a power cut or a disk error at any oper
   expect failures >= 10
 }
 
-fn sized(author: Size, number: Number, size: Size) -> Entry {
-  Entry { author: u64(author), number, body: List.filled(size, u8(7)) }
-}
-
 const sizes: List<Size> = [0, 0, 100, 100, 1020, 2040, 3000, 4060, 9000]
 
 // Makes any change but a refusal of a held author. Long numbers make the catalog's entries vary.
@@ -91,7 +86,7 @@ fn make_change(edit phone: Phone, authors: Size, edit rng: random.Rng) {
 
 test "every author can be refused in turn, however the disk filled up" (seed: u16) {
   set_time_limit(120s)
-  var rng = random.new(seed), phone = Store.open(SimulatedDisk.new(), rng.below(16) + 1)
+  var rng = random.new(seed), phone = new_phone(rng.below(16) + 1)
   authors = [2, 10, 60, 300][rng.below(4)]
   for _ in 0..rng.below(20) { make_change(edit phone, authors, edit rng) }
 
@@ -120,7 +115,7 @@ test "every author can be refused in turn, however the disk filled up" (seed: u1
 
 test "thousands of authors can be refused on a full disk, though their choices fill pages" {
   set_time_limit(120s)
-  var phone = Store.open(SimulatedDisk.new())
+  var phone = new_phone(default_journal)
   number: Number = each(1, Int.max_value())
   phone.add(List.filled_by(1500, author => sized(author, number, 0)))
   if each(false, true) {
@@ -133,9 +128,7 @@ test "thousands of authors can be refused on a full disk, though their choices f
 }
 
 test "a full phone can be repaired to let a refusal through, however many gaps its journal has" {
-  var phone = Store.open(SimulatedDisk.new())
-  phone.add(tips(1, 1, 200) + tips(2, 1, 200))
-  while phone.regroup() {}
+  var phone = regrouped_phone(tips(1, 1, 200) + tips(2, 1, 200), default_journal)
   phone.add(List.filled_by(25_000, i => sized(3, 2 * i + 1, 0)))
   fill_disk(edit phone)
 
@@ -151,9 +144,8 @@ test "a full phone can be repaired to let a refusal through, however many gaps i
 test "a full phone can be repaired, though it has to remember hundreds of authors' lost numbers" {
   set_time_limit(120s)
   authors = Size(each(300, 400, 500, 600))
-  var phone = Store.open(SimulatedDisk.new())
-  phone.add(List.filled_by(authors, author => sized(author, 2, 0)))
-  while phone.regroup() {}
+  var phone =
+    regrouped_phone(List.filled_by(authors, author => sized(author, 2, 0)), default_journal)
 
   // The newcomers make the journal use up the pages that regrouping freed.
   phone.add(List.filled_by(2 * authors, author => sized(author, 1, 0)))
@@ -168,9 +160,7 @@ test "a full phone can be repaired, though it has to remember hundreds of author
 
 test "a repair with no room for its lost numbers forgets none, and fits after other refusals" {
   set_time_limit(120s)
-  var phone = Store.open(SimulatedDisk.new())
-  phone.add(List.filled_by(2000, author => sized(author, 2, 0)))
-  while phone.regroup() {}
+  var phone = regrouped_phone(List.filled_by(2000, author => sized(author, 2, 0)), default_journal)
 
   // The backlog keeps these authors in the catalog's summary, so that doesn't shrink.
   phone.add(tips(0, 3, 2000) + List.filled_by(2000, author => sized(author, 1, 0)))
@@ -194,7 +184,7 @@ test "a repair with no room for its lost numbers forgets none, and fits after ot
 }
 
 test "one author's batch that fills the disk is regrouped away, and the owner's tip stays" {
-  var phone = Store.open(SimulatedDisk.new())
+  var phone = new_phone(default_journal)
   phone.add(tips(999, 1, 1))
   phone.add(tips(1, 1, 4000))
   fill_disk(edit phone)
@@ -225,9 +215,7 @@ fn follow_until_full(edit phone: Phone, first: Size) -> Int {
 }
 
 test "choices that fill the disk leave room for a refusal" {
-  var phone = Store.open(SimulatedDisk.new())
-  phone.add(tips(1, 1, 10) + tips(2, 1, 10) + tips(3, 1, 10))
-  while phone.regroup() {}
+  var phone = regrouped_phone(tips(1, 1, 10) + tips(2, 1, 10) + tips(3, 1, 10), default_journal)
   fill_disk(edit phone)
   expect follow_until_full(edit phone, first: 1000) == 547
 
@@ -247,9 +235,7 @@ fn expect_must_reopen(edit phone: Phone) {
 }
 
 test "a write or a step of regrouping that ends with `full` forces a reopening" {
-  var phone = Store.open(SimulatedDisk.new())
-  phone.add([sized(5, 1, 2_000_000)])
-  while phone.regroup() {}
+  var phone = regrouped_phone([sized(5, 1, 2_000_000)], default_journal)
   phone.add(tips(1, 1, 8000))
   while phone.regroup() {}
   fill_disk(edit phone)
@@ -274,7 +260,7 @@ fn finish_regrouping(edit phone: Phone) {
 }
 
 test "a repair that ends with `full` forces a reopening, even one that a worn journal stops" {
-  var phone = Store.open(SimulatedDisk.new()), neighbor = Store.open(SimulatedDisk.new())
+  var phone = new_phone(default_journal), neighbor = new_phone(default_journal)
   phone.add(tips(1, 1, 200))
   fill_disk(edit phone)
   _ = follow_until_full(edit phone, first: 1000)
@@ -289,7 +275,7 @@ test "a repair that ends with `full` forces a reopening, even one that a worn jo
 
 test "the pages that a batch took before it ran out of room are reused" {
   set_time_limit(120s)
-  var phone = Store.open(SimulatedDisk.new())
+  var phone = new_phone(default_journal)
   phone.disk().max_pages = 2000
   expect phone.write(1, "x") == 1
   expect phone.add([sized(2, 1, 9_000_000)]) fails :full

@@ -2,14 +2,8 @@ import tiplog { Entry, Malformed }
 import xxh { xxh64 }
 import ../ranges { Number }
 import ./helpers {
-  Model, Phone, Sample, after_power_cut, agrees, entries_of, entry, hand_over, new_phone, parcels,
-  shown,
-}
-
-fn phone_with(entries: [Entry]) -> Phone {
-  var phone = new_phone()
-  phone.add(entries)
-  phone
+  Model, Sample, after_power_cut, agrees, entries_of, entry, hand_over, meet, new_phone, parcels,
+  phone_with, shown,
 }
 
 fn log_of(author: u64, first: Number, last: Number) -> List<Entry> {
@@ -77,11 +71,7 @@ test "a fork that neither phone knew of is found, after what's known to be missi
 test "two phones hold everything after three swaps" (left: List<Sample>, right: List<Sample>) {
   var ours = phone_with(entries_of(left)), theirs = phone_with(entries_of(right)), model = Model {}
   model.add(entries_of(left + right))
-  for _ in 0..3 {
-    _ = hand_over(edit ours, edit theirs)
-    _ = hand_over(edit theirs, edit ours)
-  }
-
+  meet(edit ours, edit theirs)
   expect agrees(edit ours, model) and agrees(edit theirs, model)
   expect ours.advertisement() == theirs.advertisement()
   expect parcels(edit ours, theirs) == []

@@ -13,18 +13,40 @@ pub const short_journal = 4
 // The limit that Store.open has if it isn't given one.
 pub const default_journal = 1024
 
-pub fn new_phone() -> Phone { Store.open(SimulatedDisk.new(), short_journal) }
+pub fn new_phone(journal: JournalPages = short_journal) -> Phone {
+  Store.open(SimulatedDisk.new(), journal)
+}
+
+// It has these entries in its journal.
+pub fn phone_with(entries: [Entry], journal: JournalPages = short_journal) -> Phone {
+  var phone = new_phone(journal)
+  phone.add(entries)
+  phone
+}
+
+// It has these entries in its runs.
+pub fn regrouped_phone(entries: [Entry], journal: JournalPages = short_journal) -> Phone {
+  var phone = phone_with(entries, journal)
+  while phone.regroup() {}
+  phone
+}
 
 pub fn entry(author: u64, number: Number, body: Str) -> Entry {
   Entry { author, number, body: body.bytes }
 }
 
-// An author's tips from one number to another, of 100 bytes each.
+pub fn sized(author: Size, number: Number, size: Size) -> Entry {
+  Entry { author: u64(author), number, body: List.filled(size, u8.wrap(number)) }
+}
+
+// A tip of 100 bytes.
+pub fn tip(author: u64, number: Number) -> Entry {
+  entry(author, number, "{author}/{number}".pad_end(100))
+}
+
+// An author's tips from one number to another.
 pub fn tips(author: u64, first: Number, last: Number) -> List<Entry> {
-  List.filled_by(
-    last - first + 1,
-    i => entry(author, first + i, "{author}/{first + i}".pad_end(100)),
-  )
+  List.filled_by(last - first + 1, i => tip(author, first + i))
 }
 
 // It holds tips 1 to 200 by authors 1 to 200, and has made no choices.
@@ -74,11 +96,41 @@ pub fn hand_over(edit sender: Phone, edit receiver: Phone) -> Int {
   })
 }
 
+// Swaps tips in both directions three times, as README.md says to.
+pub fn meet(edit one: Phone, edit other: Phone) {
+  for _ in 0..3 {
+    _ = hand_over(edit one, edit other)
+    _ = hand_over(edit other, edit one)
+  }
+}
+
+// Returns the one parcel in which a neighbor would send a batch to a blank phone.
+pub fn parcel_of(batch: [Entry]) -> List<u8> {
+  var sender = phone_with(batch)
+  parcels(edit sender, new_phone(), max_bytes: 1 << 30)[0]
+}
+
+// The three calls that save tips.
+pub table Saving {
+  write
+  add
+  receive
+}
+
+// Saves a batch, or for `write`, just its first body.
+pub fn save_by(call: Saving, edit phone: Phone, batch: [Entry]) {
+  match call {
+    :write => phone.write(batch[0].author, batch[0].body)
+    :add => phone.add(batch)
+    :receive => phone.receive(parcel_of(batch))
+  }
+}
+
 // Shows a history as in "1:a 2:b|c".
 pub fn shown(tips: [Tip]) -> Text {
-  lines = tips.map(tip => match tip.content {
-    :single(body) => "{tip.number}:{body.utf8_lossy()}"
-    :forked(bodies) => "{tip.number}:{bodies.map(body => body.utf8_lossy()).join("|")}"
+  lines = tips.map(line => match line.content {
+    :single(body) => "{line.number}:{body.utf8_lossy()}"
+    :forked(bodies) => "{line.number}:{bodies.map(body => body.utf8_lossy()).join("|")}"
   })
 
   lines.join(" ")
@@ -157,11 +209,7 @@ pub fn market_day() -> List<List<Entry>> {
   samples.chunks(3).map(batch => entries_of(batch))
 }
 
-pub fn summary_of(model: Model) -> Summary {
-  var phone = new_phone()
-  phone.add(model.entries)
-  phone.summary
-}
+pub fn summary_of(model: Model) -> Summary { phone_with(model.entries).summary }
 
 // Whether a phone shows, advertises and can produce just what the model has.
 pub fn agrees(edit phone: Phone, model: Model) -> Bool {

@@ -1,11 +1,11 @@
 // A farmer never has to drop tips for room that the phone could make itself.
 
 import random
-import tiplog { Entry, Store }
-import ../disk { Progress, SimulatedDisk, page_size }
+import tiplog { Entry }
+import ../disk { Progress, page_size }
 import ./helpers {
-  Phone, after_power_cut, entry, fail_after, fill_disk, new_phone, parcels, reopened, short_journal,
-  tips,
+  Phone, Saving, after_power_cut, default_journal, entry, fail_after, fill_disk, new_phone,
+  reopened, save_by, short_journal, tips,
 }
 import ./layout { layout_of }
 
@@ -22,7 +22,7 @@ fn lengths_after_power_cut(phone: Phone) -> List<Int> {
 
 test "writing regroups a journal that has filled a tight disk" {
   set_time_limit(120s)
-  var phone = Store.open(SimulatedDisk.new())
+  var phone = new_phone(default_journal)
   add_three_logs(edit phone, 20_000)
   while phone.regroup() {}
   fill_disk(edit phone)
@@ -33,7 +33,7 @@ test "writing regroups a journal that has filled a tight disk" {
 
 test "a disk that's small from the start needs no regrouping by hand" {
   set_time_limit(120s)
-  var phone = Store.open(SimulatedDisk.new())
+  var phone = new_phone(default_journal)
   phone.disk().max_pages = 1000
   add_three_logs(edit phone, 10_000)
 
@@ -45,7 +45,7 @@ const sizes: List<Size> = [0, 16, 100, 100, 700, 1400, 2100, 4100, 9000]
 
 // Saves a new batch by any of the three calls. The same seed makes the same call.
 fn save_batch(edit phone: Phone, authors: Size, size: Size, seed: Int) {
-  var rng = random.new(seed), sender = new_phone()
+  var rng = random.new(seed)
   length = rng.below(rng.below(8000 / (size + 50) + 1) + 1) + 1
   batch = List.filled_by(length, _ => Entry {
     author: u64(rng.below(authors)),
@@ -53,19 +53,12 @@ fn save_batch(edit phone: Phone, authors: Size, size: Size, seed: Int) {
     body: List.filled(size, u8(7)),
   })
 
-  match rng.below(3) {
-    0 => phone.write(batch[0].author, batch[0].body)
-    1 => phone.add(batch)
-    else => {
-      sender.add(batch)
-      phone.receive(parcels(edit sender, new_phone(), max_bytes: 1 << 30)[0])
-    }
-  }
+  save_by(Saving.all[rng.below(3)], edit phone, batch)
 }
 
 test "a call says `full` only where regrouping wouldn't have helped" (seed: u16) {
   set_time_limit(120s)
-  var rng = random.new(seed), phone = Store.open(SimulatedDisk.new()), failures = 0
+  var rng = random.new(seed), phone = new_phone(default_journal), failures = 0
   phone.disk().max_pages = rng.below(50) + 12
   authors = [1, 3, 50][rng.below(3)]
   usual_size = sizes[rng.below(sizes.size)]
@@ -98,7 +91,7 @@ test "a call says `full` only where regrouping wouldn't have helped" (seed: u16)
 
 test "regrouping takes smaller steps where a usual one has no room" {
   // Each author's tip takes most of a block.
-  var phone = Store.open(SimulatedDisk.new())
+  var phone = new_phone(default_journal)
   phone.disk().max_pages = 70
   {
     for author in u64(0)..100 {
@@ -118,7 +111,7 @@ test "regrouping takes smaller steps where a usual one has no room" {
 
 test "a write that makes room can meet a power cut or a disk error at any operation" {
   set_time_limit(120s)
-  var sound = Store.open(SimulatedDisk.new()), failures = 0
+  var sound = new_phone(default_journal), failures = 0
   sound.disk().max_pages = 24
 
   // This stops at the first write that has to regroup.
@@ -152,7 +145,7 @@ test "a write that makes room can meet a power cut or a disk error at any operat
 
 test "refusing the author of most of a large batch gives its room back" {
   set_time_limit(120s)
-  var phone = Store.open(SimulatedDisk.new())
+  var phone = new_phone(default_journal)
   phone.add(tips(1, 1, 10_000) + tips(2, 1, 500))
   fill_disk(edit phone)
   phone.choose(1, :refused)
@@ -178,7 +171,7 @@ fn more_tips(phone: Phone, author: u64, pages: Size, edit rng: random.Rng) -> Li
 
 test "most of a refused author's room takes new tips, wherever theirs were waiting" (seed: u16) {
   set_time_limit(120s)
-  var rng = random.new(seed), phone = Store.open(SimulatedDisk.new()), dropped = 0
+  var rng = random.new(seed), phone = new_phone(default_journal), dropped = 0
   refused = u64(rng.below(3))
   for _ in 0..=rng.below(3) {
     var batch = List<Entry>()

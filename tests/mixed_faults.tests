@@ -3,8 +3,8 @@
 
 import random
 import tiplog { Store }
-import ../disk { DiskError, Progress, SimulatedDisk }
-import ./helpers { Body, Model, Phone, Sample, agrees, entries_of }
+import ../disk { DiskError, Progress }
+import ./helpers { Body, Model, Phone, Sample, agrees, default_journal, entries_of, new_phone }
 
 fn random_sample(edit rng: random.Rng) -> Sample {
   Sample { author: u8(rng.below(3)), number: rng.below(8) + 1, body: Body.all[rng.below(5)] }
@@ -21,7 +21,7 @@ fn revived(take phone: Phone, edit rng: random.Rng) -> Phone {
 
 test "disk errors, power cuts and worn roots together lose nothing" (seed: u16) {
   set_time_limit(120s)
-  var rng = random.new(seed), phone = Store.open(SimulatedDisk.new()), model = Model {}
+  var rng = random.new(seed), phone = new_phone(default_journal), model = Model {}
   first = entries_of([random_sample(edit rng)])
   phone.add(first)
   model.add(first)

@@ -7,7 +7,7 @@ import ../disk { SimulatedDisk, page_size }
 import ./helpers { after_power_cut, fill_disk, short_journal, tips }
 import ./layout { layout_of }
 
-// The version from before choices saved this for the busy_phone of damage.tests. It has runs, a
+// The version from before choices saved this for the sample_phone of damage.tests. It has runs, a
 // backlog that's partly done, a journal and some free pages.
 const old_file: [u8] = embed "before_choices.gz"
 const old_advertisement_hash: u64 = 11383551281330025179

@@ -3,12 +3,8 @@
 import random
 import tiplog { Entry, Tip }
 import ../ranges { Number }
-import ./helpers { Phone, after_power_cut, new_phone, reopened }
+import ./helpers { Phone, after_power_cut, new_phone, regrouped_phone, reopened, sized }
 import ./layout { layout_of }
-
-fn sized(author: Size, number: Number, size: Size) -> Entry {
-  Entry { author: u64(author), number, body: List.filled(size, u8.wrap(number)) }
-}
 
 fn size_of(tip: Tip) -> Int {
   match tip.content {
@@ -101,9 +97,8 @@ test "tips of any size take a read for each 1,000 bytes, in any order" {
 }
 
 test "tiny tips aren't left scattered when the large ones between them wear away" {
-  var phone = new_phone()
-  phone.add(List.filled_by(80, i => sized(1, i + 1, if i % 2 == 0 { 4100 } else { 1 })))
-  while phone.regroup() {}
+  var phone =
+    regrouped_phone(List.filled_by(80, i => sized(1, i + 1, if i % 2 == 0 { 4100 } else { 1 })))
 
   // Each large tip has a tiny rival, so the history has no gaps after the repair.
   phone.add(List.filled_by(40, i => sized(1, 2 * i + 1, 1)))
@@ -192,17 +187,15 @@ test "the bound holds as authors are refused and come back, between logs that gr
 }
 
 test "tiny logs that are left between refused authors are packed together" {
-  var phone = new_phone()
-  phone.add(List.filled_by(80, author => sized(author, 1, if author % 2 == 0 { 4100 } else { 1 })))
-  while phone.regroup() {}
+  var phone = regrouped_phone(
+    List.filled_by(80, author => sized(author, 1, if author % 2 == 0 { 4100 } else { 1 }))
+  )
   for author in 0..80 by 2 { phone.choose(u64(author), :refused) }
   expect layout_of(phone.disk()).blocks.size == 1
 }
 
 test "a history reads no page twice, and none for what it leaves out" {
-  var phone = new_phone()
-  phone.add(arriving(:shuffled, 40, [3000]).filter(entry => entry.number != 31))
-  while phone.regroup() {}
+  var phone = regrouped_phone(arriving(:shuffled, 40, [3000]).filter(entry => entry.number != 31))
 
   before = phone.disk().page_reads
   expect phone.history(1).size == 30 and phone.disk().page_reads == before + 30
@@ -210,9 +203,7 @@ test "a history reads no page twice, and none for what it leaves out" {
 }
 
 test "a short history takes one read, however many authors have the same number" {
-  var phone = new_phone()
-  phone.add(List.filled_by(500, author => sized(author, 1, 100)))
-  while phone.regroup() {}
+  var phone = regrouped_phone(List.filled_by(500, author => sized(author, 1, 100)))
 
   before = phone.disk().page_reads
   expect phone.history(250).size == 1 and phone.disk().page_reads == before + 1

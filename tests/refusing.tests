@@ -2,7 +2,8 @@
 
 import tiplog { Key, Receipt }
 import ./helpers {
-  Phone, after_power_cut, entry, hand_over, market_phone, new_phone, parcels, reopened, tips,
+  Phone, after_power_cut, entry, hand_over, market_phone, new_phone, parcels, regrouped_phone,
+  reopened, tips,
 }
 import ./layout { layout_of }
 
@@ -64,15 +65,12 @@ test "an earlier plan skips the authors who have been refused since" {
 }
 
 // Tips 1 to 200 by authors 1 to 3, all in the runs.
-fn regrouped_phone() -> Phone {
-  var phone = new_phone()
-  phone.add(tips(1, 1, 200) + tips(2, 1, 200) + tips(3, 1, 200))
-  while phone.regroup() {}
-  reopened(phone)
+fn phone_with_three_runs() -> Phone {
+  reopened(regrouped_phone(tips(1, 1, 200) + tips(2, 1, 200) + tips(3, 1, 200)))
 }
 
 test "a store whose refusal failed advertises no tip that a power cut could take" {
-  sound = regrouped_phone()
+  sound = phone_with_three_runs()
   var without = new_phone(), losses = 0
   without.add(tips(1, 1, 200) + tips(3, 1, 200))
   for operations in 0..1000 {
@@ -96,14 +94,14 @@ test "a store whose refusal failed advertises no tip that a power cut could take
 }
 
 test "a worn page that's all one author's doesn't stop their refusal, and isn't reported" {
-  var phone = regrouped_phone()
+  var phone = phone_with_three_runs()
   phone.disk().flip_bit(layout_of(phone.disk()).pages_with(2, 100)[0], 200)
   phone.choose(2, :refused)
   expect phone.repair().is_empty() and phone.summary.authors() == [1, 3]
 }
 
 test "a worn page that's shared with another author is left for a repair" {
-  var phone = regrouped_phone(), before = copy phone
+  var phone = phone_with_three_runs(), before = copy phone
   page = layout_of(phone.disk()).pages_with(2, 1)[0]
   phone.disk().flip_bit(page, 200)
   phone.choose(2, :refused)
@@ -119,7 +117,7 @@ test "a worn page that's shared with another author is left for a repair" {
 }
 
 test "a refusal saves the other tips of a worn page that was the last to be read" {
-  var phone = regrouped_phone()
+  var phone = phone_with_three_runs()
   expected = phone.history(1)
   phone.disk().flip_bit(layout_of(phone.disk()).pages_with(2, 1)[0], 200)
   phone.choose(2, :refused)

@@ -1,7 +1,9 @@
 import random
-import tiplog { Entry, Store }
-import ../disk { SimulatedDisk, page_size }
-import ./helpers { Phone, after_power_cut, entry, new_phone, shown }
+import tiplog { Entry }
+import ../disk { page_size }
+import ./helpers {
+  Phone, after_power_cut, default_journal, entry, new_phone, regrouped_phone, shown,
+}
 
 const authors = 20
 const tips_each = 200
@@ -23,7 +25,7 @@ fn scattered_entries() -> List<Entry> {
 }
 
 fn scattered_phone() -> Phone {
-  var phone = Store.open(SimulatedDisk.new())
+  var phone = new_phone(default_journal)
   for batch in scattered_entries().chunks(30) { phone.add(batch) }
   phone
 }
@@ -56,7 +58,7 @@ test "the file stays near the size of its entries, and opening reads little of i
 }
 
 test "regrouping is gradual, so no add rewrites much of the file" {
-  var phone = Store.open(SimulatedDisk.new())
+  var phone = new_phone(default_journal)
   for batch in scattered_entries().chunks(30) {
     before = phone.disk().page_writes
     phone.add(batch)
@@ -65,9 +67,7 @@ test "regrouping is gradual, so no add rewrites much of the file" {
 }
 
 test "once regrouping has finished, asking for more writes nothing" {
-  var phone = new_phone()
-  phone.add([entry(7, 1, "a")])
-  while phone.regroup() {}
+  var phone = regrouped_phone([entry(7, 1, "a")])
 
   writes = phone.disk().page_writes
   expect not phone.regroup() and phone.disk().page_writes == writes

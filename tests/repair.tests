@@ -1,23 +1,17 @@
 // A worn page costs just its own tips, until a neighbor brings them back.
 
-import tiplog { Entry, Receipt, Store }
-import ../disk { Progress, SimulatedDisk, page_size }
+import tiplog { Receipt, Store }
+import ../disk { Progress, page_size }
 import ../ranges { Number, Ranges }
 import ./helpers {
-  Phone, after_power_cut, entry, hand_over, new_phone, parcels, reopened, shown, tips,
+  Phone, after_power_cut, default_journal, entry, hand_over, new_phone, parcels, regrouped_phone,
+  reopened, shown, tip, tips,
 }
 import ./layout { layout_of }
 
-fn tip(author: u64, number: Number) -> Entry {
-  entry(author, number, "{author}/{number}".pad_end(100))
-}
-
 // Tips 1 to 200 by authors 1 to 20, all in the runs.
 fn big_store() -> Phone {
-  var phone = Store.open(SimulatedDisk.new())
-  phone.add(List.filled_by(4000, i => tip(u64(i / 200 + 1), i % 200 + 1)))
-  while phone.regroup() {}
-  phone
+  regrouped_phone(List.filled_by(4000, i => tip(u64(i / 200 + 1), i % 200 + 1)), default_journal)
 }
 
 // Returns the phone after a bit has flipped in the page with a tip, and it has been reopened.
@@ -82,9 +76,7 @@ test "one worn page doesn't stop a phone from saving tips" {
 }
 
 test "a write that meets a worn page leaves the store able to save its worn journal" {
-  var phone = Store.open(SimulatedDisk.new())
-  phone.add(tips(1, 1, 5000))
-  while phone.regroup() {}
+  var phone = regrouped_phone(tips(1, 1, 5000), default_journal)
   var last = phone.write(1, "Sprout the seed.")
   layout = layout_of(phone.disk())
   for page in layout.journal.pages + layout.pages_with(1, 5000) { phone.disk().flip_bit(page, 200) }
@@ -104,15 +96,12 @@ test "a write that meets a worn page leaves the store able to save its worn jour
 }
 
 // A phone with one page of author 1's tips, each of which is "a".
-fn regrouped_with(numbers: [Number]) -> Phone {
-  var phone = new_phone()
-  phone.add(numbers.map(number => entry(1, number, "a")))
-  while phone.regroup() {}
-  phone
+fn one_page_phone(numbers: [Number]) -> Phone {
+  regrouped_phone(numbers.map(number => entry(1, number, "a")))
 }
 
 test "a fork's readable version is kept, and the fork is flagged again once it's refilled" {
-  var twin = regrouped_with([1, 2, 3, 4, 5, 6, 7, 8, 9, 10])
+  var twin = one_page_phone([1, 2, 3, 4, 5, 6, 7, 8, 9, 10])
   twin.add([entry(1, 5, "b"), entry(1, 11, "b")])
   var phone = worn_at(twin, 1, 5)
   expect repair(edit phone) == "1:1-10"
@@ -126,7 +115,7 @@ test "a fork's readable version is kept, and the fork is flagged again once it's
 }
 
 test "a fork that loses one of three versions is reported, and is refilled" {
-  var twin = regrouped_with([1, 2, 3])
+  var twin = one_page_phone([1, 2, 3])
   twin.add([entry(1, 2, "b"), entry(1, 2, "c")])
   var phone = worn_at(twin, 1, 2)
   expect repair(edit phone) == "1:1-3" and spans_of(phone.summary.of(1).forked) == "2-2"
@@ -137,7 +126,7 @@ test "a fork that loses one of three versions is reported, and is refilled" {
 }
 
 test "numbers that fell in a worn page's gaps aren't reported, even if they've forked" {
-  var phone = regrouped_with([1, 4])
+  var phone = one_page_phone([1, 4])
   phone.add([entry(1, 2, "a"), entry(1, 3, "a"), entry(1, 3, "b")])
   phone = worn_at(phone, 1, 1)
   expect repair(edit phone) == "1:1-1,4-4" and spans_of(phone.summary.of(1).forked) == "3-3"
@@ -145,7 +134,7 @@ test "numbers that fell in a worn page's gaps aren't reported, even if they've f
 
 test "a worn page whose tips are still in the backlog costs none of them" {
   var phone = new_phone()
-  phone.add(List.filled_by(1000, i => tip(1, i + 1)) + [entry(1, 5, "rival")])
+  phone.add(tips(1, 1, 1000) + [entry(1, 5, "rival")])
   expect phone.regroup()
   expected = phone.history(1)
   phone = worn_at(phone, 1, 5)
@@ -166,9 +155,7 @@ test "a worn page whose tips were the last to be read costs none of them" {
 // Wears one of the five pages that two long versions fill, and returns the letter of any that's
 // kept.
 fn version_left(page: Size, bit: Size) -> Text {
-  var phone = new_phone()
-  phone.add([entry(1, 1, "a".repeat(9000)), entry(1, 1, "b".repeat(9000))])
-  while phone.regroup() {}
+  var phone = regrouped_phone([entry(1, 1, "a".repeat(9000)), entry(1, 1, "b".repeat(9000))])
   phone.disk().flip_bit(layout_of(phone.disk()).pages_with(1, 1)[page], bit)
   expect repair(edit phone) == "1:1-1" and spans_of(phone.summary.of(1).forked) == ""
 
@@ -286,7 +273,7 @@ test "a store that must be reopened refuses a repair, even with nothing worn" {
 }
 
 test "a repair saves both worn copies of the newest root before it writes anything else" {
-  var worn = Store.open(SimulatedDisk.new()), undone = 0, kept = 0
+  var worn = new_phone(default_journal), undone = 0, kept = 0
   worn.add(tips(1, 1, 200))
   while worn.regroup() {}
   expect worn.write(1, "x".repeat(100)) == 201

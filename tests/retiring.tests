@@ -3,16 +3,14 @@
 import tiplog { OutOfNumbers, Refused }
 import ../disk { Progress }
 import ./helpers {
-  Phone, after_power_cut, entry, fail_after, hand_over, new_phone, reopened, shown, tips,
+  Phone, after_power_cut, entry, fail_after, hand_over, new_phone, regrouped_phone, reopened, shown,
+  tips,
 }
 import ./layout { layout_of }
 
 // Tips 1 to 200 by authors 1 and 2, and tip 1 by author 3, all in the runs.
-fn regrouped_phone() -> Phone {
-  var phone = new_phone()
-  phone.add(tips(1, 1, 200) + tips(2, 1, 200) + tips(3, 1, 1))
-  while phone.regroup() {}
-  phone
+fn sound_phone() -> Phone {
+  regrouped_phone(tips(1, 1, 200) + tips(2, 1, 200) + tips(3, 1, 1))
 }
 
 // Returns the phone once the page with author 2's last tips, and author 3's only one, has worn.
@@ -22,7 +20,7 @@ fn worn(take phone: Phone) -> Phone {
 }
 
 test "a tip that's written after a repair makes no fork with those that a neighbor brings back" {
-  var twin = regrouped_phone(), phone = worn(twin)
+  var twin = sound_phone(), phone = worn(twin)
   expect phone.repair().keys() == [2, 3]
   expect phone.summary.of(2).held.highest() < 200 and phone.summary.authors() == [1, 2]
   if each(false, true) { phone = after_power_cut(phone) }
@@ -38,7 +36,7 @@ test "a tip that's written after a repair makes no fork with those that a neighb
 }
 
 test "a lost number is remembered through every later change, and isn't advertised" {
-  var phone = worn(regrouped_phone()), plain = new_phone()
+  var phone = worn(sound_phone()), plain = new_phone()
   _ = phone.repair()
   _ = hand_over(edit phone, edit plain)
   expect phone.advertisement() == plain.advertisement()
@@ -65,7 +63,7 @@ test "a lost number is remembered through every later change, and isn't advertis
 }
 
 test "a higher number that arrives later counts, and a lost one can still be added" {
-  var phone = worn(regrouped_phone())
+  var phone = worn(sound_phone())
   _ = phone.repair()
   phone.add([entry(2, 300, "later"), entry(3, 1, "again")])
   expect phone.write(2, "new") == 301 and phone.write(3, "new") == 2
@@ -104,7 +102,7 @@ fn drop_tips(edit phone: Phone, is_refusal: Bool) {
 
 test "no number is reused, wherever the change that drops it fails" {
   is_refusal = each(false, true)
-  before = if is_refusal { regrouped_phone() } else { worn(regrouped_phone()) }
+  before = if is_refusal { sound_phone() } else { worn(sound_phone()) }
   glitch = each<Progress?>(none, :nothing, :half, :everything)
   var failures = 0, took_effect = 0
   loop {

@@ -1,13 +1,7 @@
 // A neighbor sends what a phone wants, its followed authors first, and the phone saves no other.
 
-import tiplog { Entry, Receipt, Refused }
-import ./helpers { Phone, entry, hand_over, new_phone, parcels, tips }
-
-fn phone_with(entries: [Entry]) -> Phone {
-  var phone = new_phone()
-  phone.add(entries)
-  phone
-}
+import tiplog { Receipt, Refused }
+import ./helpers { Phone, entry, hand_over, new_phone, parcel_of, parcels, phone_with, tips }
 
 // Returns the author of each number that one phone would send another, in order.
 fn authors_sent(edit sender: Phone, receiver: Phone) -> List<u64> {
@@ -54,11 +48,7 @@ test "the switch keeps out a neighbor's ordinary authors, but not the app's or t
   expect hand_over(edit neighbor, edit phone) == 5 and phone.history(1) == neighbor.history(1)
 }
 
-fn mixed_parcel() -> List<u8> {
-  var sender = phone_with(tips(1, 1, 3) + tips(2, 1, 2) + tips(3, 1, 1))
-  [parcel] = parcels(edit sender, new_phone()) else panic("they should fit in one parcel")
-  parcel
-}
+fn mixed_parcel() -> List<u8> { parcel_of(tips(1, 1, 3) + tips(2, 1, 2) + tips(3, 1, 1)) }
 
 test "a parcel that's older than the switch has its ordinary authors declined, even if they're held" {
   var phone = phone_with(tips(1, 1, 1)[..each(0, 1)])

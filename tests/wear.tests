@@ -5,7 +5,8 @@ import tiplog { Entry }
 import ../disk { Progress, page_size }
 import ../ranges { Ranges }
 import ./helpers {
-  Model, Phone, after_power_cut, agrees, entry, hand_over, new_phone, parcels, reopened, summary_of,
+  Model, Phone, Saving, after_power_cut, agrees, entry, meet, new_phone, regrouped_phone, reopened,
+  save_by, summary_of,
 }
 import ./layout { Flip, layout_of }
 
@@ -65,13 +66,6 @@ fn is_worn(phone: Phone) -> Bool {
   var repaired = copy phone
   _ = repaired.repair()
   repaired.disk().page_writes != phone.disk().page_writes
-}
-
-fn meet(edit one: Phone, edit other: Phone) {
-  for _ in 0..3 {
-    _ = hand_over(edit one, edit other)
-    _ = hand_over(edit other, edit one)
-  }
 }
 
 test "worn pages cost just their own tips, until a neighbor brings them back" (seed: u16) {
@@ -141,24 +135,17 @@ test "a change that meets a worn page saves nothing, and a repair lets it throug
 }
 
 fn make_change(edit phone: Phone, seed: Int) {
-  var rng = random.new(seed), sender = new_phone()
+  var rng = random.new(seed)
   batch = List.filled_by(rng.below(10) + 1, _ => random_entry(edit rng))
   match rng.below(4) {
     0 => _ = phone.regroup()
-    1 => phone.write(batch[0].author, batch[0].body)
-    2 => phone.add(batch)
-    else => {
-      sender.add(batch)
-      phone.receive(parcels(edit sender, new_phone(), max_bytes: 1 << 30)[0])
-    }
+    drawn => save_by(Saving.all[drawn - 1], edit phone, batch)
   }
 }
 
 // It has runs, a backlog that's partly done, a journal and some free pages.
 fn busy_phone() -> Phone {
-  var phone = new_phone()
-  phone.add(List.filled_by(20, i => entry(0, 2 * i + 1, "early".pad_end(900))))
-  while phone.regroup() {}
+  var phone = regrouped_phone(List.filled_by(20, i => entry(0, 2 * i + 1, "early".pad_end(900))))
   phone.add(List.filled_by(60, i => entry(u64(i % 2), i + 2, "late".pad_end(900))))
   expect phone.regroup()
   phone.add([entry(0, 3, "rival"), entry(2, 1, "news")])

@@ -1,10 +1,10 @@
 // The store numbers a tip that's written without one.
 
-import tiplog { Entry, OutOfNumbers, Refused, Store }
-import ../disk { Progress, SimulatedDisk }
+import tiplog { OutOfNumbers, Refused }
+import ../disk { Progress }
 import ./helpers {
-  Model, Phone, after_power_cut, agrees, entry, fail_after, hand_over, new_phone, parcels, reopened,
-  shown, tips,
+  Model, after_power_cut, agrees, default_journal, entry, fail_after, hand_over, meet, new_phone,
+  parcel_of, parcels, regrouped_phone, reopened, shown, tips,
 }
 
 test "each author's tips are numbered from 1, and look to a neighbor like a batch" {
@@ -31,27 +31,18 @@ test "the same body twice makes two tips, and an empty body makes one" {
   expect shown(phone.history(7)) == "1:a 2:a 3:" and phone.summary.of(7).forked.spans == []
 }
 
-fn receive(edit phone: Phone, batch: [Entry]) {
-  var sender = new_phone()
-  sender.add(batch)
-  [parcel] = parcels(edit sender, new_phone()) else panic("the batch should fit in one parcel")
-  phone.receive(parcel)
-}
-
 test "a written tip comes after those from a parcel, and doesn't fill their gap" {
   var phone = new_phone()
-  receive(edit phone, tips(5, 1, 3) + tips(5, 7, 7))
+  phone.receive(parcel_of(tips(5, 1, 3) + tips(5, 7, 7)))
   expect phone.write(5, "mine") == 8 and phone.history(5).size == 3
 
-  receive(edit phone, tips(5, 4, 6))
+  phone.receive(parcel_of(tips(5, 4, 6)))
   history = phone.history(5)
   expect history.size == 8 and shown(history[7..]) == "8:mine"
 }
 
 test "a forked number is still one number" {
-  var phone = new_phone()
-  phone.add(tips(1, 1, 4) + [entry(1, 4, "rival")])
-  while phone.regroup() {}
+  var phone = regrouped_phone(tips(1, 1, 4) + [entry(1, 4, "rival")])
   phone = reopened(phone)
   expect phone.write(1, "mine") == 5
   expect phone.summary.of(1).forked.spans.map(span => (span.first, span.last)) == [(4, 4)]
@@ -136,14 +127,10 @@ test "a write that fails uses up a number only if its tip turns up" {
 }
 
 test "two phones that write for the same author keep both tips, and go on after the highest" {
-  var one = Store.open(SimulatedDisk.new()), other = Store.open(SimulatedDisk.new())
+  var one = new_phone(default_journal), other = new_phone(default_journal)
   expect one.write(7, "a") == 1
   expect other.write(7, "b") == 1 and other.write(7, "c") == 2
-  for _ in 0..3 {
-    _ = hand_over(edit one, edit other)
-    _ = hand_over(edit other, edit one)
-  }
-
+  meet(edit one, edit other)
   expect one.advertisement() == other.advertisement()
   expect shown(one.history(7)) == "1:a|b 2:c" and shown(other.history(7)) == "1:a|b 2:c"
   expect one.write(7, "d") == 3
