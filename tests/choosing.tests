@@ -4,7 +4,7 @@ import ../disk { Progress }
 import ./helpers {
   Model, Phone, after_power_cut, agrees, entry, fail_after, market_day, new_phone, reopened,
 }
-import ./layout { layout_of }
+import ./layout { wear_catalog }
 
 test "choices survive a power cut, regrouping and a repair, and drop no tip" {
   var phone = new_phone(), model = Model {}
@@ -22,7 +22,7 @@ test "choices survive a power cut, regrouping and a repair, and drop no tip" {
 
   while phone.regroup() {}
   phone = after_power_cut(phone)
-  phone.disk().flip_bit(layout_of(phone.disk()).catalog[0], 200)
+  wear_catalog(edit phone)
   expect phone.repair().is_empty()
   phone = after_power_cut(phone)
   expect phone.choices.followed() == [1, 200] and phone.choices.is_followed_only
@@ -50,7 +50,7 @@ test "a store that must be reopened rejects every choice" {
 test "a worn catalog stops a choice until it's repaired, with no reopening" {
   var phone = new_phone()
   phone.choose(7, :followed)
-  phone.disk().flip_bit(layout_of(phone.disk()).catalog[0], 200)
+  wear_catalog(edit phone)
   expect phone.choose(8, :followed) fails :damaged(_)
 
   _ = phone.repair()

@@ -1,7 +1,9 @@
 import tiplog { Entry, Malformed, Store, Tip }
 import xxh { xxh64 }
 import ../disk { SimulatedDisk, page_size }
-import ./helpers { Phone, after_power_cut, entry, market_day, new_phone, reopened }
+import ./helpers {
+  Phone, after_power_cut, entry, market_day, new_phone, reopened, wear_page, worn_bit,
+}
 
 const root_pages = 4
 
@@ -27,7 +29,7 @@ fn wear_each_page(phone: Phone, pages: Size) -> Size {
   expected = histories(edit sound)
   for page in 0..min(pages, phone.disk().page_count()) {
     var worn = copy phone.disk()
-    worn.flip_bit(page, 200)
+    worn.flip_bit(page, worn_bit)
     {
       var found = Store.open(worn)
       expect found.summary == phone.summary
@@ -103,12 +105,12 @@ test "a power cut loses nothing from a file whose root has already worn" {
     var worn = copy phone
     phone.add(batch)
     for root in 0..root_pages {
-      worn.disk().flip_bit(root, 200)
+      wear_page(edit worn, root)
       for seed, dead in cut_short(worn, batch) {
         expect [worn.summary, phone.summary].has(after_power_cut(dead, seed).summary)
       }
 
-      worn.disk().flip_bit(root, 200)
+      wear_page(edit worn, root)
     }
   }
 }

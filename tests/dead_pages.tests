@@ -4,7 +4,7 @@
 import random
 import tiplog { Choice, Store }
 import ../disk { Disk, DiskError, Progress, SimulatedDisk }
-import ./helpers { tips }
+import ./helpers { tips, worn_bit }
 import ./layout { layout_of }
 
 type Flash {
@@ -137,7 +137,7 @@ test "no power cut locks a farmer out, whatever it interrupts and leaves unreada
 test "an error that comes once loses nothing, even beside a root page that's dead or worn" {
   var flash = flash_with_500_tips()
   page: Size = each(0, 1, 2, 3)
-  if each(false, true) { flash.dead = [page] } else { flash.inner.flip_bit(page, 200) }
+  if each(false, true) { flash.dead = [page] } else { flash.inner.flip_bit(page, worn_bit) }
   progress = each(Progress.all)
   for operations in 0..40 {
     var glitching = copy flash

@@ -4,7 +4,7 @@ import random
 import tiplog { Entry }
 import ./helpers {
   Phone, after_power_cut, default_journal, entry, fill_disk, hand_over, new_phone, regrouped_phone,
-  reopened, short_journal, summary_of, tip, tips,
+  reopened, short_journal, summary_of, tip, tips, wear_page, wear_pages,
 }
 import ./layout { Flip, layout_of }
 
@@ -35,12 +35,12 @@ test "a full phone repairs one worn page with nobody refused" {
   phone = reopened(phone)
   layout = layout_of(phone.disk())
   page = layout.pages_with(middle, 2)[0]
-  phone.disk().flip_bit(page, 200)
+  wear_page(edit phone, page)
   phone = reopened(phone)
 
   lost = phone.repair()
   expect lost.has(middle) and phone.choices.is_empty()
-  expect phone.summary == summary_of(layout.readable([Flip { page, bit: 200 }]))
+  expect phone.summary == summary_of(layout.readable([Flip { page }]))
 
   phone.disk().max_pages = none
   phone = after_power_cut(phone, journal: short_journal)
@@ -59,11 +59,10 @@ test "a full phone whose every page of tips has worn gets working again" {
 
   phone = reopened(phone)
   layout = layout_of(phone.disk())
-  flips = layout.run_pages().map(page => Flip { page, bit: 200 })
-  for flip in flips { phone.disk().flip_bit(flip.page, flip.bit) }
+  wear_pages(edit phone, layout.run_pages())
   phone = reopened(phone)
 
-  var readable = layout.readable(flips)
+  var readable = layout.readable(layout.run_pages().map(page => Flip { page }))
   loop {
     {
       _ = phone.repair()
@@ -117,7 +116,7 @@ test "any one page of short tips can be repaired on a full disk, and leaves room
   var rng = random.new(seed), phone = full_phone(edit rng)
   blocks = layout_of(phone.disk()).blocks.filter(block => block.pages.size == 1)
   worn = rng.choice(blocks) else return
-  phone.disk().flip_bit(worn.pages[0], 200)
+  wear_page(edit phone, worn.pages[0])
   _ = phone.repair()
   for author in phone.summary.authors() { phone.choose(author, :refused) }
 }
@@ -130,7 +129,7 @@ test "whatever tips wear on a full disk, a repair or any refusal works" (seed: u
   var unworn = copy layout.journal.entries
   for block in layout.blocks {
     if rng.chance(share) {
-      phone.disk().flip_bit(block.pages[0], 200)
+      wear_page(edit phone, block.pages[0])
     } else {
       unworn.extend(block.entries)
     }

@@ -5,9 +5,9 @@ import ../disk { Progress }
 import ../ranges { Number }
 import ./helpers {
   Phone, after_power_cut, default_journal, fail_after, fill_disk, hand_over, market_phone,
-  new_phone, parcels, regrouped_phone, reopened, short_journal, sized, tips,
+  new_phone, parcels, regrouped_phone, reopened, short_journal, sized, tips, wear_page,
 }
-import ./layout { layout_of }
+import ./layout { layout_of, wear_tip }
 
 // A phone with room for 300 pages, which has taken parcels until one didn't fit.
 fn filled_by(edit market: Phone) -> Phone {
@@ -72,7 +72,7 @@ fn make_change(edit phone: Phone, authors: Size, edit rng: random.Rng) {
     1 => phone.choose(u64(rng.below(authors)), :followed)
     2 => {
       pages = layout_of(phone.disk()).run_pages()
-      if rng.choice(pages) is some(page) { phone.disk().flip_bit(page, 200) }
+      if rng.choice(pages) is some(page) { wear_page(edit phone, page) }
       _ = phone.repair()
     }
     else => {
@@ -134,7 +134,7 @@ test "a full phone can be repaired to let a refusal through, however many gaps i
 
   layout = layout_of(phone.disk())
   page = each(layout.catalog[0], layout.pages_with(2, 1)[0])
-  phone.disk().flip_bit(page, 200)
+  wear_page(edit phone, page)
   if page == layout.catalog[0] { expect phone.choose(2, :refused) fails :damaged(_) }
   _ = phone.repair()
   phone.choose(2, :refused)
@@ -150,7 +150,7 @@ test "a full phone can be repaired, though it has to remember hundreds of author
   // The newcomers make the journal use up the pages that regrouping freed.
   phone.add(List.filled_by(2 * authors, author => sized(author, 1, 0)))
   fill_disk(edit phone)
-  phone.disk().flip_bit(layout_of(phone.disk()).pages_with(0, 2)[0], 200)
+  wear_tip(edit phone, 0, 2)
   phone = reopened(phone)
 
   expect phone.repair().size >= 150
@@ -171,7 +171,7 @@ test "a repair with no room for its lost numbers forgets none, and fits after ot
   phone = reopened(phone, short_journal)
   layout = layout_of(phone.disk())
   for block in layout.blocks {
-    if block.entries[0].author > 0 { phone.disk().flip_bit(block.pages[0], 200) }
+    if block.entries[0].author > 0 { wear_page(edit phone, block.pages[0]) }
   }
 
   expect phone.repair() fails :full
@@ -265,7 +265,7 @@ test "a repair that ends with `full` forces a reopening, even one that a worn jo
   fill_disk(edit phone)
   _ = follow_until_full(edit phone, first: 1000)
   phone = reopened(phone)
-  phone.disk().flip_bit(layout_of(phone.disk()).journal.pages[0], 200)
+  wear_page(edit phone, layout_of(phone.disk()).journal.pages[0])
 
   expect phone.repair() fails :full
   expect phone.choose(1, :refused) fails :must_reopen

@@ -69,6 +69,17 @@ pub fn reopened(phone: Phone, journal: JournalPages? = none) -> Phone {
   Store.open(phone.disk(), journal else phone.max_journal_pages)
 }
 
+// This bit is in a page's 26th byte. That's in the part of a root that's checked, and in any other
+// page it's past the link, so flipping it spoils just that one page.
+pub const worn_bit = 200
+
+// Wearing a page a second time makes it sound again.
+pub fn wear_page(edit phone: Phone, page: Size) { phone.disk().flip_bit(page, worn_bit) }
+
+pub fn wear_pages(edit phone: Phone, pages: [Size]) {
+  for page in pages { wear_page(edit phone, page) }
+}
+
 // Leaves the disk with no room beyond the file, as if another app had taken it.
 pub fn fill_disk(edit phone: Phone) { phone.disk().max_pages = phone.disk().page_count() }
 

@@ -5,12 +5,12 @@ import ../disk { SimulatedDisk }
 import ../storage/catalog
 import ../storage/pager { Link, Pager, payload_size }
 import ../storage/records { Slot }
-import ./helpers { Model }
+import ./helpers { Model, Phone, wear_page, worn_bit }
 
 // Some pages in use, the tips that they hold, and where each one's body lies.
 pub data Part { pages: List<Size>, entries: List<Entry>, slots: List<Slot> }
 
-pub data Flip { page: Size, bit: Size }
+pub data Flip { page: Size, bit: Size = worn_bit }
 
 pub data Layout {
   roots: [Size; 2],
@@ -59,6 +59,13 @@ pub fn Layout.pages_with(self, author: u64, number: Int) -> List<Size> {
 
   (block else panic("that number isn't in the runs")).pages
 }
+
+// Wears the first page of the block that holds a number.
+pub fn wear_tip(edit phone: Phone, author: u64, number: Int) {
+  wear_page(edit phone, layout_of(phone.disk()).pages_with(author, number)[0])
+}
+
+pub fn wear_catalog(edit phone: Phone) { wear_page(edit phone, layout_of(phone.disk()).catalog[0]) }
 
 // Returns the tips that the store still has a good copy of, once these bits have flipped. The
 // backlog keeps even those of its tips that are in the runs already.

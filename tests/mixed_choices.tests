@@ -5,7 +5,7 @@ import tiplog { Choice, Entry, Refused }
 import ../disk { Progress }
 import ./helpers {
   Body, Model, Phone, Sample, after_power_cut, agrees, entries_of, fail_after, new_phone, parcels,
-  reopened, summary_of,
+  reopened, summary_of, wear_pages,
 }
 import ./layout { layout_of }
 
@@ -84,10 +84,7 @@ fn receive(edit phone: Phone, edit farmer: Farmer, batch: [Entry]) {
 // Everything but the runs is saved again from memory, so this wear costs no tip.
 fn wear_and_repair(edit phone: Phone) {
   layout = layout_of(phone.disk())
-  for page in layout.catalog + layout.journal.pages + layout.backlog.pages {
-    phone.disk().flip_bit(page, 200)
-  }
-
+  wear_pages(edit phone, layout.catalog + layout.journal.pages + layout.backlog.pages)
   expect phone.repair().is_empty()
 }
 

@@ -5,7 +5,7 @@ import tiplog { Store }
 import xxh { xxh64 }
 import ../disk { SimulatedDisk, page_size }
 import ./helpers { after_power_cut, fill_disk, short_journal, tips }
-import ./layout { layout_of }
+import ./layout { wear_catalog }
 
 // The version from before choices saved this for the sample_phone of damage.tests. It has runs, a
 // backlog that's partly done, a journal and some free pages.
@@ -69,7 +69,7 @@ test "an old file with too little room for its spare pages can still be repaired
   var disk = old_disk()
   disk.max_pages = disk.page_count() + 1
   var phone = Store.open(disk)
-  phone.disk().flip_bit(layout_of(phone.disk()).catalog[0], 200)
+  wear_catalog(edit phone)
   expect phone.repair().is_empty()
   expect xxh64(after_power_cut(phone).advertisement()) == old_advertisement_hash
 }

@@ -3,7 +3,7 @@
 import random
 import tiplog { Entry, Tip }
 import ../ranges { Number }
-import ./helpers { Phone, after_power_cut, new_phone, regrouped_phone, reopened, sized }
+import ./helpers { Phone, after_power_cut, new_phone, regrouped_phone, reopened, sized, wear_page }
 import ./layout { layout_of }
 
 fn size_of(tip: Tip) -> Int {
@@ -103,7 +103,7 @@ test "tiny tips aren't left scattered when the large ones between them wear away
   // Each large tip has a tiny rival, so the history has no gaps after the repair.
   phone.add(List.filled_by(40, i => sized(1, 2 * i + 1, 1)))
   for block in layout_of(phone.disk()).blocks {
-    if block.pages.size > 1 { phone.disk().flip_bit(block.pages[0], 200) }
+    if block.pages.size > 1 { wear_page(edit phone, block.pages[0]) }
   }
 
   phone = reopened(phone)
@@ -128,7 +128,7 @@ test "the bound holds after any repair, and as the lost numbers are filled again
 
   share = rng.float()
   for page in layout_of(phone.disk()).run_pages() {
-    if rng.chance(share) { phone.disk().flip_bit(page, 200) }
+    if rng.chance(share) { wear_page(edit phone, page) }
   }
 
   lost = phone.repair()

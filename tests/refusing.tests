@@ -3,9 +3,9 @@
 import tiplog { Key, Receipt }
 import ./helpers {
   Phone, after_power_cut, entry, hand_over, market_phone, new_phone, parcels, regrouped_phone,
-  reopened, tips,
+  reopened, tips, wear_page,
 }
-import ./layout { layout_of }
+import ./layout { layout_of, wear_catalog, wear_tip }
 
 const default_parcel_size = 32_768
 
@@ -42,7 +42,7 @@ test "dropped tips stay gone through a power cut, a repair and regrouping, until
   expect phone.advertisement() == plain.advertisement()
   phone = after_power_cut(phone)
   expect phone.advertisement() == plain.advertisement()
-  phone.disk().flip_bit(layout_of(phone.disk()).catalog[0], 200)
+  wear_catalog(edit phone)
   expect phone.repair().is_empty() and phone.advertisement() == plain.advertisement()
   while phone.regroup() {}
   expect phone.advertisement() == plain.advertisement()
@@ -95,7 +95,7 @@ test "a store whose refusal failed advertises no tip that a power cut could take
 
 test "a worn page that's all one author's doesn't stop their refusal, and isn't reported" {
   var phone = phone_with_three_runs()
-  phone.disk().flip_bit(layout_of(phone.disk()).pages_with(2, 100)[0], 200)
+  wear_tip(edit phone, 2, 100)
   phone.choose(2, :refused)
   expect phone.repair().is_empty() and phone.summary.authors() == [1, 3]
 }
@@ -103,13 +103,13 @@ test "a worn page that's all one author's doesn't stop their refusal, and isn't 
 test "a worn page that's shared with another author is left for a repair" {
   var phone = phone_with_three_runs(), before = copy phone
   page = layout_of(phone.disk()).pages_with(2, 1)[0]
-  phone.disk().flip_bit(page, 200)
+  wear_page(edit phone, page)
   phone.choose(2, :refused)
   expect phone.summary.authors() == [1, 3] and phone.summary.of(1) == before.summary.of(1)
   expect phone.history(1) fails :damaged(_)
 
   // The dropped tips stay gone, even if the page comes back by itself.
-  if each(false, true) { phone.disk().flip_bit(page, 200) }
+  if each(false, true) { wear_page(edit phone, page) }
   phone = after_power_cut(phone)
   expect phone.repair().keys() == [1]
   _ = hand_over(edit before, edit phone)
@@ -119,7 +119,7 @@ test "a worn page that's shared with another author is left for a repair" {
 test "a refusal saves the other tips of a worn page that was the last to be read" {
   var phone = phone_with_three_runs()
   expected = phone.history(1)
-  phone.disk().flip_bit(layout_of(phone.disk()).pages_with(2, 1)[0], 200)
+  wear_tip(edit phone, 2, 1)
   phone.choose(2, :refused)
   expect phone.repair().is_empty() and phone.history(1) == expected
 }

@@ -1,13 +1,13 @@
 // A worn page costs just its own tips, until a neighbor brings them back.
 
-import tiplog { Receipt, Store }
+import tiplog { Receipt }
 import ../disk { Progress, page_size }
 import ../ranges { Number, Ranges }
 import ./helpers {
   Phone, after_power_cut, default_journal, entry, hand_over, new_phone, parcels, regrouped_phone,
-  reopened, shown, tip, tips,
+  reopened, shown, tip, tips, wear_page, wear_pages,
 }
-import ./layout { layout_of }
+import ./layout { layout_of, wear_tip }
 
 // Tips 1 to 200 by authors 1 to 20, all in the runs.
 fn big_store() -> Phone {
@@ -15,10 +15,9 @@ fn big_store() -> Phone {
 }
 
 // Returns the phone after a bit has flipped in the page with a tip, and it has been reopened.
-fn worn_at(phone: Phone, author: u64, number: Number) -> Phone {
-  var disk = phone.disk()
-  disk.flip_bit(layout_of(disk).pages_with(author, number)[0], 200)
-  Store.open(disk)
+fn worn_at(take phone: Phone, author: u64, number: Number) -> Phone {
+  wear_tip(edit phone, author, number)
+  reopened(phone, default_journal)
 }
 
 fn spans_of(numbers: Ranges) -> Text {
@@ -79,7 +78,7 @@ test "a write that meets a worn page leaves the store able to save its worn jour
   var phone = regrouped_phone(tips(1, 1, 5000), default_journal)
   var last = phone.write(1, "Sprout the seed.")
   layout = layout_of(phone.disk())
-  for page in layout.journal.pages + layout.pages_with(1, 5000) { phone.disk().flip_bit(page, 200) }
+  wear_pages(edit phone, layout.journal.pages + layout.pages_with(1, 5000))
 
   while last < 6000 {
     last = phone.write(1, "Sprout the seed.") catch :damaged(_) { break }
@@ -146,7 +145,7 @@ test "a worn page whose tips are still in the backlog costs none of them" {
 test "a worn page whose tips were the last to be read costs none of them" {
   var phone = big_store()
   _ = phone.history(3, from: 100, limit: 1)
-  phone.disk().flip_bit(layout_of(phone.disk()).pages_with(3, 100)[0], 200)
+  wear_tip(edit phone, 3, 100)
   expect repair(edit phone) == ""
   phone = after_power_cut(phone)
   expect phone.history(3).size == 200
@@ -191,7 +190,7 @@ test "a journal that wears while the store is open is saved again" {
   var phone = new_phone()
   phone.add([entry(7, 1, "a")])
   page = layout_of(phone.disk()).journal.pages[0]
-  phone.disk().flip_bit(page, 200)
+  wear_page(edit phone, page)
   expect after_power_cut(phone) fails :damaged(_)
 
   expect repair(edit phone) == ""
@@ -278,7 +277,7 @@ test "a repair saves both worn copies of the newest root before it writes anythi
   while worn.regroup() {}
   expect worn.write(1, "x".repeat(100)) == 201
   roots = layout_of(worn.disk()).roots
-  for page in roots { worn.disk().flip_bit(page, 200) }
+  wear_pages(edit worn, roots)
 
   for operations in 0..1000 {
     var dying = copy worn

@@ -6,7 +6,7 @@ import ./helpers {
   Phone, after_power_cut, entry, fail_after, hand_over, new_phone, regrouped_phone, reopened, shown,
   tips,
 }
-import ./layout { layout_of }
+import ./layout { wear_tip }
 
 // Tips 1 to 200 by authors 1 and 2, and tip 1 by author 3, all in the runs.
 fn sound_phone() -> Phone {
@@ -15,7 +15,7 @@ fn sound_phone() -> Phone {
 
 // Returns the phone once the page with author 2's last tips, and author 3's only one, has worn.
 fn worn(take phone: Phone) -> Phone {
-  phone.disk().flip_bit(layout_of(phone.disk()).pages_with(3, 1)[0], 200)
+  wear_tip(edit phone, 3, 1)
   reopened(phone)
 }
 
@@ -52,7 +52,7 @@ test "a lost number is remembered through every later change, and isn't advertis
     else => {
       // This loses a lower number from the end of the same log.
       highest = phone.summary.of(2).held.highest()
-      phone.disk().flip_bit(layout_of(phone.disk()).pages_with(2, highest)[0], 200)
+      wear_tip(edit phone, 2, highest)
       phone = reopened(phone)
       expect phone.repair().keys() == [2]
     }

@@ -6,7 +6,7 @@ import ../disk { Progress, page_size }
 import ../ranges { Ranges }
 import ./helpers {
   Model, Phone, Saving, after_power_cut, agrees, entry, meet, new_phone, regrouped_phone, reopened,
-  save_by, summary_of,
+  save_by, summary_of, wear_page, wear_pages,
 }
 import ./layout { Flip, layout_of }
 
@@ -157,7 +157,7 @@ test "a repair finds wear in every page that's in use, and in no other" {
   in_use = layout_of(phone.disk()).pages_in_use()
   for page in 0..phone.disk().page_count() {
     var worn = copy phone
-    worn.disk().flip_bit(page, 200)
+    wear_page(edit worn, page)
     expect is_worn(worn) == in_use.has(page)
   }
 }
@@ -165,7 +165,7 @@ test "a repair finds wear in every page that's in use, and in no other" {
 test "repairs don't make the file grow, however often its pages wear" {
   var phone = busy_phone(), twin = copy phone, lengths = List<Size>()
   for _ in 0..20 {
-    for page in layout_of(phone.disk()).pages_in_use() { phone.disk().flip_bit(page, 200) }
+    wear_pages(edit phone, layout_of(phone.disk()).pages_in_use())
     _ = phone.repair()
     meet(edit twin, edit phone)
     lengths.push(phone.disk().page_count())
@@ -179,7 +179,7 @@ test "worn roots and blocks cost no other tip, wherever their repair is cut shor
   var rng = random.new(seed), worn = reopened(used_phone(edit rng))
   layout = layout_of(worn.disk())
   readable = layout.readable(wear_some(edit worn, layout.run_pages(), edit rng))
-  worn.disk().flip_bit(layout.roots[rng.below(2)], 200)
+  wear_page(edit worn, layout.roots[rng.below(2)])
 
   progress = Progress.all[rng.below(3)]
   is_glitch = rng.chance(0.5)
@@ -206,7 +206,7 @@ test "worn roots and blocks cost no other tip, wherever their repair is cut shor
 test "a repair whose read failed can be made again, without the reopening that wear would stop" {
   var worn = busy_phone()
   layout = layout_of(worn.disk())
-  for page in layout.pages_in_use() { worn.disk().flip_bit(page, 200) }
+  wear_pages(edit worn, layout.pages_in_use())
   var repaired = copy worn
   lost = repaired.repair()
 
