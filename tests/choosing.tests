@@ -1,9 +1,7 @@
 // A choice is a change like any other.
 
-import ../disk { Progress }
-import ./helpers {
-  Model, Phone, after_power_cut, agrees, entry, fail_after, market_day, new_phone, reopened,
-}
+import ./faults { after_each_failure, faults, recovered }
+import ./helpers { Model, Phone, after_power_cut, agrees, entry, market_day, new_phone }
 import ./layout { wear_catalog }
 
 test "choices survive a power cut, regrouping and a repair, and drop no tip" {
@@ -63,26 +61,18 @@ fn make_choice(edit phone: Phone, is_switch: Bool) {
 }
 
 test "a choice is all or nothing, whichever operation fails" {
-  var before = new_phone(), failures = 0
+  var before = new_phone()
   for batch in market_day() { before.add(batch) }
   is_switch = each(false, true)
   var after = copy before
   make_choice(edit after, is_switch)
 
-  glitch = each<Progress?>(none, :nothing, :half, :everything)
-  loop {
-    var phone = copy before
-    fail_after(edit phone, failures, glitch)
-    make_choice(edit phone, is_switch) catch :no_power | :io_error {
-      expect phone.choices == before.choices
-      phone = if glitch is none { after_power_cut(phone, failures) } else { reopened(phone) }
-      expect phone.summary == before.summary and [before.choices, after.choices].has(phone.choices)
-      failures += 1
-      continue
-    }
-
-    break
+  fault = each(faults)
+  failures = after_each_failure(before, fault, (edit phone) => make_choice(edit phone, is_switch))
+  expect failures.size >= 6
+  for seed, failed in failures {
+    expect failed.choices == before.choices
+    phone = recovered(failed, fault, seed)
+    expect phone.summary == before.summary and [before.choices, after.choices].has(phone.choices)
   }
-
-  expect failures >= 6
 }

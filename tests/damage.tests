@@ -1,6 +1,7 @@
-import tiplog { Entry, Malformed, Store, Tip }
+import tiplog { Malformed, Store, Tip }
 import xxh { xxh64 }
 import ../disk { SimulatedDisk, page_size }
+import ./faults { after_each_failed_add }
 import ./helpers {
   Phone, after_power_cut, entry, market_day, new_phone, reopened, wear_page, worn_bit,
 }
@@ -49,25 +50,10 @@ test "a worn page is reported or does no harm, and never changes what's shown" {
   expect wear_each_page(phone, phone.disk().page_count()) >= 15
 }
 
-// Returns what's left if the battery dies at each operation of an add.
-fn cut_short(phone: Phone, batch: [Entry]) -> List<Phone> {
-  var dead = List<Phone>()
-  loop {
-    var dying = copy phone
-    dying.disk().drain_battery_after(dead.size)
-    _ = dying.add(batch) catch :no_power {
-      dead.push(dying)
-      continue
-    }
-
-    return dead
-  }
-}
-
 fn dead_phones() -> List<Phone> {
   var phone = new_phone(), dead = List<Phone>()
   for batch in market_day() {
-    dead.append(cut_short(phone, batch))
+    dead.append(after_each_failed_add(phone, :dead_battery, batch))
     phone.add(batch)
   }
 
@@ -106,7 +92,7 @@ test "a power cut loses nothing from a file whose root has already worn" {
     phone.add(batch)
     for root in 0..root_pages {
       wear_page(edit worn, root)
-      for seed, dead in cut_short(worn, batch) {
+      for seed, dead in after_each_failed_add(worn, :dead_battery, batch) {
         expect [worn.summary, phone.summary].has(after_power_cut(dead, seed).summary)
       }
 

@@ -1,20 +1,12 @@
 // A disk that gives an io_error and then works again. Unlike a dead battery, that leaves the store
 // open, with whatever the failed call had done to its memory.
 
-import tiplog { Entry, FileError, Receipt, Refused }
+import tiplog { Entry, FileError, OutOfNumbers, Receipt, Refused }
 import ../disk { DiskError, Progress }
+import ./faults { after_each_failed_add, after_each_failure }
 import ./helpers {
   Model, Phone, after_power_cut, agrees, entry, market_day, new_phone, parcels, reopened, shown,
   summary_of,
-}
-
-// Returns the phone after an add in which one operation failed, or none if the add needs no more
-// than those before it.
-fn after_failed_add(phone: Phone, batch: [Entry], operations: Size, progress: Progress) -> Phone? {
-  var failed = copy phone
-  failed.disk().glitch_after(operations, progress)
-  _ = failed.add(batch) catch :io_error { return failed }
-  none
 }
 
 // Whether the operation that an add makes after so many others is a read.
@@ -50,8 +42,8 @@ test "after a failed write or sync, a store shows what it had, and writes nothin
   progress = each(Progress.all)
   var phone = new_phone(), model = Model {}, failures = 0
   for batch in market_day() {
-    for operations in 0..1000 {
-      var failed = after_failed_add(phone, batch, operations, progress) else break
+    var left = after_each_failed_add(phone, :glitch(progress), batch)
+    for operations, edit failed in left {
       expect failed.summary == phone.summary and agrees(edit failed, model)
       if is_read(phone, batch, operations) { continue }
 
@@ -76,8 +68,7 @@ test "after any disk error, reopening finds all of the batch or none, and the st
   for batch in market_day() {
     var with_batch = copy model
     with_batch.add(batch)
-    for operations in 0..1000 {
-      failed = after_failed_add(phone, batch, operations, progress) else break
+    for operations, failed in after_each_failed_add(phone, :glitch(progress), batch) {
       for is_cut in [false, true] {
         var revived = if is_cut { after_power_cut(failed, operations) } else { reopened(failed) }
         has_batch = revived.summary != phone.summary
@@ -111,23 +102,17 @@ fn after_market_day(is_cache_warm: Bool) -> (Phone, Model) {
   (phone, model)
 }
 
-// Returns the phone that's left by failing each of the reads that some work makes.
+// Returns the phone that's left by failing each read of some work that only reads.
 fn after_each_failed_read(
   phone: Phone,
-  work: fn(edit Phone) fails Refused | DiskError | FileError,
+  work: fn(edit Phone) fails Refused | OutOfNumbers | DiskError | FileError,
 ) -> List<Phone> {
   var trial = copy phone
   work(edit trial)
   reads = trial.disk().page_reads - phone.disk().page_reads
-  expect reads >= 10
-
-  progress = each(Progress.all)
-  List.filled_by(reads, operations => {
-    var failed = copy phone
-    failed.disk().glitch_after(operations, progress)
-    expect work(edit failed) fails :io_error
-    failed
-  })
+  failures = after_each_failure(phone, :glitch(each(Progress.all)), work)
+  expect failures.size == reads and reads >= 10
+  failures
 }
 
 test "after a failed read, a history is right from whichever number it's tried again" {

@@ -1,11 +1,11 @@
 // However full a disk is, refusing an author works, and gives room back.
 
 import random
-import ../disk { Progress }
 import ../ranges { Number }
+import ./faults { after_each_failure, faults, recovered }
 import ./helpers {
-  Phone, after_power_cut, default_journal, fail_after, fill_disk, hand_over, market_phone,
-  new_phone, parcels, regrouped_phone, reopened, short_journal, sized, tips, wear_page,
+  Phone, after_power_cut, default_journal, fill_disk, hand_over, market_phone, new_phone, parcels,
+  regrouped_phone, reopened, short_journal, sized, tips, wear_page,
 }
 import ./layout { layout_of, wear_tip }
 
@@ -36,31 +36,23 @@ test "a full phone refuses some authors, and has room for those it follows and f
 
 test "a refusal on a full phone can meet a power cut or a disk error at any operation" {
   set_time_limit(120s)
-  var market = market_phone(), full = filled_by(edit market), failures = 0
+  var market = market_phone(), full = filled_by(edit market)
   others = full.summary.authors()[1..]
   histories = others.map(author => full.history(author))
 
-  glitch = each<Progress?>(none, :nothing, :half, :everything)
-  loop {
-    var phone = copy full
-    fail_after(edit phone, failures, glitch)
-    phone.choose(1, :refused) catch :no_power | :io_error {
-      phone = if glitch is none { after_power_cut(phone, failures) } else { reopened(phone) }
-      found = (phone.choices.of(1), phone.history(1).size)
-      expect found == (:ordinary, 200) or found == (:refused, 0)
-      expect others.all(author => phone.summary.of(author) == full.summary.of(author))
-      expect others.map(author => phone.history(author)) == histories
+  fault = each(faults)
+  failures = after_each_failure(full, fault, (edit phone) => phone.choose(1, :refused))
+  expect failures.size >= 10
+  for seed, failed in failures {
+    var phone = recovered(failed, fault, seed)
+    found = (phone.choices.of(1), phone.history(1).size)
+    expect found == (:ordinary, 200) or found == (:refused, 0)
+    expect others.all(author => phone.summary.of(author) == full.summary.of(author))
+    expect others.map(author => phone.history(author)) == histories
 
-      phone.choose(1, :refused)
-      expect phone.summary.authors() == others
-      failures += 1
-      continue
-    }
-
-    break
+    phone.choose(1, :refused)
+    expect phone.summary.authors() == others
   }
-
-  expect failures >= 10
 }
 
 const sizes: List<Size> = [0, 0, 100, 100, 1020, 2040, 3000, 4060, 9000]

@@ -1,6 +1,6 @@
 // What the other tests share, including a plain model of a store that's written from the spec.
 
-import ../disk { Progress, SimulatedDisk }
+import ../disk { SimulatedDisk }
 import ../ranges { Number, Ranges }
 import ../summary { Summary }
 import ../tiplog { Entry, JournalPages, Store, Tip }
@@ -82,15 +82,6 @@ pub fn wear_pages(edit phone: Phone, pages: [Size]) {
 
 // Leaves the disk with no room beyond the file, as if another app had taken it.
 pub fn fill_disk(edit phone: Phone) { phone.disk().max_pages = phone.disk().page_count() }
-
-// Lets so many disk operations work. The next one meets an io_error, or else a dead battery.
-pub fn fail_after(edit phone: Phone, operations: Size, glitch: Progress?) {
-  if glitch is some(progress) {
-    phone.disk().glitch_after(operations, progress)
-  } else {
-    phone.disk().drain_battery_after(operations)
-  }
-}
 
 // Returns the parcels that one phone would send another.
 pub fn parcels(edit sender: Phone, receiver: Phone, max_bytes: Size = 4000) -> List<List<u8>> {

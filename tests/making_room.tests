@@ -2,10 +2,11 @@
 
 import random
 import tiplog { Entry }
-import ../disk { Progress, page_size }
+import ../disk { page_size }
+import ./faults { after_each_failure, faults }
 import ./helpers {
-  Phone, Saving, after_power_cut, default_journal, entry, fail_after, fill_disk, new_phone,
-  reopened, save_by, short_journal, tips,
+  Phone, Saving, after_power_cut, default_journal, entry, fill_disk, new_phone, reopened, save_by,
+  short_journal, tips,
 }
 import ./layout { layout_of }
 
@@ -111,7 +112,7 @@ test "regrouping takes smaller steps where a usual one has no room" {
 
 test "a write that makes room can meet a power cut or a disk error at any operation" {
   set_time_limit(120s)
-  var sound = new_phone(default_journal), failures = 0
+  var sound = new_phone(default_journal)
   sound.disk().max_pages = 24
 
   // This stops at the first write that has to regroup.
@@ -123,24 +124,15 @@ test "a write that makes room can meet a power cut or a disk error at any operat
   }
 
   held = sound.history(7).size
-  glitch = each<Progress?>(none, :nothing, :half, :everything)
-  loop {
-    var phone = copy sound
-    fail_after(edit phone, failures, glitch)
-    _ = phone.write(7, "last") catch :no_power | :io_error {
-      expect phone.summary == sound.summary
-      expect phone.write(7, "next") fails :must_reopen
-      phone = after_power_cut(phone, failures, short_journal)
-      found = phone.history(7).size
-      expect (found == held or found == held + 1) and phone.write(7, "next") == found + 1
-      failures += 1
-      continue
-    }
-
-    break
+  var failures = after_each_failure(sound, each(faults), (edit phone) => { phone.write(7, "last") })
+  expect held < 16 and failures.size >= 12
+  for seed, edit failed in failures {
+    expect failed.summary == sound.summary
+    expect failed.write(7, "next") fails :must_reopen
+    var phone = after_power_cut(failed, seed, short_journal)
+    found = phone.history(7).size
+    expect (found == held or found == held + 1) and phone.write(7, "next") == found + 1
   }
-
-  expect held < 16 and failures >= 12
 }
 
 test "refusing the author of most of a large batch gives its room back" {

@@ -3,9 +3,10 @@
 import random
 import tiplog { Choice, Entry, Refused }
 import ../disk { Progress }
+import ./faults { Fault, after_each_failure }
 import ./helpers {
-  Body, Model, Phone, Sample, after_power_cut, agrees, entries_of, fail_after, new_phone, parcels,
-  reopened, summary_of, wear_pages,
+  Body, Model, Phone, Sample, after_power_cut, agrees, entries_of, new_phone, parcels, reopened,
+  summary_of, wear_pages,
 }
 import ./layout { layout_of }
 
@@ -130,23 +131,17 @@ test "a refusal drops all or none, wherever it fails" (seed: u16) {
   var after = copy before
   after.choose(author, :refused)
 
-  glitch: Progress? = if rng.chance(0.5) { none } else { Progress.all[rng.below(3)] }
-  for operations in 0..1000 {
-    var phone = copy sound
-    fail_after(edit phone, operations, glitch)
-    phone.choose(author, :refused) catch :no_power | :io_error {
-      if glitch is not none { expect before.is_like(edit phone) }
-      var revived = if glitch is none or rng.chance(0.5) {
-        after_power_cut(phone, rng.below(100))
-      } else {
-        reopened(phone)
-      }
-
-      is_refused = revived.choices.of(author) == :refused
-      expect (if is_refused { after } else { before }).is_like(edit revived)
-      continue
+  fault: Fault = if rng.chance(0.5) { :dead_battery } else { :glitch(Progress.all[rng.below(3)]) }
+  var failures = after_each_failure(sound, fault, (edit phone) => phone.choose(author, :refused))
+  for edit failed in failures {
+    if fault != :dead_battery { expect before.is_like(edit failed) }
+    var revived = if fault == :dead_battery or rng.chance(0.5) {
+      after_power_cut(failed, rng.below(100))
+    } else {
+      reopened(failed)
     }
 
-    break
+    is_refused = revived.choices.of(author) == :refused
+    expect (if is_refused { after } else { before }).is_like(edit revived)
   }
 }

@@ -1,4 +1,5 @@
 import tiplog { Entry, Store }
+import ./faults { after_each_failed_add }
 import ./helpers {
   Model, Phone, Sample, after_power_cut, agrees, entries_of, entry, hand_over, market_day,
   new_phone, summary_of,
@@ -16,18 +17,7 @@ test "the battery can die at any operation, and nothing accepted or advertised i
   set_time_limit(120s)
   var phone = new_phone(), model = Model {}, cuts = 0
   for batch in market_day() {
-    for operations in 0..1000 {
-      var dying = copy phone
-      dying.disk().drain_battery_after(operations)
-      has_died = {
-        dying.add(batch)
-        false
-      } catch :no_power {
-        true
-      }
-
-      if not has_died { break }
-
+    for dying in after_each_failed_add(phone, :dead_battery, batch) {
       for seed in 0..3 {
         var revived = copy dying, kept = copy model
         recover(edit revived, edit kept, batch, 3 * cuts + seed)

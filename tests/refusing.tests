@@ -1,6 +1,7 @@
 // Refusing an author drops all of their tips, wherever they lie, and no one else's.
 
 import tiplog { Key, Receipt }
+import ./faults { after_each_failure }
 import ./helpers {
   Phone, after_power_cut, entry, hand_over, market_phone, new_phone, parcels, regrouped_phone,
   reopened, tips, wear_page,
@@ -73,21 +74,15 @@ test "a store whose refusal failed advertises no tip that a power cut could take
   sound = phone_with_three_runs()
   var without = new_phone(), losses = 0
   without.add(tips(1, 1, 200) + tips(3, 1, 200))
-  for operations in 0..1000 {
-    var phone = copy sound
-    phone.disk().glitch_after(operations, :everything)
-    phone.choose(2, :refused) catch :io_error {
-      expect [sound.advertisement(), without.advertisement()].has(phone.advertisement())
-      for seed in 0..8 {
-        if after_power_cut(phone, seed).summary == sound.summary { continue }
-        expect phone.advertisement() == without.advertisement()
-        losses += 1
-      }
-
-      continue
+  failures =
+    after_each_failure(sound, :glitch(:everything), (edit phone) => phone.choose(2, :refused))
+  for failed in failures {
+    expect [sound.advertisement(), without.advertisement()].has(failed.advertisement())
+    for seed in 0..8 {
+      if after_power_cut(failed, seed).summary == sound.summary { continue }
+      expect failed.advertisement() == without.advertisement()
+      losses += 1
     }
-
-    break
   }
 
   expect losses > 0

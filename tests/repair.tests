@@ -1,8 +1,9 @@
 // A worn page costs just its own tips, until a neighbor brings them back.
 
 import tiplog { Receipt }
-import ../disk { Progress, page_size }
+import ../disk { page_size }
 import ../ranges { Number, Ranges }
+import ./faults { after_each_failed_repair, faults, recovered }
 import ./helpers {
   Phone, after_power_cut, default_journal, entry, hand_over, new_phone, parcels, regrouped_phone,
   reopened, shown, tip, tips, wear_page, wear_pages,
@@ -225,30 +226,19 @@ test "an earlier plan has no empty parcel, wherever the numbers that were given 
 test "a repair can meet a power cut or a disk error at any operation, and be made again" {
   set_time_limit(120s)
   worn = worn_at(big_store(), 3, 100)
-  var repaired = copy worn, failures = 0
+  var repaired = copy worn
   _ = repaired.repair()
 
-  glitch = each<Progress?>(none, :nothing, :half, :everything)
-  loop {
-    var phone = copy worn, neighbor = new_phone()
-    if glitch is some(progress) {
-      phone.disk().glitch_after(failures, progress)
-    } else {
-      phone.disk().drain_battery_after(failures)
-    }
-
-    has_failed = (repair(edit phone) == "") catch :no_power | :io_error { true }
-    if not has_failed { break }
-    expect phone.summary == worn.summary
-
-    phone = if glitch is none { after_power_cut(phone, failures) } else { reopened(phone) }
+  fault = each(faults)
+  failures = after_each_failed_repair(worn, fault)
+  expect failures.size > 100
+  for seed, failed in failures {
+    expect failed.summary == worn.summary
+    var phone = recovered(failed, fault, seed), neighbor = new_phone()
     _ = phone.repair()
     expect phone.summary == repaired.summary
     expect refill(edit phone, edit neighbor).added == 3965 and neighbor.summary == repaired.summary
-    failures += 1
   }
-
-  expect failures > 100
 }
 
 test "a repair that finds the disk full gives up nothing, and works once there's room" {
@@ -276,13 +266,11 @@ test "a repair saves both worn copies of the newest root before it writes anythi
   worn.add(tips(1, 1, 200))
   while worn.regroup() {}
   expect worn.write(1, "x".repeat(100)) == 201
-  roots = layout_of(worn.disk()).roots
-  wear_pages(edit worn, roots)
+  wear_pages(edit worn, layout_of(worn.disk()).roots)
+  var repaired = copy worn
+  expect repair(edit repaired) == ""
 
-  for operations in 0..1000 {
-    var dying = copy worn
-    dying.disk().drain_battery_after(operations)
-    has_died = (not dying.repair().is_empty()) catch :no_power { true }
+  for dying in after_each_failed_repair(worn, :dead_battery) + [repaired] {
     has_synced = dying.disk().syncs > worn.disk().syncs
     has_written_more = pages_after_roots(dying) != pages_after_roots(worn)
     for seed in 0..8 {
@@ -291,8 +279,6 @@ test "a repair saves both worn copies of the newest root before it writes anythi
       expect held == 201 or (held == 200 and not has_synced and not has_written_more)
       if held == 201 { kept += 1 } else { undone += 1 }
     }
-
-    if not has_died { break }
   }
 
   expect undone > 0 and kept > 0

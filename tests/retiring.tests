@@ -1,10 +1,9 @@
 // A written tip never takes the number of one that was dropped, which other phones may still have.
 
 import tiplog { OutOfNumbers, Refused }
-import ../disk { Progress }
+import ./faults { after_each_failure, faults, recovered }
 import ./helpers {
-  Phone, after_power_cut, entry, fail_after, hand_over, new_phone, regrouped_phone, reopened, shown,
-  tips,
+  Phone, after_power_cut, entry, hand_over, new_phone, regrouped_phone, reopened, shown, tips,
 }
 import ./layout { wear_tip }
 
@@ -103,21 +102,14 @@ fn drop_tips(edit phone: Phone, is_refusal: Bool) {
 test "no number is reused, wherever the change that drops it fails" {
   is_refusal = each(false, true)
   before = if is_refusal { sound_phone() } else { worn(sound_phone()) }
-  glitch = each<Progress?>(none, :nothing, :half, :everything)
-  var failures = 0, took_effect = 0
-  loop {
-    var phone = copy before
-    fail_after(edit phone, failures, glitch)
-    drop_tips(edit phone, is_refusal) catch :no_power | :io_error {
-      phone = if glitch is none { after_power_cut(phone, failures) } else { reopened(phone) }
-      if phone.summary != before.summary { took_effect += 1 }
-      phone.choose(2, :ordinary)
-      expect phone.write(2, "new") == 201
-      failures += 1
-      continue
-    }
-
-    break
+  fault = each(faults)
+  failures = after_each_failure(before, fault, (edit phone) => drop_tips(edit phone, is_refusal))
+  var took_effect = 0
+  for seed, failed in failures {
+    var phone = recovered(failed, fault, seed)
+    if phone.summary != before.summary { took_effect += 1 }
+    phone.choose(2, :ordinary)
+    expect phone.write(2, "new") == 201
   }
 
   expect took_effect > 0

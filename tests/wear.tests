@@ -4,6 +4,7 @@ import random
 import tiplog { Entry }
 import ../disk { Progress, page_size }
 import ../ranges { Ranges }
+import ./faults { Fault, after_each_failed_repair }
 import ./helpers {
   Model, Phone, Saving, after_power_cut, agrees, entry, meet, new_phone, regrouped_phone, reopened,
   save_by, summary_of, wear_page, wear_pages,
@@ -182,24 +183,12 @@ test "worn roots and blocks cost no other tip, wherever their repair is cut shor
   wear_page(edit worn, layout.roots[rng.below(2)])
 
   progress = Progress.all[rng.below(3)]
-  is_glitch = rng.chance(0.5)
-  for operations in 0..1000 {
-    var phone = copy worn
-    if is_glitch {
-      phone.disk().glitch_after(operations, progress)
-    } else {
-      phone.disk().drain_battery_after(operations)
-    }
-
-    _ = phone.repair() catch :no_power | :io_error {
-      expect phone.summary == worn.summary
-      phone = after_power_cut(phone, seed + operations)
-      _ = phone.repair()
-      expect holds_just(edit phone, readable)
-      continue
-    }
-
-    break
+  fault: Fault = if rng.chance(0.5) { :glitch(progress) } else { :dead_battery }
+  for operations, failed in after_each_failed_repair(worn, fault) {
+    expect failed.summary == worn.summary
+    var phone = after_power_cut(failed, seed + operations)
+    _ = phone.repair()
+    expect holds_just(edit phone, readable)
   }
 }
 
@@ -210,11 +199,10 @@ test "a repair whose read failed can be made again, without the reopening that w
   var repaired = copy worn
   lost = repaired.repair()
 
-  progress = each(Progress.all)
-  for operations in 0..repaired.disk().page_reads - worn.disk().page_reads {
-    var phone = copy worn
-    phone.disk().glitch_after(operations, progress)
-    expect phone.repair() fails :io_error
+  // Its reads come first.
+  reads = repaired.disk().page_reads - worn.disk().page_reads
+  var failures = after_each_failed_repair(worn, :glitch(each(Progress.all)))
+  for edit phone in failures[..reads] {
     expect phone.repair() == lost and after_power_cut(phone).summary == repaired.summary
   }
 }

@@ -1,10 +1,10 @@
 // The store numbers a tip that's written without one.
 
 import tiplog { OutOfNumbers, Refused }
-import ../disk { Progress }
+import ./faults { after_each_failure, faults }
 import ./helpers {
-  Model, after_power_cut, agrees, default_journal, entry, fail_after, hand_over, meet, new_phone,
-  parcel_of, parcels, regrouped_phone, reopened, shown, tips,
+  Model, after_power_cut, agrees, default_journal, entry, hand_over, meet, new_phone, parcel_of,
+  parcels, regrouped_phone, reopened, shown, tips,
 }
 
 test "each author's tips are numbered from 1, and look to a neighbor like a batch" {
@@ -96,34 +96,26 @@ test "a tip that doesn't fit on the disk uses up no number" {
 }
 
 test "a write that fails uses up a number only if its tip turns up" {
-  var sound = new_phone(), failures = 0, turned_up = 0
+  var sound = new_phone(), turned_up = 0
   before = Model { entries: tips(1, 1, 3) + if each(false, true) { tips(2, 1, 200) } else { [] } }
   after = Model { entries: before.entries + [entry(1, 4, "mine")] }
   sound.add(before.entries)  // With author 2's tips, the write has to regroup first.
 
-  glitch = each<Progress?>(none, :nothing, :half, :everything)
-  loop {
-    var phone = copy sound
-    fail_after(edit phone, failures, glitch)
-    _ = phone.write(1, "mine") catch :no_power | :io_error {
-      expect phone.summary == sound.summary
-      var revived = List.filled_by(8, seed => after_power_cut(phone, seed))
-      if glitch is not none { revived.push(reopened(phone)) }
-      for edit found in revived {
-        has_tip = found.summary != sound.summary
-        if has_tip { turned_up += 1 }
-        expect agrees(edit found, if has_tip { after } else { before })
-        expect found.write(1, "next") == if has_tip { 5 } else { 4 }
-      }
-
-      failures += 1
-      continue
+  fault = each(faults)
+  failures = after_each_failure(sound, fault, (edit phone) => { phone.write(1, "mine") })
+  for failed in failures {
+    expect failed.summary == sound.summary
+    var revived = List.filled_by(8, seed => after_power_cut(failed, seed))
+    if fault != :dead_battery { revived.push(reopened(failed)) }
+    for edit found in revived {
+      has_tip = found.summary != sound.summary
+      if has_tip { turned_up += 1 }
+      expect agrees(edit found, if has_tip { after } else { before })
+      expect found.write(1, "next") == if has_tip { 5 } else { 4 }
     }
-
-    break
   }
 
-  expect failures >= 5 and turned_up > 0
+  expect failures.size >= 5 and turned_up > 0
 }
 
 test "two phones that write for the same author keep both tips, and go on after the highest" {
