@@ -4,6 +4,7 @@
 import random
 import tiplog { Entry, Key, Store }
 import ../disk { SimulatedDisk }
+import ./shared/phones { hand_over }
 
 const tips = 300_000
 
@@ -66,11 +67,7 @@ fn time_of(shape: Shape) -> Duration {
   phone.add(entries_of(later, tips))
   phone = Store.open(phone.close())
 
-  var plan = phone.plan_handover(neighbor.advertisement())
-  while phone.next_parcel(edit plan, max_bytes: 1 << 30) is some(parcel) {
-    neighbor.receive(parcel)
-  }
-
+  hand_over(edit phone, edit neighbor)
   while neighbor.regroup() {}
   for author in phone.summary.authors() {
     if neighbor.history(author) != phone.history(author) { panic("the histories differ") }

@@ -3,8 +3,7 @@
 
 import tiplog { Entry, Key, Store }
 import ../disk { SimulatedDisk }
-
-type Phone = Store<SimulatedDisk>
+import ./shared/phones { Phone, hand_over, recharged }
 
 const tips = 300_000
 const logs = 40
@@ -43,13 +42,6 @@ fn phone_with(shape: Shape) -> Phone {
   phone
 }
 
-fn hand_over(edit sender: Phone, edit receiver: Phone) {
-  var plan = sender.plan_handover(receiver.advertisement())
-  while sender.next_parcel(edit plan, max_bytes: 1 << 30) is some(parcel) {
-    receiver.receive(parcel)
-  }
-}
-
 fn check(shape: Shape) {
   start = Clock.monotonic()
   var twin = phone_with(shape)
@@ -65,10 +57,9 @@ fn check(shape: Shape) {
   Log.line("{shape.name}: built in {building.ms()} ms, and a refusal took {each_took.ms()} ms")
   if each_took > building { panic("a refusal was slow") }
 
-  var flat = phone.close(), blank = Store.open(SimulatedDisk.new())
-  flat.restart(seed: 1)
-  flat.max_pages = none
-  phone = Store.open(flat)
+  var blank = Store.open(SimulatedDisk.new())
+  phone.disk().max_pages = none
+  phone = recharged(phone, seed: 1)
   hand_over(edit twin, edit phone)
   hand_over(edit phone, edit blank)
   if blank.summary != phone.summary { panic("it can't produce what it advertises") }

@@ -4,8 +4,7 @@
 import random
 import tiplog { Entry, Key, Store }
 import ../disk { SimulatedDisk, page_size }
-
-type Phone = Store<SimulatedDisk>
+import ./shared/phones { Phone, hand_over, recharged }
 
 const tips = 300_000
 
@@ -45,13 +44,6 @@ fn phone_with(shape: Shape) -> Phone {
   phone
 }
 
-fn hand_over(edit sender: Phone, edit receiver: Phone) {
-  var plan = sender.plan_handover(receiver.advertisement())
-  while sender.next_parcel(edit plan, max_bytes: 1 << 30) is some(parcel) {
-    receiver.receive(parcel)
-  }
-}
-
 fn check(shape: Shape) {
   start = Clock.monotonic()
   var twin = phone_with(shape)
@@ -68,9 +60,8 @@ fn check(shape: Shape) {
   Log.line("{shape.name}: built in {building.ms()} ms, and repaired in {repairing.ms()} ms")
   if repairing > building * max_slowdown { panic("the repair was slow") }
 
-  var flat = phone.close(), blank = Store.open(SimulatedDisk.new())
-  flat.restart(seed: 1)
-  phone = Store.open(flat)
+  var blank = Store.open(SimulatedDisk.new())
+  phone = recharged(phone, seed: 1)
   hand_over(edit phone, edit blank)
   if blank.summary != phone.summary { panic("it can't produce what it advertises") }
   for author in twin.summary.authors() {

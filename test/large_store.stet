@@ -4,8 +4,7 @@
 import random
 import tiplog { Entry, Key, Store }
 import ../disk { DiskError, SimulatedDisk, page_size }
-
-type Phone = Store<SimulatedDisk>
+import ./shared/phones { Phone, recharged }
 
 const authors = 500
 const tips_each = 400
@@ -13,12 +12,6 @@ const tip_size = 100
 const pages_each = (tips_each * tip_size).ceil_div(page_size)
 
 fn body_of(key: Key) -> List<u8> { "{key.author}/{key.number}".pad_end(tip_size).into_bytes() }
-
-fn recharged(take phone: Phone, seed: Int) -> Phone {
-  var flat = phone.close()
-  flat.restart(seed)
-  Store.open(flat)
-}
 
 fn scattered_phone() -> Phone {
   var keys = List.filled_by(authors * tips_each, i => Key {
