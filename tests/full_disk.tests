@@ -93,11 +93,7 @@ test "every author can be refused in turn, however the disk filled up" (seed: u1
   var held = phone.summary.authors()
   rng.shuffle(edit held)
   for author in held {
-    phone.choose(author, :refused) catch :damaged(_) {
-      _ = phone.repair()
-      phone.choose(author, :refused)
-    }
-
+    phone.choose(author, :refused)
     if rng.chance(0.05) { phone = after_power_cut(phone, seed) }
   }
 
@@ -119,7 +115,7 @@ test "thousands of authors can be refused on a full disk, though their choices f
   expect after_power_cut(phone).choices.refused().size == 1500
 }
 
-test "a full phone can be repaired to let a refusal through, however many gaps its journal has" {
+test "a full phone can be repaired and then refuse an author, however many gaps its journal has" {
   var phone = regrouped_phone(tips(1, 1, 200) + tips(2, 1, 200), default_journal)
   phone.add(List.filled_by(25_000, i => sized(3, 2 * i + 1, 0)))
   fill_disk(edit phone)
