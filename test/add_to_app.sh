@@ -13,13 +13,14 @@ copy_example() {
 start_app example
 passes add "$package" "$name"
 copy_example 1
-app_prints "1. Sprout the seed.
-2. Hill the rows."
+app_prints "7's tip 1: Sprout the seed.
+7's tip 2: Hill the rows.
+8's tip 1: Watch for frost."
 copy_example 2
-app_prints "Lost 7's 1 to 1.
-0 tips are left."
+app_prints "Wrote tips 1, 2 and 6."
 copy_example 3
 app_prints "Refused [1], and holds [2, 3, 7]."
 copy_example 4
-app_prints "Wrote tips 1, 2 and 6."
+app_prints "Lost 7's 1 to 1.
+0 tips are left."
 passes prove deps
